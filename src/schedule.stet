@@ -1,0 +1,125 @@
+// Reads a schedule, whose format README.md describes.
+import time
+import zone
+
+// These are far above what a night needs. They keep a wrong file from holding up the stream.
+pub const max_bytes = 1 << 20
+const max_items = 5000
+
+pub type Length = Duration where 1ms <= it <= 24h
+
+// An item is the same show in every schedule that gives it this night and this name.
+pub data ItemId { night: time.Date, name: Text }
+
+pub type Kind =
+  | fixed(Moment)  // It starts at this time.
+  | keep           // It follows the item above it, and is never cut.
+  | expendable     // It follows the item above it, as far as there's time.
+
+pub data Item { id: ItemId, kind: Kind, length: Length, command: Text }
+
+// Its items have different names, and each fixed show is due to end before the next one starts.
+pub type Schedule { pub readonly night: time.Date, pub readonly items: List<Item> }
+
+pub table Problem | message: LogLine {
+  too_large       | "a schedule can have at most 5,000 items and 1 MiB"
+  not_text        | "it isn't plain UTF-8 text"
+  no_night        | "a schedule has to begin with a line such as: night 2027-01-06"
+  incomplete      | "expected a start, a length, a name and a command"
+  bad_start       | "the start has to be a time such as 23:00, or keep, or expendable"
+  repeated_time   | "the clocks show that time twice, so write it as in 2027-10-31T01:30+01:00"
+  skipped_time    | "the clocks skip that time on this night"
+  bad_length      | "the length has to be from 1ms to 24h, as in 3m20s"
+  bad_name        | "the name has a control character"
+  repeated_name   | "an earlier item has the same name"
+  overlap         | "it starts before the fixed show above it has ended"
+}
+
+pub data Invalid { line_number: Int, problem: Problem }
+
+pub Invalid is Shown {
+  fn text(self) -> LogLine { "line {@line_number}: {@problem.message}" }
+}
+
+const blank = ascii_set(" \t")
+
+// Returns the first word of `text`, and what follows it.
+fn cut_word(text: Str) -> (Str, Str) {
+  (word, some(rest)) = text.cut_in(blank) else fail Problem.incomplete
+  (word, rest.trim_start())
+}
+
+// A night runs from noon to noon, so 02:00 is on the morning after its date.
+fn parse_local_time(word: Str, night: time.Date, local: zone.Zone) -> zone.LocalResult? {
+  if time.TimeOfDay.parse(word) is some(clock) {
+    date = if clock.hour < 12 { try night.plus_days(1) } else { night }
+    return local.to_moment(zone.LocalTime { date, time: clock })
+  }
+
+  // ISO 8601 would take a date alone, or a number such as 2300123, for a midnight.
+  if not (word.has('T') and word.has(':')) { return none }
+  zone.parse_iso8601(word)?.moment_in(local)
+}
+
+fn parse_kind(word: Str, night: time.Date, local: zone.Zone) -> Kind {
+  if word == "keep" { return :keep }
+  if word == "expendable" { return :expendable }
+  match parse_local_time(word, night, local) else fail Problem.bad_start {
+    :unique(start) => :fixed(start)
+    :ambiguous(_, _) => fail Problem.repeated_time
+    :skipped(_, _) => fail Problem.skipped_time
+  }
+}
+
+fn parse_item(line: Str, night: time.Date, local: zone.Zone) -> Item {
+  (start, after_start) = cut_word(line)
+  (length_word, after_length) = cut_word(after_start)
+  (name, command) = cut_word(after_length)
+  kind = parse_kind(start, night, local)
+  duration = time.parse_duration(length_word) else fail Problem.bad_length
+  length = Length.of(duration) else fail Problem.bad_length
+  if name.chars.any(c => c.is_unsafe_to_print()) { fail Problem.bad_name }
+  Item { id: ItemId { night, name }, kind, length, command }
+}
+
+type Parser {
+  night: time.Date? = none,
+  items: List<Item> = [],
+  names: Set<Text> = Set(),
+  last_fixed_end: Moment? = none,
+}
+
+fn Parser.add_line(edit self, bytes: [u8], local: zone.Zone) {
+  line = (bytes.utf8() else fail Problem.not_text).trim()
+  if line.has(0) { fail Problem.not_text }
+  if line.is_empty() or line.starts_with("#") { return }
+  night = @night else {
+    date = line.strip_prefix("night") else fail Problem.no_night
+    @night = time.Date.parse(date.trim()) else fail Problem.no_night
+    return
+  }
+
+  if @items.size == max_items { fail Problem.too_large }
+  item = parse_item(line, night, local)
+  if not @names.add(item.id.name) { fail Problem.repeated_name }
+  if item.kind is :fixed(start) {
+    if @last_fixed_end is some(end) and start < end { fail Problem.overlap }
+    @last_fixed_end = start + item.length
+  }
+
+  @items.push(item)
+}
+
+// Times that have no offset are in the zone `local`.
+pub fn parse(bytes: [u8], local: zone.Zone) -> Schedule {
+  if bytes.size > max_bytes { fail Invalid { line_number: 1, problem: :too_large } }
+  byte_order_mark: [u8] = [0xef, 0xbb, 0xbf]
+  var parser = Parser {}, line_number = 0
+  for line in (bytes.strip_prefix(byte_order_mark) else bytes).split('\n') {
+    line_number += 1
+    parser.add_line(line, local) catch problem { fail Invalid { line_number, problem } }
+  }
+
+  night = parser.night else fail Invalid { line_number, problem: :no_night }
+  Schedule { night, items: take parser.items }
+}
