@@ -1,0 +1,113 @@
+// A deck holds one player's audio until it airs, and judges whether the player is keeping up.
+import ./audio { Decoder, Frame, Rate, frame_bytes }
+
+// How much audio is held ready. After that the player waits for its pipe.
+const held = 5s
+
+// How much a player needs in hand to go on air, so that a trickle doesn't stutter.
+const cushion = 2s
+
+// A player earns back a second of stalling for this many seconds of playing.
+const repayment = 10
+
+// A player that's skipping ahead is judged this often.
+const search_window = 2s
+
+pub type Ending = finished | died(reason: Text)
+
+// How much audio has come in the current `search_window`, and how long that has taken.
+data Search { received: Size = 0, time: Size = 0 }
+
+pub type Deck {
+  rate: Rate,
+  decoder: Decoder = Decoder.new(),
+  frames: Deque<Frame> = Deque(),
+  pub readonly ending: Ending? = none,
+  // Whether it has been on air since it last ran dry.
+  is_flowing: Bool = false,
+  // The time that filler has covered for it and that it hasn't earned back, times `repayment`.
+  debt: Size = 0,
+  to_discard: Size = 0,
+  search: Search? = none,
+  has_received: Bool = false,
+}
+
+pub fn Deck.new(rate: Rate) -> Deck { Deck { rate } }
+
+pub fn Deck.size(self) -> Size { @frames.size }
+
+// How many more bytes the deck has room for.
+pub fn Deck.room(self) -> Int {
+  max(@rate.frames(held) + @to_discard - @frames.size, 0) * frame_bytes
+}
+
+pub fn Deck.feed(edit self, piece: [u8]) {
+  frames = @decoder.push(piece)
+  if not frames.is_empty() { @has_received = true }
+  if edit @search is some(search) { search.received += frames.size }
+  discarded = min(@to_discard, frames.size)
+  @to_discard -= discarded
+  for frame in frames[discarded..] { @frames.push_back(frame) }
+}
+
+// The player has written all that it will. Any part of a frame that it left never airs.
+pub fn Deck.end(edit self, take ending: Ending) { @ending = ending }
+
+// Throws away the next `count` frames, including any that haven't come yet.
+pub fn Deck.skip_ahead(edit self, count: Size) {
+  if count == 0 { return }
+  in_hand = min(count, @frames.size)
+  for _ in 0..in_hand { @frames.pop_front() }
+  @to_discard += count - in_hand
+  if @search is none { @search = Search {} }
+}
+
+// Whether it's still on its way to the place that it was told to skip to.
+pub fn Deck.is_searching(self) -> Bool { @search is not none }
+
+// How many frames can air now, of the `left` that its item still has.
+pub fn Deck.playable(self, left: Size) -> Size {
+  claim result <= left and result <= @size()
+
+  is_ready = @is_flowing or @ending is not none or @frames.size >= min(@rate.frames(cushion), left)
+  if is_ready { min(@frames.size, left) } else { 0 }
+}
+
+pub fn Deck.play(edit self, count: Size) -> List<Frame> {
+  require count <= @size()
+  claim result.size == count
+
+  (@is_flowing, @search) = (true, none)
+  @debt = max(@debt - count, 0)
+  var played = List<Frame>()
+  for done in 0..count {
+    invariant played.size == done
+
+    played.push(@frames.pop_front() else panic("there are at least `count` frames"))
+  }
+
+  played
+}
+
+// Filler has covered for the player for `count` frames.
+pub fn Deck.stall(edit self, count: Size) {
+  @is_flowing = false
+  if @has_received and edit @search is some(search) {
+    search.time += count
+    if search.time < @rate.frames(search_window) { return }
+
+    // A live source can't run ahead of the clock, so it's taken from wherever it is.
+    if search.received < 2 * search.time {
+      (@search, @to_discard) = (none, 0)
+    } else {
+      @search = Search {}
+    }
+  } else {
+    @debt += count * repayment
+  }
+}
+
+// Stalls add up, so a player that trickles runs out of patience as well as one that hangs.
+pub fn Deck.has_outlasted(self, patience: Duration) -> Bool {
+  @debt >= @rate.frames(patience) * repayment
+}

@@ -1,0 +1,80 @@
+import ./audio
+
+// At this rate a frame is a millisecond.
+fn new_deck() -> Deck { Deck.new(Rate { hertz: 1000 }) }
+
+fn numbered(from: Int, to: Int) -> List<Frame> {
+  List.filled_by(to - from, n => Frame { left: i16(from + n), right: i16(-from - n) })
+}
+
+fn Deck.feed_numbered(edit self, from: Int, to: Int) { @feed(audio.encode(numbered(from, to))) }
+
+test "it holds five seconds" {
+  var deck = new_deck()
+  expect deck.room() == 20_000
+  deck.feed_numbered(0, 5000)
+  expect deck.room() == 0
+  expect deck.play(100) == numbered(0, 100) and deck.room() == 400
+}
+
+test "it needs two seconds in hand to start, and again after it runs dry" {
+  var deck = new_deck()
+  for from in [0, 2000] {
+    deck.feed_numbered(from, from + 1999)
+    expect deck.playable(60_000) == 0
+    deck.feed_numbered(from + 1999, from + 2000)
+    expect deck.play(1999) == numbered(from, from + 1999)
+    expect deck.playable(60_000) == 1
+    _ = deck.play(1)
+    deck.stall(20)
+  }
+}
+
+test "less will do if it's all there is to come, but never part of a frame" {
+  var deck = new_deck()
+  deck.feed_numbered(0, 300)
+  deck.feed([1, 2, 3])
+  expect deck.playable(300) == 300 and deck.playable(301) == 0
+  deck.end(:died("it crashed"))
+  expect deck.playable(301) == 300
+}
+
+test "stalls add up, and are slowly earned back" {
+  var deck = new_deck()
+  deck.stall(6000)
+  deck.feed_numbered(0, 5000)
+  _ = deck.play(5000)
+  deck.stall(4499)
+  expect not deck.has_outlasted(10s)
+  deck.stall(1)
+  expect deck.has_outlasted(10s)
+}
+
+test "skipping ahead lands on the right frame, and isn't held against a quick player" {
+  var deck = new_deck()
+  deck.feed_numbered(0, 10)
+  deck.skip_ahead(28_000)
+  for window in 0..6 {
+    deck.feed_numbered(max(window * 5000, 10), (window + 1) * 5000)
+    deck.stall(2000)
+  }
+
+  expect deck.is_searching() and not deck.has_outlasted(3s)
+  expect deck.play(5) == numbered(28_000, 28_005) and not deck.is_searching()
+}
+
+test "a live player is taken from wherever it is" {
+  var deck = new_deck()
+  deck.skip_ahead(600_000)
+  deck.feed_numbered(0, 2000)
+  deck.stall(2000)
+  deck.feed_numbered(2000, 4000)
+  expect not deck.is_searching() and deck.play(1) == numbered(2000, 2001)
+}
+
+test "a player that never starts isn't excused by having to skip ahead" {
+  var deck = new_deck()
+  deck.skip_ahead(600_000)
+  deck.stall(3000)
+  expect deck.has_outlasted(3s)
+}
