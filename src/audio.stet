@@ -6,6 +6,9 @@ pub const frame_bytes = 4
 // One sample for each channel.
 pub data Frame { left: i16, right: i16 }
 
+// Whether it's below -60 dB, which takes in the dither of an empty recording.
+pub fn Frame.is_silent(self) -> Bool { -32 <= @left <= 32 and -32 <= @right <= 32 }
+
 pub type Hertz = Int where 1000 <= it <= 192_000
 
 // Converts between time and frames. A frame's number counts from the start of 1970, so the

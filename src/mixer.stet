@@ -1,0 +1,85 @@
+// Joins players' audio and filler without clicks.
+import ./audio { Frame, Rate }
+import ./filler { Filler }
+
+// A new source starts from the last frame of the old one, so that the wave has no step in it.
+const blend = 10ms
+
+// Filler comes in gently, so a short gap doesn't make a blip.
+const filler_fade_in = 250ms
+
+// An item fades out for this long before it's cut or paused.
+const fade_out = 500ms
+
+// A longer silence from the players is dead air.
+pub const max_silence = 10s
+
+pub type Mixer {
+  rate: Rate,
+  filler: Filler,
+  filler_at: Size = 0,
+  last: Frame = Frame { left: 0, right: 0 },
+  before_switch: Frame = Frame { left: 0, right: 0 },
+  since_switch: Size = 0,
+  // How long the players' audio has been silent, whichever items it came from.
+  silence: Size = 0,
+}
+
+pub fn Mixer.new(rate: Rate, take filler: Filler) -> Mixer { Mixer { rate, filler } }
+
+// Returns the frame that's `done` steps of `total` along the way from one frame to another.
+fn between(from: Frame, to: Frame, done: Int, total: Int) -> Frame {
+  if done >= total { return to }
+  Frame {
+    left: i16((Int(from.left) * (total - done) + Int(to.left) * done) / total),
+    right: i16((Int(from.right) * (total - done) + Int(to.right) * done) / total),
+  }
+}
+
+// What's mixed from now on comes from another source.
+pub fn Mixer.switch(edit self) { (@before_switch, @since_switch) = (@last, 0) }
+
+fn Mixer.fade_in(edit self, frame: Frame, fade_frames: Int) -> Frame {
+  @since_switch += 1
+  @last = between(@before_switch, frame, @since_switch, fade_frames)
+  @last
+}
+
+pub fn Mixer.add_filler(edit self, count: Size, edit out: List<Frame>) {
+  claim out.size == old out.size + count
+
+  fade_frames = @rate.frames(filler_fade_in)
+  for done in 0..count {
+    invariant out.size == old out.size + done
+
+    out.push(@fade_in(@filler.frames[@filler_at], fade_frames))
+    @filler_at = (@filler_at + 1) % @filler.frames.size
+  }
+}
+
+// `cut_in` is how soon after the first of these frames the item has to go off air unfinished.
+pub fn Mixer.add_item(edit self, frames: [Frame], cut_in: Int?, edit out: List<Frame>) {
+  claim out.size == old out.size + frames.size
+
+  (blend_frames, fade_frames) = (@rate.frames(blend), @rate.frames(fade_out))
+  for done, frame in frames {
+    invariant out.size == old out.size + done
+
+    faded = if cut_in is some(time) {
+      between(Frame { left: 0, right: 0 }, frame, time - done, fade_frames)
+    } else {
+      frame
+    }
+
+    out.push(@fade_in(faded, blend_frames))
+  }
+}
+
+// Listens to a player's next frames, and returns whether they would be dead air.
+pub fn Mixer.hears_dead_air(edit self, frames: [Frame]) -> Bool {
+  for frame in frames {
+    @silence = if frame.is_silent() { @silence + 1 } else { 0 }
+  }
+
+  @silence > @rate.frames(max_silence)
+}
