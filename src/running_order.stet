@@ -10,6 +10,9 @@ pub data Slot {
   due: Int?,  // When a fixed show has to start. It's none once it has, and for the other kinds.
   left: Size,
   turn: Turn = :waiting,
+  position: Size = 0,  // How far into its audio it is.
+  aired: Size = 0,     // How much of that went out in this run of the daemon.
+  player: Int? = none,
 }
 
 // Why there's no time for an expendable slot. The fixed show at the index `fixed` is due in

@@ -1,0 +1,28 @@
+// The entries in the log of what aired.
+import printf
+import time
+import zone
+
+pub type Event =
+  | play    // An item's audio is on air from now.
+  | filler  // Filler is on air from now.
+  | pause   // An item makes way for a fixed show, and will go on afterward.
+  | end     // An item or its player came to an end.
+  | cut     // An expendable item was dropped or shortened.
+
+// `item` is an item's name, or "-" if the entry isn't about one.
+pub data Entry { at: Moment, event: Event, item: Text = "-", detail: Text }
+
+// A detail may quote a player, which mustn't be able to forge a line.
+pub fn Entry.line(self, local: zone.Zone) -> Text {
+  at = local.format("%FT%T%.3f%:z", @at)
+  "{at} {@event.name.pad_end(7)} {@item} {printf.replace_control_chars(@detail)}\n"
+}
+
+pub fn show(length: Duration) -> Text { time.format_duration(length.round_down(1ms)) }
+
+test "an entry is one line" {
+  entry = Entry { at: Moment.from_ms(1500), event: :end, item: "news", detail: "a\nb" }
+  expect entry.line(zone.Zone.new_utc())
+    == "1970-01-01T00:00:01.500+00:00 end     news a\u{fffd}b\n"
+}

@@ -1,0 +1,130 @@
+// Runs a Station against imaginary players, and listens to it. A frame is a millisecond here, and
+// the night starts at 22:00:00.
+import time
+import zone
+import ./audio { Frame, Rate }
+import ./filler { Filler }
+import ./schedule
+import ./station { Settings, Station }
+
+pub const tick = 20
+pub const filler_mark = 30_000
+
+// An imaginary player's command is its mark, which it writes in the left channel, and then its
+// steps. The right channel counts its frames, in a cycle of 30,000.
+// - `gives:N` writes N frames as fast as they're taken, and `silence:N` writes N silent ones.
+// - `slowly:P` writes forever, at P percent of the real speed.
+// - `sleeps:N` waits for N ms, and `dies:0` fails in the middle of a frame.
+type Player { mark: i16, steps: Deque<(Text, Int)>, written: Int = 0 }
+
+fn Player.new(command: Str) -> Player {
+  var words = Deque.of(command.words().map(word => Text(word)))
+  mark = i16(words.pop_front()?.to_int() else panic("a command starts with a mark"))
+  Player {
+    mark,
+    steps: Deque.of(words.map(word => {
+      (verb, count) = word.cut(':')
+      (Text(verb), count?.to_int() else panic("a step has a count"))
+    })),
+  }
+}
+
+fn Player.write(edit self, count: Int) -> List<u8> {
+  @written += count
+  audio.encode(List.filled_by(count, n => Frame {
+    left: @mark,
+    right: i16((@written - count + n) % 30_000),
+  }))
+}
+
+pub type Bench {
+  pub station: Station,
+  pub heard: List<Frame> = [],
+  pub log: List<Text> = [],            // Each line starts with the milliseconds since 22:00.
+  pub started: List<(Int, i16)> = [],  // When each player started, and its mark.
+  players: Map<Int, Player> = Map(),
+}
+
+pub fn at(ms: Int) -> Moment {
+  (time.parse("2027-03-01T22:00:00Z") else panic("it's valid")) + Duration.from_ms(ms)
+}
+
+pub fn schedule_of(lines: Str) -> schedule.Schedule {
+  schedule.parse("night 2027-03-01\n{lines}", zone.Zone.new_utc()) catch e { panic("{e}") }
+}
+
+pub fn Bench.new(lines: Str) -> Bench {
+  rate = Rate { hertz: 1000 }
+  hum = audio.encode([Frame { left: filler_mark, right: filler_mark }])
+  filler = Filler.from_bytes(hum, rate) catch _ { panic("it isn't silent") }
+  var station = Station.new(Settings { rate, patience: 10s }, filler, at(0))
+  station.load(schedule_of(lines))
+  Bench { station }
+}
+
+pub fn Bench.running(self) -> Size { @players.size }
+
+// Returns false once the player has ended.
+fn run_player(edit station: Station, number: Int, edit player: Player) -> Bool {
+  loop {
+    room = (station.room(number) else return false) / 4
+    (verb, count) = player.steps.pop_front() else {
+      station.player_ended(number, :finished)
+      return false
+    }
+
+    used = match verb {
+      "gives" | "silence" => min(count, room)
+      "sleeps" => min(count, tick)
+      else => 0
+    }
+
+    bytes = match verb {
+      "gives" => player.write(used)
+      "silence" => List.filled(used * 4, u8(0))
+      "slowly" => player.write(min(tick * count / 100, room))
+      "dies" => copy [u8(1), 2, 3][..]
+      else => List<u8>()
+    }
+
+    // The pieces don't end where frames do.
+    for piece in bytes.chunks(4093) { station.feed(number, piece) }
+    if verb == "dies" {
+      station.player_ended(number, :died("it crashed"))
+      return false
+    }
+
+    if used < count {
+      player.steps.push_front((verb, count - used))
+      return true
+    }
+  }
+}
+
+pub fn Bench.run(edit self, ms: Int) {
+  for _ in 0..ms / tick {
+    @heard.append(@station.render(tick))
+    while @station.next_cue() is some(cue) {
+      player = Player.new(cue.command)
+      @started.push((@heard.size, player.mark))
+      @players[cue.player] = player
+    }
+
+    for number in @players.keys() {
+      edit player = @players.get(number) else panic("it was listed")
+      if not run_player(edit @station, number, edit player) { @players.swap_remove(number) }
+    }
+
+    for entry in @station.take_entries() {
+      @log.push("{(entry.at - at(0)).ms()} {entry.event} {entry.item} {entry.detail}")
+    }
+  }
+}
+
+// What was heard at that time, as the mark and the frame's number.
+pub fn Bench.heard_at(self, ms: Int) -> (Int, Int) { (Int(@heard[ms].left), Int(@heard[ms].right)) }
+pub fn Bench.is_filler_at(self, ms: Int) -> Bool { @heard[ms].left == filler_mark }
+
+pub fn Bench.log_of(self, name: Str) -> Text {
+  @log.filter(line => line.words().get(2) == name).join("\n")
+}

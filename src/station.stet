@@ -1,0 +1,236 @@
+// The station makes the stream, a frame for every moment, out of its running order and its decks.
+// It does no input or output. Callers start the players that it cues, feed it their audio, and
+// take its log entries.
+import ./aired { Entry, Event }
+import ./audio { Frame, Rate }
+import ./deck { Deck, Ending }
+import ./filler { Filler }
+import ./mixer { Mixer }
+import ./running_order { Shortfall, Slot }
+import ./schedule { ItemId, Schedule }
+
+// Players start this long before they're expected on air, and at most this many items ahead.
+const lead = 10s
+const max_cued = 8
+
+// No item is put on air for less than this, unless that's all of it.
+const scrap = 3s
+
+// Filler covers a player's death for this long, so that the next item doesn't seem part of it.
+const bridge = 2s
+
+// Stalls and silences are judged at least this often.
+const max_step = 20ms
+
+// `patience` is how long filler covers for a player before it's stopped.
+pub data Settings { rate: Rate, patience: Duration }
+
+// A player that should be started.
+pub data Cue { player: Int, command: Text }
+
+table Gap   | reason: Str {
+  idle      | "nothing is left in the schedule"
+  early     | "waiting for its start time"
+  not_ready | "its player isn't ready"
+  stalled   | "its player has stalled"
+  died      | "its player has died"
+  silent    | "its player is silent"
+}
+
+type Source = item(ItemId) | filler(Gap, name: Text)
+
+pub type Station {
+  settings: Settings,
+  mixer: Mixer,
+  now: Int,  // The number of the next frame.
+  slots: List<Slot> = [],
+  decks: Map<Int, Deck> = Map(),  // By player. A player that has no deck here has to stop.
+  next_player: Int = 0,
+  source: Source? = none,
+  cues: Deque<Cue> = Deque(),
+  entries: List<Entry> = [],
+}
+
+pub fn Station.new(settings: Settings, take filler: Filler, now: Moment) -> Station {
+  Station { settings, mixer: Mixer.new(settings.rate, filler), now: settings.rate.frame_at(now) }
+}
+
+fn Station.frames(self, time: Duration) -> Size { Size(@settings.rate.frames(time)) }
+fn Station.show(self, frames: Int) -> Text { aired.show(@settings.rate.duration(frames)) }
+fn Station.time(self) -> Moment { @settings.rate.moment(@now) }
+
+fn Station.log(edit self, event: Event, item: Str, detail: Str) {
+  @entries.push(Entry { at: @time(), event, item, detail })
+}
+
+pub fn Station.take_entries(edit self) -> List<Entry> { replace(edit @entries, []) }
+
+pub fn Station.load(edit self, schedule: Schedule) {
+  @slots = schedule.items.map(item => Slot {
+    item,
+    due: if item.kind is :fixed(start) { @settings.rate.frame_at(start) } else { none },
+    left: @frames(item.length),
+  })
+}
+
+// Returns the next `count` frames of the stream.
+pub fn Station.render(edit self, count: Size) -> List<Frame> {
+  // Whatever the players do, the stream has no gap.
+  claim result.size == count
+
+  var out = List<Frame>()
+  while out.size < count {
+    invariant out.size <= count
+
+    room = min(count - out.size, @frames(max_step))
+    match running_order.next_step(@slots, @now, @frames(scrap)) {
+      :finish => @remove(0, :end, @why_finished(@slots[0]))
+      :start_fixed(index) => @start_fixed(index)
+      :cut(shortfall) => @remove(0, :cut, @why_cut(shortfall))
+      :play(airtime) => @play(min(room, airtime), airtime, edit out)
+      :wait(time, index) => @fill(min(room, time), :early, @slots[index].item.id.name, edit out)
+      :idle => @fill(room, :idle, "-", edit out)
+    }
+  }
+
+  for index in running_order.starting_soon(@slots, @now, @frames(lead), max_cued) {
+    _ = @cue(index)
+  }
+
+  out
+}
+
+fn Station.fill(edit self, count: Size, gap: Gap, name: Str, edit out: List<Frame>) {
+  claim out.size == old out.size + count
+
+  source: Source = :filler(gap, name)
+  if @source != source {
+    if @source is not some(:filler(_, _)) { @mixer.switch() }
+    @source = source
+    @log(:filler, name, gap.reason)
+  }
+
+  @mixer.add_filler(count, edit out)
+  @now += count
+}
+
+// Gives the first slot up to `room` frames, of the `airtime` that it may have in all.
+fn Station.play(edit self, room: Size, airtime: Int, edit out: List<Frame>) {
+  claim out.size <= old out.size + room
+
+  player = @cue(0)
+  edit slot = @slots[0]
+  slot.turn = :on_air
+  edit deck = @decks.get(player) else panic("a cued slot has a deck")
+  count = min(deck.playable(slot.left), room)
+  if count == 0 { return @cover(room, player, edit out) }
+
+  frames = deck.play(count)
+  (id, position) = (slot.item.id, slot.position)
+  cut_in: Int? = if airtime < slot.left { airtime } else { none }
+  slot.position += count
+  slot.left -= count
+  if @mixer.hears_dead_air(frames) { return @fill(count, :silent, id.name, edit out) }
+
+  if @source != :item(id) {
+    @mixer.switch()
+    @source = :item(id)
+    @log(:play, id.name, "from {@show(position)}")
+  }
+
+  @mixer.add_item(frames, cut_in, edit out)
+  @slots[0].aired += count
+  @now += count
+}
+
+// Covers for the first slot's player, which has nothing to air.
+fn Station.cover(edit self, count: Size, player: Int, edit out: List<Frame>) {
+  claim out.size == old out.size + count
+
+  edit slot = @slots[0]
+  edit deck = @decks.get(player) else panic("a cued slot has a deck")
+  if deck.ending is not none {
+    slot.left -= count  // All that's left is the bridge.
+    return @fill(count, :died, slot.item.id.name, edit out)
+  }
+
+  deck.stall(count)
+  is_hopeless = deck.has_outlasted(@settings.patience)
+  @fill(count, if slot.aired == 0 { :not_ready } else { :stalled }, slot.item.id.name, edit out)
+  if is_hopeless {
+    @remove(0, :end, "its player didn't recover, and was stopped")
+  }
+}
+
+fn Station.start_fixed(edit self, index: Size) {
+  name = @slots[index].item.id.name
+  for slot in running_order.start_fixed(edit @slots, index) {
+    @retire(slot, :cut, "it's expendable, and was still ahead of {name} when that was due")
+  }
+
+  if @slots.size > 1 and @slots[1].turn is :on_air {
+    @slots[1].turn = :paused
+    @log(:pause, @slots[1].item.id.name, "{@show(@slots[1].left)} of it will follow {name}")
+  }
+}
+
+fn Station.why_finished(self, slot: Slot) -> Text {
+  deck = (if slot.player is some(player) { @decks.get(player) } else { none })
+  if slot.position >= @frames(slot.item.length) {
+    has_more = (deck?.size() else 0) > 0
+    return if has_more { "its time was up, though its player had more" } else { "complete" }
+  }
+
+  if deck?.ending is some(:died(reason)) { "its player died: {reason}" } else { "complete" }
+}
+
+fn Station.why_cut(self, shortfall: Shortfall) -> Text {
+  Shortfall { fixed, available, needed } = shortfall
+  name = @slots[fixed].item.id.name
+  "it's expendable, and its remaining {@show(@slots[0].left)} won't fit: {name} is due in "
+    + "{@show(available)}, and the items that can't be cut need {@show(needed)} before then"
+}
+
+fn Station.remove(edit self, index: Size, event: Event, reason: Str) {
+  @retire(@slots.remove(index), event, reason)
+}
+
+fn Station.retire(edit self, slot: Slot, event: Event, reason: Str) {
+  if slot.player is some(player) { @decks.swap_remove(player) }
+  lengths = "aired {@show(slot.aired)} of {aired.show(slot.item.length)}"
+  @log(event, slot.item.id.name, "{lengths}: {reason}")
+}
+
+// Returns the slot's player, and asks for one if it has none.
+fn Station.cue(edit self, index: Size) -> Int {
+  edit slot = @slots[index]
+  if slot.player is some(player) { return player }
+  player = @next_player
+  @next_player += 1
+  slot.player = player
+  @decks[player] = Deck.new(@settings.rate)
+  @cues.push_back(Cue { player, command: slot.item.command })
+  player
+}
+
+// Returns a player to start, if there is one.
+pub fn Station.next_cue(edit self) -> Cue? {
+  @cues.retain(cue => @decks.has(cue.player))
+  @cues.pop_front()
+}
+
+// Returns how many bytes to read from a player, or none if it should be stopped.
+pub fn Station.room(self, player: Int) -> Int? { @decks.get(player)?.room() }
+
+pub fn Station.feed(edit self, player: Int, piece: [u8]) {
+  if edit @decks.get(player) is some(deck) { deck.feed(piece) }
+}
+
+// The slot shrinks to what its player really gave, which may save another from being cut.
+pub fn Station.player_ended(edit self, player: Int, ending: Ending) {
+  extra = if ending is :finished { 0 } else { @frames(bridge) }
+  edit deck = @decks.get(player) else return
+  deck.end(ending)
+  edit slot = @slots.first_where(slot => slot.player == player) else panic("a deck has a slot")
+  slot.left = min(slot.left, deck.size() + extra)
+}

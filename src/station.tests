@@ -1,0 +1,116 @@
+import ./bench { Bench }
+
+fn run(lines: Str, ms: Int) -> Bench {
+  var bench = Bench.new(lines)
+  bench.run(ms)
+  bench
+}
+
+test "players start ten seconds early, and items join with no gap" {
+  bench = run("22:00:15 20s a 100 gives:20000\nkeep 3s b 200 gives:3000", 40_000)
+  expect bench.started == [(5000, 100), (25_000, 200)]
+  expect bench.heard_at(34_999) == (100, 19_999) and bench.heard_at(35_010) == (200, 10)
+  expect bench.log.join("\n") == """
+    0 filler a waiting for its start time
+    15000 play a from 0s
+    35000 end a aired 20s of 20s: complete
+    35000 play b from 0s
+    38000 end b aired 3s of 3s: complete
+    38000 filler - nothing is left in the schedule
+    """
+}
+
+test "an item ends with its player or its length, whichever is first" {
+  bench = run("22:00:01 1h a 100 gives:2000\nkeep 2s b 200 gives:99000", 6000)
+  expect bench.log.has("3000 end a aired 2s of 1h0m0s: complete")
+  expect bench.log.has("5000 end b aired 2s of 2s: its time was up, though its player had more")
+  expect bench.running() == 0
+}
+
+test "filler covers a stall, and the item goes on from where it stopped" {
+  bench = run("22:00:01 6s a 100 gives:3000 sleeps:7000 gives:3000", 12_000)
+  expect bench.is_filler_at(5000) and bench.heard_at(7100) == (100, 3100)
+  expect bench.log[2..5] == [
+    "4000 filler a its player has stalled",
+    "7000 play a from 3s",
+    "10000 end a aired 6s of 6s: complete",
+  ]
+}
+
+test "a player that hangs is stopped, and the next item takes over" {
+  bench = run("22:00:01 1h a 100 gives:3000 sleeps:999000\nkeep 2s b 200 gives:2000", 17_000)
+  expect bench.log.has("14000 end a aired 3s of 1h0m0s: its player didn't recover, and was stopped")
+  expect bench.is_filler_at(13_999) and bench.heard_at(15_000).0 == 200 and bench.running() == 0
+}
+
+test "a player that trickles is stopped, and doesn't stutter meanwhile" {
+  bench = run("keep 1h a 100 slowly:{each(5, 50, 75)}", 60_000)
+  expect bench.log_of("a").ends_with("didn't recover, and was stopped") and bench.running() == 0
+  expect bench.log.count(line => line.contains(" play ")) <= 5
+}
+
+test "a live player keeps up" {
+  expect run("22:00:10 1m a 100 slowly:100", 71_000).log_of("a").lines().size == 3
+}
+
+test "when a player dies, what it wrote airs and then filler takes over" {
+  bench = run("22:00:01 1h a 100 gives:3000 dies:0\nkeep 2s b 200 gives:2000", 9000)
+  expect bench.heard_at(3999) == (100, 2999) and bench.heard_at(6010) == (200, 10)
+  expect bench.log[2..4] == [
+    "4000 filler a its player has died",
+    "6000 end a aired 3s of 1h0m0s: its player died: it crashed",
+  ]
+}
+
+test "filler covers a long silence, until the sound is back" {
+  bench = run("22:00:01 17s a 100 gives:1000 silence:15000 gives:1000", 19_000)
+  expect bench.log[2..5] == [
+    "12000 filler a its player is silent",
+    "17000 play a from 16s",
+    "18000 end a aired 12s of 17s: complete",
+  ]
+}
+
+test "time lost in a stall comes out of the expendable items nearest the news" {
+  bench = run(
+    """
+      22:00:01 6s talk 100 gives:3000 sleeps:10000 gives:3000
+      expendable 10s song1 200 gives:10000
+      expendable 4s song2 300 gives:4000
+      keep 5s notice 400 gives:5000
+      22:00:26 2s news 500 gives:2000
+      """,
+    29_000,
+  )
+  expect bench.log_of("song1") == """
+    13000 play song1 from 0s
+    21000 cut song1 aired 8s of 10s: it's expendable, and its remaining 2s won't fit: news is due in 5s, and the items that can't be cut need 5s before then
+    """
+  expect bench.log_of("song2").starts_with("21000 cut song2 aired 0s of 4s: it's expendable")
+  expect bench.log.has("26000 end notice aired 5s of 5s: complete")
+  expect bench.heard_at(26_010) == (500, 10)
+}
+
+test "protected items that don't fit go on after the news, with nothing lost" {
+  bench = run(
+    """
+      keep 20s talk 100 gives:20000
+      expendable 5s song 200 gives:5000
+      keep 2s notice 300 gives:2000
+      22:00:12 2s news 500 gives:2000
+      """,
+    26_000,
+  )
+  expect bench.heard_at(12_010) == (500, 10) and bench.heard_at(14_020) == (100, 12_000)
+  expect bench.log[2..].join("\n") == """
+    12000 cut song aired 0s of 5s: it's expendable, and was still ahead of news when that was due
+    12000 pause talk 8.02s of it will follow news
+    12000 play news from 0s
+    14000 end news aired 2s of 2s: complete
+    14000 play talk from 11.98s
+    22020 end talk aired 20s of 20s: complete
+    22020 play notice from 0s
+    24020 end notice aired 2s of 2s: complete
+    24020 filler - nothing is left in the schedule
+    """
+}
