@@ -4,11 +4,14 @@ import time
 import zone
 
 pub type Event =
-  | play    // An item's audio is on air from now.
-  | filler  // Filler is on air from now.
-  | pause   // An item makes way for a fixed show, and will go on afterward.
-  | end     // An item or its player came to an end.
-  | cut     // An expendable item was dropped or shortened.
+  | play     // An item's audio is on air from now.
+  | filler   // Filler is on air from now.
+  | pause    // An item makes way for a fixed show, and will go on afterward.
+  | end      // An item or its player came to an end.
+  | cut      // An expendable item was dropped or shortened.
+  | off_air  // The encoder isn't getting the stream.
+  | on_air   // It is again.
+  | daemon   // The daemon started, stopped or had trouble.
 
 // `item` is an item's name, or "-" if the entry isn't about one.
 pub data Entry { at: Moment, event: Event, item: Text = "-", detail: Text }

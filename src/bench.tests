@@ -103,7 +103,7 @@ fn run_player(edit station: Station, number: Int, edit player: Player) -> Bool {
 
 pub fn Bench.run(edit self, ms: Int) {
   for _ in 0..ms / tick {
-    @heard.append(@station.render(tick))
+    @heard.append(@station.advance(at(@heard.size + tick)))
     while @station.next_cue() is some(cue) {
       player = Player.new(cue.command)
       @started.push((@heard.size, player.mark))

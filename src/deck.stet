@@ -30,6 +30,7 @@ pub type Deck {
   to_discard: Size = 0,
   search: Search? = none,
   has_received: Bool = false,
+  pub readonly has_played: Bool = false,
 }
 
 pub fn Deck.new(rate: Rate) -> Deck { Deck { rate } }
@@ -77,7 +78,7 @@ pub fn Deck.play(edit self, count: Size) -> List<Frame> {
   require count <= @size()
   claim result.size == count
 
-  (@is_flowing, @search) = (true, none)
+  (@has_played, @is_flowing, @search) = (true, true, none)
   @debt = max(@debt - count, 0)
   var played = List<Frame>()
   for done in 0..count {

@@ -1,9 +1,15 @@
 // The command line.
 import cli
+import error
 import io
 import system
 import zone
+import ./audio { Rate }
+import ./daemon
+import ./filler { Filler }
+import ./folder { Folder }
 import ./schedule
+import ./station
 
 // Joins a radio station's player commands into one steady audio stream.
 data Playout { command: Action }
@@ -11,7 +17,36 @@ data Playout { command: Action }
 Playout is cli.Cli { command as "COMMAND" }
 
 type Action =
-  | check(schedule: cli.File)  // look for mistakes in a schedule, without airing it
+  | run(folder: cli.File, RunOptions)  // air the schedule in a station's folder
+  | check(schedule: cli.File)          // look for mistakes in a schedule, without airing it
+
+data RunOptions {
+  pipe: cli.File?,            // the named pipe for the encoder, if not FOLDER/air.pcm
+  rate: SampleRate = 48_000,  // frames each second
+  filler: cli.File?,          // raw audio to loop in place of the built-in chimes
+  patience: Patience = 10s,   // how long filler covers for a player before it's stopped
+}
+
+RunOptions is cli.Cli { rate as "--rate HERTZ", patience as "--patience DURATION" }
+
+type SampleRate = Int where 8000 <= it <= 192_000
+
+// A live player needs two seconds of filler just to get going.
+type Patience = Duration where 3s <= it <= 24h
+
+fn read_filler(file: cli.File, rate: Rate) -> Filler {
+  Filler.from_bytes(io.read(file.path()), rate) catch filler.Problem(problem) {
+    fail error.other("{file} can't be the filler: {problem.message}")
+  }
+}
+
+fn run(folder: Folder, options: RunOptions) -> u8 {
+  rate = Rate { hertz: options.rate }
+  sound = if options.filler is some(file) { read_filler(file, rate) } else { Filler.built_in(rate) }
+  pipe = options.pipe?.path() else folder.pipe()
+  daemon.run(folder, pipe, station.Settings { rate, patience: options.patience }, sound)
+  0
+}
 
 fn check(file: cli.File) -> u8 {
   text = io.read(file.path(), max_bytes: schedule.max_bytes)
@@ -26,6 +61,7 @@ fn check(file: cli.File) -> u8 {
 fn main() -> u8 {
   playout = cli.read<Playout>("playout") catch e { return cli.report(e) }
   match playout.command {
+    :run(top, options) => run(Folder.new(top.path()), options)
     :check(file) => check(file)
   }
 }

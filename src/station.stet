@@ -22,6 +22,10 @@ const bridge = 2s
 // Stalls and silences are judged at least this often.
 const max_step = 20ms
 
+// The stream catches up on a delay this long, as when the machine was busy. After a longer one,
+// or if the clock is put back, it carries on from the new time.
+const max_catch_up = 2s
+
 // `patience` is how long filler covers for a player before it's stopped.
 pub data Settings { rate: Rate, patience: Duration }
 
@@ -47,6 +51,7 @@ pub type Station {
   decks: Map<Int, Deck> = Map(),  // By player. A player that has no deck here has to stop.
   next_player: Int = 0,
   source: Source? = none,
+  is_heard: Bool = true,  // Whether the encoder is getting the stream.
   cues: Deque<Cue> = Deque(),
   entries: List<Entry> = [],
 }
@@ -60,7 +65,21 @@ fn Station.show(self, frames: Int) -> Text { aired.show(@settings.rate.duration(
 fn Station.time(self) -> Moment { @settings.rate.moment(@now) }
 
 fn Station.log(edit self, event: Event, item: Str, detail: Str) {
-  @entries.push(Entry { at: @time(), event, item, detail })
+  warning = if event is :play | :filler and not @is_heard { " (off air)" } else { "" }
+  @entries.push(Entry { at: @time(), event, item, detail: "{detail}{warning}" })
+}
+
+pub fn Station.note(edit self, detail: Str) { @log(:daemon, "-", detail) }
+
+// `trouble` is why the encoder isn't getting the stream, or none if it is.
+pub fn Station.report_encoder(edit self, trouble: Text?) {
+  if @is_heard == (trouble is none) { return }
+  @is_heard = trouble is none
+  if trouble is some(reason) {
+    @log(:off_air, "-", reason)
+  } else {
+    @log(:on_air, "-", "the encoder is reading")
+  }
 }
 
 pub fn Station.take_entries(edit self) -> List<Entry> { replace(edit @entries, []) }
@@ -73,8 +92,18 @@ pub fn Station.load(edit self, schedule: Schedule) {
   })
 }
 
+// Returns the stream up to `time`.
+pub fn Station.advance(edit self, time: Moment) -> List<Frame> {
+  count = @settings.rate.frame_at(time) - @now
+  if 0 <= count <= @frames(max_catch_up) { return @render(count) }
+
+  @now += count
+  @note("the clock jumped by {@show(count)}, or the daemon was held up")
+  []
+}
+
 // Returns the next `count` frames of the stream.
-pub fn Station.render(edit self, count: Size) -> List<Frame> {
+fn Station.render(edit self, count: Size) -> List<Frame> {
   // Whatever the players do, the stream has no gap.
   claim result.size == count
 
@@ -139,7 +168,7 @@ fn Station.play(edit self, room: Size, airtime: Int, edit out: List<Frame>) {
   }
 
   @mixer.add_item(frames, cut_in, edit out)
-  @slots[0].aired += count
+  if @is_heard { @slots[0].aired += count }
   @now += count
 }
 
@@ -156,7 +185,7 @@ fn Station.cover(edit self, count: Size, player: Int, edit out: List<Frame>) {
 
   deck.stall(count)
   is_hopeless = deck.has_outlasted(@settings.patience)
-  @fill(count, if slot.aired == 0 { :not_ready } else { :stalled }, slot.item.id.name, edit out)
+  @fill(count, if deck.has_played { :stalled } else { :not_ready }, slot.item.id.name, edit out)
   if is_hopeless {
     @remove(0, :end, "its player didn't recover, and was stopped")
   }

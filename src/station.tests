@@ -1,4 +1,4 @@
-import ./bench { Bench }
+import ./bench { Bench, at }
 
 fn run(lines: Str, ms: Int) -> Bench {
   var bench = Bench.new(lines)
@@ -113,4 +113,25 @@ test "protected items that don't fit go on after the news, with nothing lost" {
     24020 end notice aired 2s of 2s: complete
     24020 filler - nothing is left in the schedule
     """
+}
+
+test "the log doesn't count what the encoder never got" {
+  var bench = Bench.new("22:00:01 5s a 100 gives:5000")
+  bench.station.report_encoder("nothing is reading the pipe")
+  bench.run(4000)
+  bench.station.report_encoder(none)
+  bench.run(3000)
+  expect bench.log[..5] == [
+    "0 off_air - nothing is reading the pipe",
+    "0 filler a waiting for its start time (off air)",
+    "1000 play a from 0s (off air)",
+    "4000 on_air - the encoder is reading",
+    "6000 end a aired 2s of 5s: complete",
+  ]
+}
+
+test "the stream catches up on a short delay, but has no burst or gap when the clock jumps" {
+  var station = copy Bench.new("").station
+  sizes = [2000, 2000, 60_000, 60_020, -5000, -4980].map(ms => station.advance(at(ms)).size)
+  expect sizes == [2000, 0, 0, 20, 0, 20]
 }

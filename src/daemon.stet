@@ -1,0 +1,42 @@
+// Starts the daemon's tasks, and stops them at a signal.
+import error
+import io
+import sockets
+import system
+import tasks
+import zone
+import ./filler { Filler }
+import ./folder { Folder }
+import ./outlet
+import ./recorder { Recorder }
+import ./station { Settings, Station }
+import ./studio { Studio }
+
+// How long it may take to stop the players and save the records.
+const shutdown_time = 10s
+
+pub fn run(folder: Folder, pipe: Path, settings: Settings, take filler: Filler) {
+  local = zone.local(system.time_zone())
+  io.make_folders(folder.top)
+
+  // The system releases the lock however this process ends, so it's never left stale.
+  _lock = io.lock(folder.lock(), 0s) catch io.Error { reason: :busy, .. } {
+    fail error.other("another playout is using {folder.top.display()}")
+  }
+
+  outlet.prepare(pipe) catch outlet.NotAPipe(_) {
+    fail error.other("{pipe.display()} isn't a named pipe")
+  }
+
+  var station = Station.new(settings, filler, Clock.now())
+  station.note("started")
+
+  var recorder = Recorder.new(folder, local)
+  with Studio = take station {
+    _ = sockets.until_signal([:int, :term, :hup], shutdown_time, () => {
+      _ = tasks.all(() => recorder.run(), () => outlet.run(pipe, settings.rate))
+      Studio.note("stopped")
+      recorder.flush()
+    })
+  }
+}

@@ -1,0 +1,8 @@
+// The files in the station's folder.
+pub type Folder { pub readonly top: Path }
+
+pub fn Folder.new(top: Path) -> Folder { Folder { top } }
+
+pub fn Folder.pipe(self) -> Path { "{@top}/air.pcm" }
+pub fn Folder.log(self) -> Path { "{@top}/aired.log" }
+pub fn Folder.lock(self) -> Path { "{@top}/lock" }

@@ -1,0 +1,118 @@
+// Writes the stream to the named pipe. It never waits for the encoder, since the night has to keep
+// to the clock whether or not anyone is reading.
+import exec
+import file_details
+import io
+import net
+import tasks
+import ./audio { Frame, Rate, frame_bytes }
+import ./studio { Studio, ticked }
+
+const tick = 20ms
+
+// An encoder can fall this far behind, beyond what the pipe holds, and lose nothing.
+const max_backlog = 2s
+
+// Linux writes this much to a pipe whole or not at all (PIPE_BUF). So even if the daemon is killed,
+// the next run's first byte starts a frame.
+const atomic_bytes = 4096
+
+// The bytes that the pipe hasn't had room for yet.
+type Backlog { bytes: List<u8> = [], sent_of_frame: Int = 0 }
+  // What has been sent and what's waiting always add up to whole frames.
+  claim 0 <= @sent_of_frame < 4 and (@sent_of_frame + @bytes.size) % 4 == 0
+
+fn Backlog.add(edit self, frames: [Frame]) { @bytes.append(audio.encode(frames)) }
+
+fn Backlog.mark_sent(edit self, count: Size) {
+  require count <= @bytes.size
+  claim @bytes == (old @bytes)[count..]
+
+  @bytes.remove_range(0, count)
+  @sent_of_frame = (@sent_of_frame + count) % frame_bytes
+}
+
+fn Backlog.drop_whole_frames(edit self) { @bytes.truncate(@bytes.size % frame_bytes) }
+
+type Connection { pipe: net.Conn, backlog: Backlog = Backlog {}, is_stuck: Bool = false }
+
+// Returns false if the encoder has closed the pipe.
+fn Connection.send(edit self, frames: [Frame], max_backlog_bytes: Int) -> Bool {
+  @backlog.add(frames)
+  var sent = 0
+  while sent < @backlog.bytes.size {
+    piece = @backlog.bytes[sent..].first_items(atomic_bytes)
+    :sent(count) = Net.write_some(@pipe, piece) else return false
+    if count == 0 { break }
+    sent += count
+    @is_stuck = false
+  }
+
+  @backlog.mark_sent(sent)
+  if @backlog.bytes.size > max_backlog_bytes { @is_stuck = true }
+
+  // An encoder that comes back should get the present, and not be behind for the rest of the night.
+  if @is_stuck { @backlog.drop_whole_frames() }
+  true
+}
+
+pub data NotAPipe {}
+
+// Makes the pipe if it isn't there.
+pub fn prepare(path: Path) {
+  file_details.make_pipe(path, 0o640) catch io.Error { reason: :exists, .. } {
+    if io.stat(path)?.kind != :pipe { fail NotAPipe {} }
+  }
+}
+
+type Outlet { connection: Connection? = none }
+
+// Returns why the encoder isn't getting the stream, if it isn't.
+fn Outlet.send(edit self, path: Path, frames: [Frame], rate: Rate) -> Text? {
+  if @connection is none {
+    match Exec.open_stream(path, :writes) {
+      :ok(pipe) => @connection = Connection { pipe }
+      :failed(:closed) => return "nothing is reading the pipe"
+      :failed(cause) => {
+        // Someone may have removed it. If it can't be made again, the next tick tries too.
+        if cause is :missing {
+          prepare(path) catch _ {}
+        }
+
+        return "the pipe can't be opened: {cause}"
+      }
+    }
+  }
+
+  edit connection = @connection else panic("it has just been opened")
+  if not connection.send(frames, rate.frames(max_backlog) * frame_bytes) {
+    @connection = none
+    return "the encoder closed the pipe"
+  }
+
+  if connection.is_stuck { "the encoder has stopped reading, and missed the last 2s" } else { none }
+}
+
+// An encoder may quit in the middle of a frame. Linux only empties a pipe once both ends are
+// closed, so this end is closed at once, before the next encoder can open it and read the rest.
+fn Outlet.wait_for_tick(edit self) {
+  connection = @connection else {
+    _ = tasks.sleep(tick)
+    return
+  }
+
+  if tasks.limit_waits(tick, () => Net.wait_for_close(connection.pipe)) is :closed {
+    @connection = none
+    Studio.report_encoder("the encoder closed the pipe")
+  }
+}
+
+// Paces the stream by the clock, until the task is canceled.
+pub fn run(path: Path, rate: Rate) {
+  var outlet = Outlet {}
+  while not tasks.is_canceled() {
+    Studio.report_encoder(outlet.send(path, Studio.advance(Clock.now()), rate))
+    ticked.wake_all()
+    outlet.wait_for_tick()
+  }
+}

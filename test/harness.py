@@ -1,0 +1,64 @@
+"""Helpers for the scripts here, which run the built program in real time."""
+import atexit
+import os
+import struct
+import subprocess
+import threading
+import time
+
+PROGRAM = os.environ["PROGRAM"]
+RATE = 48000
+FILLER = (7001, -7001)
+
+
+def wait_for(what, test, seconds=30):
+    deadline = time.monotonic() + seconds
+    while not test():
+        assert time.monotonic() < deadline, f"gave up waiting for {what}; the log has:\n{log()}"
+        time.sleep(0.02)
+
+
+def log():
+    return open("station/aired.log").read() if os.path.exists("station/aired.log") else ""
+
+
+def wait_for_log(text, count=1):
+    wait_for(repr(text), lambda: log().count(text) >= count)
+
+
+def start_daemon(*options):
+    with open("filler.pcm", "wb") as file:
+        file.write(struct.pack("<hh", *FILLER))
+    starts = log().count("daemon  - started")
+    daemon = subprocess.Popen([PROGRAM, "run", "station", "--filler", "filler.pcm", *options])
+    atexit.register(daemon.kill)
+    wait_for_log("daemon  - started", starts + 1)
+    return daemon
+
+
+def to_frames(data):
+    return list(struct.iter_unpack("<hh", data))
+
+
+class Encoder:
+    """Reads the pipe until it ends, and notes when each piece came."""
+
+    def __init__(self):
+        self.data, self.arrivals = bytearray(), []
+        self.pipe = os.open("station/air.pcm", os.O_RDONLY)
+        self.thread = threading.Thread(target=self.read, daemon=True)
+        self.thread.start()
+
+    def read(self):
+        while piece := os.read(self.pipe, 65536):
+            self.data += piece
+            self.arrivals.append((time.time(), len(self.data) // 4))
+
+    def finish(self):
+        self.thread.join(30)
+        assert not self.thread.is_alive(), "the pipe didn't end"
+        return to_frames(self.data)
+
+    def first_frame_time(self):
+        """A busy machine can only make a piece late, so the earliest one is the best guide."""
+        return min(at - frames / RATE for at, frames in self.arrivals)
