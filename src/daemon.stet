@@ -8,12 +8,24 @@ import zone
 import ./filler { Filler }
 import ./folder { Folder }
 import ./outlet
+import ./players
 import ./recorder { Recorder }
+import ./schedule
 import ./station { Settings, Station }
 import ./studio { Studio }
 
 // How long it may take to stop the players and save the records.
 const shutdown_time = 10s
+
+// Nobody may be there to mend a bad schedule, and filler is better than refusing to start.
+fn load_schedule(edit station: Station, folder: Folder, local: zone.Zone) {
+  parsed = schedule.parse(io.read(folder.schedule(), schedule.max_bytes), local) catch e {
+    Log.line("playout: starting with no schedule: {e}")
+    return station.note("starting with no schedule: {e}")
+  }
+
+  station.load(parsed)
+}
 
 pub fn run(folder: Folder, pipe: Path, settings: Settings, take filler: Filler) {
   local = zone.local(system.time_zone())
@@ -30,11 +42,16 @@ pub fn run(folder: Folder, pipe: Path, settings: Settings, take filler: Filler) 
 
   var station = Station.new(settings, filler, Clock.now())
   station.note("started")
+  load_schedule(edit station, folder, local)
 
   var recorder = Recorder.new(folder, local)
   with Studio = take station {
     _ = sockets.until_signal([:int, :term, :hup], shutdown_time, () => {
-      _ = tasks.all(() => recorder.run(), () => outlet.run(pipe, settings.rate))
+      _ = tasks.all(
+        () => recorder.run(),
+        () => outlet.run(pipe, settings.rate),
+        () => players.run(folder.top, settings.rate),
+      )
       Studio.note("stopped")
       recorder.flush()
     })

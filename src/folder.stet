@@ -3,6 +3,7 @@ pub type Folder { pub readonly top: Path }
 
 pub fn Folder.new(top: Path) -> Folder { Folder { top } }
 
+pub fn Folder.schedule(self) -> Path { "{@top}/schedule.txt" }
 pub fn Folder.pipe(self) -> Path { "{@top}/air.pcm" }
 pub fn Folder.log(self) -> Path { "{@top}/aired.log" }
 pub fn Folder.lock(self) -> Path { "{@top}/lock" }

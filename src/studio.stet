@@ -5,4 +5,13 @@ import ./station { Station }
 // This is woken each time the stream advances.
 pub const ticked = tasks.Notify.new()
 
-pub shared port Studio = Station { advance, note, report_encoder, take_entries }
+pub shared port Studio = Station {
+  advance,
+  note,
+  report_encoder,
+  take_entries,
+  next_cue,
+  room,
+  feed,
+  player_ended,
+}

@@ -1,5 +1,6 @@
 """Helpers for the scripts here, which run the built program in real time."""
 import atexit
+import datetime
 import os
 import struct
 import subprocess
@@ -24,6 +25,48 @@ def log():
 
 def wait_for_log(text, count=1):
     wait_for(repr(text), lambda: log().count(text) >= count)
+
+
+def stamp(seconds):
+    return datetime.datetime.fromtimestamp(seconds, datetime.timezone.utc).isoformat()
+
+
+def schedule_of(*lines):
+    return f"night {datetime.date.today()}\n" + "".join(line + "\n" for line in lines)
+
+
+def write_schedule(*lines):
+    os.makedirs("station", exist_ok=True)
+    with open("station/schedule.txt", "w") as file:
+        file.write(schedule_of(*lines))
+
+
+def record(name, mark, seconds):
+    """Makes a recording with `mark` in its left channel and a count in its right."""
+    os.makedirs("station", exist_ok=True)
+    with open(f"station/{name}", "wb") as file:
+        file.write(b"".join(struct.pack("<hh", mark, n % 30000) for n in range(int(seconds * RATE))))
+
+
+def stretches(frames):
+    """Returns (mark, start, size) for each unbroken run of a recording or of filler."""
+    found, start = [], 0
+    for at in range(1, len(frames) + 1):
+        left, right = frames[at - 1]
+        if at < len(frames) and frames[at] == (FILLER if left == FILLER[0] else (left, (right + 1) % 30000)):
+            continue
+        if at - start > 1000:
+            found.append((left, start, at - start))
+        start = at
+    return found
+
+
+def is_running(pid_file):
+    try:
+        pid = int(open(f"station/{pid_file}").read())
+        return open(f"/proc/{pid}/stat").read().rpartition(")")[2].split()[0] != "Z"
+    except (FileNotFoundError, ProcessLookupError, ValueError):
+        return False
 
 
 def start_daemon(*options):
