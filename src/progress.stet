@@ -1,0 +1,110 @@
+// What has aired so far, and so where each item stands after a restart or in a new schedule.
+import json { Json }
+import time
+import ./schedule { Item, ItemId }
+
+// Records are kept this many days, in case an old schedule is loaded by mistake.
+const days_kept = 7
+
+// How far into an item's audio, in microseconds.
+pub type Position = Int where 0 <= it <= 86_400_000_000
+
+pub type Mark =
+  | on_air(position: Position, since: Moment)
+  | paused(position: Position)
+  | postponed  // A fixed show went ahead of it before it had begun.
+  | finished  // It ended, or was cut or skipped.
+  | missed  // It never had a turn. That isn't final, since its time or the clock may be put right.
+
+pub data Progress { marks: Map<ItemId, Mark> = Map() }
+
+pub Progress is Json { is_saved = true }
+
+// Where an item stands.
+pub type Place =
+  | done
+  | ran_out  // It was on air when the daemon went down, and would be over by now.
+  | missed
+  | resume(Duration)  // It has begun, and goes on from here.
+  | start(Duration)   // It hasn't begun. A fixed show that's already due is joined this far in.
+
+// A block is a fixed show and the items that follow on from it. It's over once the next is due.
+data Block { is_over: Bool, was_begun: Bool }
+
+fn place(item: Item, mark: Mark?, block: Block, now: Moment) -> Place {
+  // A show that has finished never airs again. Nor does one that may have, without the record of
+  // that having been saved.
+  claim if mark is some(:finished) { result is :done }
+  claim if mark is some(:on_air(position, since)) {
+    result is :ran_out
+      or (result is :resume(from)
+        and since <= now
+        and from.micros() == position + now.micros() - since.micros()
+        and from < item.length)
+  }
+
+  // A restart doesn't lose a protected item from a block that was under way.
+  claim if mark is none | some(:postponed) and item.kind is :keep and block.was_begun {
+    result == :start(0s)
+  }
+
+  match mark {
+    some(:finished) => :done
+    some(:on_air(position, since)) => {
+      from = 1us * position + (now - since)
+
+      // If the clock has gone back, there's no telling how far it got.
+      if since <= now and from < item.length { :resume(from) } else { :ran_out }
+    }
+    some(:paused(position)) => if 1us * position < item.length {
+      :resume(1us * position)
+    } else {
+      :ran_out
+    }
+    none | some(:postponed | :missed) => match item.kind {
+      :fixed(start) => if now < start + item.length {
+        :start(max(now - start, 0s))
+      } else {
+        :missed
+      }
+      :keep => if block.is_over and not block.was_begun { :missed } else { :start(0s) }
+      :expendable => if block.is_over { :missed } else { :start(0s) }
+    }
+  }
+}
+
+// Returns the place of each of a schedule's items.
+pub fn Progress.places(self, items: [Item], now: Moment) -> List<Place> {
+  claim result.size == items.size
+  claim every index, item in items {
+    if @marks.get(item.id) is some(:finished) { result[index] is :done }
+  }
+
+  var block = Block { is_over: false, was_begun: false }, places = List<Place>()
+  for index, item in items {
+    invariant places.size == index
+    invariant every earlier in 0..index {
+      if @marks.get(items[earlier].id) is some(:finished) { places[earlier] is :done }
+    }
+
+    if index == 0 or item.kind is :fixed(_) { block = @first_block(items[index..], now) }
+    places.push(place(item, @marks.get(item.id), block, now))
+  }
+
+  places
+}
+
+fn Progress.first_block(self, items: [Item], now: Moment) -> Block {
+  size = 1 + (items[1..].find_where(item => item.kind is :fixed(_)) else items.size - 1)
+  Block {
+    is_over: items.get(size)?.kind is some(:fixed(start)) and start <= now,
+    was_begun: items[..size].any(item => @marks.get(item.id) is some(mark) and mark is not :missed),
+  }
+}
+
+// `current` is kept however old it looks, in case it's the clock that's wrong.
+pub fn Progress.forget_old_nights(edit self, current: time.Date, now: Moment) {
+  @marks.retain(
+    (id, _) => id.night == current or time.days_between(id.night, time.date(now)) <= days_kept
+  )
+}
