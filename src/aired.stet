@@ -9,6 +9,7 @@ pub type Event =
   | pause    // An item makes way for a fixed show, and will go on afterward.
   | end      // An item or its player came to an end.
   | cut      // An expendable item was dropped or shortened.
+  | missed   // An item's time passed before the daemon could air it.
   | off_air  // The encoder isn't getting the stream.
   | on_air   // It is again.
   | daemon   // The daemon started, stopped or had trouble.

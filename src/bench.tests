@@ -4,6 +4,7 @@ import time
 import zone
 import ./audio { Frame, Rate }
 import ./filler { Filler }
+import ./progress { Progress }
 import ./schedule
 import ./station { Settings, Station }
 
@@ -43,6 +44,7 @@ pub type Bench {
   pub log: List<Text> = [],            // Each line starts with the milliseconds since 22:00.
   pub started: List<(Int, i16)> = [],  // When each player started, and its mark.
   players: Map<Int, Player> = Map(),
+  saved: Progress = Progress {},
 }
 
 pub fn at(ms: Int) -> Moment {
@@ -53,13 +55,22 @@ pub fn schedule_of(lines: Str) -> schedule.Schedule {
   schedule.parse("night 2027-03-01\n{lines}", zone.Zone.new_utc()) catch e { panic("{e}") }
 }
 
-pub fn Bench.new(lines: Str) -> Bench {
+fn new_station(lines: Str, progress: Progress, now: Moment) -> Station {
   rate = Rate { hertz: 1000 }
   hum = audio.encode([Frame { left: filler_mark, right: filler_mark }])
   filler = Filler.from_bytes(hum, rate) catch _ { panic("it isn't silent") }
-  var station = Station.new(Settings { rate, patience: 10s }, filler, at(0))
+  var station = Station.new(Settings { rate, patience: 10s }, filler, progress, now)
   station.load(schedule_of(lines))
-  Bench { station }
+  station
+}
+
+pub fn Bench.new(lines: Str) -> Bench { Bench { station: new_station(lines, Progress {}, at(0)) } }
+
+// Nothing is heard for `outage` ms, and then a new station starts from what was last saved.
+pub fn Bench.crash(edit self, lines: Str, outage: Size) {
+  @heard.grow_by(outage, Frame { left: 0, right: 0 })
+  @players.clear()
+  @station = new_station(lines, @saved, at(@heard.size))
 }
 
 pub fn Bench.running(self) -> Size { @players.size }
@@ -116,6 +127,7 @@ pub fn Bench.run(edit self, ms: Int) {
     }
 
     for entry in @station.take_entries() {
+      @saved = @station.current_progress()
       @log.push("{(entry.at - at(0)).ms()} {entry.event} {entry.item} {entry.detail}")
     }
   }

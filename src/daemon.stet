@@ -1,6 +1,7 @@
 // Starts the daemon's tasks, and stops them at a signal.
 import error
 import io
+import json
 import sockets
 import system
 import tasks
@@ -9,6 +10,7 @@ import ./filler { Filler }
 import ./folder { Folder }
 import ./outlet
 import ./players
+import ./progress { Progress }
 import ./recorder { Recorder }
 import ./schedule
 import ./station { Settings, Station }
@@ -27,6 +29,12 @@ fn load_schedule(edit station: Station, folder: Folder, local: zone.Zone) {
   station.load(parsed)
 }
 
+// Returns none if the file is damaged. Saves are atomic, so a crash can't cause that.
+fn read_progress(folder: Folder) -> Progress? {
+  saved = io.read(folder.progress()) catch io.Error { reason: :missing, .. } { return Progress {} }
+  json.try_decode<Progress>(try saved.utf8())
+}
+
 pub fn run(folder: Folder, pipe: Path, settings: Settings, take filler: Filler) {
   local = zone.local(system.time_zone())
   io.make_folders(folder.top)
@@ -40,8 +48,14 @@ pub fn run(folder: Folder, pipe: Path, settings: Settings, take filler: Filler) 
     fail error.other("{pipe.display()} isn't a named pipe")
   }
 
-  var station = Station.new(settings, filler, Clock.now())
+  progress = read_progress(folder)
+  is_damaged = progress is none
+  var station = Station.new(settings, filler, progress else Progress {}, Clock.now())
   station.note("started")
+  if is_damaged {
+    station.note("progress.json is damaged, so going by the clock alone")
+  }
+
   load_schedule(edit station, folder, local)
 
   var recorder = Recorder.new(folder, local)

@@ -6,4 +6,5 @@ pub fn Folder.new(top: Path) -> Folder { Folder { top } }
 pub fn Folder.schedule(self) -> Path { "{@top}/schedule.txt" }
 pub fn Folder.pipe(self) -> Path { "{@top}/air.pcm" }
 pub fn Folder.log(self) -> Path { "{@top}/aired.log" }
+pub fn Folder.progress(self) -> Path { "{@top}/progress.json" }
 pub fn Folder.lock(self) -> Path { "{@top}/lock" }

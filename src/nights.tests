@@ -1,6 +1,6 @@
 // Generated nights, checked against the rules in NOTES.md by listening to what comes out.
 import time
-import ./bench { Bench }
+import ./bench { Bench, schedule_of }
 
 type Seconds = Int where 1 <= it <= 12
 type Role = fixed(gap: Seconds) | keep | expendable
@@ -111,5 +111,41 @@ test "whatever the players do, the rules hold" (night: Night) {
     }
 
     if is_reliable and due.get(index) is some(ms) { expect stretches[0].0 == ms }
+  }
+}
+
+type Upset = crash(outage: Seconds) | reload
+
+test "no audio airs twice, whenever it crashes or reloads" (
+  night: Night,
+  upsets: List<(Seconds, Upset)>,
+) {
+  set_time_limit(120s)
+  (lines, _) = write_out(night)
+  var bench = Bench.new(lines)
+  for (delay, upset) in upsets {
+    bench.run(delay * 740)
+    match upset {
+      :crash(outage) => bench.crash(lines, outage * 460)
+      :reload => bench.station.load(schedule_of(lines))
+    }
+  }
+
+  run_to_the_end(edit bench)
+  for index, planned in night {
+    expect bench.log_of("item{index}")
+        .lines()
+        .count(line => line.contains(" end ") or line.contains(" cut "))
+      <= 1
+
+    // A slow player that's started again can't skip ahead, and is taken for a live one.
+    if planned.behavior is not :good | :short | :endless | :dies { continue }
+    var latest = -1
+    for at in 1..bench.heard.size {
+      (before, frame) = (bench.heard[at - 1], bench.heard[at])
+      if frame.left != mark_of(index) or before.left != frame.left { continue }
+      expect frame.right > latest
+      latest = Int(frame.right)
+    }
   }
 }

@@ -1,7 +1,8 @@
-// Writes the log. This has a task of its own, so a disk that's slow, full or hung can't hold up the
-// stream.
+// Writes the log, and saves the progress whenever there's something to log. This has a task of its
+// own, so a disk that's slow, full or hung can't hold up the stream.
 import cores
 import io
+import json
 import tasks
 import zone
 import ./folder { Folder }
@@ -20,11 +21,14 @@ pub fn Recorder.flush(edit self) {
   for entry in Studio.take_entries() { @lines.add(entry.line(@local)) }
   if @lines.is_empty() { return }
 
+  saved = json.encode(Studio.current_progress())
+
   // A write that was abandoned at a cancel might still happen, and would then be repeated.
-  tasks.uncanceled(
-    forever,
-    () => cores.without_blocking(() => io.append_lines(@folder.log(), @lines)),
-  ) catch e {
+  tasks.uncanceled(forever, () => cores.without_blocking(() => {
+    // This comes first, so that an item that the log shows to have ended is never replayed.
+    io.save(@folder.progress(), saved)
+    io.append_lines(@folder.log(), @lines)
+  })) catch e {
     if not @is_failing { Studio.note("records can't be saved for now: {e}") }
     @is_failing = true
     return

@@ -139,7 +139,7 @@ pub fn starting_soon(slots: [Slot], now: Int, lead: Size, max_count: Size) -> Li
     }
   }
 
-  followers + fixed
+  (fixed + followers).sorted()
 }
 
 // The time that the expendable slots before the next fixed show have between them, if it's limited.

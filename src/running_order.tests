@@ -48,7 +48,7 @@ fn soon(slots: [Slot]) -> List<Size> { starting_soon(slots, 0, lead: 10, max_cou
 expect soon([keep(8), keep(3), keep(1)]) == [0, 1]
 expect soon([keep(1), keep(1), keep(1), keep(1), news(9)]) == [0, 1, 2, 4]
 expect soon([keep(99), keep(1), news(10), keep(1), news(20)]) == [0, 2]
-expect soon([news(2), keep(9), keep(1)]) == [1, 0]
+expect soon([news(2), keep(9), keep(1)]) == [0, 1]
 
 test "cuts are allowed for in what starts soon" {
   expect soon([song(50), song(50), keep(95), news(100)]) == [0, 2]

@@ -1,13 +1,16 @@
 // The station makes the stream, a frame for every moment, out of its running order and its decks.
 // It does no input or output. Callers start the players that it cues, feed it their audio, and
 // take its log entries.
+part loading
+
 import ./aired { Entry, Event }
 import ./audio { Frame, Rate }
 import ./deck { Deck, Ending }
 import ./filler { Filler }
 import ./mixer { Mixer }
+import ./progress { Mark, Position, Progress }
 import ./running_order { Shortfall, Slot }
-import ./schedule { ItemId, Schedule }
+import ./schedule { Item, ItemId, Schedule }
 
 // Players start this long before they're expected on air, and at most this many items ahead.
 const lead = 10s
@@ -47,6 +50,8 @@ pub type Station {
   settings: Settings,
   mixer: Mixer,
   now: Int,  // The number of the next frame.
+  schedule: Schedule? = none,
+  progress: Progress,  // The slots are ahead of this, for the items that have begun.
   slots: List<Slot> = [],
   decks: Map<Int, Deck> = Map(),  // By player. A player that has no deck here has to stop.
   next_player: Int = 0,
@@ -56,8 +61,14 @@ pub type Station {
   entries: List<Entry> = [],
 }
 
-pub fn Station.new(settings: Settings, take filler: Filler, now: Moment) -> Station {
-  Station { settings, mixer: Mixer.new(settings.rate, filler), now: settings.rate.frame_at(now) }
+pub fn Station.new(
+  settings: Settings,
+  take filler: Filler,
+  take progress: Progress,
+  now: Moment,
+) -> Station {
+  rate = settings.rate
+  Station { settings, mixer: Mixer.new(rate, filler), progress, now: rate.frame_at(now) }
 }
 
 fn Station.frames(self, time: Duration) -> Size { Size(@settings.rate.frames(time)) }
@@ -84,14 +95,6 @@ pub fn Station.report_encoder(edit self, trouble: Text?) {
 
 pub fn Station.take_entries(edit self) -> List<Entry> { replace(edit @entries, []) }
 
-pub fn Station.load(edit self, schedule: Schedule) {
-  @slots = schedule.items.map(item => Slot {
-    item,
-    due: if item.kind is :fixed(start) { @settings.rate.frame_at(start) } else { none },
-    left: @frames(item.length),
-  })
-}
-
 // Returns the stream up to `time`.
 pub fn Station.advance(edit self, time: Moment) -> List<Frame> {
   count = @settings.rate.frame_at(time) - @now
@@ -99,6 +102,7 @@ pub fn Station.advance(edit self, time: Moment) -> List<Frame> {
 
   @now += count
   @note("the clock jumped by {@show(count)}, or the daemon was held up")
+  if @schedule is some(schedule) { @load(schedule) }
   []
 }
 
@@ -122,11 +126,12 @@ fn Station.render(edit self, count: Size) -> List<Frame> {
     }
   }
 
-  for index in running_order.starting_soon(@slots, @now, @frames(lead), max_cued) {
-    _ = @cue(index)
-  }
-
+  for index in @starting_soon() { _ = @cue(index) }
   out
+}
+
+fn Station.starting_soon(self) -> List<Size> {
+  running_order.starting_soon(@slots, @now, @frames(lead), max_cued)
 }
 
 fn Station.fill(edit self, count: Size, gap: Gap, name: Str, edit out: List<Frame>) {
@@ -183,6 +188,13 @@ fn Station.cover(edit self, count: Size, player: Int, edit out: List<Frame>) {
     return @fill(count, :died, slot.item.id.name, edit out)
   }
 
+  // An item that's being joined keeps to the clock, so that it still ends on time.
+  if deck.is_searching() {
+    deck.skip_ahead(count)
+    slot.position += count
+    slot.left -= count
+  }
+
   deck.stall(count)
   is_hopeless = deck.has_outlasted(@settings.patience)
   @fill(count, if deck.has_played { :stalled } else { :not_ready }, slot.item.id.name, edit out)
@@ -193,6 +205,10 @@ fn Station.cover(edit self, count: Size, player: Int, edit out: List<Frame>) {
 
 fn Station.start_fixed(edit self, index: Size) {
   name = @slots[index].item.id.name
+  for slot in @slots[..index] {
+    if slot.turn is :waiting { @progress.marks[slot.item.id] = :postponed }
+  }
+
   for slot in running_order.start_fixed(edit @slots, index) {
     @retire(slot, :cut, "it's expendable, and was still ahead of {name} when that was due")
   }
@@ -226,6 +242,7 @@ fn Station.remove(edit self, index: Size, event: Event, reason: Str) {
 
 fn Station.retire(edit self, slot: Slot, event: Event, reason: Str) {
   if slot.player is some(player) { @decks.swap_remove(player) }
+  @progress.marks[slot.item.id] = :finished
   lengths = "aired {@show(slot.aired)} of {aired.show(slot.item.length)}"
   @log(event, slot.item.id.name, "{lengths}: {reason}")
 }
@@ -237,7 +254,9 @@ fn Station.cue(edit self, index: Size) -> Int {
   player = @next_player
   @next_player += 1
   slot.player = player
-  @decks[player] = Deck.new(@settings.rate)
+  var deck = Deck.new(@settings.rate)
+  deck.skip_ahead(slot.position)
+  @decks[player] = deck
   @cues.push_back(Cue { player, command: slot.item.command })
   player
 }

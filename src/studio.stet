@@ -10,6 +10,7 @@ pub shared port Studio = Station {
   note,
   report_encoder,
   take_entries,
+  current_progress,
   next_cue,
   room,
   feed,

@@ -8,6 +8,7 @@ import threading
 import time
 
 PROGRAM = os.environ["PROGRAM"]
+os.environ["TZ"] = "UTC"
 RATE = 48000
 FILLER = (7001, -7001)
 

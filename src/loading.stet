@@ -1,0 +1,78 @@
+// Builds the running order from a schedule and from what has already aired. That happens at
+// startup, when a volunteer loads a schedule, and when the clock jumps.
+part of station
+
+// Returns what has to be saved, for a later run to rejoin from.
+pub fn Station.current_progress(self) -> Progress {
+  var progress = copy @progress
+  for slot in @slots {
+    position = Position(@settings.rate.duration(slot.position).micros())
+    match slot.turn {
+      :waiting => {}
+      :on_air => progress.marks[slot.item.id] = :on_air(position, @time())
+      :paused => progress.marks[slot.item.id] = :paused(position)
+    }
+  }
+
+  progress
+}
+
+// Items that have begun carry on, whatever the new schedule says. The others are replaced.
+pub fn Station.load(edit self, take schedule: Schedule) {
+  @progress = @current_progress()
+  @progress.forget_old_nights(schedule.night, @time())
+
+  var begun = @slots.filter(slot => slot.turn is not :waiting), to_come = List<Slot>()
+  begun_ids = Set.of(begun.map(slot => slot.item.id))
+  for index, place in @progress.places(schedule.items, @time()) {
+    item = schedule.items[index]
+    if begun_ids.has(item.id) { continue }
+    match place {
+      :done => {}
+      :ran_out => @write_off(item, :finished, :end, "it was on air when the daemon went down")
+      :missed => @write_off(item, :missed, :missed, "its time has passed")
+      :start(from) => to_come.push(@slot_for(item, from))
+      :resume(from) => {
+        was_on_air = @progress.marks.get(item.id) is some(:on_air(_, _))
+        begun.insert(if was_on_air and @slots.is_empty() { 0 } else { begun.size }, Slot {
+          ..@slot_for(item, from),
+          due: none,
+          turn: :paused,
+        })
+      }
+    }
+  }
+
+  @replace_slots(begun + to_come)
+  @schedule = schedule
+}
+
+fn Station.write_off(edit self, item: Item, mark: Mark, event: Event, reason: Str) {
+  if @progress.marks.get(item.id) != mark { @log(event, item.id.name, reason) }
+  @progress.marks[item.id] = mark
+}
+
+fn Station.slot_for(self, item: Item, from: Duration) -> Slot {
+  Slot {
+    item,
+    due: if item.kind is :fixed(start) { @settings.rate.frame_at(start) } else { none },
+    position: @frames(from),
+    left: @frames(item.length) - @frames(from),
+  }
+}
+
+// A player that's standing by is kept if its item is unchanged and still due soon, so that a new
+// schedule just before the news doesn't make it late. The others are stopped.
+fn Station.replace_slots(edit self, take slots: List<Slot>) {
+  standing_by = @slots.filter(slot => slot.turn is :waiting and slot.player is not none)
+  @slots = slots
+  for index in @starting_soon() {
+    edit slot = @slots[index]
+    same =
+      standing_by.first_where(other => other.item == slot.item and other.position == slot.position)
+    if slot.turn is :waiting and same is some(cued) { slot = cued }
+  }
+
+  players = Set.of(@slots.filter_map(slot => slot.player))
+  @decks.retain((player, _) => players.has(player))
+}

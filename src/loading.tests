@@ -1,0 +1,86 @@
+import ./bench { Bench, at, schedule_of }
+
+const night = """
+  22:00:01 2s jingle 100 gives:2000
+  keep 20s talk 200 gives:20000
+  keep 2s notice 300 gives:2000
+  22:00:25 5s news 400 gives:5000
+  """
+
+fn run(lines: Str, ms: Int) -> Bench {
+  var bench = Bench.new(lines)
+  bench.run(ms)
+  bench
+}
+
+test "after a crash, the show on air is joined where it would have been" {
+  var bench = run(night, 10_000)
+  bench.crash(night, 4000)
+  bench.run(17_000)
+  expect bench.heard_at(15_000) == (200, 12_000)
+  expect bench.started.count(((_, mark)) => mark == 100) == 1
+  expect bench.log.has("25000 end notice aired 2s of 2s: complete")
+    and bench.log.has("25000 play news from 0s")
+}
+
+test "a show that would have ended during the outage isn't started again" {
+  var bench = run(night, 10_000)
+  bench.crash(night, 17_000)
+  bench.run(6000)
+  expect bench.log.has("27000 end talk it was on air when the daemon went down")
+  expect bench.heard_at(28_000) == (400, 3000) and bench.heard_at(31_000).0 == 300
+}
+
+test "a paused show loses nothing in a crash" {
+  lines =
+    "22:00:01 1s a 100 gives:1000\nkeep 9s talk 200 gives:9000\n22:00:06 5s news 400 gives:5000"
+  var bench = run(lines, 7000)
+  bench.crash(lines, 1000)
+  bench.run(9000)
+  expect bench.heard_at(9000) == (400, 3000) and bench.log.has("11000 play talk from 4s")
+}
+
+test "a live show is rejoined after a few seconds" {
+  lines = "21:30 1h relay 100 slowly:100"
+  expect run(lines, 6000).heard_at(5000).0 == 100
+}
+
+test "a new schedule lets the show on air finish, and leaves out what has aired" {
+  var bench = run(night, 10_000)
+  bench.station.load(schedule_of("keep 2s jingle 100 gives:2000\nkeep 3s extra 500 gives:3000"))
+  bench.run(20_000)
+  expect bench.started.map(((_, mark)) => mark) == [100, 200, 500]
+  expect bench.log.has("23000 end talk aired 20s of 20s: complete")
+    and bench.log.has("23000 play extra from 0s")
+}
+
+test "a new schedule keeps the players that are standing by, unless their items changed" {
+  var bench = run(night, 22_000)
+  bench.station.load(schedule_of(night.replace("notice 300", "notice 350")))
+  bench.run(4000)
+  expect bench.started.map(((_, mark)) => mark) == [100, 200, 300, 400, 350]
+  expect bench.log.has("25000 play news from 0s")
+}
+
+test "a new schedule stops a player that's no longer wanted" {
+  var bench = run("22:00:05 1m a 100 slowly:100", 1000)
+  bench.station.load(schedule_of("23:00 1m a 100 slowly:100"))
+  expect bench.running() == 1
+  bench.run(20)
+  expect bench.running() == 0
+}
+
+test "an item that the news went ahead of isn't missed at the next load" {
+  lines = "keep 9s talk 200 gives:9000\n22:00:02 2s news 400 gives:2000"
+  var bench = run(lines, 3000)
+  bench.station.load(schedule_of(lines))
+  bench.run(2000)
+  expect bench.log.has("4000 play talk from 0s")
+}
+
+test "a fixed show that's passed over by the clock is missed, and airs if the clock is put right" {
+  var station = copy Bench.new("23:00 5m news 400 gives:5000").station
+  for ms in [9_000_000, 9_900_000, 3_595_000, 3_595_020] { _ = station.advance(at(ms)) }
+  expect station.take_entries().count(entry => entry.event is :missed) == 1
+  expect station.next_cue() is not none
+}
