@@ -5,4 +5,6 @@ limits src/main.stet
   may run /bin/sh -c *
   may read /etc/localtime, /usr/share/zoneinfo
   may edit args
+  may connect to $1
+  may listen on $1
   only src/players may use exec.any_program

@@ -9,10 +9,11 @@ pub type Event =
   | pause    // An item makes way for a fixed show, and will go on afterward.
   | end      // An item or its player came to an end.
   | cut      // An expendable item was dropped or shortened.
+  | skip     // A volunteer dropped an item.
   | missed   // An item's time passed before the daemon could air it.
   | off_air  // The encoder isn't getting the stream.
   | on_air   // It is again.
-  | daemon   // The daemon started, stopped or had trouble.
+  | daemon   // The daemon started, stopped, loaded a schedule or had trouble.
 
 // `item` is an item's name, or "-" if the entry isn't about one.
 pub data Entry { at: Moment, event: Event, item: Text = "-", detail: Text }

@@ -128,6 +128,7 @@ pub fn Bench.run(edit self, ms: Int) {
 
     for entry in @station.take_entries() {
       @saved = @station.current_progress()
+      if entry.event is :daemon { continue }
       @log.push("{(entry.at - at(0)).ms()} {entry.event} {entry.item} {entry.detail}")
     }
   }

@@ -6,12 +6,13 @@ import sockets
 import system
 import tasks
 import zone
+import ./control
 import ./filler { Filler }
 import ./folder { Folder }
 import ./outlet
 import ./players
 import ./progress { Progress }
-import ./recorder { Recorder }
+import ./recorder { Changes, Recorder, Saves }
 import ./schedule
 import ./station { Settings, Station }
 import ./studio { Studio }
@@ -48,6 +49,7 @@ pub fn run(folder: Folder, pipe: Path, settings: Settings, take filler: Filler) 
     fail error.other("{pipe.display()} isn't a named pipe")
   }
 
+  listener = control.listen(folder.socket())
   progress = read_progress(folder)
   is_damaged = progress is none
   var station = Station.new(settings, filler, progress else Progress {}, Clock.now())
@@ -59,12 +61,13 @@ pub fn run(folder: Folder, pipe: Path, settings: Settings, take filler: Filler) 
   load_schedule(edit station, folder, local)
 
   var recorder = Recorder.new(folder, local)
-  with Studio = take station {
+  with Studio = take station, Saves = Changes.new() {
     _ = sockets.until_signal([:int, :term, :hup], shutdown_time, () => {
       _ = tasks.all(
         () => recorder.run(),
         () => outlet.run(pipe, settings.rate),
         () => players.run(folder.top, settings.rate),
+        () => control.serve(listener, local),
       )
       Studio.note("stopped")
       recorder.flush()

@@ -7,4 +7,5 @@ pub fn Folder.schedule(self) -> Path { "{@top}/schedule.txt" }
 pub fn Folder.pipe(self) -> Path { "{@top}/air.pcm" }
 pub fn Folder.log(self) -> Path { "{@top}/aired.log" }
 pub fn Folder.progress(self) -> Path { "{@top}/progress.json" }
+pub fn Folder.socket(self) -> Path { "{@top}/control.sock" }
 pub fn Folder.lock(self) -> Path { "{@top}/lock" }

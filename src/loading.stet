@@ -17,14 +17,16 @@ pub fn Station.current_progress(self) -> Progress {
   progress
 }
 
-// Items that have begun carry on, whatever the new schedule says. The others are replaced.
-pub fn Station.load(edit self, take schedule: Schedule) {
+// Items that have begun carry on, whatever the new schedule says. The others are replaced. Returns
+// a summary, which is also logged.
+pub fn Station.load(edit self, take schedule: Schedule) -> ignorable Text {
   @progress = @current_progress()
   @progress.forget_old_nights(schedule.night, @time())
 
   var begun = @slots.filter(slot => slot.turn is not :waiting), to_come = List<Slot>()
   begun_ids = Set.of(begun.map(slot => slot.item.id))
-  for index, place in @progress.places(schedule.items, @time()) {
+  places = @progress.places(schedule.items, @time())
+  for index, place in places {
     item = schedule.items[index]
     if begun_ids.has(item.id) { continue }
     match place {
@@ -43,8 +45,13 @@ pub fn Station.load(edit self, take schedule: Schedule) {
     }
   }
 
+  summary = "loaded the night of {schedule.night}: {to_come.size} to come, {begun.size} under way, "
+    + "{places.count(place => place is :done | :ran_out)} already finished, "
+    + "{places.count(place => place is :missed)} missed"
+  @note(summary)
   @replace_slots(begun + to_come)
   @schedule = schedule
+  summary
 }
 
 fn Station.write_off(edit self, item: Item, mark: Mark, event: Event, reason: Str) {

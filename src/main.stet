@@ -5,6 +5,7 @@ import io
 import system
 import zone
 import ./audio { Rate }
+import ./control
 import ./daemon
 import ./filler { Filler }
 import ./folder { Folder }
@@ -18,7 +19,10 @@ Playout is cli.Cli { command as "COMMAND" }
 
 type Action =
   | run(folder: cli.File, RunOptions)  // air the schedule in a station's folder
-  | check(schedule: cli.File)          // look for mistakes in a schedule, without airing it
+  | status(folder: cli.File)  // show what's on air and what's next
+  | skip(folder: cli.File, name: Text?)  // drop the item on air, or a later one by its name
+  | load(folder: cli.File, schedule: cli.File)  // replace the schedule
+  | check(schedule: cli.File)  // look for mistakes in a schedule, without airing it
 
 data RunOptions {
   pipe: cli.File?,            // the named pipe for the encoder, if not FOLDER/air.pcm
@@ -48,6 +52,19 @@ fn run(folder: Folder, options: RunOptions) -> u8 {
   0
 }
 
+fn ask(top: cli.File, request: control.Request) -> u8 {
+  reply = control.ask(Folder.new(top.path()).socket(), request) catch e {
+    return io.report(1, "playout: no answer from the daemon in {top}: {e}")
+  }
+
+  if not reply.ok {
+    return io.report(1, "playout: {system.unquoted_line(reply.message)}")
+  }
+
+  Console.print(reply.message)
+  0
+}
+
 fn check(file: cli.File) -> u8 {
   text = io.read(file.path(), max_bytes: schedule.max_bytes)
   parsed = schedule.parse(text, zone.local(system.time_zone())) catch e {
@@ -58,10 +75,17 @@ fn check(file: cli.File) -> u8 {
   0
 }
 
-fn main() -> u8 {
-  playout = cli.read<Playout>("playout") catch e { return cli.report(e) }
-  match playout.command {
+fn perform(action: Action) -> u8 {
+  match action {
     :run(top, options) => run(Folder.new(top.path()), options)
+    :status(top) => ask(top, :status)
+    :skip(top, name) => ask(top, :skip(name))
+    :load(top, file) => ask(top, :load(io.read_text(file.path(), schedule.max_bytes)))
     :check(file) => check(file)
   }
+}
+
+fn main() -> u8 {
+  playout = cli.read<Playout>("playout") catch e { return cli.report(e) }
+  perform(playout.command) catch e { io.report(1, "playout: {e}") }
 }

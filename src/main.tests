@@ -1,5 +1,9 @@
-// These run the real main on a simulated machine.
-import server/scenarios { CommandResult, run_command, write_file }
+// These run the real main on a simulated machine. It has no encoder, so they go by the log.
+import exec { Script }
+import server/scenarios {
+  CommandResult, HostProcess, read_file, run_command, start_command, wait, write_file, power_loss,
+  set_disk_fault,
+}
 
 with scenarios
 
@@ -15,5 +19,98 @@ test "check counts the items, or names the line that's wrong" {
     }
 
     expect run_command("check missing").exit_code == 1
+  })
+}
+
+const night = "night 2027-03-01\nkeep 1s a play-a\nkeep 8s b play-b\nkeep 1s c play-c\n"
+
+fn with_station(story: fn()) {
+  scenarios.run(
+    main,
+    autostart: false,
+    files: [("st/schedule.txt", night), ("hum", "AAAA")],
+    () => {
+      Exec.register("/bin/sh", Script { steps: [:stdout("AABB".repeat(64_000))] })
+      story()
+    },
+  )
+}
+
+fn start_daemon() -> HostProcess { start_command("run st --rate 8000 --filler hum") }
+fn log() -> Text { read_file("st/aired.log") else "" }
+fn starts_of(command: Str) -> Int { Exec.calls.count(words => words.has(command)) }
+
+test "a finished show isn't replayed after a power cut" {
+  with_station(() => {
+    _ = start_daemon()
+    wait(3s)
+    power_loss()
+    _ = start_daemon()
+    wait(9s)
+    expect starts_of("play-a") == 1 and starts_of("play-b") == 2
+    expect log().count("play    c from 0s") == 1 and log().contains("end     c ")
+  })
+}
+
+test "the night goes on while the disk is full, and the records catch up" {
+  with_station(() => {
+    _ = start_daemon()
+    wait(2s)
+    set_disk_fault(:full)
+    expect run_command("skip st") == CommandResult {
+      exit_code: 1,
+      stderr: "playout: skipped b, but that isn't saved yet, so a restart could undo it\n",
+    }
+
+    expect run_command("status st").stdout.ends_with("records: NOT BEING SAVED\n")
+    set_disk_fault(:ok)
+    wait(2s)
+    expect log().count("skip    b ") == 1 and log().count("end     c ") == 1
+    expect not run_command("status st").stdout.contains("records")
+  })
+}
+
+test "a hung disk doesn't hold up the stream" {
+  with_station(() => {
+    _ = start_daemon()
+    wait(500ms)
+    set_disk_fault(:stalled("st/aired.log"))
+    wait(12s)
+    set_disk_fault(:ok)
+    wait(1s)
+    expect log().contains("end     c ") and not log().contains("held up")
+  })
+}
+
+test "damaged files don't keep the station off the air" {
+  with_station(() => {
+    write_file("st/progress.json", "\{")
+    write_file("st/schedule.txt", "oops")
+    _ = start_daemon()
+    wait(1s)
+    expect log().contains("progress.json is damaged") and log().contains("no schedule: line 1")
+    expect run_command("status st").stdout.starts_with("playing: filler")
+  })
+}
+
+test "whatever fails, a confirmed skip or load outlasts a power cut" {
+  set_time_limit(120s)
+  with_station(() => {
+    // These are hours away, since a fault may take minutes.
+    later = "night 2027-03-01\n22:00 1h c play-c\n"
+    write_file("st/schedule.txt", later)
+    write_file("new", "{later}23:00 1h d play-d\n")
+    _ = start_daemon()
+    wait(100ms)
+    (skipped, loaded) = simulate(() => (run_command("skip st c"), run_command("load st new")))
+    power_loss()
+    _ = start_daemon()
+    wait(100ms)
+    status = run_command("status st")
+    expect status.exit_code == 0
+      and not log().contains("damaged")
+      and not log().contains("no schedule")
+    if skipped.exit_code == 0 { expect not status.stdout.contains("  c: ") }
+    if loaded.exit_code == 0 { expect status.stdout.contains("  d: ") }
   })
 }

@@ -10,36 +10,83 @@ import ./studio { Studio, ticked }
 
 const retry_interval = 1s
 
-pub type Recorder { folder: Folder, local: zone.Zone, lines: Text = "", is_failing: Bool = false }
+// How long a volunteer waits to hear that a change is saved.
+const confirm_time = 5s
+
+// Volunteers' changes are numbered, and the first `saved` of them are on the disk.
+pub type Changes {
+  count: Int = 0,
+  saved: Int = 0,
+  schedule: Text? = none,
+  is_failing: Bool = false,
+}
+
+pub shared port Saves = Changes { add, take_all, report, is_saved, has_failed }
+
+pub fn Changes.new() -> Changes { Changes {} }
+
+fn Changes.add(edit self, take new_schedule: Text?) -> Int {
+  if new_schedule is not none { @schedule = new_schedule }
+  @count += 1
+  @count
+}
+
+fn Changes.take_all(edit self) -> (Int, Text?) { (@count, @schedule.take()) }
+
+// `saved` is none if the save failed.
+fn Changes.report(edit self, saved: Int?) {
+  (@saved, @is_failing) = (saved else @saved, saved is none)
+}
+
+fn Changes.is_saved(self, change: Int) -> Bool { change <= @saved }
+fn Changes.has_failed(self) -> Bool { @is_failing }
+
+// Call this straight after a change to the station, with no wait in between, so that schedules are
+// saved in the order they were loaded. If it returns false, the save is still tried again.
+pub fn wait_until_saved(take new_schedule: Text?) -> Bool {
+  change = Saves.add(new_schedule)
+  ticked.wait_until(confirm_time, () => Saves.is_saved(change))
+}
+
+pub fn status() -> Text {
+  if Saves.has_failed() { "\nrecords: NOT BEING SAVED" } else { "" }
+}
+
+// `lines` and `schedule` are waiting to be written.
+pub type Recorder { folder: Folder, local: zone.Zone, lines: Text = "", schedule: Text? = none }
 
 pub fn Recorder.new(folder: Folder, take local: zone.Zone) -> Recorder {
   Recorder { folder, local }
+}
+
+fn Recorder.write(self, progress: Str) {
+  // The log comes last, so that an item that it shows to have ended is never replayed.
+  io.save(@folder.progress(), progress)
+  if @schedule is some(text) { io.save(@folder.schedule(), text) }
+  io.append_lines(@folder.log(), @lines)
 }
 
 // What can't be written is kept for the next call.
 pub fn Recorder.flush(edit self) {
   for entry in Studio.take_entries() { @lines.add(entry.line(@local)) }
   if @lines.is_empty() { return }
-
-  saved = json.encode(Studio.current_progress())
+  (change_count, new_schedule) = Saves.take_all()
+  if new_schedule is not none { @schedule = new_schedule }
+  progress = json.encode(Studio.current_progress())
 
   // A write that was abandoned at a cancel might still happen, and would then be repeated.
-  tasks.uncanceled(forever, () => cores.without_blocking(() => {
-    // This comes first, so that an item that the log shows to have ended is never replayed.
-    io.save(@folder.progress(), saved)
-    io.append_lines(@folder.log(), @lines)
-  })) catch e {
-    if not @is_failing { Studio.note("records can't be saved for now: {e}") }
-    @is_failing = true
-    return
+  tasks.uncanceled(forever, () => cores.without_blocking(() => @write(progress))) catch e {
+    if not Saves.has_failed() { Studio.note("records can't be saved for now: {e}") }
+    return Saves.report(none)
   }
 
-  (@lines, @is_failing) = ("", false)
+  (@lines, @schedule) = ("", none)
+  Saves.report(change_count)
 }
 
 // Runs until the task is canceled.
 pub fn Recorder.run(edit self) {
-  while (if @is_failing { tasks.sleep(retry_interval) } else { ticked.wait() }) is :woke {
+  while (if Saves.has_failed() { tasks.sleep(retry_interval) } else { ticked.wait() }) is :woke {
     @flush()
   }
 }

@@ -1,7 +1,7 @@
 // The station makes the stream, a frame for every moment, out of its running order and its decks.
 // It does no input or output. Callers start the players that it cues, feed it their audio, and
 // take its log entries.
-part loading
+part loading, volunteers
 
 import ./aired { Entry, Event }
 import ./audio { Frame, Rate }

@@ -15,4 +15,7 @@ pub shared port Studio = Station {
   room,
   feed,
   player_ended,
+  load,
+  skip,
+  status,
 }

@@ -1,0 +1,49 @@
+// What volunteers can see and do, apart from loading a schedule.
+part of station
+
+const max_listed = 10
+
+// Drops the item of that name, or the one on air. Returns its name, or none if there's no such
+// item.
+pub fn Station.skip(edit self, name: Text?) -> Text? {
+  index = try @slots.find_where(slot => {
+    if name is some(wanted) { slot.item.id.name == wanted } else { slot.turn is :on_air }
+  })
+
+  skipped = @slots[index].item.id.name
+  @remove(index, :skip, "a volunteer skipped it")
+  skipped
+}
+
+pub fn Station.status(self) -> Text {
+  playing: Text = match @source {
+    none => "nothing yet"
+    some(:item(id)) => id.name
+    some(:filler(:idle, _)) => "filler ({Gap.idle.reason})"
+    some(:filler(gap, name)) => "filler ({name}: {gap.reason})"
+  }
+
+  var lines: List<Text> = [
+    "playing: {playing}",
+    "encoder: {if @is_heard { "reading" } else { "NOT READING" }}",
+  ]
+  for slot in @slots.first_items(max_listed) { lines.push("  {@describe(slot)}") }
+  if @slots.size > max_listed { lines.push("  and {@slots.size - max_listed} more") }
+  lines.join("\n")
+}
+
+fn Station.describe(self, slot: Slot) -> Text {
+  state: Text = match slot.turn {
+    :on_air => "on now"
+    :paused => "paused"
+    :waiting => if slot.due is some(due) {
+      "due in {@show(max(due - @now, 0))}"
+    } else if slot.is_expendable() {
+      "expendable"
+    } else {
+      "keep"
+    }
+  }
+
+  "{slot.item.id.name}: {@show(slot.left)}, {state}"
+}
