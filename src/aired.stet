@@ -20,10 +20,10 @@ pub data Entry { at: Moment, event: Event, item: Text = "-", detail: Text }
 
 // A detail may quote a player, which mustn't be able to forge a line.
 pub fn Entry.line(self, local: zone.Zone) -> Text {
-  at = local.format("%FT%T%.3f%:z", @at)
-  "{at} {@event.name.pad_end(7)} {@item} {printf.replace_control_chars(@detail)}\n"
+  "{stamp(@at, local)} {@event.name.pad_end(7)} {@item} {printf.replace_control_chars(@detail)}\n"
 }
 
+pub fn stamp(at: Moment, local: zone.Zone) -> Text { local.format("%FT%T%.3f%:z", at) }
 pub fn show(length: Duration) -> Text { time.format_duration(length.round_down(1ms)) }
 
 test "an entry is one line" {

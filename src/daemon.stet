@@ -6,6 +6,7 @@ import sockets
 import system
 import tasks
 import zone
+import ./aired
 import ./control
 import ./filler { Filler }
 import ./folder { Folder }
@@ -52,8 +53,13 @@ pub fn run(folder: Folder, pipe: Path, settings: Settings, take filler: Filler) 
   listener = control.listen(folder.socket())
   progress = read_progress(folder)
   is_damaged = progress is none
+  last_seen = progress?.as_of
   var station = Station.new(settings, filler, progress else Progress {}, Clock.now())
   station.note("started")
+  if last_seen is some(time) {
+    station.note("the last run is known to have aired until {aired.stamp(time, local)}")
+  }
+
   if is_damaged {
     station.note("progress.json is damaged, so going by the clock alone")
   }

@@ -4,7 +4,7 @@ part of station
 
 // Returns what has to be saved, for a later run to rejoin from.
 pub fn Station.current_progress(self) -> Progress {
-  var progress = copy @progress
+  var progress = Progress { ..@progress, as_of: @time() }
   for slot in @slots {
     position = Position(@settings.rate.duration(slot.position).micros())
     match slot.turn {

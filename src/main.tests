@@ -52,6 +52,18 @@ test "a finished show isn't replayed after a power cut" {
   })
 }
 
+test "the log says roughly when a crash came" {
+  with_station(() => {
+    write_file("st/schedule.txt", "night 2027-03-01")
+    _ = start_daemon()
+    wait(35s)
+    power_loss()
+    _ = start_daemon()
+    wait(1s)
+    expect log().contains("the last run is known to have aired until 2027-03-01T09:00:3")
+  })
+}
+
 test "the night goes on while the disk is full, and the records catch up" {
   with_station(() => {
     _ = start_daemon()

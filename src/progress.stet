@@ -16,7 +16,8 @@ pub type Mark =
   | finished  // It ended, or was cut or skipped.
   | missed  // It never had a turn. That isn't final, since its time or the clock may be put right.
 
-pub data Progress { marks: Map<ItemId, Mark> = Map() }
+// `as_of` is how far the stream had got when this was saved.
+pub data Progress { marks: Map<ItemId, Mark> = Map(), as_of: Moment? = none }
 
 pub Progress is Json { is_saved = true }
 

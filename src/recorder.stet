@@ -10,6 +10,9 @@ import ./studio { Studio, ticked }
 
 const retry_interval = 1s
 
+// The progress is saved at least this often, so that the log can tell when a crash came.
+const heartbeat = 10s
+
 // How long a volunteer waits to hear that a change is saved.
 const confirm_time = 5s
 
@@ -53,7 +56,13 @@ pub fn status() -> Text {
 }
 
 // `lines` and `schedule` are waiting to be written.
-pub type Recorder { folder: Folder, local: zone.Zone, lines: Text = "", schedule: Text? = none }
+pub type Recorder {
+  folder: Folder,
+  local: zone.Zone,
+  lines: Text = "",
+  schedule: Text? = none,
+  last_save: MonotonicTime = MonotonicTime.distant_past(),
+}
 
 pub fn Recorder.new(folder: Folder, take local: zone.Zone) -> Recorder {
   Recorder { folder, local }
@@ -63,13 +72,14 @@ fn Recorder.write(self, progress: Str) {
   // The log comes last, so that an item that it shows to have ended is never replayed.
   io.save(@folder.progress(), progress)
   if @schedule is some(text) { io.save(@folder.schedule(), text) }
-  io.append_lines(@folder.log(), @lines)
+  if not @lines.is_empty() { io.append_lines(@folder.log(), @lines) }
 }
 
 // What can't be written is kept for the next call.
 pub fn Recorder.flush(edit self) {
   for entry in Studio.take_entries() { @lines.add(entry.line(@local)) }
-  if @lines.is_empty() { return }
+  now = Clock.monotonic()
+  if @lines.is_empty() and now - @last_save < heartbeat { return }
   (change_count, new_schedule) = Saves.take_all()
   if new_schedule is not none { @schedule = new_schedule }
   progress = json.encode(Studio.current_progress())
@@ -80,7 +90,7 @@ pub fn Recorder.flush(edit self) {
     return Saves.report(none)
   }
 
-  (@lines, @schedule) = ("", none)
+  (@lines, @schedule, @last_save) = ("", none, now)
   Saves.report(change_count)
 }
 
