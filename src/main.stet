@@ -9,6 +9,7 @@ import ./control
 import ./daemon
 import ./filler { Filler }
 import ./folder { Folder }
+import ./rehearsal
 import ./schedule
 import ./station
 
@@ -23,17 +24,28 @@ type Action =
   | skip(folder: cli.File, name: Text?)  // drop the item on air, or a later one by its name
   | load(folder: cli.File, schedule: cli.File)  // replace the schedule
   | check(schedule: cli.File)  // look for mistakes in a schedule, without airing it
+  | tone(length: schedule.Length, ToneOptions)  // be a player for a rehearsal
 
 data RunOptions {
-  pipe: cli.File?,            // the named pipe for the encoder, if not FOLDER/air.pcm
-  rate: SampleRate = 48_000,  // frames each second
-  filler: cli.File?,          // raw audio to loop in place of the built-in chimes
-  patience: Patience = 10s,   // how long filler covers for a player before it's stopped
+  pipe: cli.File?,                  // the named pipe for the encoder, if not FOLDER/air.pcm
+  rate: SampleRate = default_rate,  // frames each second
+  filler: cli.File?,                // raw audio to loop in place of the built-in chimes
+  patience: Patience = 10s,         // how long filler covers for a player before it's stopped
 }
 
 RunOptions is cli.Cli { rate as "--rate HERTZ", patience as "--patience DURATION" }
 
+data ToneOptions {
+  pitch: Pitch = 440,                // in hertz
+  then: rehearsal.Finale = :finish,  // what to do after the tone
+}
+
+ToneOptions is cli.Cli { then as "--then" }
+
+const default_rate = 48_000
+
 type SampleRate = Int where 8000 <= it <= 192_000
+type Pitch = Int where 20 <= it <= 3999  // Every rate can carry these.
 
 // A live player needs two seconds of filler just to get going.
 type Patience = Duration where 3s <= it <= 24h
@@ -75,6 +87,17 @@ fn check(file: cli.File) -> u8 {
   0
 }
 
+fn tone(length: Duration, options: ToneOptions) -> u8 {
+  hertz = if Env.get("PLAYOUT_RATE") is some(text) {
+    number = text.to_int() else return io.report(2, "playout: PLAYOUT_RATE isn't a number")
+    SampleRate.of(number) else return io.report(2, "playout: PLAYOUT_RATE is out of range")
+  } else {
+    default_rate
+  }
+
+  rehearsal.play(options.pitch, length, options.then, Rate { hertz })
+}
+
 fn perform(action: Action) -> u8 {
   match action {
     :run(top, options) => run(Folder.new(top.path()), options)
@@ -82,6 +105,7 @@ fn perform(action: Action) -> u8 {
     :skip(top, name) => ask(top, :skip(name))
     :load(top, file) => ask(top, :load(io.read_text(file.path(), schedule.max_bytes)))
     :check(file) => check(file)
+    :tone(length, options) => tone(length, options)
   }
 }
 

@@ -22,6 +22,15 @@ test "check counts the items, or names the line that's wrong" {
   })
 }
 
+test "a rehearsal player writes its tone, and dies if it's told to" {
+  scenarios.run(main, autostart: false, () => {
+    for (then, exit_code, size) in [("finish", 0, 19_200), ("die", 1, 19_201)] {
+      player = start_command("tone 100ms --then {then}")
+      expect player.wait_for_exit(1s) == exit_code and player.stdout_bytes().size == size
+    }
+  })
+}
+
 const night = "night 2027-03-01\nkeep 1s a play-a\nkeep 8s b play-b\nkeep 1s c play-c\n"
 
 fn with_station(story: fn()) {
