@@ -232,8 +232,9 @@ fn Station.why_finished(self, slot: Slot) -> Text {
 fn Station.why_cut(self, shortfall: Shortfall) -> Text {
   Shortfall { fixed, available, needed } = shortfall
   name = @slots[fixed].item.id.name
-  "it's expendable, and its remaining {@show(@slots[0].left)} won't fit: {name} is due in "
-    + "{@show(available)}, and the items that can't be cut need {@show(needed)} before then"
+  "it's expendable, and the nearest to a fixed show give way first: {name} is due in "
+    + "{@show(available)}, items that can't be cut need {@show(needed)} before then, and this "
+    + "one had {@show(@slots[0].left)} to go"
 }
 
 fn Station.remove(edit self, index: Size, event: Event, reason: Str) {

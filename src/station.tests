@@ -84,7 +84,7 @@ test "time lost in a stall comes out of the expendable items nearest the news" {
   )
   expect bench.log_of("song1") == """
     13000 play song1 from 0s
-    21000 cut song1 aired 8s of 10s: it's expendable, and its remaining 2s won't fit: news is due in 5s, and the items that can't be cut need 5s before then
+    21000 cut song1 aired 8s of 10s: it's expendable, and the nearest to a fixed show give way first: news is due in 5s, items that can't be cut need 5s before then, and this one had 2s to go
     """
   expect bench.log_of("song2").starts_with("21000 cut song2 aired 0s of 4s: it's expendable")
   expect bench.log.has("26000 end notice aired 5s of 5s: complete")
