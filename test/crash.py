@@ -34,3 +34,12 @@ heard = [(mark, size) for mark, _, size in stretches(encoder.finish()) if mark !
 assert [mark for mark, _ in heard] == [1000, 2000, 2000], heard
 assert heard[1][1] + heard[2][1] <= 9 * RATE, heard
 assert open("station/runs").read() == "ran\n"
+
+# Joining a show two hours in takes 1.4 GB of its audio. Stopping the daemon lets its player clean up.
+write_schedule(
+    f"{stamp(start - 7200)} 3h long trap 'echo done > tidied' TERM; tr '\\0' A < /dev/zero & wait"
+)
+daemon = start_daemon()
+wait_for_log("play    long from 2h0m")
+daemon.terminate()
+assert daemon.wait(30) == 0 and os.path.exists("station/tidied")
