@@ -18,3 +18,47 @@
 5. A player that doesn't recover is stopped, and so is everything that it started.
 6. A finished show is never replayed, whether after a crash or a new schedule.
 7. The log tells what really aired.
+
+## Other rules that a user would notice
+**Players**
+- A player needs 2 s of audio in hand to go on air, at first and after a stall. It then goes on from
+  where it stopped, so a stall makes things late.
+- Stalls add up, and ten seconds of playing earns one back. At `--patience` the player is stopped:
+  SIGTERM for it and all its descendants, and SIGKILL 2 s later. One that keeps up over nine tenths
+  of the real speed is left to limp on.
+- A player that dies isn't restarted. What it wrote airs, then 2 s of filler, then the next item.
+- After 10 s of silence (below -60 dB), filler covers until the sound is back. The item runs on.
+- A player that's standing by or paused is held back by its pipe, so a live relay airs that much late.
+
+**Timing**
+- No item starts or resumes for less than 3 s, unless that's all of it. Filler takes the time.
+- If things run early, filler plays until the next fixed show. Later items don't move ahead of it.
+- Sources blend over 10 ms, filler fades in over 250 ms, and an item fades for 500 ms before a cut
+  or a pause.
+- A delay of up to 2 s is caught up. After a longer one, or a change of the clock, the item on air
+  carries on and the schedule is rejoined at the new time.
+
+**Rejoining, at startup or in a new schedule**
+- A fixed show that's already due is joined in progress, or missed if it would be over.
+- Once the next fixed show is due, the expendable items before it are missed. So are the `keep`
+  items, unless the daemon had got to some item since the fixed show above them.
+- Joining discards the player's audio up to the right place. A player that can't run at twice the
+  real speed is taken to be live, and is joined wherever it is. So a recording that paces itself
+  starts again near its beginning, for the time that it had left.
+- A missed item can still air if its time is put right. One that was cut or skipped can't.
+- What has aired is remembered for a week, and for as long as its night is the one loaded.
+
+**The encoder**
+- The night keeps to the clock whether or not the encoder reads. It may fall 2 s behind, beyond what
+  the pipe holds. After that, audio is dropped until it's back, and the log says `off_air`.
+- In the log, an item's `aired` leaves out time off air, and anything before a restart.
+
+**Files**
+- A missing or bad schedule at startup means filler until one is loaded. A schedule has at most
+  5,000 items and 1 MiB, and its fixed shows can't overlap.
+- A filler file is refused if it has a silence of over 2 s.
+- The stream comes before the records. While the disk is failing they wait in memory, `status` says
+  so, and a skip or a load takes effect but reports that it isn't saved. A crash then can repeat an
+  item that began after the last save, and so can a progress.json that has been damaged.
+- SIGTERM, SIGINT and SIGHUP stop the daemon and its players. The log's `stopped` line is missing
+  after a crash, and the next run says until when the last one is known to have aired, within 10 s.
