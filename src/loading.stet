@@ -60,11 +60,14 @@ fn Station.write_off(edit self, item: Item, mark: Mark, event: Event, reason: St
 }
 
 fn Station.slot_for(self, item: Item, from: Duration) -> Slot {
+  // Saved times are rounded, so `from` can be just short of its frame. That one frame would then
+  // overrun the next fixed show, and be kept until after it.
+  position = @frames(from + 1us)
   Slot {
     item,
     due: if item.kind is :fixed(start) { @settings.rate.frame_at(start) } else { none },
-    position: @frames(from),
-    left: @frames(item.length) - @frames(from),
+    position,
+    left: @frames(item.length) - position,
   }
 }
 

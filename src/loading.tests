@@ -84,3 +84,21 @@ test "a fixed show that's passed over by the clock is missed, and airs if the cl
   expect station.take_entries().count(entry => entry.event is :missed) == 1
   expect station.next_cue() is not none
 }
+
+test "a rejoined show ends on the same frame, though its times were saved in microseconds" {
+  rate = Rate { hertz: 44_100 }
+  lines = schedule_of("22:00 1m a x")
+  (played, saved_at, restarted_at) = (each(0..5), each(1..6), each(10..15))
+  position = Position(rate.duration(played).micros())
+  marks =
+    Map.of_pairs([(lines.items[0].id, Mark.on_air(position, at(0) + rate.duration(saved_at)))])
+  filler = Filler.from_bytes("AAAA", rate)
+  var station = Station.new(
+    Settings { rate, patience: 10s },
+    filler,
+    Progress { marks },
+    at(0) + rate.duration(restarted_at),
+  )
+  station.load(lines)
+  expect station.slots[0].position == played + restarted_at - saved_at
+}
