@@ -24,8 +24,9 @@
 - A player needs 2 s of audio in hand to go on air, at first and after a stall. It then goes on from
   where it stopped, so a stall makes things late.
 - Stalls add up, and ten seconds of playing earns one back. At `--patience` the player is stopped:
-  SIGTERM for it and all its descendants, and SIGKILL 2 s later. One that keeps up over nine tenths
+  SIGTERM for its process group, and SIGKILL 2 s later for all its descendants. One that keeps up over nine tenths
   of the real speed is left to limp on.
+- When a player's shell exits, anything that it left running is killed.
 - A player that dies isn't restarted. What it wrote airs, then 2 s of filler, then the next item.
 - After 10 s of silence (below -60 dB), filler covers until the sound is back. The item runs on.
 - A player that's standing by or paused is held back by its pipe, so a live relay airs that much late.

@@ -97,6 +97,7 @@ test "a hung disk doesn't hold up the stream" {
     wait(500ms)
     set_disk_fault(:stalled("st/aired.log"))
     wait(12s)
+    expect run_command("status st").stdout.ends_with("records: NOT BEING SAVED\n")
     set_disk_fault(:ok)
     wait(1s)
     expect log().contains("end     c ") and not log().contains("held up")

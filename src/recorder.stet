@@ -22,9 +22,10 @@ pub type Changes {
   saved: Int = 0,
   schedule: Text? = none,
   is_failing: Bool = false,
+  saving_since: MonotonicTime? = none,
 }
 
-pub shared port Saves = Changes { add, take_all, report, is_saved, has_failed }
+pub shared port Saves = Changes { add, begin_save, report, is_saved, has_failed, is_stuck }
 
 pub fn Changes.new() -> Changes { Changes {} }
 
@@ -34,15 +35,24 @@ fn Changes.add(edit self, take new_schedule: Text?) -> Int {
   @count
 }
 
-fn Changes.take_all(edit self) -> (Int, Text?) { (@count, @schedule.take()) }
+// Returns how many changes this save covers, and the schedule if there's a new one.
+fn Changes.begin_save(edit self, now: MonotonicTime) -> (Int, Text?) {
+  @saving_since = now
+  (@count, @schedule.take())
+}
 
 // `saved` is none if the save failed.
 fn Changes.report(edit self, saved: Int?) {
   (@saved, @is_failing) = (saved else @saved, saved is none)
+  @saving_since = none
 }
 
 fn Changes.is_saved(self, change: Int) -> Bool { change <= @saved }
 fn Changes.has_failed(self) -> Bool { @is_failing }
+
+fn Changes.is_stuck(self, now: MonotonicTime) -> Bool {
+  @saving_since is some(start) and now - start > confirm_time
+}
 
 // Call this straight after a change to the station, with no wait in between, so that schedules are
 // saved in the order they were loaded. If it returns false, the save is still tried again.
@@ -52,7 +62,11 @@ pub fn wait_until_saved(take new_schedule: Text?) -> Bool {
 }
 
 pub fn status() -> Text {
-  if Saves.has_failed() { "\nrecords: NOT BEING SAVED" } else { "" }
+  if Saves.has_failed() or Saves.is_stuck(Clock.monotonic()) {
+    "\nrecords: NOT BEING SAVED"
+  } else {
+    ""
+  }
 }
 
 // `lines` and `schedule` are waiting to be written.
@@ -80,7 +94,7 @@ pub fn Recorder.flush(edit self) {
   for entry in Studio.take_entries() { @lines.add(entry.line(@local)) }
   now = Clock.monotonic()
   if @lines.is_empty() and now - @last_save < heartbeat { return }
-  (change_count, new_schedule) = Saves.take_all()
+  (change_count, new_schedule) = Saves.begin_save(now)
   if new_schedule is not none { @schedule = new_schedule }
   progress = json.encode(Studio.current_progress())
 
