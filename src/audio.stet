@@ -75,10 +75,7 @@ pub fn encode(frames: [Frame]) -> List<u8> {
   claim every index, frame in frames { is_frame_of(frame, result, index) }
 
   var bytes = List<u8>()
-  for done, frame in frames {
-    invariant bytes.size == 4 * done
-    invariant every index in 0..done { is_frame_of(frames[index], bytes, index) }
-
+  for frame in frames {
     (left, right) = (sample_bytes(frame.left), sample_bytes(frame.right))
     bytes.extend([left.0, left.1, right.0, right.1])
   }

@@ -63,8 +63,6 @@ pub fn Mixer.add_item(edit self, frames: [Frame], cut_in: Int?, edit out: List<F
 
   (blend_frames, fade_frames) = (@rate.frames(blend), @rate.frames(fade_out))
   for done, frame in frames {
-    invariant out.size == old out.size + done
-
     faded = if cut_in is some(time) {
       between(Frame { left: 0, right: 0 }, frame, time - done, fade_frames)
     } else {

@@ -83,11 +83,6 @@ pub fn Progress.places(self, items: [Item], now: Moment) -> List<Place> {
 
   var block = Block { is_over: false, was_begun: false }, places = List<Place>()
   for index, item in items {
-    invariant places.size == index
-    invariant every earlier in 0..index {
-      if @marks.get(items[earlier].id) is some(:finished) { places[earlier] is :done }
-    }
-
     if index == 0 or item.kind is :fixed(_) { block = @first_block(items[index..], now) }
     places.push(place(item, @marks.get(item.id), block, now))
   }

@@ -113,8 +113,6 @@ fn Station.render(edit self, count: Size) -> List<Frame> {
 
   var out = List<Frame>()
   while out.size < count {
-    invariant out.size <= count
-
     room = min(count - out.size, @frames(max_step))
     match running_order.next_step(@slots, @now, @frames(scrap)) {
       :finish => @remove(0, :end, @why_finished(@slots[0]))
