@@ -34,6 +34,8 @@
 **Timing**
 - No item starts or resumes for less than 3 s, unless that's all of it. Filler takes the time.
 - If things run early, filler plays until the next fixed show. Later items don't move ahead of it.
+- Skipping a fixed show in advance frees its time, so the items after it follow straight on from
+  those before it.
 - Sources blend over 10 ms, filler fades in over 250 ms, and an item fades for 500 ms before a cut
   or a pause.
 - A delay of up to 2 s is caught up. After a longer one, or a change of the clock, the item on air
