@@ -91,6 +91,24 @@ test "time lost in a stall comes out of the expendable items nearest the news" {
   expect bench.heard_at(26_010) == (500, 10)
 }
 
+test "each figure that explains a cut is the right one" {
+  bench = run(
+    """
+      22:00:01 1s jingle 100 gives:1000
+      expendable 7s song 200 gives:7000
+      keep 11s talk 300 gives:11000
+      expendable 4s encore 400 gives:4000
+      keep 2s notice 500 gives:2000
+      22:00:11 3s news 600 gives:3000
+      keep 6s weather 700 gives:6000
+      """,
+    3000,
+  )
+  expect bench.log_of("song") == """
+    2000 cut song aired 0s of 7s: it's expendable, and the nearest to a fixed show give way first: news is due in 9s, items that can't be cut need 13s before then, and this one had 7s to go
+    """
+}
+
 test "protected items that don't fit go on after the news, with nothing lost" {
   bench = run(
     """
