@@ -17,6 +17,13 @@ test "frames come back the same, wherever the stream is split" (
   expect decoded == frames
 }
 
+test "a frame is silent only if both channels are below -60 dB" {
+  (quiet, loud) = (i16(each(-32, 0, 32)), i16(each(-32_768, -33, 33, 32_767)))
+  expect Frame { left: quiet, right: -quiet }.is_silent()
+  expect not Frame { left: loud, right: quiet }.is_silent()
+  expect not Frame { left: quiet, right: loud }.is_silent()
+}
+
 expect Rate { hertz: 44_100 }.frames(1.5s) == 66_150
 expect Rate { hertz: 48_000 }.duration(12) == 250us
 

@@ -71,6 +71,12 @@ test "filler covers a long silence, until the sound is back" {
   ]
 }
 
+test "a show with sound only on the right isn't taken for silence" {
+  bench = run("22:00:01 15s a 0 gives:15000", 17_000)
+  expect bench.heard_at(15_999) == (0, 14_999)
+  expect bench.log.has("16000 end a aired 15s of 15s: complete")
+}
+
 test "time lost in a stall comes out of the expendable items nearest the news" {
   bench = run(
     """
