@@ -21,6 +21,8 @@
 
 ## Other rules that a user would notice
 **Players**
+- At most 8 players run for items that follow on, counting the one on air, and 8 more stand by for
+  fixed shows. So one that's behind more very short items than that starts less than 10 s early.
 - A player needs 2 s of audio in hand to go on air, at first and after a stall. It then goes on from
   where it stopped, so a stall makes things late.
 - Stalls add up, and ten seconds of playing earns one back. At `--patience` the player is stopped:

@@ -20,6 +20,20 @@ test "players start ten seconds early, and items join with no gap" {
     """
 }
 
+test "a player behind short jingles starts ten seconds early, unless eight are ahead of it" {
+  (count, started) = each((3, 8000), (7, 12_000), (8, 16_020))
+  jingles = List.filled_by(count, n => "keep 1s jingle{n} 200 gives:1000").join("\n")
+  bench = run("22:00:14 1s pips 100 gives:1000\n{jingles}\nkeep 5s talk 300 gives:5000", 17_000)
+  expect bench.started.last() == (started, 300)
+}
+
+test "so does the news behind short fixed shows" {
+  (count, started) = each((3, 8000), (7, 12_000), (8, 15_020))
+  jingles = List.filled_by(count, n => "22:00:{15 + n} 1s jingle{n} 200 gives:1000").join("\n")
+  bench = run("{jingles}\n22:00:{15 + count} 5s news 300 gives:5000", 17_000)
+  expect bench.started.last() == (started, 300)
+}
+
 test "an item ends with its player or its length, whichever is first" {
   bench = run("22:00:01 1h a 100 gives:2000\nkeep 2s b 200 gives:99000", 6000)
   expect bench.log.has("3000 end a aired 2s of 1h0m0s: complete")
