@@ -61,6 +61,30 @@ test "a finished show isn't replayed after a power cut" {
   })
 }
 
+test "wherever a save is cut short, a show that the log says is over isn't started again" {
+  set_time_limit(120s)
+  (syncs, is_skipped) = (each(0..=4), each(false, true))
+  with_station(() => {
+    // Its player has only 8s, so the clock alone can't tell a restart that it's over.
+    write_file("st/schedule.txt", "night 2027-03-01\nkeep 1h a play-a\n")
+    _ = start_daemon()
+    wait(7s)
+    set_disk_fault(:error_after(syncs), optional: true)
+    if is_skipped { _ = start_command("skip st") }
+    wait(1500ms)
+    power_loss()
+    set_disk_fault(:ok)
+    is_logged = log().contains(" a aired ")
+    _ = start_daemon()
+    wait(1s)
+    if is_logged { expect starts_of("play-a") == 1 }
+
+    // The faults range from before the save to after it.
+    if syncs == 0 { expect not is_logged }
+    if syncs == 4 { expect is_logged }
+  })
+}
+
 test "the log says roughly when a crash came" {
   with_station(() => {
     write_file("st/schedule.txt", "night 2027-03-01")

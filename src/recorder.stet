@@ -84,6 +84,12 @@ pub fn Recorder.new(folder: Folder, take local: zone.Zone) -> Recorder {
 
 fn Recorder.write(self, progress: Str) {
   // The log comes last, so that an item that it shows to have ended is never replayed.
+  claim before io.append_lines(_, _, _, _) {
+    any io.save(path, saved, durable) returned _ {
+      identical(path, @folder.progress()) and saved == progress.bytes and durable
+    }
+  }
+
   io.save(@folder.progress(), progress)
   if @schedule is some(text) { io.save(@folder.schedule(), text) }
   if not @lines.is_empty() { io.append_lines(@folder.log(), @lines) }
@@ -91,6 +97,12 @@ fn Recorder.write(self, progress: Str) {
 
 // What can't be written is kept for the next call.
 pub fn Recorder.flush(edit self) {
+  // The progress that's saved is no older than the entries that are logged with it.
+  claim before Studio.take_entries() { not Studio.current_progress called }
+
+  // A change only counts as saved once the write has succeeded.
+  claim before Saves.report(saved) { saved is none or Recorder.write returned _ }
+
   for entry in Studio.take_entries() { @lines.add(entry.line(@local)) }
   now = Clock.monotonic()
   if @lines.is_empty() and now - @last_save < heartbeat { return }
