@@ -36,11 +36,28 @@ fn Backlog.drop_whole_frames(edit self) { @bytes.truncate(@bytes.size % frame_by
 
 type Connection { pipe: net.Conn, backlog: Backlog = Backlog {}, is_stuck: Bool = false }
 
+spec fn no_write_was_split() -> Bool {
+  every Net.write_some(_, piece) returned answer {
+    if answer is :sent(count) { count == 0 or count == piece.size }
+  }
+}
+
 // Returns false if the encoder has closed the pipe.
 fn Connection.send(edit self, frames: [Frame], max_backlog_bytes: Int) -> Bool {
+  // Each write is small enough for Linux to take whole or not at all. As long as it does that, each
+  // is whole frames, so there's no moment at which a kill would leave part of one in the pipe.
+  claim before Net.write_some(_, piece) { piece.size <= 4096 }
+  claim before Net.write_some(_, piece) {
+    if old @backlog.sent_of_frame == 0 and no_write_was_split() { piece.size % 4 == 0 }
+  }
+
+  claim if old @backlog.sent_of_frame == 0 and no_write_was_split() { @backlog.sent_of_frame == 0 }
+
   @backlog.add(frames)
   var sent = 0
   while sent < @backlog.bytes.size {
+    invariant if @backlog.sent_of_frame == 0 and no_write_was_split() { sent % 4 == 0 }
+
     piece = @backlog.bytes[sent..].first_items(atomic_bytes)
     :sent(count) = Net.write_some(@pipe, piece) else return false
     if count == 0 { break }
