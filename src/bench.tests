@@ -1,7 +1,9 @@
 // Runs a Station against imaginary players, and listens to it. A frame is a millisecond here, and
 // the night starts at 22:00:00.
+import json
 import time
 import zone
+import ./aired { Entry }
 import ./audio { Frame, Rate }
 import ./filler { Filler }
 import ./progress { Progress }
@@ -43,6 +45,8 @@ pub type Bench {
   pub heard: List<Frame> = [],
   pub log: List<Text> = [],            // Each line starts with the milliseconds since 22:00.
   pub started: List<(Int, i16)> = [],  // When each player started, and its mark.
+  pub entries: List<Entry> = [],
+  pub skew: Int = 0,  // How far the clock has jumped in all.
   players: Map<Int, Player> = Map(),
   saved: Progress = Progress {},
 }
@@ -70,7 +74,20 @@ pub fn Bench.new(lines: Str) -> Bench { Bench { station: new_station(lines, Prog
 pub fn Bench.crash(edit self, lines: Str, outage: Size) {
   @heard.grow_by(outage, Frame { left: 0, right: 0 })
   @players.clear()
-  @station = new_station(lines, @saved, at(@heard.size))
+  saved = json.try_decode<Progress>(json.encode(@saved)) else panic("what's saved can be read")
+  @station = new_station(lines, saved, at(@heard.size + @skew))
+}
+
+// The clock is put back, or forward by more than the stream catches up on.
+pub fn Bench.jump(edit self, ms: Int) {
+  @skew += ms
+  @listen(0)
+}
+
+// The daemon gets no turn for this long, and then reads what its players wrote meanwhile.
+pub fn Bench.hold_up(edit self, ms: Int) {
+  @listen(ms)
+  for _ in 0..ms / tick { @run_players() }
 }
 
 pub fn Bench.running(self) -> Size { @players.size }
@@ -92,7 +109,7 @@ fn run_player(edit station: Station, number: Int, edit player: Player) -> Bool {
 
     bytes = match verb {
       "gives" => player.write(used)
-      "silence" => List.filled(used * 4, u8(0))
+      "silence" => player.write(used).map(_ => u8(0))
       "slowly" => player.write(min(tick * count / 100, room))
       "dies" => copy [u8(1), 2, 3][..]
       else => List<u8>()
@@ -112,25 +129,40 @@ fn run_player(edit station: Station, number: Int, edit player: Player) -> Bool {
   }
 }
 
+fn Bench.listen(edit self, ms: Int) {
+  frames = @station.advance(at(@heard.size + @skew + ms))
+  expect frames.size == ms
+  @heard.append(frames)
+}
+
+fn Bench.run_players(edit self) {
+  while @station.next_cue() is some(cue) {
+    player = Player.new(cue.command)
+    @started.push((@heard.size, player.mark))
+    @players[cue.player] = player
+  }
+
+  for number in @players.keys() {
+    edit player = @players.get(number) else panic("it was listed")
+    if not run_player(edit @station, number, edit player) { @players.swap_remove(number) }
+  }
+}
+
+// Does the recorder's job.
+pub fn Bench.record(edit self) {
+  for entry in @station.take_entries() {
+    @saved = @station.current_progress()
+    if entry.event is :daemon { continue }
+    @entries.push(entry)
+    @log.push("{(entry.at - at(0)).ms()} {entry.event} {entry.item} {entry.detail}")
+  }
+}
+
 pub fn Bench.run(edit self, ms: Int) {
   for _ in 0..ms / tick {
-    @heard.append(@station.advance(at(@heard.size + tick)))
-    while @station.next_cue() is some(cue) {
-      player = Player.new(cue.command)
-      @started.push((@heard.size, player.mark))
-      @players[cue.player] = player
-    }
-
-    for number in @players.keys() {
-      edit player = @players.get(number) else panic("it was listed")
-      if not run_player(edit @station, number, edit player) { @players.swap_remove(number) }
-    }
-
-    for entry in @station.take_entries() {
-      @saved = @station.current_progress()
-      if entry.event is :daemon { continue }
-      @log.push("{(entry.at - at(0)).ms()} {entry.event} {entry.item} {entry.detail}")
-    }
+    @listen(tick)
+    @run_players()
+    @record()
   }
 }
 

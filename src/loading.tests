@@ -85,6 +85,20 @@ test "a fixed show that's passed over by the clock is missed, and airs if the cl
   expect station.next_cue() is not none
 }
 
+test "the item on air carries on when the clock jumps, and the news keeps to the new time" {
+  var bench = run(night, 10_000)
+  jump = each(-20, -60_000, 2020, 9000)
+  bench.jump(jump)
+  bench.run(16_000 - jump)
+  expect bench.heard_at(10_000) == (200, 7000) and bench.heard_at(25_010 - jump) == (400, 10)
+}
+
+test "the news starts on its frame, even in a delay that's caught up" {
+  var bench = run(night, 24_000)
+  bench.hold_up(2000)
+  expect bench.heard_at(24_999) == (300, 1999) and bench.heard_at(25_010) == (400, 10)
+}
+
 test "a rejoined show ends on the same frame, though its times were saved in microseconds" {
   rate = Rate { hertz: 44_100 }
   lines = schedule_of("22:00 1m a x")
