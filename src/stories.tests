@@ -1,0 +1,253 @@
+// Plays a drawn night on the bench, with its upsets, and tells nights.tests what happened. Times
+// are in milliseconds. A `clock` or a `due` counts from 22:00, and the others from the first frame.
+import time
+import ./aired { Event }
+import ./audio { Frame }
+import ./bench { Bench, schedule_of }
+
+pub type Seconds = Int where 1 <= it <= 12
+pub type Role = fixed(gap: Seconds) | keep | expendable
+
+pub type Behavior =
+  | good
+  | short
+  | endless
+  | live
+  | stalls(Seconds)
+  | hangs
+  | trickles
+  | dies
+  | silent
+  | falls_silent
+
+pub data Planned { role: Role, length: Seconds, behavior: Behavior }
+pub type Night = List<Planned> where it.size <= 8
+
+pub type Index = Int where 0 <= it <= 7
+
+// How a new schedule differs. `put` adds the item of that number, or changes and moves it.
+pub type Revision = same | drop(place: Index) | put(number: Index, place: Index, Planned)
+
+pub type Upset =
+  | crash(outage: Seconds)
+  | load(Revision)
+  | skip(place: Index?)
+  | clock_forward(Seconds)
+  | clock_back(Seconds)
+  | hold_up
+  | encoder  // It stops reading, or starts again.
+
+// How long after the last upset. `to_second` makes ties with the starts of fixed shows.
+pub type Delay = at_once | between(Seconds) | to_second(Seconds)
+
+// An item as a schedule lists it.
+pub data Listed { number: Int, planned: Planned, due: Int? = none }
+
+pub fn Listed.name(self) -> Text { "item{@number}" }
+pub fn Listed.length(self) -> Int { @planned.length * 1000 }
+
+// An item's mark is far enough from the others that a fade is seldom taken for it.
+pub fn Listed.mark(self) -> Int { 1000 * (@number + 1) + 1 }
+
+// Whether its player has sound for the whole length, and keeps up.
+pub fn Listed.is_reliable(self) -> Bool { @planned.behavior is :good | :endless | :live }
+
+// A slow player that's started again can't skip ahead, and is taken for a live one.
+pub fn Listed.is_slow(self) -> Bool { @planned.behavior is :live | :stalls(_) | :hangs | :trickles }
+
+pub fn Listed.is_silent_at(self, position: Int) -> Bool {
+  @planned.behavior is :silent or (@planned.behavior is :falls_silent and 300 <= position < 11_000)
+}
+
+pub fn Listed.frame_at(self, position: Int) -> Frame {
+  if @is_silent_at(position) { return Frame { left: 0, right: 0 } }
+  Frame { left: i16(@mark()), right: i16(position) }
+}
+
+fn Listed.line(self) -> Text {
+  (whole, half) = (@length(), @length() / 2)
+  steps: Text = match @planned.behavior {
+    :good => "gives:{whole}"
+    :short => "gives:{half}"
+    :endless => "gives:999000"
+    :live => "slowly:100"
+    :stalls(seconds) => "gives:{half} sleeps:{seconds * 1000} gives:{half}"
+    :hangs => "gives:{half} sleeps:999000"
+    :trickles => "slowly:30"
+    :dies => "gives:{half} dies:0"
+    :silent => "silence:{whole}"
+    :falls_silent => "gives:300 silence:10700 gives:1000"
+  }
+
+  start = if @due is some(due) { "{bench.at(due)}" } else { "{@planned.role}" }
+  "{start} {@planned.length}s {@name()} {@mark()} {steps}\n"
+}
+
+fn write_out(listing: [Listed]) -> Text { listing.map(item => item.line()).join("") }
+
+// Each fixed show is timed from the one before, so a revision can move the later ones.
+fn set_times(edit listing: List<Listed>) {
+  var fixed_end = 3000
+  for edit item in listing {
+    :fixed(gap) = item.planned.role else continue
+    due = fixed_end + (gap - 1) * 1000
+    item.due = due
+    fixed_end = due + item.length()
+  }
+}
+
+fn revise(edit listing: List<Listed>, revision: Revision) {
+  match revision {
+    :same => {}
+    :drop(place) => if not listing.is_empty() { listing.remove(place % listing.size) }
+    :put(number, place, planned) => {
+      listing.retain(item => item.number != number)
+      listing.insert(min(place, listing.size), Listed { number, planned })
+    }
+  }
+
+  set_times(edit listing)
+}
+
+// The time from one upset to the next, without any outage.
+pub data Spell {
+  cause: Upset? = none,
+  start: Int = 0,
+  end: Int = 0,
+  run: Size = 0,  // The index of the spell in which this run of the daemon started.
+  skew: Int = 0,
+  is_heard: Bool = true,
+  listing: List<Listed>,
+}
+
+// An entry in the log, and the index of the spell that it was made in.
+pub data Line { at: Int, clock: Int, spell: Size, event: Event, name: Text, detail: Text }
+
+// The length of time that the line gives after those words.
+pub fn Line.figure(self, words: Str) -> Int {
+  word = @detail.cut_text(words).1?.words().first() else panic("the line has that figure")
+  time.parse_duration(word.trim_suffix(",").trim_suffix(":"))?.ms() else panic("it's a time")
+}
+
+pub fn Line.is_final(self) -> Bool { @event is :end | :cut | :skip }
+
+// Whether the line shows that its item has had its turn.
+pub fn Line.has_begun(self) -> Bool {
+  @event is :play | :pause or (@event is :filler and @detail.starts_with("its player"))
+}
+
+pub data Story { bench: Bench, spells: List<Spell> = [], lines: List<Line> = [] }
+
+fn Story.close(edit self, spell: Spell) {
+  @bench.record()
+  for entry in @bench.entries[@lines.size..] {
+    clock = (entry.at - bench.at(0)).ms()
+    @lines.push(Line {
+      at: clock - @bench.skew,
+      clock,
+      spell: @spells.size,
+      event: entry.event,
+      name: entry.item,
+      detail: entry.detail,
+    })
+  }
+
+  @spells.push(Spell { ..spell, end: @bench.heard.size, skew: @bench.skew })
+}
+
+// Returns the spell that the upset begins.
+fn Story.suffer(edit self, upset: Upset, before: Spell) -> Spell {
+  var spell = Spell { ..before, cause: upset, start: @bench.heard.size }
+  match upset {
+    :crash(outage) => {
+      @bench.crash(write_out(spell.listing), outage * 460)
+      (spell.start, spell.run) = (@bench.heard.size, @spells.size)
+    }
+    :load(revision) => {
+      revise(edit spell.listing, revision)
+      @bench.station.load(schedule_of(write_out(spell.listing)))
+    }
+    :skip(place) => {
+      _ = @bench.station.skip(place.map(index => "item{index % max(spell.listing.size, 1)}"))
+    }
+    :clock_forward(seconds) => @bench.jump(2000 + seconds * 1000)
+    :clock_back(seconds) => @bench.jump(-seconds * 1000)
+    :hold_up => @bench.hold_up(2000)
+    :encoder => spell.is_heard = not spell.is_heard
+  }
+
+  @bench.station.report_encoder(if spell.is_heard { none } else { "it has stopped" })
+  spell
+}
+
+fn run_to_the_end(edit bench: Bench) {
+  seconds_put_back = max(-bench.skew, 0) / 1000
+  for _ in 0..300 + seconds_put_back {
+    bench.run(1000)
+    latest = bench.entries.last_where(entry => entry.event is :play | :filler)
+    if latest?.item == "-" { return }
+  }
+
+  panic("the night never ended")
+}
+
+pub fn tell(night: [Planned], upsets: [(Delay, Upset)]) -> Story {
+  var spell = Spell {
+    listing: List.filled_by(night.size, number => Listed { number, planned: night[number] }),
+  }
+
+  set_times(edit spell.listing)
+  var story = Story { bench: Bench.new(write_out(spell.listing)) }
+  for (delay, upset) in upsets {
+    story.bench.run(match delay {
+      :at_once => 0
+      :between(count) => count * 740
+      :to_second(count) => count * 1000 - story.bench.heard.size % 1000
+    })
+
+    story.close(spell)
+    spell = story.suffer(upset, spell)
+  }
+
+  run_to_the_end(edit story.bench)
+  story.close(spell)
+  story
+}
+
+// The item that a line is about. Once it has begun, a new schedule only changes it at a restart.
+pub fn Story.item_of(self, line: Line) -> Listed {
+  begun = @lines.first_where(other => other.name == line.name and other.has_begun())
+  since = max(min(begun?.spell else line.spell, line.spell), @spells[line.spell].run)
+  for spell in @spells[since..] {
+    if spell.listing.first_where(item => item.name() == line.name) is some(item) { return item }
+  }
+
+  panic("the log names an item that no schedule has")
+}
+
+// What a `play` or a `filler` line says was on air, and until when.
+pub data Stretch { line: Line, run: Size, end: Int }
+
+pub fn Stretch.size(self) -> Int { @end - @line.at }
+pub fn Stretch.from(self) -> Int { @line.figure("from") }
+
+pub fn Story.stretches(self) -> List<Stretch> {
+  var stretches = List<Stretch>()
+  for index, line in @lines {
+    if line.event is not :play | :filler { continue }
+    run = @spells[line.spell].run
+    run_end = @spells.last_where(spell => spell.run == run)?.end else panic("a run has a spell")
+    next = @lines[index + 1..].first_where(later => {
+      stops_it = later.name == line.name and (later.is_final() or later.event is :pause)
+      later.event is :play | :filler or (line.event is :play and stops_it)
+    })
+
+    stretches.push(Stretch { line, run, end: min(next?.at else run_end, run_end) })
+  }
+
+  stretches
+}
+
+pub fn Story.plays_of(self, name: Str) -> List<Stretch> {
+  @stretches().filter(stretch => stretch.line.event is :play and stretch.line.name == name)
+}
