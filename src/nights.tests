@@ -1,9 +1,9 @@
 // Generated nights, checked against the rules in NOTES.md by listening to what comes out.
 import time
-import ./stories { Delay, Night, Story, Upset, tell }
+import ./stories { Delay, Listed, Night, Story, Stretch, Upset, tell }
 
 // Every item that any of the night's schedules had, in each of its versions.
-fn all_items(story: Story) -> List<stories.Listed> { story.spells.flat_map(spell => spell.listing) }
+fn all_items(story: Story) -> List<Listed> { story.spells.flat_map(spell => spell.listing) }
 
 // Rule 1. Only the ends of fades are ever silent, and up to ten seconds of a player's own silence.
 fn expect_no_dead_air(story: Story) {
@@ -39,10 +39,66 @@ fn expect_no_repeats(story: Story) {
   }
 }
 
+// Rule 7. The log accounts for every frame, and what it says was on air really was.
+fn expect_a_true_log(story: Story) {
+  stretches = story.stretches()
+  expect story.lines.map(line => line.at).is_sorted()
+  expect stretches.sum(stretch => stretch.size())
+    == story.spells.sum(spell => spell.end - spell.start)
+  for stretch in stretches {
+    line = stretch.line
+    expect line.detail.ends_with(" (off air)") == not story.spells[line.spell].is_heard
+    if line.event is :play {
+      expect_heard(story, stretch)
+    } else {
+      for ms in line.at + 250..stretch.end { expect story.bench.is_filler_at(ms) }
+    }
+  }
+
+  var was_heard = true
+  for index, spell in story.spells {
+    if spell.run == index { was_heard = true }
+    said = story.lines.filter(line => line.spell == index and line.event is :on_air | :off_air)
+    expect said.size == if spell.is_heard == was_heard { 0 } else { 1 }
+    expect said.all(line => line.at == spell.start and (line.event is :on_air) == spell.is_heard)
+    was_heard = spell.is_heard
+  }
+
+  for line in story.lines {
+    if not line.is_final() or line.is_after_outage() { continue }
+    run = story.spells[line.spell].run
+    plays = story.plays_of(line.name).filter(play => play.run == run)
+    expect line.figure("aired") == plays.sum(play => time_heard(story, play))
+  }
+}
+
+fn expect_heard(story: Story, play: Stretch) {
+  (item, offset) = (story.item_of(play.line), play.from() - play.line.at)
+  is_rejoined = story.plays_of(item.name()).first_where(first => first.run == play.run)?.from() != 0
+  for ms in play.line.at + 10..play.end {
+    (frame, expected) = (story.bench.heard[ms], item.frame_at(offset + ms))
+    if frame == expected { continue }
+    if is_rejoined and item.is_slow() and frame.left == expected.left { continue }
+
+    // It's fading for a cut or a pause, though an upset may yet call that off.
+    expect 0 <= frame.left < expected.left
+    expect ms >= play.end - 500
+      or story.spells[1..].any(spell => spell.start - 500 <= ms < spell.start + 100)
+  }
+}
+
+// How much of a stretch the encoder got.
+fn time_heard(story: Story, stretch: Stretch) -> Int {
+  story.spells
+    .filter(spell => spell.is_heard)
+    .sum(spell => max(min(spell.end, stretch.end) - max(spell.start, stretch.line.at), 0))
+}
+
 fn expect_the_rules(story: Story) {
   expect_no_dead_air(story)
   expect story.bench.running() == 0  // Rule 5.
   expect_no_repeats(story)
+  expect_a_true_log(story)
 }
 
 test "whatever the players do, the rules hold" (night: Night) {

@@ -213,6 +213,9 @@ fn Station.start_fixed(edit self, index: Size) {
 
   if @slots.size > 1 and @slots[1].turn is :on_air {
     @slots[1].turn = :paused
+
+    // It's logged and blended when it goes on, even if the show turns out to have no audio.
+    if @source is some(:item(_)) { @source = none }
     @log(:pause, @slots[1].item.id.name, "{@show(@slots[1].left)} of it will follow {name}")
   }
 }

@@ -153,6 +153,15 @@ test "protected items that don't fit go on after the news, with nothing lost" {
     """
 }
 
+test "the log says that a paused item went on, even if the news had no audio" {
+  bench = run("keep 9s talk 100 gives:9000\n22:00:05 2s news 500 gives:0", 6000)
+  expect bench.log[2..] == [
+    "5000 pause talk 4.02s of it will follow news",
+    "5000 end news aired 0s of 2s: complete",
+    "5000 play talk from 4.98s",
+  ]
+}
+
 test "the log doesn't count what the encoder never got" {
   var bench = Bench.new("22:00:01 5s a 100 gives:5000")
   bench.station.report_encoder("nothing is reading the pipe")

@@ -11,6 +11,7 @@ pub type Role = fixed(gap: Seconds) | keep | expendable
 pub type Behavior =
   | good
   | short
+  | empty
   | endless
   | live
   | stalls(Seconds)
@@ -69,6 +70,7 @@ fn Listed.line(self) -> Text {
   steps: Text = match @planned.behavior {
     :good => "gives:{whole}"
     :short => "gives:{half}"
+    :empty => "gives:0"
     :endless => "gives:999000"
     :live => "slowly:100"
     :stalls(seconds) => "gives:{half} sleeps:{seconds * 1000} gives:{half}"
@@ -130,6 +132,8 @@ pub fn Line.figure(self, words: Str) -> Int {
 }
 
 pub fn Line.is_final(self) -> Bool { @event is :end | :cut | :skip }
+
+pub fn Line.is_after_outage(self) -> Bool { @detail == "it was on air when the daemon went down" }
 
 // Whether the line shows that its item has had its turn.
 pub fn Line.has_begun(self) -> Bool {
