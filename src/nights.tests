@@ -18,6 +18,42 @@ fn expect_no_dead_air(story: Story) {
   }
 }
 
+// Rule 3. A fixed show gets its turn on the frame that it's due, or as soon as it's found to be.
+fn expect_shows_on_time(story: Story) {
+  for index, spell in story.spells {
+    for item in spell.listing {
+      due = (item.due else continue) - spell.skew
+      turn = story.lines.first_where(line => {
+        line.name == item.name() and (line.has_begun() or line.is_final())
+      })
+
+      if turn is some(line) {
+        if line.spell < index { continue }
+        if line.spell == index and line.event is :skip { continue }
+        if line.spell == index { expect line.at >= due }
+      }
+
+      start = max(due, spell.start)
+      if start >= min(spell.end, due + item.length()) { continue }
+      expect turn?.at == start
+      if item.is_reliable() and had_notice(story, index, item) {
+        expect turn?.event == :play and turn?.figure("from") == 0
+      }
+    }
+  }
+}
+
+// Whether a fixed show's player had time to get ready, with no upset that would start it afresh.
+fn had_notice(story: Story, index: Size, item: Listed) -> Bool {
+  spell = story.spells[index]
+  to_start = if story.spells.any(other => other.cause is some(:hold_up)) { 2000 } else { 20 }
+  to_fill = if item.is_slow() { 2000 } else { 0 }
+  since = (item.due else panic("it's fixed")) - spell.skew - to_start - to_fill
+  story.spells[spell.run].start <= since and story.spells[..index].all(earlier => {
+    earlier.end <= since or (earlier.skew == spell.skew and earlier.listing.has(item))
+  })
+}
+
 // Rule 6.
 fn expect_no_repeats(story: Story) {
   for name, versions in all_items(story).group_by(item => item.name()) {
@@ -96,6 +132,7 @@ fn time_heard(story: Story, stretch: Stretch) -> Int {
 
 fn expect_the_rules(story: Story) {
   expect_no_dead_air(story)
+  expect_shows_on_time(story)
   expect story.bench.running() == 0  // Rule 5.
   expect_no_repeats(story)
   expect_a_true_log(story)
