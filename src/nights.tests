@@ -1,6 +1,6 @@
 // Generated nights, checked against the rules in NOTES.md by listening to what comes out.
 import time
-import ./stories { Delay, Listed, Night, Story, Stretch, Upset, tell }
+import ./stories { Delay, Listed, Night, Planned, Story, Stretch, Upset, tell }
 
 // Every item that any of the night's schedules had, in each of its versions.
 fn all_items(story: Story) -> List<Listed> { story.spells.flat_map(spell => spell.listing) }
@@ -54,6 +54,97 @@ fn had_notice(story: Story, index: Size, item: Listed) -> Bool {
   })
 }
 
+// Rule 4. Only expendable items are cut, and for a reason that's true.
+fn expect_fair_cuts(story: Story) {
+  for line in story.lines {
+    if line.event is not :cut { continue }
+    expect story.item_of(line).planned.role is :expendable
+    expect line.detail.contains(": it's expendable, and ")
+    show = story.spells[line.spell].listing.first_where(item => line.detail.contains(item.name()))
+    due = show?.due else panic("a cut names a fixed show")
+    if line.detail.ends_with("when that was due") {
+      expect due <= line.clock
+    } else {
+      expect line.figure("is due in") == due - line.clock
+      expect line.figure("be cut need") + line.figure("this one had") > due - line.clock
+    }
+  }
+}
+
+// Rule 4. A reliable player's audio airs in order and to its end, unless it's cut or skipped. The
+// only parts lost are those that the clock passed before it could be joined.
+fn expect_nothing_lost(story: Story) {
+  stretches = story.stretches()
+  for name, versions in all_items(story).group_by(item => item.name()) {
+    if not versions.all(item => item.is_reliable()) { continue }
+    lines = story.lines.filter(line => line.name == name)
+    first = lines.first_where(line => line.has_begun()) else {
+      expect not lines.any(line => line.event is :end)
+      continue
+    }
+
+    // It has aired up to `position`, and may go on from up to `passed` later than that.
+    var position = 0, passed = first.clock - (story.item_of(first).due else first.clock)
+    var on_air: Stretch? = none
+    for line in lines {
+      if on_air is some(stretch) and stretch.run != story.spells[line.spell].run {
+        // A restart can't know that a stall went on until the crash, and mustn't risk a repeat.
+        passed += line.at
+          - (if stretch.line.event is :play { stretch.end } else { stretch.line.at })
+      }
+
+      on_air = if line.has_begun() {
+        stretches.first_where(other => other.line == line)
+      } else {
+        none
+      }
+
+      if line.event is :end { expect position + passed >= story.item_of(line).length() }
+      stretch = on_air else continue
+      if line.event is :play {
+        expect position <= stretch.from() <= position + passed
+        (position, passed) = (stretch.from() + stretch.size(), 0)
+      } else if position + passed > 0 and line.detail.starts_with("its player isn't ready") {
+        passed += stretch.size()
+      }
+    }
+  }
+}
+
+// Rule 4. Each item gets to a last line in the log, unless its time passed during an upset.
+fn expect_nothing_forgotten(story: Story) {
+  for line in story.lines {
+    if line.event is :missed { expect may_be_missed(story, line.spell, line.name) }
+  }
+
+  latest = story.spells.find_last_where(spell => spell.rejoins()) else 0
+  for item in story.spells[latest].listing {
+    expect story.lines.any(line => line.name == item.name() and line.is_final())
+      or (may_be_missed(story, latest, item.name())
+        and story.lines.any(line => line.name == item.name() and line.event is :missed))
+  }
+}
+
+// NOTES.md's rules for rejoining, at the start of the spell with that index.
+fn may_be_missed(story: Story, index: Size, name: Str) -> Bool {
+  spell = story.spells[index]
+  clock = spell.start + spell.skew
+  reached = story.lines
+    .filter(line => line.spell < index and (line.has_begun() or line.is_final()))
+    .map(line => line.name)
+  if not spell.rejoins() or reached.has(name) { return false }
+
+  place = spell.listing.find_where(item => item.name() == name) else return false
+  item = spell.listing[place]
+  if item.due is some(due) { return clock >= due + item.length() }
+  below =
+    place + (spell.listing[place..].find_where(later => later.due is not none) else return false)
+  above = spell.listing[..place].find_last_where(earlier => earlier.due is not none) else 0
+  is_over = spell.listing[below].due is some(due) and clock >= due
+  was_under_way = spell.listing[above..below].any(other => reached.has(other.name()))
+  is_over and (item.planned.role is :expendable or not was_under_way)
+}
+
 // Rule 6.
 fn expect_no_repeats(story: Story) {
   for name, versions in all_items(story).group_by(item => item.name()) {
@@ -69,6 +160,13 @@ fn expect_no_repeats(story: Story) {
     for at in 1..story.bench.heard.size {
       (before, frame) = (story.bench.heard[at - 1], story.bench.heard[at])
       if frame.left != mark or before.left != frame.left { continue }
+
+      // An item that's paused for no time is blended with itself, and that rounds its count down.
+      if frame.right == latest
+          and lines.any(line => line.event is :pause and 0 <= at - line.at < 10) {
+        continue
+      }
+
       expect frame.right > latest
       latest = Int(frame.right)
     }
@@ -133,6 +231,9 @@ fn time_heard(story: Story, stretch: Stretch) -> Int {
 fn expect_the_rules(story: Story) {
   expect_no_dead_air(story)
   expect_shows_on_time(story)
+  expect_fair_cuts(story)
+  expect_nothing_lost(story)
+  expect_nothing_forgotten(story)
   expect story.bench.running() == 0  // Rule 5.
   expect_no_repeats(story)
   expect_a_true_log(story)
@@ -175,4 +276,18 @@ test "whatever the players do, the rules hold" (night: Night) {
 test "whatever upsets the night, the rules hold" (night: Night, upsets: List<(Delay, Upset)>) {
   set_time_limit(120s)
   expect_the_rules(tell(night, upsets))
+}
+
+// Generated lists are mostly short, or have most of their upsets after the night is over.
+test "the rules hold on crowded nights" (seed: u32) {
+  set_time_limit(120s)
+  expect_the_rules(stories.crowded(seed))
+}
+
+test "they hold when a jump of the clock pauses an item for a show that has no audio" {
+  night = [
+    Planned { role: :keep, length: 9, behavior: :good },
+    Planned { role: :fixed(3), length: 9, behavior: :empty },
+  ]
+  expect_the_rules(tell(night, [(:to_second(3), :clock_forward(1))]))
 }

@@ -1,5 +1,6 @@
 // Plays a drawn night on the bench, with its upsets, and tells nights.tests what happened. Times
 // are in milliseconds. A `clock` or a `due` counts from 22:00, and the others from the first frame.
+import random
 import time
 import ./aired { Event }
 import ./audio { Frame }
@@ -122,6 +123,11 @@ pub data Spell {
   listing: List<Listed>,
 }
 
+// Whether the running order is worked out afresh as it starts.
+pub fn Spell.rejoins(self) -> Bool {
+  @cause is none | some(:crash(_) | :load(_) | :clock_forward(_) | :clock_back(_))
+}
+
 // An entry in the log, and the index of the spell that it was made in.
 pub data Line { at: Int, clock: Int, spell: Size, event: Event, name: Text, detail: Text }
 
@@ -216,6 +222,46 @@ pub fn tell(night: [Planned], upsets: [(Delay, Upset)]) -> Story {
   run_to_the_end(edit story.bench)
   story.close(spell)
   story
+}
+
+fn pick<T: Copy>(edit rng: random.Rng, choices: [T]) -> T { choices[rng.below(choices.size)] }
+
+// Half of the players are reliable, since the most can be expected of those.
+fn draw_item(edit rng: random.Rng) -> Planned {
+  (gap, stall) = (Seconds(1 + rng.below(12)), Seconds(1 + rng.below(12)))
+  faults: [Behavior] = [
+    :short,
+    :empty,
+    :stalls(stall),
+    :hangs,
+    :trickles,
+    :dies,
+    :silent,
+    :falls_silent,
+  ]
+  fault = pick(edit rng, faults)
+  Planned {
+    role: pick(edit rng, [Role.fixed(gap), :keep, :expendable]),
+    length: Seconds(1 + rng.below(12)),
+    behavior: pick(edit rng, [Behavior.good, :endless, :live, fault, fault, fault]),
+  }
+}
+
+fn draw_upset(edit rng: random.Rng) -> (Delay, Upset) {
+  (wait, seconds) = (Seconds(1 + rng.below(8)), Seconds(1 + rng.below(12)))
+  (number, place, item) = (Index(rng.below(8)), Index(rng.below(8)), draw_item(edit rng))
+  revision = pick(edit rng, [Revision.same, :drop(place), :put(number, place, item)])
+  skip = pick(edit rng, [Upset.skip(none), :skip(place)])
+  jump = pick(edit rng, [Upset.clock_forward(seconds), :clock_back(seconds), :hold_up])
+  delay = pick(edit rng, [Delay.at_once, :between(wait), :to_second(wait), :to_second(wait)])
+  (delay, pick(edit rng, [Upset.crash(seconds), :load(revision), skip, jump, :encoder]))
+}
+
+// A night of eight items, with a dozen upsets while they're on.
+pub fn crowded(seed: u32) -> Story {
+  var rng = random.new(seed)
+  night = List.filled_by(8, _ => draw_item(edit rng))
+  tell(night, List.filled_by(12, _ => draw_upset(edit rng)))
 }
 
 // The item that a line is about. Once it has begun, a new schedule only changes it at a restart.
