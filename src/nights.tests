@@ -71,6 +71,17 @@ fn expect_fair_cuts(story: Story) {
   }
 }
 
+// A skip takes the item that the volunteer meant, and no other.
+fn expect_only_wanted_skips(story: Story) {
+  for index, line in story.lines {
+    if line.event is not :skip { continue }
+    spell = story.spells[line.spell]
+    some(:skip(place)) = spell.cause else panic("nobody asked for a skip")
+    on_air = story.lines[..index].last_where(earlier => earlier.has_begun())?.name
+    expect line.name == (spell.name_at(place) else on_air) and line.at == spell.start
+  }
+}
+
 // Rule 4. A reliable player's audio airs in order and to its end, unless it's cut or skipped. The
 // only parts lost are those that the clock passed before it could be joined.
 fn expect_nothing_lost(story: Story) {
@@ -232,6 +243,7 @@ fn expect_the_rules(story: Story) {
   expect_no_dead_air(story)
   expect_shows_on_time(story)
   expect_fair_cuts(story)
+  expect_only_wanted_skips(story)
   expect_nothing_lost(story)
   expect_nothing_forgotten(story)
   expect story.bench.running() == 0  // Rule 5.
@@ -279,7 +291,13 @@ test "whatever upsets the night, the rules hold" (night: Night, upsets: List<(De
 }
 
 // Generated lists are mostly short, or have most of their upsets after the night is over.
-test "the rules hold on crowded nights" (seed: u32) {
+test "the rules hold on crowded nights" {
+  set_time_limit(120s)
+  expect_the_rules(stories.crowded(u32(each(0..250))))
+}
+
+// This one gets few seeds in a quick run, and new ones with `--for`.
+test "they hold on any crowded night" (seed: u32) {
   set_time_limit(120s)
   expect_the_rules(stories.crowded(seed))
 }

@@ -93,7 +93,8 @@ fn set_times(edit listing: List<Listed>) {
   var fixed_end = 3000
   for edit item in listing {
     :fixed(gap) = item.planned.role else continue
-    due = fixed_end + (gap - 1) * 1000
+    off_the_tick = if gap % 4 == 0 { 7 } else { 0 }
+    due = fixed_end + (gap - 1) * 1000 + off_the_tick
     item.due = due
     fixed_end = due + item.length()
   }
@@ -126,6 +127,10 @@ pub data Spell {
 // Whether the running order is worked out afresh as it starts.
 pub fn Spell.rejoins(self) -> Bool {
   @cause is none | some(:crash(_) | :load(_) | :clock_forward(_) | :clock_back(_))
+}
+
+pub fn Spell.name_at(self, place: Index?) -> Text? {
+  @listing.get((try place) % max(@listing.size, 1))?.name()
 }
 
 // An entry in the log, and the index of the spell that it was made in.
@@ -177,9 +182,7 @@ fn Story.suffer(edit self, upset: Upset, before: Spell) -> Spell {
       revise(edit spell.listing, revision)
       @bench.station.load(schedule_of(write_out(spell.listing)))
     }
-    :skip(place) => {
-      _ = @bench.station.skip(place.map(index => "item{index % max(spell.listing.size, 1)}"))
-    }
+    :skip(place) => { _ = @bench.station.skip(spell.name_at(place)) }
     :clock_forward(seconds) => @bench.jump(2000 + seconds * 1000)
     :clock_back(seconds) => @bench.jump(-seconds * 1000)
     :hold_up => @bench.hold_up(2000)
