@@ -15,8 +15,12 @@ pub type Hertz = Int where 1000 <= it <= 192_000
 // stream's position is also the time of day.
 pub data Rate { hertz: Hertz }
 
+pub spec fn frames_in(micros: Int, hertz: Int) -> Int { (micros * hertz).floor_div(1_000_000) }
+
 // Rounds down, so items that fit between two times still fit when they're counted in frames.
 pub fn Rate.frames(self, time: Duration) -> Int {
+  claim result == frames_in(time.micros(), @hertz)
+
   micros = time.micros()
   micros.floor_div(1_000_000) * @hertz + micros.floor_mod(1_000_000) * @hertz / 1_000_000
 }

@@ -97,6 +97,15 @@ pub fn Station.take_entries(edit self) -> List<Entry> { replace(edit @entries, [
 
 // Returns the stream up to `time`.
 pub fn Station.advance(edit self, time: Moment) -> List<Frame> {
+  // Whatever the players do, the stream keeps to the clock, and has a frame for every moment. The
+  // only exceptions are a clock that went back, and a delay of over two seconds.
+  claim @now == audio.frames_in(time.micros(), @settings.rate.hertz)
+  claim if 0 <= @now - old @now <= 2 * @settings.rate.hertz {
+    result.size == @now - old @now
+  } else {
+    result.is_empty()
+  }
+
   count = @settings.rate.frame_at(time) - @now
   if 0 <= count <= @frames(max_catch_up) { return @render(count) }
 
@@ -108,11 +117,12 @@ pub fn Station.advance(edit self, time: Moment) -> List<Frame> {
 
 // Returns the next `count` frames of the stream.
 fn Station.render(edit self, count: Size) -> List<Frame> {
-  // Whatever the players do, the stream has no gap.
-  claim result.size == count
+  claim result.size == count and @now == old @now + count
 
   var out = List<Frame>()
   while out.size < count {
+    invariant @now == old @now + out.size
+
     room = min(count - out.size, @frames(max_step))
     match running_order.next_step(@slots, @now, @frames(scrap)) {
       :finish => @remove(0, :end, @why_finished(@slots[0]))
@@ -133,7 +143,7 @@ fn Station.starting_soon(self) -> List<Size> {
 }
 
 fn Station.fill(edit self, count: Size, gap: Gap, name: Str, edit out: List<Frame>) {
-  claim out.size == old out.size + count
+  claim out.size == old out.size + count and @now == old @now + count
 
   source: Source = :filler(gap, name)
   if @source != source {
@@ -148,7 +158,7 @@ fn Station.fill(edit self, count: Size, gap: Gap, name: Str, edit out: List<Fram
 
 // Gives the first slot up to `room` frames, of the `airtime` that it may have in all.
 fn Station.play(edit self, room: Size, airtime: Int, edit out: List<Frame>) {
-  claim out.size <= old out.size + room
+  claim old @now <= @now <= old @now + room and out.size == old out.size + @now - old @now
 
   player = @cue(0)
   edit slot = @slots[0]
@@ -177,7 +187,7 @@ fn Station.play(edit self, room: Size, airtime: Int, edit out: List<Frame>) {
 
 // Covers for the first slot's player, which has nothing to air.
 fn Station.cover(edit self, count: Size, player: Int, edit out: List<Frame>) {
-  claim out.size == old out.size + count
+  claim out.size == old out.size + count and @now == old @now + count
 
   edit slot = @slots[0]
   edit deck = @decks.get(player) else panic("a cued slot has a deck")
