@@ -27,6 +27,9 @@ pub fn Station.load(edit self, take schedule: Schedule) -> ignorable Text {
   begun_ids = Set.of(begun.map(slot => slot.item.id))
   places = @progress.places(schedule.items, @time())
   for index, place in places {
+    invariant every slot in begun { is_timed(slot, @settings.rate) }
+    invariant every slot in to_come { is_timed(slot, @settings.rate) }
+
     item = schedule.items[index]
     if begun_ids.has(item.id) { continue }
     match place {
@@ -74,6 +77,8 @@ fn Station.slot_for(self, item: Item, from: Duration) -> Slot {
 // A player that's standing by is kept if its item is unchanged and still due soon, so that a new
 // schedule just before the news doesn't make it late. The others are stopped.
 fn Station.replace_slots(edit self, take slots: List<Slot>) {
+  proved require every slot in slots { is_timed(slot, @settings.rate) }
+
   standing_by = @slots.filter(slot => slot.turn is :waiting and slot.player is not none)
   @slots = slots
   for index in @starting_soon() {

@@ -65,6 +65,11 @@ pub fn next_step(slots: [Slot], now: Int, scrap: Size) -> Step {
   claim if result is :start_fixed(index) { slots[index].due is some(due) and due <= now }
   claim (result is :idle) == slots.is_empty()
 
+  // Once a protected slot is on air, it plays until it's over or another fixed show is due.
+  claim if slots.first() is some(slot) and slot.turn is :on_air and slot.due is none {
+    slot.item.kind is :expendable or result is :play(_) | :finish | :start_fixed(_)
+  }
+
   // A slot that has time left only goes if it's expendable and doesn't fit, and the figures that
   // explain that are true.
   claim if result is :finish { slots[0].left == 0 }

@@ -1,7 +1,7 @@
 // The station makes the stream, a frame for every moment, out of its running order and its decks.
 // It does no input or output. Callers start the players that it cues, feed it their audio, and
 // take its log entries.
-part loading, volunteers
+part loading, rules, volunteers
 
 import ./aired { Entry, Event }
 import ./audio { Frame, Rate }
@@ -60,6 +60,8 @@ pub type Station {
   cues: Deque<Cue> = Deque(),
   entries: List<Entry> = [],
 }
+  // A fixed show that hasn't begun is waiting for the time in its schedule, and nothing else is.
+  claim every slot in @slots { is_timed(slot, @settings.rate) }
 
 pub fn Station.new(
   settings: Settings,
@@ -106,6 +108,16 @@ pub fn Station.advance(edit self, time: Moment) -> List<Frame> {
     result.is_empty()
   }
 
+  // A fixed show waits until it's started, and the stream never passes one that's waiting. It's
+  // started on the very frame that it's due, or first thing if it was already due.
+  claim if not result.is_empty() {
+    none_due_before(@slots, @now) and shows_kept(old @slots, old @now, @slots)
+  }
+
+  claim before Station.start_fixed(station, index) {
+    station.slots[index].due is some(due) and station.now == max(due, old @now)
+  }
+
   count = @settings.rate.frame_at(time) - @now
   if 0 <= count <= @frames(max_catch_up) { return @render(count) }
 
@@ -118,10 +130,14 @@ pub fn Station.advance(edit self, time: Moment) -> List<Frame> {
 // Returns the next `count` frames of the stream.
 fn Station.render(edit self, count: Size) -> List<Frame> {
   claim result.size == count and @now == old @now + count
+  claim count == 0 or none_due_before(@slots, @now)
+  claim shows_kept(old @slots, old @now, @slots)
 
   var out = List<Frame>()
   while out.size < count {
     invariant @now == old @now + out.size
+    invariant out.is_empty() or none_due_before(@slots, @now)
+    invariant shows_kept(old @slots, old @now, @slots)
 
     room = min(count - out.size, @frames(max_step))
     match running_order.next_step(@slots, @now, @frames(scrap)) {
@@ -134,8 +150,18 @@ fn Station.render(edit self, count: Size) -> List<Frame> {
     }
   }
 
-  for index in @starting_soon() { _ = @cue(index) }
+  @cue_early()
   out
+}
+
+fn Station.cue_early(edit self) {
+  claim same_but_for_players(old @slots, @slots)
+
+  for index in @starting_soon() {
+    invariant same_but_for_players(old @slots, @slots)
+
+    _ = @cue(index)
+  }
 }
 
 fn Station.starting_soon(self) -> List<Size> {
@@ -158,7 +184,9 @@ fn Station.fill(edit self, count: Size, gap: Gap, name: Str, edit out: List<Fram
 
 // Gives the first slot up to `room` frames, of the `airtime` that it may have in all.
 fn Station.play(edit self, room: Size, airtime: Int, edit out: List<Frame>) {
+  proved require @slots.size > 0 and @slots[0].due is none
   claim old @now <= @now <= old @now + room and out.size == old out.size + @now - old @now
+  claim only_first_moved(old @slots, @slots)
 
   player = @cue(0)
   edit slot = @slots[0]
@@ -188,6 +216,7 @@ fn Station.play(edit self, room: Size, airtime: Int, edit out: List<Frame>) {
 // Covers for the first slot's player, which has nothing to air.
 fn Station.cover(edit self, count: Size, player: Int, edit out: List<Frame>) {
   claim out.size == old out.size + count and @now == old @now + count
+  claim only_first_moved(old @slots, @slots)
 
   edit slot = @slots[0]
   edit deck = @decks.get(player) else panic("a cued slot has a deck")
@@ -212,6 +241,12 @@ fn Station.cover(edit self, count: Size, player: Int, edit out: List<Frame>) {
 }
 
 fn Station.start_fixed(edit self, index: Size) {
+  claim @slots[0].item == (old @slots)[index].item and @slots[0].turn is :on_air
+  claim if none_due_before(old @slots, @now) { none_due_before(@slots, @now) }
+  claim every other, slot in old @slots {
+    other == index or slot.is_expendable() or still_waits(@slots, slot)
+  }
+
   name = @slots[index].item.id.name
   for slot in @slots[..index] {
     if slot.turn is :waiting { @progress.marks[slot.item.id] = :postponed }
@@ -261,6 +296,8 @@ fn Station.retire(edit self, slot: Slot, event: Event, reason: Str) {
 
 // Returns the slot's player, and asks for one if it has none.
 fn Station.cue(edit self, index: Size) -> Int {
+  claim @slots == (old @slots).with_item_at(index, Slot { ..(old @slots)[index], player: result })
+
   edit slot = @slots[index]
   if slot.player is some(player) { return player }
   player = @next_player

@@ -1,0 +1,55 @@
+// The terms that the station's claims are stated in.
+part of station
+
+// Whether that fixed show is in the running order, and waiting for the same frame.
+spec fn still_waits(slots: [Slot], show: Slot) -> Bool {
+  any slot in slots { slot.item == show.item and slot.due == show.due }
+}
+
+// Whether the item was put on air as a fixed show during this call, at that frame.
+spec fn was_started(item: Item, frame: Int) -> Bool {
+  any Station.start_fixed(after, _) returned _ {
+    after.now == frame
+      and after.slots.first() is some(slot)
+      and slot.item == item
+      and slot.turn is :on_air
+  }
+}
+
+// Whether each fixed show that was waiting at the frame `from` still is, or was started on time.
+spec fn shows_kept(before: [Slot], from: Int, after: [Slot]) -> Bool {
+  every show in before {
+    if show.due is some(due) {
+      still_waits(after, show) or was_started(show.item, max(due, from))
+    }
+  }
+}
+
+spec fn none_due_before(slots: [Slot], frame: Int) -> Bool {
+  every slot in slots {
+    if slot.due is some(due) { frame <= due }
+  }
+}
+
+// Whether the first slot has moved on or gone, and the others are as they were.
+spec fn only_first_moved(before: [Slot], after: [Slot]) -> Bool {
+  before.size > 0
+    and (after == before[1..]
+      or (after.size == before.size
+        and after[1..] == before[1..]
+        and after[0].item == before[0].item
+        and after[0].due == before[0].due))
+}
+
+spec fn same_but_for_players(before: [Slot], after: [Slot]) -> Bool {
+  after.size == before.size
+    and every index, slot in before { after[index] == Slot { ..slot, player: after[index].player } }
+}
+
+spec fn is_timed(slot: Slot, rate: Rate) -> Bool {
+  if slot.turn is :waiting and slot.item.kind is :fixed(start) {
+    slot.due is some(due) and due == audio.frames_in(start.micros(), rate.hertz)
+  } else {
+    slot.due is none
+  }
+}
