@@ -53,3 +53,26 @@ spec fn is_timed(slot: Slot, rate: Rate) -> Bool {
     slot.due is none
   }
 }
+
+spec fn was_retired(item: Item) -> Bool {
+  any Station.retire(_, slot, _, _) returned _ { slot.item == item }
+}
+
+// Whether each item was retired during this call, or has lost no more of its time than has passed.
+spec fn items_kept(before: [Slot], passed: Int, after: [Slot]) -> Bool {
+  every slot in before {
+    was_retired(slot.item)
+      or any kept in after { kept.item == slot.item and kept.left >= slot.left - passed }
+  }
+}
+
+spec fn may_retire(station: Station, slot: Slot, event: Event) -> Bool {
+  match event {
+    :cut => slot.item.kind is :expendable
+    :end => slot.left == 0
+      or (slot.player is some(player)
+        and station.decks.get(player) is some(deck)
+        and deck.has_outlasted(station.settings.patience))
+    else => false
+  }
+}

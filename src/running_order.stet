@@ -44,7 +44,7 @@ fn time_to_keep(slots: [Slot]) -> Int {
   slots.sum(slot => if slot.is_expendable() { 0 } else { Int(slot.left) })
 }
 
-spec fn protected_time(slots: [Slot]) -> Int {
+pub spec fn protected_time(slots: [Slot]) -> Int {
   slots.sum(slot => if slot.item.kind is :expendable { 0 } else { Int(slot.left) })
 }
 

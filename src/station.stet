@@ -118,6 +118,18 @@ pub fn Station.advance(edit self, time: Moment) -> List<Frame> {
     station.slots[index].due is some(due) and station.now == max(due, old @now)
   }
 
+  // An item only leaves by being retired, which logs why. One that's cut is expendable. Any other
+  // has no time left, or a player that has outlasted the station's patience.
+  claim if not result.is_empty() { items_kept(old @slots, result.size, @slots) }
+  claim before Station.retire(station, slot, event, _) { may_retire(station, slot, event) }
+
+  // The figures that explain a cut are true of the station at that moment.
+  claim before Station.why_cut(station, why) {
+    station.slots[why.fixed].due == station.now + why.available
+      and why.needed == running_order.protected_time(station.slots[..why.fixed])
+      and why.needed + station.slots[0].left > why.available
+  }
+
   count = @settings.rate.frame_at(time) - @now
   if 0 <= count <= @frames(max_catch_up) { return @render(count) }
 
@@ -132,12 +144,14 @@ fn Station.render(edit self, count: Size) -> List<Frame> {
   claim result.size == count and @now == old @now + count
   claim count == 0 or none_due_before(@slots, @now)
   claim shows_kept(old @slots, old @now, @slots)
+  claim items_kept(old @slots, count, @slots)
 
   var out = List<Frame>()
   while out.size < count {
     invariant @now == old @now + out.size
     invariant out.is_empty() or none_due_before(@slots, @now)
     invariant shows_kept(old @slots, old @now, @slots)
+    invariant items_kept(old @slots, out.size, @slots)
 
     room = min(count - out.size, @frames(max_step))
     match running_order.next_step(@slots, @now, @frames(scrap)) {
@@ -187,6 +201,7 @@ fn Station.play(edit self, room: Size, airtime: Int, edit out: List<Frame>) {
   proved require @slots.size > 0 and @slots[0].due is none
   claim old @now <= @now <= old @now + room and out.size == old out.size + @now - old @now
   claim only_first_moved(old @slots, @slots)
+  claim items_kept(old @slots, @now - old @now, @slots)
 
   player = @cue(0)
   edit slot = @slots[0]
@@ -217,6 +232,7 @@ fn Station.play(edit self, room: Size, airtime: Int, edit out: List<Frame>) {
 fn Station.cover(edit self, count: Size, player: Int, edit out: List<Frame>) {
   claim out.size == old out.size + count and @now == old @now + count
   claim only_first_moved(old @slots, @slots)
+  claim items_kept(old @slots, @now - old @now, @slots)
 
   edit slot = @slots[0]
   edit deck = @decks.get(player) else panic("a cued slot has a deck")
@@ -243,6 +259,7 @@ fn Station.cover(edit self, count: Size, player: Int, edit out: List<Frame>) {
 fn Station.start_fixed(edit self, index: Size) {
   claim @slots[0].item == (old @slots)[index].item and @slots[0].turn is :on_air
   claim if none_due_before(old @slots, @now) { none_due_before(@slots, @now) }
+  claim @now == old @now and items_kept(old @slots, 0, @slots)
   claim every other, slot in old @slots {
     other == index or slot.is_expendable() or still_waits(@slots, slot)
   }
@@ -252,16 +269,25 @@ fn Station.start_fixed(edit self, index: Size) {
     if slot.turn is :waiting { @progress.marks[slot.item.id] = :postponed }
   }
 
-  for slot in running_order.start_fixed(edit @slots, index) {
-    @retire(slot, :cut, "it's expendable, and was still ahead of {name} when that was due")
-  }
-
+  cut = running_order.start_fixed(edit @slots, index)
+  @cut_for_show(cut, name)
   if @slots.size > 1 and @slots[1].turn is :on_air {
     @slots[1].turn = :paused
 
     // It's logged and blended when it goes on, even if the show turns out to have no audio.
     if @source is some(:item(_)) { @source = none }
     @log(:pause, @slots[1].item.id.name, "{@show(@slots[1].left)} of it will follow {name}")
+  }
+}
+
+fn Station.cut_for_show(edit self, cut: [Slot], name: Str) {
+  claim @slots == old @slots and @now == old @now
+  claim every slot in cut { was_retired(slot.item) }
+
+  for done, slot in cut {
+    invariant every earlier in cut[..done] { was_retired(earlier.item) }
+
+    @retire(slot, :cut, "it's expendable, and was still ahead of {name} when that was due")
   }
 }
 
@@ -288,6 +314,12 @@ fn Station.remove(edit self, index: Size, event: Event, reason: Str) {
 }
 
 fn Station.retire(edit self, slot: Slot, event: Event, reason: Str) {
+  claim @entries.last() is some(entry)
+    and @entries == old @entries + [entry]
+    and entry.event == event
+    and entry.item == slot.item.id.name
+  claim @slots == old @slots and @now == old @now
+
   if slot.player is some(player) { @decks.swap_remove(player) }
   @progress.marks[slot.item.id] = :finished
   lengths = "aired {@show(slot.aired)} of {aired.show(slot.item.length)}"
