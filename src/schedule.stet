@@ -18,8 +18,21 @@ pub type Kind =
 
 pub data Item { id: ItemId, kind: Kind, length: Length, command: Text }
 
-// Its items have different names, and each fixed show is due to end before the next one starts.
+// Whether each fixed show is due to end before any below it starts.
+spec fn shows_are_apart(items: [Item]) -> Bool {
+  every index, item in items {
+    if item.kind is :fixed(start) {
+      every earlier in 0..index { ends_by(items[earlier], start) }
+    }
+  }
+}
+
+spec fn ends_by(item: Item, limit: Moment?) -> Bool {
+  if item.kind is :fixed(start) { limit is some(end) and start + item.length <= end } else { true }
+}
+
 pub type Schedule { pub readonly night: time.Date, pub readonly items: List<Item> }
+  claim @items.all_distinct(item => item.id) and shows_are_apart(@items)
 
 pub table Problem | message: LogLine {
   too_large       | "a schedule can have at most 5,000 items and 1 MiB"
@@ -88,6 +101,8 @@ type Parser {
   names: Set<Text> = Set(),
   last_fixed_end: Moment? = none,
 }
+  claim @items.all_distinct(item => item.id) and shows_are_apart(@items)
+  claim every item in @items { @names.has(item.id.name) and ends_by(item, @last_fixed_end) }
 
 fn Parser.add_line(edit self, bytes: [u8], local: zone.Zone) {
   line = (bytes.utf8() else fail Problem.not_text).trim()
