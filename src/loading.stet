@@ -4,8 +4,23 @@ part of station
 
 // Returns what has to be saved, for a later run to rejoin from.
 pub fn Station.current_progress(self) -> Progress {
+  claim every id: ItemId { result.is_finished(id) == @progress.is_finished(id) }
+  claim every slot in @slots {
+    result.has_begun(slot.item.id) == (slot.turn is not :waiting)
+  }
+
   var progress = Progress { ..@progress, as_of: @time() }
-  for slot in @slots {
+  for done, slot in @slots {
+    invariant every id: ItemId { progress.is_finished(id) == @progress.is_finished(id) }
+    invariant every index, other in @slots {
+      progress.has_begun(other.item.id)
+        == if index < done {
+          other.turn is not :waiting
+        } else {
+          @progress.has_begun(other.item.id)
+        }
+    }
+
     position = Position(@settings.rate.duration(slot.position).micros())
     match slot.turn {
       :waiting => {}
@@ -26,9 +41,20 @@ pub fn Station.load(edit self, take schedule: Schedule) -> ignorable Text {
   var begun = @slots.filter(slot => slot.turn is not :waiting), to_come = List<Slot>()
   begun_ids = Set.of(begun.map(slot => slot.item.id))
   places = @progress.places(schedule.items, @time())
+  spec record = @progress
+  prove every slot in @slots { slot.turn is :waiting or begun_ids.has(slot.item.id) }
+  prove every slot in begun { begun_ids.has(slot.item.id) }
   for index, place in places {
-    invariant every slot in begun { is_timed(slot, @settings.rate) }
-    invariant every slot in to_come { is_timed(slot, @settings.rate) }
+    invariant every slot in begun { may_be_listed(slot, @settings.rate, @progress) }
+    invariant every slot in to_come { may_be_listed(slot, @settings.rate, @progress) }
+    invariant running_order.are_distinct(begun) and running_order.are_distinct(to_come)
+    invariant finished_kept(record, @progress, none)
+    invariant running_order.are_apart(begun, to_come)
+    invariant every later in index..places.size {
+      id = schedule.items[later].id
+      @progress.marks.get(id) == record.marks.get(id)
+        and (begun_ids.has(id) or not (is_listed(begun, id) or is_listed(to_come, id)))
+    }
 
     item = schedule.items[index]
     if begun_ids.has(item.id) { continue }
@@ -58,6 +84,11 @@ pub fn Station.load(edit self, take schedule: Schedule) -> ignorable Text {
 }
 
 fn Station.write_off(edit self, item: Item, mark: Mark, event: Event, reason: Str) {
+  proved require mark is :missed or not is_listed(@slots, item.id)
+  claim every id: ItemId {
+    id == item.id or @progress.marks.get(id) == (old @progress).marks.get(id)
+  }
+
   if @progress.marks.get(item.id) != mark { @log(event, item.id.name, reason) }
   @progress.marks[item.id] = mark
 }
@@ -77,7 +108,8 @@ fn Station.slot_for(self, item: Item, from: Duration) -> Slot {
 // A player that's standing by is kept if its item is unchanged and still due soon, so that a new
 // schedule just before the news doesn't make it late. The others are stopped.
 fn Station.replace_slots(edit self, take slots: List<Slot>) {
-  proved require every slot in slots { is_timed(slot, @settings.rate) }
+  proved require every slot in slots { may_be_listed(slot, @settings.rate, @progress) }
+  proved require running_order.are_distinct(slots)
 
   standing_by = @slots.filter(slot => slot.turn is :waiting and slot.player is not none)
   @slots = slots

@@ -21,6 +21,12 @@ pub data Progress { marks: Map<ItemId, Mark> = Map(), as_of: Moment? = none }
 
 pub Progress is Json { is_saved = true }
 
+pub spec fn Progress.is_finished(self, id: ItemId) -> Bool { @marks.get(id) is some(:finished) }
+
+pub spec fn Progress.has_begun(self, id: ItemId) -> Bool {
+  @marks.get(id) is some(:on_air(_, _) | :paused(_) | :finished)
+}
+
 // Where an item stands.
 pub type Place =
   | done
@@ -79,6 +85,10 @@ pub fn Progress.places(self, items: [Item], now: Moment) -> List<Place> {
   claim result.size == items.size
   claim every index, item in items {
     if @marks.get(item.id) is some(:finished) { result[index] is :done }
+  }
+
+  claim every index, item in items {
+    @has_begun(item.id) == (result[index] is :done | :ran_out | :resume(_))
   }
 
   var block = Block { is_over: false, was_begun: false }, places = List<Place>()

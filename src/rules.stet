@@ -76,3 +76,24 @@ spec fn may_retire(station: Station, slot: Slot, event: Event) -> Bool {
     else => false
   }
 }
+
+// Whether the slot isn't recorded as finished, nor as begun if it's still waiting.
+spec fn agrees_with(slot: Slot, record: Progress) -> Bool {
+  not record.is_finished(slot.item.id)
+    and (slot.turn is not :waiting or not record.has_begun(slot.item.id))
+}
+
+spec fn may_be_listed(slot: Slot, rate: Rate, record: Progress) -> Bool {
+  is_timed(slot, rate) and agrees_with(slot, record)
+}
+
+spec fn is_listed(slots: [Slot], id: ItemId) -> Bool {
+  any slot in slots { slot.item.id == id }
+}
+
+// Whether that night's finished items still are, or every night's if it's none.
+spec fn finished_kept(before: Progress, after: Progress, night: Date?) -> Bool {
+  every id: ItemId {
+    if before.is_finished(id) and (night is none or id.night == night) { after.is_finished(id) }
+  }
+}

@@ -103,6 +103,15 @@ pub fn next_step(slots: [Slot], now: Int, scrap: Size) -> Step {
   :cut(Shortfall { fixed: index, available, needed })
 }
 
+pub spec fn are_distinct(slots: [Slot]) -> Bool { slots.all_distinct(slot => slot.item.id) }
+
+// Whether no item is in both lists.
+pub spec fn are_apart(slots: [Slot], others: [Slot]) -> Bool {
+  every slot in slots {
+    every other in others { slot.item.id != other.item.id }
+  }
+}
+
 // Puts the fixed show at `index` on air. The protected slots that were before it now come after it.
 // The expendable ones have lost their place, and are returned.
 pub fn start_fixed(edit slots: List<Slot>, index: Size) -> List<Slot> {
@@ -112,6 +121,7 @@ pub fn start_fixed(edit slots: List<Slot>, index: Size) -> List<Slot> {
   claim slots[1..]
     == (old slots)[..index].filter(slot => slot.item.kind is not :expendable)
       + (old slots)[index + 1..]
+  claim if are_distinct(old slots) { are_distinct(slots) and are_apart(result, slots) }
 
   show = Slot { ..slots[index], due: none, turn: :on_air }
   cut = slots[..index].filter(slot => slot.item.kind is :expendable)

@@ -3,6 +3,7 @@
 // take its log entries.
 part loading, rules, volunteers
 
+import time { Date }
 import ./aired { Entry, Event }
 import ./audio { Frame, Rate }
 import ./deck { Deck, Ending }
@@ -63,12 +64,21 @@ pub type Station {
   // A fixed show that hasn't begun is waiting for the time in its schedule, and nothing else is.
   claim every slot in @slots { is_timed(slot, @settings.rate) }
 
+  // An item is in the running order at most once, and never if it's recorded as finished.
+  claim running_order.are_distinct(@slots)
+  claim every slot in @slots { agrees_with(slot, @progress) }
+
+  // Nothing takes that record back, as long as the item's night is the one that's loaded.
+  claim every pub method { finished_kept(old @progress, @progress, @schedule?.night) }
+
 pub fn Station.new(
   settings: Settings,
   take filler: Filler,
   take progress: Progress,
   now: Moment,
 ) -> Station {
+  claim result.slots.is_empty() and identical(result.progress, progress)
+
   rate = settings.rate
   Station { settings, mixer: Mixer.new(rate, filler), progress, now: rate.frame_at(now) }
 }
@@ -145,6 +155,7 @@ fn Station.render(edit self, count: Size) -> List<Frame> {
   claim count == 0 or none_due_before(@slots, @now)
   claim shows_kept(old @slots, old @now, @slots)
   claim items_kept(old @slots, count, @slots)
+  claim finished_kept(old @progress, @progress, none)
 
   var out = List<Frame>()
   while out.size < count {
@@ -152,11 +163,18 @@ fn Station.render(edit self, count: Size) -> List<Frame> {
     invariant out.is_empty() or none_due_before(@slots, @now)
     invariant shows_kept(old @slots, old @now, @slots)
     invariant items_kept(old @slots, out.size, @slots)
+    invariant finished_kept(old @progress, @progress, none)
 
     room = min(count - out.size, @frames(max_step))
     match running_order.next_step(@slots, @now, @frames(scrap)) {
       :finish => @remove(0, :end, @why_finished(@slots[0]))
-      :start_fixed(index) => @start_fixed(index)
+      :start_fixed(index) => {
+        spec show = @slots[index]
+        @start_fixed(index)
+
+        // It's due, and can only be overdue if nothing has been rendered yet.
+        prove show.due is some(due) and was_started(show.item, max(due, old @now))
+      }
       :cut(shortfall) => @remove(0, :cut, @why_cut(shortfall))
       :play(airtime) => @play(min(room, airtime), airtime, edit out)
       :wait(time, index) => @fill(min(room, time), :early, @slots[index].item.id.name, edit out)
@@ -169,7 +187,7 @@ fn Station.render(edit self, count: Size) -> List<Frame> {
 }
 
 fn Station.cue_early(edit self) {
-  claim same_but_for_players(old @slots, @slots)
+  claim same_but_for_players(old @slots, @slots) and identical(@progress, old @progress)
 
   for index in @starting_soon() {
     invariant same_but_for_players(old @slots, @slots)
@@ -260,6 +278,7 @@ fn Station.start_fixed(edit self, index: Size) {
   claim @slots[0].item == (old @slots)[index].item and @slots[0].turn is :on_air
   claim if none_due_before(old @slots, @now) { none_due_before(@slots, @now) }
   claim @now == old @now and items_kept(old @slots, 0, @slots)
+  claim finished_kept(old @progress, @progress, none)
   claim every other, slot in old @slots {
     other == index or slot.is_expendable() or still_waits(@slots, slot)
   }
@@ -281,6 +300,7 @@ fn Station.start_fixed(edit self, index: Size) {
 }
 
 fn Station.cut_for_show(edit self, cut: [Slot], name: Str) {
+  proved require running_order.are_apart(cut, @slots)
   claim @slots == old @slots and @now == old @now
   claim every slot in cut { was_retired(slot.item) }
 
@@ -314,6 +334,8 @@ fn Station.remove(edit self, index: Size, event: Event, reason: Str) {
 }
 
 fn Station.retire(edit self, slot: Slot, event: Event, reason: Str) {
+  proved require every other in @slots { other.item.id != slot.item.id }
+  claim @progress.is_finished(slot.item.id)
   claim @entries.last() is some(entry)
     and @entries == old @entries + [entry]
     and entry.event == event
