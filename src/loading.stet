@@ -35,6 +35,9 @@ pub fn Station.current_progress(self) -> Progress {
 // Items that have begun carry on, whatever the new schedule says. The others are replaced. Returns
 // a summary, which is also logged.
 pub fn Station.load(edit self, take schedule: Schedule) -> ignorable Text {
+  claim @schedule == schedule and @follows_schedule()
+  claim begun_kept(old @slots, @slots)
+
   @progress = @current_progress()
   @progress.forget_old_nights(schedule.night, @time())
 
@@ -48,6 +51,16 @@ pub fn Station.load(edit self, take schedule: Schedule) -> ignorable Text {
     invariant every slot in begun { may_be_listed(slot, @settings.rate, @progress) }
     invariant every slot in to_come { may_be_listed(slot, @settings.rate, @progress) }
     invariant running_order.are_distinct(begun) and running_order.are_distinct(to_come)
+    invariant begun_kept(old @slots, begun)
+    invariant every other: Item {
+      if begun_ids.has(other.id) { has_slot(begun, other) }
+    }
+
+    invariant every earlier in 0..index {
+      is_placed(schedule.items, earlier, begun, @progress, @time())
+        or has_slot(to_come, schedule.items[earlier])
+    }
+
     invariant finished_kept(record, @progress, none)
     invariant running_order.are_apart(begun, to_come)
     invariant every later in index..places.size {
@@ -65,11 +78,11 @@ pub fn Station.load(edit self, take schedule: Schedule) -> ignorable Text {
       :start(from) => to_come.push(@slot_for(item, from))
       :resume(from) => {
         was_on_air = @progress.marks.get(item.id) is some(:on_air(_, _))
-        begun.insert(if was_on_air and @slots.is_empty() { 0 } else { begun.size }, Slot {
-          ..@slot_for(item, from),
-          due: none,
-          turn: :paused,
-        })
+        at = if was_on_air and @slots.is_empty() { 0 } else { begun.size }
+        slot = Slot { ..@slot_for(item, from), due: none, turn: :paused }
+        spec before = begun
+        begun.insert(at, slot)
+        proof insert_keeps_items(before, at, begun[at], begun)
       }
     }
   }
@@ -78,7 +91,9 @@ pub fn Station.load(edit self, take schedule: Schedule) -> ignorable Text {
     + "{places.count(place => place is :done | :ran_out)} already finished, "
     + "{places.count(place => place is :missed)} missed"
   @note(summary)
+  spec parts = (begun, to_come)
   @replace_slots(begun + to_come)
+  proof joining_keeps_items(parts.0, parts.1, @slots)
   @schedule = schedule
   summary
 }
@@ -110,10 +125,13 @@ fn Station.slot_for(self, item: Item, from: Duration) -> Slot {
 fn Station.replace_slots(edit self, take slots: List<Slot>) {
   proved require every slot in slots { may_be_listed(slot, @settings.rate, @progress) }
   proved require running_order.are_distinct(slots)
+  claim same_order(slots, @slots)
 
   standing_by = @slots.filter(slot => slot.turn is :waiting and slot.player is not none)
   @slots = slots
   for index in @starting_soon() {
+    invariant same_order(old slots, @slots)
+
     edit slot = @slots[index]
     same =
       standing_by.first_where(other => other.item == slot.item and other.position == slot.position)

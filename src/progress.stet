@@ -80,19 +80,33 @@ fn place(item: Item, mark: Mark?, block: Block, now: Moment) -> Place {
   }
 }
 
+// Whether it's too late for the item at that index: it's a fixed show that would be over, or it
+// follows on, and a fixed show below it is due.
+pub spec fn is_too_late(items: [Item], index: Int, now: Moment) -> Bool {
+  item = items.get(index) else return false
+  if item.kind is :fixed(start) { return start + item.length <= now }
+  any later in index + 1..items.size { items[later].kind is :fixed(start) and start <= now }
+}
+
 // Returns the place of each of a schedule's items.
 pub fn Progress.places(self, items: [Item], now: Moment) -> List<Place> {
   claim result.size == items.size
-  claim every index, item in items {
-    if @marks.get(item.id) is some(:finished) { result[index] is :done }
-  }
+  claim every index, item in items { @is_finished(item.id) == (result[index] is :done) }
 
   claim every index, item in items {
     @has_begun(item.id) == (result[index] is :done | :ran_out | :resume(_))
   }
 
+  claim every index, found in result {
+    if found is :missed { is_too_late(items, index, now) }
+  }
+
   var block = Block { is_over: false, was_begun: false }, places = List<Place>()
   for index, item in items {
+    invariant if block.is_over {
+      any later in index..items.size { items[later].kind is :fixed(start) and start <= now }
+    }
+
     if index == 0 or item.kind is :fixed(_) { block = @first_block(items[index..], now) }
     places.push(place(item, @marks.get(item.id), block, now))
   }
@@ -101,6 +115,10 @@ pub fn Progress.places(self, items: [Item], now: Moment) -> List<Place> {
 }
 
 fn Progress.first_block(self, items: [Item], now: Moment) -> Block {
+  claim if result.is_over {
+    any later in 1..items.size { items[later].kind is :fixed(start) and start <= now }
+  }
+
   size = 1 + (items[1..].find_where(item => item.kind is :fixed(_)) else items.size - 1)
   Block {
     is_over: items.get(size)?.kind is some(:fixed(start)) and start <= now,

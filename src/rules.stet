@@ -97,3 +97,61 @@ spec fn finished_kept(before: Progress, after: Progress, night: Date?) -> Bool {
     if before.is_finished(id) and (night is none or id.night == night) { after.is_finished(id) }
   }
 }
+
+// Whether the item at that index of a schedule is in the running order, unless it has finished or
+// is too late. Only one that has begun may be there as an earlier schedule had it.
+spec fn is_placed(items: [Item], index: Int, slots: [Slot], record: Progress, now: Moment) -> Bool {
+  item = items.get(index) else return false
+  record.is_finished(item.id) or progress.is_too_late(items, index, now) or has_slot(slots, item)
+}
+
+spec fn has_slot(slots: [Slot], item: Item) -> Bool {
+  any slot in slots {
+    slot.item == item or (slot.item.id == item.id and slot.turn is not :waiting)
+  }
+}
+
+spec fn Station.follows_schedule(self) -> Bool {
+  if @schedule is some(loaded) {
+    every index in 0..loaded.items.size {
+      is_placed(loaded.items, index, @slots, @progress, @time())
+    }
+  } else {
+    true
+  }
+}
+
+spec fn begun_kept(before: [Slot], after: [Slot]) -> Bool {
+  every slot in before { slot.turn is :waiting or after.has(slot) }
+}
+
+// Whether they have the same items in the same order, and those that have begun are unchanged.
+spec fn same_order(before: [Slot], after: [Slot]) -> Bool {
+  after.size == before.size and every index, slot in before {
+    after[index].item == slot.item and (slot.turn is :waiting or after[index] == slot)
+  }
+}
+
+proof fn insert_keeps_items(before: [Slot], at: Int, slot: Slot, after: [Slot]) {
+  require 0 <= at <= before.size, after == before[..at] + [slot] + before[at..]
+  claim has_slot(after, slot.item)
+  claim every item: Item {
+    if has_slot(before, item) { has_slot(after, item) }
+  }
+}
+
+proof fn joining_keeps_items(begun: [Slot], to_come: [Slot], after: [Slot]) {
+  require same_order(begun + to_come, after)
+  claim begun_kept(begun, after)
+  claim every item: Item {
+    if has_slot(begun, item) or has_slot(to_come, item) { has_slot(after, item) }
+  }
+
+  prove every index, slot in begun {
+    (begun + to_come)[index] == slot and after[index].item == slot.item
+  }
+
+  prove every index, slot in to_come {
+    (begun + to_come)[begun.size + index] == slot and after[begun.size + index].item == slot.item
+  }
+}

@@ -133,6 +133,12 @@ pub fn Station.advance(edit self, time: Moment) -> List<Frame> {
   claim if not result.is_empty() { items_kept(old @slots, result.size, @slots) }
   claim before Station.retire(station, slot, event, _) { may_retire(station, slot, event) }
 
+  // When there's no stream to make, nothing changes, or else the schedule is rejoined.
+  claim if result.is_empty() {
+    same_but_for_players(old @slots, @slots)
+      or (@follows_schedule() and begun_kept(old @slots, @slots))
+  }
+
   // The figures that explain a cut are true of the station at that moment.
   claim before Station.why_cut(station, why) {
     station.slots[why.fixed].due == station.now + why.available
@@ -152,7 +158,12 @@ pub fn Station.advance(edit self, time: Moment) -> List<Frame> {
 // Returns the next `count` frames of the stream.
 fn Station.render(edit self, count: Size) -> List<Frame> {
   claim result.size == count and @now == old @now + count
-  claim count == 0 or none_due_before(@slots, @now)
+  claim if count == 0 {
+    same_but_for_players(old @slots, @slots)
+  } else {
+    none_due_before(@slots, @now)
+  }
+
   claim shows_kept(old @slots, old @now, @slots)
   claim items_kept(old @slots, count, @slots)
   claim finished_kept(old @progress, @progress, none)
@@ -160,6 +171,7 @@ fn Station.render(edit self, count: Size) -> List<Frame> {
   var out = List<Frame>()
   while out.size < count {
     invariant @now == old @now + out.size
+    invariant count > 0 or @slots == old @slots
     invariant out.is_empty() or none_due_before(@slots, @now)
     invariant shows_kept(old @slots, old @now, @slots)
     invariant items_kept(old @slots, out.size, @slots)
