@@ -46,6 +46,12 @@ spec fn same_but_for_players(before: [Slot], after: [Slot]) -> Bool {
     and every index, slot in before { after[index] == Slot { ..slot, player: after[index].player } }
 }
 
+spec fn same_items(before: [Slot], after: [Slot]) -> Bool {
+  after.size == before.size and every index, slot in before {
+    after[index].item == slot.item and after[index].turn == slot.turn
+  }
+}
+
 spec fn is_timed(slot: Slot, rate: Rate) -> Bool {
   if slot.turn is :waiting and slot.item.kind is :fixed(start) {
     slot.due is some(due) and due == audio.frames_in(start.micros(), rate.hertz)

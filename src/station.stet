@@ -71,6 +71,11 @@ pub type Station {
   // Nothing takes that record back, as long as the item's night is the one that's loaded.
   claim every pub method { finished_kept(old @progress, @progress, @schedule?.night) }
 
+  // Nothing that the players or the encoder do can add, move or drop an item.
+  claim every pub method except [advance, load, skip] {
+    same_items(old @slots, @slots) and @now == old @now
+  }
+
 pub fn Station.new(
   settings: Settings,
   take filler: Filler,
@@ -348,6 +353,7 @@ fn Station.remove(edit self, index: Size, event: Event, reason: Str) {
 fn Station.retire(edit self, slot: Slot, event: Event, reason: Str) {
   proved require every other in @slots { other.item.id != slot.item.id }
   claim @progress.is_finished(slot.item.id)
+  claim if slot.player is some(player) { not @decks.has(player) }
   claim @entries.last() is some(entry)
     and @entries == old @entries + [entry]
     and entry.event == event

@@ -6,6 +6,17 @@ const max_listed = 10
 // Drops the item of that name, or the one on air. Returns its name, or none if there's no such
 // item.
 pub fn Station.skip(edit self, name: Text?) -> Text? {
+  claim if result is some(dropped) {
+    any at, slot in old @slots {
+      @slots == (old @slots).without(at)
+        and slot.item.id.name == dropped
+        and @progress.is_finished(slot.item.id)
+        and (name == dropped or (name is none and slot.turn is :on_air))
+    }
+  } else {
+    @slots == old @slots and every slot in @slots { name != slot.item.id.name }
+  }
+
   index = try @slots.find_where(slot => {
     if name is some(wanted) { slot.item.id.name == wanted } else { slot.turn is :on_air }
   })
