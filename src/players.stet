@@ -27,6 +27,11 @@ pub fn run(folder: Path, rate: Rate) {
 }
 
 fn run_player(cue: Cue, folder: Path, rate: Rate) {
+  // A player is started so that it can be stopped with its children, and its task never ends
+  // without doing that.
+  claim before exec.start(_, how) { how.group is :tree(_) }
+  claim after exec.start(_, _) returned :started(_) { exec.stop called }
+
   options = exec.Start {
     output: :pipe,
     error: :pipe,
