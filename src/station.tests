@@ -153,6 +153,12 @@ test "protected items that don't fit go on after the news, with nothing lost" {
     """
 }
 
+test "there's no step in the wave where filler, an item or the news takes over" {
+  bench = run("keep 9s talk 10000 gives:9000\n22:00:05 2s news 20020 gives:2000", 12_000)
+  levels = [4500, 4750, 4999, 5004, 5009, 7004, 11_019, 11_144].map(ms => bench.heard_at(ms).0)
+  expect levels == [10_000, 5000, 20, 10_020, 20_020, 15_010, 10_000, 20_000]
+}
+
 test "the log says that a paused item went on, even if the news had no audio" {
   bench = run("keep 9s talk 100 gives:9000\n22:00:05 2s news 500 gives:0", 6000)
   expect bench.log[2..] == [
