@@ -1,3 +1,4 @@
+import zone
 import ./bench { Bench, at, schedule_of }
 
 const night = """
@@ -38,6 +39,27 @@ test "a paused show loses nothing in a crash" {
   bench.crash(lines, 1000)
   bench.run(9000)
   expect bench.heard_at(9000) == (400, 3000) and bench.log.has("11000 play talk from 4s")
+}
+
+test "a paused show is over if the schedule at the restart gives it no more than has aired" {
+  lines = "keep 9s talk 200 gives:9000\n22:00:06 5s news 400 gives:5000"
+  var bench = run(lines, 7000)
+  bench.crash(lines.replace("9s", each("2s", "5.98s")), 1000)
+  bench.run(20)
+  expect bench.log.has("8000 end talk it was on air when the daemon went down")
+}
+
+test "another night may use the same names, and doesn't wipe the record of this one for a week" {
+  lines = "keep 1s jingle 100 gives:1000"
+  (days, airings) = each((0, 2), (7, 2), (8, 3))
+  var bench = run(lines, 2000)
+  bench.jump((24h * days).ms())
+  for date in ["2027-03-02", "2027-03-01"] {
+    bench.station.load(schedule.parse("night {date}\n{lines}", zone.Zone.new_utc()))
+    bench.run(2000)
+  }
+
+  expect bench.log_of("jingle").count(" play ") == airings
 }
 
 test "a live show is rejoined after a few seconds" {
