@@ -86,14 +86,15 @@ test "wherever a save is cut short, a show that the log says is over isn't start
 }
 
 test "the log says roughly when a crash came" {
+  tens = each(1, 3)
   with_station(() => {
     write_file("st/schedule.txt", "night 2027-03-01")
     _ = start_daemon()
-    wait(35s)
+    wait(10s * tens + 5s)
     power_loss()
     _ = start_daemon()
     wait(1s)
-    expect log().contains("the last run is known to have aired until 2027-03-01T09:00:3")
+    expect log().contains("the last run is known to have aired until 2027-03-01T09:00:{tens}")
   })
 }
 
@@ -125,6 +126,25 @@ test "a hung disk doesn't hold up the stream" {
     set_disk_fault(:ok)
     wait(1s)
     expect log().contains("end     c ") and not log().contains("held up")
+  })
+}
+
+test "a schedule that's waiting for the disk isn't lost to another volunteer's skip" {
+  with_station(() => {
+    later = "night 2027-03-01\n22:00 1h c play-c\n23:00 1h d play-d\n"
+    write_file("new", later)
+    _ = start_daemon()
+    wait(500ms)
+    set_disk_fault(:stalled("st/aired.log"))
+    wait(1s)
+    loading = start_command("load st new")
+    wait(100ms)
+    skipping = start_command("skip st d")
+    wait(100ms)
+    set_disk_fault(:ok)
+    expect loading.wait_for_exit(1s) == 0 and skipping.wait_for_exit(1s) == 0
+    power_loss()
+    expect read_file("st/schedule.txt") == later
   })
 }
 
