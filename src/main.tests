@@ -98,6 +98,20 @@ test "the log says roughly when a crash came" {
   })
 }
 
+test "a hung player that ignores SIGTERM is killed two seconds later" {
+  with_station(() => {
+    write_file("st/schedule.txt", "night 2027-03-01\nkeep 1h a play-a\n")
+    Exec.register_once("/bin/sh", Script { steps: [:sleep(1h)], ignores_signals: true })
+    _ = start_daemon()
+    wait(9900ms)
+    expect Exec.signals.is_empty()
+    wait(2s)
+    expect Exec.signals == [:term, :cont]
+    wait(300ms)
+    expect Exec.signals == [:term, :cont, :kill]
+  })
+}
+
 test "the night goes on while the disk is full, and the records catch up" {
   with_station(() => {
     _ = start_daemon()
