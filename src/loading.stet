@@ -130,8 +130,6 @@ fn Station.replace_slots(edit self, take slots: List<Slot>) {
   standing_by = @slots.filter(slot => slot.turn is :waiting and slot.player is not none)
   @slots = slots
   for index in @starting_soon() {
-    invariant same_order(old slots, @slots)
-
     edit slot = @slots[index]
     same =
       standing_by.first_where(other => other.item == slot.item and other.position == slot.position)

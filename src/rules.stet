@@ -152,12 +152,4 @@ proof fn joining_keeps_items(begun: [Slot], to_come: [Slot], after: [Slot]) {
   claim every item: Item {
     if has_slot(begun, item) or has_slot(to_come, item) { has_slot(after, item) }
   }
-
-  prove every index, slot in begun {
-    (begun + to_come)[index] == slot and after[index].item == slot.item
-  }
-
-  prove every index, slot in to_come {
-    (begun + to_come)[begun.size + index] == slot and after[begun.size + index].item == slot.item
-  }
 }

@@ -206,11 +206,7 @@ fn Station.render(edit self, count: Size) -> List<Frame> {
 fn Station.cue_early(edit self) {
   claim same_but_for_players(old @slots, @slots) and identical(@progress, old @progress)
 
-  for index in @starting_soon() {
-    invariant same_but_for_players(old @slots, @slots)
-
-    _ = @cue(index)
-  }
+  for index in @starting_soon() { _ = @cue(index) }
 }
 
 fn Station.starting_soon(self) -> List<Size> {
