@@ -48,9 +48,14 @@ pub fn Station.load(edit self, take schedule: Schedule) -> ignorable Text {
   prove every slot in @slots { slot.turn is :waiting or begun_ids.has(slot.item.id) }
   prove every slot in begun { begun_ids.has(slot.item.id) }
   for index, place in places {
+    // The slots so far would keep the Station's claims.
     invariant every slot in begun { may_be_listed(slot, @settings.rate, @progress) }
     invariant every slot in to_come { may_be_listed(slot, @settings.rate, @progress) }
     invariant running_order.are_distinct(begun) and running_order.are_distinct(to_come)
+    invariant running_order.are_apart(begun, to_come)
+    invariant finished_kept(record, @progress, none)
+
+    // Nothing has been left out.
     invariant begun_kept(old @slots, begun)
     invariant every other: Item {
       if begun_ids.has(other.id) { has_slot(begun, other) }
@@ -61,8 +66,7 @@ pub fn Station.load(edit self, take schedule: Schedule) -> ignorable Text {
         or has_slot(to_come, schedule.items[earlier])
     }
 
-    invariant finished_kept(record, @progress, none)
-    invariant running_order.are_apart(begun, to_come)
+    // The later items are untouched, so their places still apply.
     invariant every later in index..places.size {
       id = schedule.items[later].id
       @progress.marks.get(id) == record.marks.get(id)

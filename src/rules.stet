@@ -1,4 +1,4 @@
-// The terms that the station's claims are stated in.
+// The terms that the station's claims are stated in, and the lemmas that they need.
 part of station
 
 // Whether that fixed show is in the running order, and waiting for the same frame.

@@ -182,25 +182,29 @@ fn Station.render(edit self, count: Size) -> List<Frame> {
     invariant items_kept(old @slots, out.size, @slots)
     invariant finished_kept(old @progress, @progress, none)
 
-    room = min(count - out.size, @frames(max_step))
-    match running_order.next_step(@slots, @now, @frames(scrap)) {
-      :finish => @remove(0, :end, @why_finished(@slots[0]))
-      :start_fixed(index) => {
-        spec show = @slots[index]
-        @start_fixed(index)
-
-        // It's due, and can only be overdue if nothing has been rendered yet.
-        prove show.due is some(due) and was_started(show.item, max(due, old @now))
-      }
-      :cut(shortfall) => @remove(0, :cut, @why_cut(shortfall))
-      :play(airtime) => @play(min(room, airtime), airtime, edit out)
-      :wait(time, index) => @fill(min(room, time), :early, @slots[index].item.id.name, edit out)
-      :idle => @fill(room, :idle, "-", edit out)
-    }
+    @take_step(min(count - out.size, @frames(max_step)), edit out)
   }
 
   @cue_early()
   out
+}
+
+// Does what the running order says is next, which adds at most `room` frames.
+fn Station.take_step(edit self, room: Size, edit out: List<Frame>) {
+  claim old @now <= @now <= old @now + room and out.size == old out.size + @now - old @now
+  claim if @now > old @now or none_due_before(old @slots, @now) { none_due_before(@slots, @now) }
+  claim shows_kept(old @slots, old @now, @slots)
+  claim items_kept(old @slots, @now - old @now, @slots)
+  claim finished_kept(old @progress, @progress, none)
+
+  match running_order.next_step(@slots, @now, @frames(scrap)) {
+    :finish => @remove(0, :end, @why_finished(@slots[0]))
+    :start_fixed(index) => @start_fixed(index)
+    :cut(shortfall) => @remove(0, :cut, @why_cut(shortfall))
+    :play(airtime) => @play(min(room, airtime), airtime, edit out)
+    :wait(time, index) => @fill(min(room, time), :early, @slots[index].item.id.name, edit out)
+    :idle => @fill(room, :idle, "-", edit out)
+  }
 }
 
 fn Station.cue_early(edit self) {
@@ -233,6 +237,7 @@ fn Station.play(edit self, room: Size, airtime: Int, edit out: List<Frame>) {
   claim old @now <= @now <= old @now + room and out.size == old out.size + @now - old @now
   claim only_first_moved(old @slots, @slots)
   claim items_kept(old @slots, @now - old @now, @slots)
+  claim finished_kept(old @progress, @progress, none)
 
   player = @cue(0)
   edit slot = @slots[0]
@@ -264,6 +269,7 @@ fn Station.cover(edit self, count: Size, player: Int, edit out: List<Frame>) {
   claim out.size == old out.size + count and @now == old @now + count
   claim only_first_moved(old @slots, @slots)
   claim items_kept(old @slots, @now - old @now, @slots)
+  claim finished_kept(old @progress, @progress, none)
 
   edit slot = @slots[0]
   edit deck = @decks.get(player) else panic("a cued slot has a deck")
