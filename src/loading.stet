@@ -38,6 +38,11 @@ pub fn Station.load(edit self, take schedule: Schedule) -> ignorable Text {
   claim @schedule == schedule and @follows_schedule()
   claim begun_kept(old @slots, @slots)
 
+  // Only an item that had begun can be written off as finished.
+  claim every id: ItemId {
+    if @progress.is_finished(id) { (old self).current_progress().has_begun(id) }
+  }
+
   @progress = @current_progress()
   @progress.forget_old_nights(schedule.night, @time())
 
@@ -57,6 +62,10 @@ pub fn Station.load(edit self, take schedule: Schedule) -> ignorable Text {
 
     // Nothing has been left out.
     invariant begun_kept(old @slots, begun)
+    invariant every id: ItemId {
+      if @progress.is_finished(id) { record.has_begun(id) }
+    }
+
     invariant every other: Item {
       if begun_ids.has(other.id) { has_slot(begun, other) }
     }

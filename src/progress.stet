@@ -50,6 +50,15 @@ fn place(item: Item, mark: Mark?, block: Block, now: Moment) -> Place {
         and from < item.length)
   }
 
+  // One that has begun does go on, if it would still have time left.
+  claim if mark is some(:on_air(position, since)) and since <= now {
+    result is :resume(_) or position + now.micros() - since.micros() >= item.length.micros()
+  }
+
+  claim if mark is some(:paused(position)) and position < item.length.micros() {
+    result is :resume(from) and from.micros() == position
+  }
+
   // A restart doesn't lose a protected item from a block that was under way.
   claim if mark is none | some(:postponed) and item.kind is :keep and block.was_begun {
     result == :start(0s)
