@@ -58,7 +58,9 @@
 **The encoder**
 - The night keeps to the clock whether or not the encoder reads. It may fall 2 s behind, beyond what
   the pipe holds. After that, audio is dropped until it's back, and the log says `off_air`.
-- In the log, an item's `aired` leaves out time off air, and anything before a restart.
+- In the log, an item's `aired` leaves out the time from `off_air` to `on_air`, and anything before
+  a restart. It does count the 2 s that a stuck encoder missed just before `off_air`, which that line
+  reports.
 
 **Files**
 - A missing or bad schedule at startup means filler until one is loaded. A schedule has at most
