@@ -116,7 +116,9 @@ pub spec fn are_apart(slots: [Slot], others: [Slot]) -> Bool {
 // The expendable ones have lost their place, and are returned.
 pub fn start_fixed(edit slots: List<Slot>, index: Size) -> List<Slot> {
   require index < slots.size
-  claim slots[0].item == (old slots)[index].item and slots[0].turn is :on_air
+  claim slots[0].item == (old slots)[index].item
+    and slots[0].turn is :on_air
+    and slots[0].due is none
   claim every slot in result { slot.item.kind is :expendable }
   claim slots[1..]
     == (old slots)[..index].filter(slot => slot.item.kind is not :expendable)
