@@ -199,7 +199,12 @@ fn Station.take_step(edit self, room: Size, edit out: List<Frame>) {
 
   match running_order.next_step(@slots, @now, @frames(scrap)) {
     :finish => @remove(0, :end, @why_finished(@slots[0]))
-    :start_fixed(index) => @start_fixed(index)
+    :start_fixed(index) => {
+      @start_fixed(index)
+
+      // This is the only step in which a fixed show stops waiting.
+      prove was_started((old @slots)[index].item, @now)
+    }
     :cut(shortfall) => @remove(0, :cut, @why_cut(shortfall))
     :play(airtime) => @play(min(room, airtime), airtime, edit out)
     :wait(time, index) => @fill(min(room, time), :early, @slots[index].item.id.name, edit out)
