@@ -19,6 +19,10 @@ const read_bytes = 1 << 16
 // This much is kept from the end of a player's error stream, to explain its death.
 const kept_error_bytes = 300
 
+// A player goes to the folder by itself. If `exec.start` were given it, a disk that had hung would
+// hold up the stream, even inside `cores.without_blocking`.
+const in_folder = `CDPATH= cd -P -- "$1" && exec /bin/sh -c -- "$2"`
+
 pub fn run(folder: Path, rate: Rate) {
   tasks.workers(
     () => ticked.wait_for_item(() => Studio.next_cue()),
@@ -35,13 +39,13 @@ fn run_player(cue: Cue, folder: Path, rate: Rate) {
   options = exec.Start {
     output: :pipe,
     error: :pipe,
-    folder,
     env: [exec.Variable { name: "PLAYOUT_RATE", value: "{rate.hertz}" }],
     // A tree takes in every descendant, even one that starts a session of its own.
     group: :tree(0s),
   }
 
-  match exec.start(exec.any_program("/bin/sh", ["-c", "--", cue.command]), options) {
+  words: List<Text> = ["-c", in_folder, "sh", exec.path_argument(folder), cue.command]
+  match exec.start(exec.any_program("/bin/sh", words), options) {
     :started(child) => {
       tasks.cancel_when(
         () => follow(cue.player, child),

@@ -1,5 +1,6 @@
 #!/usr/bin/env python3
 """Real players that write odd sizes, hang, trickle and die, with the news due in the middle."""
+import os
 import time
 from harness import *
 
@@ -27,6 +28,7 @@ write_schedule(
     "keep 1h trickles echo $$ > trickle.pid; while printf abcde; do sleep 0.01; done",
     "keep 1h missing ./no-such-player",
 )
+os.environ["CDPATH"] = "."  # This makes cd print the folder, which mustn't get into the audio.
 daemon = start_daemon("--patience", "4s")
 encoder = Encoder()
 
