@@ -1,8 +1,8 @@
 // These run the real main on a simulated machine. It has no encoder, so they go by the log.
 import exec { Script }
 import server/scenarios {
-  CommandResult, HostProcess, read_file, run_command, start_command, wait, write_file, power_loss,
-  set_disk_fault,
+  CommandResult, HostProcess, main_host, read_file, run_command, start_command, wait, write_file,
+  power_loss, set_disk_fault,
 }
 
 with scenarios
@@ -192,5 +192,14 @@ test "whatever fails, a confirmed skip or load outlasts a power cut" {
       and not log().contains("no schedule")
     if skipped.exit_code == 0 { expect not status.stdout.contains("  c: ") }
     if loaded.exit_code == 0 { expect status.stdout.contains("  d: ") }
+  })
+}
+
+test "a progress.json that can't be read doesn't keep the station off the air" {
+  with_station(() => {
+    main_host().edit_disk(disk => { disk.denied = ["st/progress.json"] })
+    _ = start_daemon()
+    wait(500ms)
+    expect run_command("status st").stdout.starts_with("playing: a\n")
   })
 }
