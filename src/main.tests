@@ -1,8 +1,8 @@
 // These run the real main on a simulated machine. It has no encoder, so they go by the log.
 import exec { Script }
 import server/scenarios {
-  CommandResult, HostProcess, main_host, read_file, run_command, start_command, wait, write_file,
-  power_loss, set_disk_fault,
+  CommandResult, DiskFault, HostProcess, main_host, read_file, run_command, start_command, wait,
+  write_file, power_loss, set_disk_fault,
 }
 
 with scenarios
@@ -201,5 +201,30 @@ test "a progress.json that can't be read doesn't keep the station off the air" {
     _ = start_daemon()
     wait(500ms)
     expect run_command("status st").stdout.starts_with("playing: a\n")
+  })
+}
+
+type Trouble = garbled | denied | is_folder
+
+// Only the lock and the pipe are left out, since there can't be one stream without them.
+test "whatever is wrong with a file or the disk, a restart goes on air" {
+  set_time_limit(120s)
+  path = each("st/schedule.txt", "st/progress.json", "st/aired.log", "st/control.sock")
+  (trouble, fault) = (each(Trouble.all), each(DiskFault.ok, :full, :error))
+  with_station(() => {
+    write_file("st/lock", "")
+    match trouble {
+      :garbled => write_file(path, "\{")
+      :denied => main_host().edit_disk(disk => { disk.denied = [path] })
+      :is_folder => {
+        main_host().edit_disk(disk => { _ = disk.files.swap_remove(path) })
+        write_file("{path}/file", "")
+      }
+    }
+
+    set_disk_fault(fault, optional: true)
+    daemon = start_daemon()
+    expect daemon.wait_for_exit(2s) is none
+    expect starts_of("play-c") == if path == "st/schedule.txt" { 0 } else { 1 }
   })
 }
