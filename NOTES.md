@@ -68,6 +68,8 @@
 - A filler file is refused if it has a silence of over 2 s.
 - The stream comes before the records. While the disk is failing they wait in memory, `status` says
   so, and a skip or a load takes effect but reports that it isn't saved. A crash then can repeat an
-  item that began after the last save, and so can a progress.json that has been damaged.
+  item that began after the last save, and so can a progress.json that's damaged or unreadable.
+- The daemon only refuses to start if it can't have its lock, its pipe or its filler. If it can't
+  make the socket, it says so and runs without one.
 - SIGTERM, SIGINT and SIGHUP stop the daemon and its players. The log's `stopped` line is missing
   after a crash, and the next run says until when the last one is known to have aired, within 10 s.

@@ -2,6 +2,7 @@
 import error
 import io
 import json
+import net
 import sockets
 import system
 import tasks
@@ -31,15 +32,34 @@ fn load_schedule(edit station: Station, folder: Folder, local: zone.Zone) {
   station.load(parsed)
 }
 
-// Returns none if the file is damaged. Saves are atomic, so a crash can't cause that.
+// Returns none if the file is damaged or can't be read. Saves are atomic, so a crash can't cause
+// that.
 fn read_progress(folder: Folder) -> Progress? {
-  saved = io.read(folder.progress()) catch io.Error { reason: :missing, .. } { return Progress {} }
+  saved = io.read(folder.progress()) catch e {
+    if e.reason is :missing { return Progress {} }
+    Log.line("playout: {e}")
+    return none
+  }
+
   json.try_decode<Progress>(try saved.utf8())
+}
+
+// The night can go on without volunteers.
+fn open_socket(edit station: Station, folder: Folder) -> net.Conn? {
+  control.listen(folder.socket()) catch e {
+    Log.line("playout: starting with no socket: {e}")
+    station.note("starting with no socket: {e}")
+    none
+  }
 }
 
 pub fn run(folder: Folder, pipe: Path, settings: Settings, take filler: Filler) {
   local = zone.local(system.time_zone())
-  io.make_folders(folder.top)
+
+  // On a disk that can't sync, this fails even if the folder is there.
+  io.make_folders(folder.top) catch e {
+    if not io.exists(folder.top) { fail e }
+  }
 
   // The system releases the lock however this process ends, so it's never left stale.
   _lock = io.lock(folder.lock(), 0s) catch io.Error { reason: :busy, .. } {
@@ -50,7 +70,6 @@ pub fn run(folder: Folder, pipe: Path, settings: Settings, take filler: Filler) 
     fail error.other("{pipe.display()} isn't a named pipe")
   }
 
-  listener = control.listen(folder.socket())
   progress = read_progress(folder)
   is_damaged = progress is none
   last_seen = progress?.as_of
@@ -64,6 +83,7 @@ pub fn run(folder: Folder, pipe: Path, settings: Settings, take filler: Filler) 
     station.note("progress.json is damaged, so going by the clock alone")
   }
 
+  listener = open_socket(edit station, folder)
   load_schedule(edit station, folder, local)
 
   var recorder = Recorder.new(folder, local)
@@ -73,7 +93,7 @@ pub fn run(folder: Folder, pipe: Path, settings: Settings, take filler: Filler) 
         () => recorder.run(),
         () => outlet.run(pipe, settings.rate),
         () => players.run(folder.top, settings.rate),
-        () => control.serve(listener, local),
+        () => if listener is some(socket) { control.serve(socket, local) },
       )
       Studio.note("stopped")
       recorder.flush()
