@@ -228,3 +228,15 @@ test "whatever is wrong with a file or the disk, a restart goes on air" {
     expect starts_of("play-c") == if path == "st/schedule.txt" { 0 } else { 1 }
   })
 }
+
+test "the log is still kept when a new schedule can't be saved" {
+  with_station(() => {
+    write_file("new", night)
+    _ = start_daemon()
+    wait(500ms)
+    main_host().edit_disk(disk => { disk.denied = ["st/schedule.txt"] })
+    expect run_command("load st new").exit_code == 1
+    wait(7s)
+    expect log().contains("end     c ") and log().contains("schedule.txt")
+  })
+}
