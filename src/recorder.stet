@@ -90,6 +90,11 @@ fn Recorder.write(self, progress: Str) {
     }
   }
 
+  // Nothing else holds the log back.
+  claim after io.save(path, _, _) returned _ {
+    @lines.is_empty() or not identical(path, @folder.progress()) or io.append_lines called
+  }
+
   io.save(@folder.progress(), progress)
   if @schedule is some(text) { io.save(@folder.schedule(), text) }
   if not @lines.is_empty() { io.append_lines(@folder.log(), @lines) }
