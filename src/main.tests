@@ -231,12 +231,15 @@ test "whatever is wrong with a file or the disk, a restart goes on air" {
 
 test "the log is still kept when a new schedule can't be saved" {
   with_station(() => {
-    write_file("new", night)
+    write_file("new", "{night}# revised")
     _ = start_daemon()
     wait(500ms)
     main_host().edit_disk(disk => { disk.denied = ["st/schedule.txt"] })
     expect run_command("load st new").exit_code == 1
     wait(7s)
-    expect log().contains("end     c ") and log().contains("schedule.txt")
+    expect log().count("end     c ") == 1 and log().contains("schedule.txt")
+    main_host().edit_disk(disk => { disk.denied = [] })
+    wait(1500ms)
+    expect read_file("st/schedule.txt") == read_file("new")
   })
 }

@@ -82,7 +82,8 @@ pub fn Recorder.new(folder: Folder, take local: zone.Zone) -> Recorder {
   Recorder { folder, local }
 }
 
-fn Recorder.write(self, progress: Str) {
+// Returns why the new schedule couldn't be saved, if all the rest was.
+fn Recorder.write(self, progress: Str) -> io.Error? {
   // The log comes last, so that an item that it shows to have ended is never replayed.
   claim before io.append_lines(_, _, _, _) {
     any io.save(path, saved, durable) returned _ {
@@ -95,9 +96,25 @@ fn Recorder.write(self, progress: Str) {
     @lines.is_empty() or not identical(path, @folder.progress()) or io.append_lines called
   }
 
+  claim if succeeds and result is none and @schedule is some(text) {
+    any io.save(path, saved, durable) returned _ {
+      identical(path, @folder.schedule()) and saved == text.bytes and durable
+    }
+  }
+
   io.save(@folder.progress(), progress)
-  if @schedule is some(text) { io.save(@folder.schedule(), text) }
+  var trouble: io.Error? = none
+  if @schedule is some(text) {
+    io.save(@folder.schedule(), text) catch e { trouble = e }
+  }
+
   if not @lines.is_empty() { io.append_lines(@folder.log(), @lines) }
+  trouble
+}
+
+fn report_failure(reason: Str) {
+  if not Saves.has_failed() { Studio.note("records can't be saved for now: {reason}") }
+  Saves.report(none)
 }
 
 // What can't be written is kept for the next call.
@@ -106,22 +123,26 @@ pub fn Recorder.flush(edit self) {
   claim before Studio.take_entries() { not Studio.current_progress called }
 
   // A change only counts as saved once the write has succeeded.
-  claim before Saves.report(saved) { saved is none or Recorder.write returned _ }
+  claim before Saves.report(saved) { saved is none or Recorder.write returned none }
 
   for entry in Studio.take_entries() { @lines.add(entry.line(@local)) }
   now = Clock.monotonic()
-  if @lines.is_empty() and now - @last_save < heartbeat { return }
+  if @lines.is_empty() and @schedule is none and now - @last_save < heartbeat { return }
   (change_count, new_schedule) = Saves.begin_save(now)
   if new_schedule is not none { @schedule = new_schedule }
   progress = json.encode(Studio.current_progress())
 
   // A write that was abandoned at a cancel might still happen, and would then be repeated.
-  tasks.uncanceled(forever, () => cores.without_blocking(() => @write(progress))) catch e {
-    if not Saves.has_failed() { Studio.note("records can't be saved for now: {e}") }
-    return Saves.report(none)
+  trouble = tasks.uncanceled(
+    forever,
+    () => cores.without_blocking(() => @write(progress)),
+  ) catch e {
+    return report_failure("{e}")
   }
 
-  (@lines, @schedule, @last_save) = ("", none, now)
+  (@lines, @last_save) = ("", now)
+  if trouble is some(reason) { return report_failure("{reason}") }
+  @schedule = none
   Saves.report(change_count)
 }
 
