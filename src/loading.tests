@@ -32,6 +32,23 @@ test "a show that would have ended during the outage isn't started again" {
   expect bench.heard_at(28_000) == (400, 3000) and bench.heard_at(31_000).0 == 300
 }
 
+test "a show that the news would have paused during the outage still airs the rest" {
+  lines =
+    "22:00:01 1s a 100 gives:1000\nkeep 9s talk 200 gives:9000\n22:00:06 9s news 400 gives:9000"
+  var bench = run(lines, 4000)
+  bench.crash(lines, 9000)
+  bench.run(8000)
+  expect bench.log.has("15000 play talk from 4s") and bench.heard_at(19_999) == (200, 8999)
+}
+
+test "an expendable item that the news would have cut during the outage doesn't come back" {
+  lines = "expendable 1h music 100 gives:99000\n22:00:06 2s news 400 gives:2000\nkeep 9s talk 200 gives:9000"
+  var bench = run(lines, 4000)
+  bench.crash(lines, 5000)
+  bench.run(1000)
+  expect bench.heard_at(9500).0 == 200
+}
+
 test "a paused show loses nothing in a crash" {
   lines =
     "22:00:01 1s a 100 gives:1000\nkeep 9s talk 200 gives:9000\n22:00:06 5s news 400 gives:5000"
