@@ -100,8 +100,11 @@ fn expect_nothing_lost(story: Story) {
     for line in lines {
       if on_air is some(stretch) and stretch.run != story.spells[line.spell].run {
         // A restart can't know that a stall went on until the crash, and mustn't risk a repeat.
-        passed += line.at
-          - (if stretch.line.event is :play { stretch.end } else { stretch.line.at })
+        last_heard = if stretch.line.event is :play { stretch.end } else { stretch.line.at }
+        passed += line.at - last_heard
+        if story.item_of(line).planned.role is not :expendable {
+          passed -= time_for_shows(story, stretch.run, last_heard)
+        }
       }
 
       on_air = if line.has_begun() {
@@ -118,6 +121,40 @@ fn expect_nothing_lost(story: Story) {
       } else if position + passed > 0 and line.detail.starts_with("its player isn't ready") {
         passed += stretch.size()
       }
+    }
+  }
+}
+
+// The schedule's fixed shows that hadn't had a turn, and weren't skipped, before that spell.
+fn shows_to_come(story: Story, index: Size) -> List<Listed> {
+  story.spells[index].listing.filter(
+    item => item.due is not none and not story.lines.any(line => {
+      line.spell < index and line.name == item.name() and (line.has_begun() or line.is_final())
+    })
+  )
+}
+
+// How much of the time from `since` to the restart after that run belonged to fixed shows.
+fn time_for_shows(story: Story, run: Size, since: Int) -> Int {
+  index = story.spells.find_where(spell => spell.run > run) else panic("there was a restart")
+  restart = story.spells[index]
+  shows_to_come(story, index).sum(show => {
+    start = (show.due else panic("it's fixed")) - restart.skew
+    max(min(start + show.length(), restart.start) - max(start, since), 0)
+  })
+}
+
+// An expendable item never outlasts a fixed show, even one that came due in an outage.
+fn expect_no_comebacks(story: Story) {
+  for index, spell in story.spells {
+    if spell.cause is not some(:crash(_)) { continue }
+    outage = (story.spells[index - 1].end + spell.skew, spell.start + spell.skew)
+    shows = shows_to_come(story, index)
+    if not shows.any(show => show.due is some(due) and outage.0 <= due <= outage.1) { continue }
+    on_air = story.lines.last_where(line => line.spell < index and line.has_begun()) else continue
+    item = spell.listing.first_where(item => item.name() == on_air.name) else continue
+    if item.planned.role is :expendable {
+      expect story.plays_of(item.name()).all(play => play.line.spell < index)
     }
   }
 }
@@ -245,6 +282,7 @@ fn expect_the_rules(story: Story) {
   expect_fair_cuts(story)
   expect_only_wanted_skips(story)
   expect_nothing_lost(story)
+  expect_no_comebacks(story)
   expect_nothing_forgotten(story)
   expect story.bench.running() == 0  // Rule 5.
   expect_no_repeats(story)
