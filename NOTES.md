@@ -47,6 +47,8 @@
 - A fixed show that's already due is joined in progress, or missed if it would be over.
 - Once the next fixed show is due, the expendable items before it are missed. So are the `keep`
   items, unless the daemon had got to some item since the fixed show above them.
+- The item that was on air doesn't move on during fixed shows that came due in the outage. It has
+  been paused for them, or cut if it's expendable.
 - If a crash comes during a stall, the item is taken to have played on from the last save, so up to
   10 s more of it is passed over.
 - Joining discards the player's audio up to the right place. A player that can't run at twice the

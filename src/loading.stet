@@ -87,6 +87,12 @@ pub fn Station.load(edit self, take schedule: Schedule) -> ignorable Text {
     match place {
       :done => {}
       :ran_out => @write_off(item, :finished, :end, "it was on air when the daemon went down")
+      :gave_way(show) => @write_off(
+        item,
+        :finished,
+        :cut,
+        "aired 0s of {aired.show(item.length)}: {why_overtaken(show)}",
+      )
       :missed => @write_off(item, :missed, :missed, "its time has passed")
       :start(from) => to_come.push(@slot_for(item, from))
       :resume(from) => {
@@ -101,7 +107,7 @@ pub fn Station.load(edit self, take schedule: Schedule) -> ignorable Text {
   }
 
   summary = "loaded the night of {schedule.night}: {to_come.size} to come, {begun.size} under way, "
-    + "{places.count(place => place is :done | :ran_out)} already finished, "
+    + "{places.count(place => place is :done | :ran_out | :gave_way(_))} already finished, "
     + "{places.count(place => place is :missed)} missed"
   @note(summary)
   spec parts = (begun, to_come)

@@ -47,6 +47,9 @@ test "an expendable item that the news would have cut during the outage doesn't 
   bench.crash(lines, 5000)
   bench.run(1000)
   expect bench.heard_at(9500).0 == 200
+  expect bench.log.has(
+    "9000 cut music aired 0s of 1h0m0s: it's expendable, and was still ahead of news when that was due"
+  )
 }
 
 test "a paused show loses nothing in a crash" {

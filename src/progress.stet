@@ -30,7 +30,8 @@ pub spec fn Progress.has_begun(self, id: ItemId) -> Bool {
 // Where an item stands.
 pub type Place =
   | done
-  | ran_out  // It was on air when the daemon went down, and would be over by now.
+  | ran_out               // It was on air when the daemon went down, and would be over by now.
+  | gave_way(show: Text)  // It was on air then, and that fixed show would have cut it.
   | missed
   | resume(Duration)  // It has begun, and goes on from here.
   | start(Duration)   // It hasn't begun. A fixed show that's already due is joined this far in.
@@ -38,21 +39,26 @@ pub type Place =
 // A block is a fixed show and the items that follow on from it. It's over once the next is due.
 data Block { is_over: Bool, was_begun: Bool }
 
-fn place(item: Item, mark: Mark?, block: Block, now: Moment) -> Place {
+// The fixed shows that came due in an outage: the name of the first, and how much of it they took.
+data Shows { first: Text? = none, time: Duration = 0s }
+
+fn place(item: Item, mark: Mark?, block: Block, shows: Shows, now: Moment) -> Place {
   // A show that has finished never airs again. Nor does one that may have, without the record of
   // that having been saved.
   claim if mark is some(:finished) { result is :done }
   claim if mark is some(:on_air(position, since)) {
-    result is :ran_out
+    result is :ran_out | :gave_way(_)
       or (result is :resume(from)
         and since <= now
-        and from.micros() == position + now.micros() - since.micros()
+        and from.micros() == position + now.micros() - since.micros() - shows.time.micros()
         and from < item.length)
   }
 
-  // One that has begun does go on, if it would still have time left.
+  // One that has begun does go on, if it would still have time left and wouldn't have been cut.
+  claim if result is :gave_way(name) { item.kind is :expendable and shows.first == name }
   claim if mark is some(:on_air(position, since)) and since <= now {
-    result is :resume(_) or position + now.micros() - since.micros() >= item.length.micros()
+    result is :resume(_) | :gave_way(_)
+      or position + now.micros() - since.micros() - shows.time.micros() >= item.length.micros()
   }
 
   claim if mark is some(:paused(position)) and position < item.length.micros() {
@@ -67,10 +73,15 @@ fn place(item: Item, mark: Mark?, block: Block, now: Moment) -> Place {
   match mark {
     some(:finished) => :done
     some(:on_air(position, since)) => {
-      from = 1us * position + (now - since)
+      from = 1us * position + (now - since) - shows.time
 
       // If the clock has gone back, there's no telling how far it got.
-      if since <= now and from < item.length { :resume(from) } else { :ran_out }
+      if since > now or from >= item.length { return :ran_out }
+      if item.kind is :expendable and shows.first is some(name) {
+        :gave_way(name)
+      } else {
+        :resume(from)
+      }
     }
     some(:paused(position)) => if 1us * position < item.length {
       :resume(1us * position)
@@ -103,7 +114,7 @@ pub fn Progress.places(self, items: [Item], now: Moment) -> List<Place> {
   claim every index, item in items { @is_finished(item.id) == (result[index] is :done) }
 
   claim every index, item in items {
-    @has_begun(item.id) == (result[index] is :done | :ran_out | :resume(_))
+    @has_begun(item.id) == (result[index] is not :missed | :start(_))
   }
 
   claim every index, found in result {
@@ -117,10 +128,31 @@ pub fn Progress.places(self, items: [Item], now: Moment) -> List<Place> {
     }
 
     if index == 0 or item.kind is :fixed(_) { block = @first_block(items[index..], now) }
-    places.push(place(item, @marks.get(item.id), block, now))
+    mark = @marks.get(item.id)
+    shows = if mark is some(:on_air(_, since)) {
+      @shows_between(items, since, now)
+    } else {
+      Shows {}
+    }
+
+    places.push(place(item, mark, block, shows, now))
   }
 
   places
+}
+
+fn Progress.shows_between(self, items: [Item], since: Moment, now: Moment) -> Shows {
+  var shows = Shows {}
+  for item in items {
+    :fixed(start) = item.kind else continue
+    overlap = min(start + item.length, now) - max(start, since)
+    if overlap > 0s and @marks.get(item.id) is none | some(:postponed | :missed) {
+      if shows.first is none { shows.first = item.id.name }
+      shows.time += overlap
+    }
+  }
+
+  shows
 }
 
 fn Progress.first_block(self, items: [Item], now: Moment) -> Block {

@@ -331,8 +331,12 @@ fn Station.cut_for_show(edit self, cut: [Slot], name: Str) {
   for done, slot in cut {
     invariant every earlier in cut[..done] { was_retired(earlier.item) }
 
-    @retire(slot, :cut, "it's expendable, and was still ahead of {name} when that was due")
+    @retire(slot, :cut, why_overtaken(name))
   }
+}
+
+fn why_overtaken(show: Str) -> Text {
+  "it's expendable, and was still ahead of {show} when that was due"
 }
 
 fn Station.why_finished(self, slot: Slot) -> Text {
