@@ -87,6 +87,11 @@ test "a live show is rejoined after a few seconds" {
   expect run(lines, 6000).heard_at(5000).0 == 100
 }
 
+test "a recording that stalls while it's being joined isn't taken for a live show" {
+  bench = run("21:58 1h talk 100 gives:90000 sleeps:5000 gives:999000", 8000)
+  expect bench.heard_at(7000) == (100, 127_000 % 30_000)
+}
+
 test "a new schedule lets the show on air finish, and leaves out what has aired" {
   var bench = run(night, 10_000)
   bench.station.load(schedule_of("keep 2s jingle 100 gives:2000\nkeep 3s extra 500 gives:3000"))
