@@ -63,6 +63,35 @@ test "skipping ahead lands on the right frame, and isn't held against a quick pl
   expect deck.play(5) == numbered(28_000, 28_005) and not deck.is_searching()
 }
 
+// How much a player gives in each second, in tenths of the real speed.
+type Pace = Int where 0 <= it <= 100
+
+test "a player that has run a minute ahead only ever airs from the right place" (
+  paces: List<Pace>,
+) {
+  var deck = new_deck(), given = 0, wanted = 100_000
+  deck.skip_ahead(wanted)
+  for pace in [650] + paces.map(pace => Int(pace)) + List.filled(20, each(0, 10, 15, 100)) {
+    count = min(pace * 100, deck.room() / frame_bytes)
+    deck.feed(audio.encode(List.filled_by(count, n => counted(given + n))))
+    given += count
+    if deck.playable(60_000) > 0 {
+      expect deck.play(1) == [counted(wanted)]
+      return
+    }
+
+    if deck.is_searching() { deck.skip_ahead(1000) }
+    wanted += 1000
+    deck.stall(1000)
+    if deck.has_outlasted(10s) { return }
+  }
+
+  // It's only still waited for if it's catching up.
+  expect given > 2 * (wanted - 100_000)
+}
+
+fn counted(n: Int) -> Frame { Frame { left: i16(n / 30_000), right: i16(n % 30_000) } }
+
 test "a live player is taken from wherever it is" {
   var deck = new_deck()
   deck.skip_ahead(600_000)
