@@ -13,6 +13,9 @@ const repayment = 10
 // A player that's skipping ahead is judged this often.
 const search_window = 2s
 
+// A live source may start with a burst, but it never gets this far ahead of the clock.
+const max_live_lead = 1m
+
 pub type Ending = finished | died(reason: Text)
 
 // How much audio has come in the current `search_window`, and how long that has taken.
@@ -30,6 +33,9 @@ pub type Deck {
   to_discard: Size = 0,
   search: Search? = none,
   has_received: Bool = false,
+  // How far the player is ahead of the clock, and whether that has ever shown that it isn't live.
+  lead: Int = 0,
+  is_recording: Bool = false,
   pub readonly has_played: Bool = false,
 }
 
@@ -45,11 +51,16 @@ pub fn Deck.room(self) -> Int {
 pub fn Deck.feed(edit self, piece: [u8]) {
   frames = @decoder.push(piece)
   if not frames.is_empty() { @has_received = true }
+  @lead += frames.size
+  if @lead > @rate.frames(max_live_lead) { @is_recording = true }
   if edit @search is some(search) { search.received += frames.size }
   discarded = min(@to_discard, frames.size)
   @to_discard -= discarded
   for frame in frames[discarded..] { @frames.push_back(frame) }
 }
+
+// The stream has moved on by `count` frames, whatever was on air.
+pub fn Deck.pass_time(edit self, count: Size) { @lead -= count }
 
 // The player has written all that it will. Any part of a frame that it left never airs.
 pub fn Deck.end(edit self, take ending: Ending) { @ending = ending }
@@ -97,12 +108,17 @@ pub fn Deck.stall(edit self, count: Size) {
     search.time += count
     if search.time < @rate.frames(search_window) { return }
 
-    // A live source can't run ahead of the clock, so it's taken from wherever it is.
     if search.received < 2 * search.time {
-      (@search, @to_discard) = (none, 0)
-    } else {
-      @search = Search {}
+      // A live source can't run ahead of the clock, so it's taken from wherever it is.
+      if not @is_recording {
+        (@search, @to_discard) = (none, 0)
+        return
+      }
+
+      @debt += search.time * repayment
     }
+
+    @search = Search {}
   } else {
     @debt += count * repayment
   }

@@ -83,11 +83,11 @@ test "a player that has run a minute ahead only ever airs from the right place" 
     if deck.is_searching() { deck.skip_ahead(1000) }
     wanted += 1000
     deck.stall(1000)
+    deck.pass_time(1000)
     if deck.has_outlasted(10s) { return }
   }
 
-  // It's only still waited for if it's catching up.
-  expect given > 2 * (wanted - 100_000)
+  panic("it neither aired nor was stopped")
 }
 
 fn counted(n: Int) -> Frame { Frame { left: i16(n / 30_000), right: i16(n % 30_000) } }

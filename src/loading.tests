@@ -87,6 +87,14 @@ test "a live show is rejoined after a few seconds" {
   expect run(lines, 6000).heard_at(5000).0 == 100
 }
 
+test "a live show is still taken for one if the news interrupts joining it" {
+  lines = "keep 1h relay 100 slowly:100\n22:03:22 90s news 400 gives:90000"
+  var bench = run(lines, 200_000)
+  bench.crash(lines, 500)
+  bench.run(105_000)
+  expect bench.heard_at(305_000).0 == 100
+}
+
 test "a recording that stalls while it's being joined isn't taken for a live show" {
   bench = run("21:58 1h talk 100 gives:90000 sleeps:5000 gives:999000", 8000)
   expect bench.heard_at(7000) == (100, 127_000 % 30_000)

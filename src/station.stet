@@ -185,6 +185,7 @@ fn Station.render(edit self, count: Size) -> List<Frame> {
     @take_step(min(count - out.size, @frames(max_step)), edit out)
   }
 
+  for _, edit deck in @decks { deck.pass_time(count) }
   @cue_early()
   out
 }
