@@ -87,6 +87,13 @@ test "a live show is rejoined after a few seconds" {
   expect run(lines, 6000).heard_at(5000).0 == 100
 }
 
+test "the log says when a player couldn't skip to the place that it gives" {
+  bench = run("21:30 1h talk 100 slowly:100", 6000)
+  expect bench.heard_at(5000) == (100, 3000)
+  expect bench.log.last()
+    == "4000 play talk from 30m2.02s by the clock, but its player couldn't skip there"
+}
+
 test "a live show is still taken for one if the news interrupts joining it" {
   lines = "keep 1h relay 100 slowly:100\n22:03:22 90s news 400 gives:90000"
   var bench = run(lines, 200_000)
