@@ -256,11 +256,12 @@ fn expect_a_true_log(story: Story) {
 
 fn expect_heard(story: Story, play: Stretch) {
   (item, offset) = (story.item_of(play.line), play.from() - play.line.at)
-  is_rejoined = story.plays_of(item.name()).first_where(first => first.run == play.run)?.from() != 0
+  is_adrift = play.line.detail.contains("its player couldn't skip there")
+  expect item.is_slow() or not is_adrift
   for ms in play.line.at + 10..play.end {
     (frame, expected) = (story.bench.heard[ms], item.frame_at(offset + ms))
     if frame == expected { continue }
-    if is_rejoined and item.is_slow() and frame.left == expected.left { continue }
+    if is_adrift and frame.left == expected.left { continue }
 
     // It's fading for a cut or a pause, though an upset may yet call that off.
     expect 0 <= frame.left < expected.left
