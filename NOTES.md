@@ -53,8 +53,10 @@
   10 s more of it is passed over.
 - Joining discards the player's audio up to the right place. A player that can't run at twice the
   real speed is taken to be live, and is joined wherever it is. So a recording that paces itself
-  starts again near its beginning, for the time that it had left. But one that has been a minute
-  ahead of the clock is never taken to be live, and is stalling while it's that slow.
+  starts again near its beginning, for the time that it had left. The log says that its player
+  couldn't skip.
+- A player that has been a minute ahead of the clock is never taken to be live. While it's being
+  joined, any time at under twice the real speed is a stall.
 - A missed item can still air if its time is put right. One that was cut or skipped can't.
 - What has aired is remembered for a week, and for as long as its night is the one loaded.
 

@@ -37,6 +37,8 @@ pub type Deck {
   lead: Int = 0,
   is_recording: Bool = false,
   pub readonly has_played: Bool = false,
+  // Whether it was taken to be live before it got to the place that it was told to skip to.
+  pub readonly fell_short: Bool = false,
 }
 
 pub fn Deck.new(rate: Rate) -> Deck { Deck { rate } }
@@ -111,7 +113,7 @@ pub fn Deck.stall(edit self, count: Size) {
     if search.received < 2 * search.time {
       // A live source can't run ahead of the clock, so it's taken from wherever it is.
       if not @is_recording {
-        (@search, @to_discard) = (none, 0)
+        (@search, @fell_short, @to_discard) = (none, @to_discard > 0, 0)
         return
       }
 

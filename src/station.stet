@@ -253,7 +253,7 @@ fn Station.play(edit self, room: Size, airtime: Int, edit out: List<Frame>) {
   if count == 0 { return @cover(room, player, edit out) }
 
   frames = deck.play(count)
-  (id, position) = (slot.item.id, slot.position)
+  (id, position, fell_short) = (slot.item.id, slot.position, deck.fell_short)
   cut_in: Int? = if airtime < slot.left { airtime } else { none }
   slot.position += count
   slot.left -= count
@@ -262,7 +262,8 @@ fn Station.play(edit self, room: Size, airtime: Int, edit out: List<Frame>) {
   if @source != :item(id) {
     @mixer.switch()
     @source = :item(id)
-    @log(:play, id.name, "from {@show(position)}")
+    doubt = if fell_short { " by the clock, but its player couldn't skip there" } else { "" }
+    @log(:play, id.name, "from {@show(position)}{doubt}")
   }
 
   @mixer.add_item(frames, cut_in, edit out)
