@@ -85,6 +85,14 @@ test "filler covers a long silence, until the sound is back" {
   ]
 }
 
+test "a pause at the start of the news isn't added to a silence from before the filler" {
+  bench = run(
+    "22:00:01 10s a 100 gives:500 silence:9500\n22:00:20 3s news 500 silence:1000 gives:2000",
+    24_000,
+  )
+  expect bench.log.has("23000 end news aired 3s of 3s: complete")
+}
+
 test "a show with sound only on the right isn't taken for silence" {
   bench = run("22:00:01 15s a 0 gives:15000", 17_000)
   expect bench.heard_at(15_999) == (0, 14_999)
