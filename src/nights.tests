@@ -18,6 +18,20 @@ fn expect_no_dead_air(story: Story) {
   }
 }
 
+// Filler only breaks into an item for silence once listeners have had ten seconds with no sound.
+fn expect_pauses_left_alone(story: Story) {
+  stretches = story.stretches()
+  for index, cover in stretches {
+    if not cover.line.detail.starts_with("its player is silent") { continue }
+    earlier = stretches[..index].filter(stretch => stretch.run == cover.run)
+    if earlier.last()?.line.event != :play { continue }
+
+    // Shorter filler is still fading in.
+    filler = earlier.last_where(stretch => stretch.line.event is :filler and stretch.size() >= 250)
+    expect cover.line.at - (filler?.end else story.spells[cover.run].start) >= 9980
+  }
+}
+
 // Rule 3. A fixed show gets its turn on the frame that it's due, or as soon as it's found to be.
 fn expect_shows_on_time(story: Story) {
   for index, spell in story.spells {
@@ -279,6 +293,7 @@ fn time_heard(story: Story, stretch: Stretch) -> Int {
 
 fn expect_the_rules(story: Story) {
   expect_no_dead_air(story)
+  expect_pauses_left_alone(story)
   expect_shows_on_time(story)
   expect_fair_cuts(story)
   expect_only_wanted_skips(story)
