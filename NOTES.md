@@ -31,6 +31,7 @@
 - When a player's shell exits, anything that it left running is killed.
 - A player that dies isn't restarted. What it wrote airs, then 2 s of filler, then the next item.
 - After 10 s of silence (below -60 dB), filler covers until the sound is back. The item runs on.
+  A shorter silence carries over into the next item, unless filler comes between them.
 - A player that's standing by or paused is held back by its pipe, so a live relay airs that much late.
 
 **Timing**

@@ -55,6 +55,9 @@ pub fn Mixer.add_filler(edit self, count: Size, edit out: List<Frame>) {
     out.push(@fade_in(@filler.frames[@filler_at], fade_frames))
     @filler_at = (@filler_at + 1) % @filler.frames.size
   }
+
+  // Listeners have heard a sound. But a silence that's being covered lasts until a player has one.
+  if @since_switch >= fade_frames and @silence <= @rate.frames(max_silence) { @silence = 0 }
 }
 
 // `cut_in` is how soon after the first of these frames the item has to go off air unfinished.
