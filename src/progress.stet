@@ -73,7 +73,7 @@ fn place(item: Item, mark: Mark?, block: Block, shows: Shows, now: Moment) -> Pl
   match mark {
     some(:finished) => :done
     some(:on_air(position, since)) => {
-      from = 1us * position + (now - since) - shows.time
+      from = 1us * position + (now - since - shows.time)
 
       // If the clock has gone back, there's no telling how far it got.
       if since > now or from >= item.length { return :ran_out }
