@@ -9,6 +9,22 @@
   never end.
 - **Where does a show go on after a crash?** It's joined where the clock says it would be by now.
   That repeats nothing and keeps the night on time, but what fell in the outage is never heard.
+- **Should a live relay keep to its source's clock?** Its player starts 10 s early like any other,
+  and all of its audio is kept. So relayed news begins with the 10 s before the bulletin, and loses
+  its last 10 s. Putting `sleep 7;` before the command makes that 3 s. The schedule could instead
+  mark an item as live, and have its early audio dropped.
+- **What if a player is too slow to be joined?** One that paces itself can't be told from a live
+  one, so a crash repeats its beginning. One that's only a few times faster than real time leaves
+  filler on until it catches up, which is 5 minutes for a show that's 10 minutes in at three times
+  the speed. Players could instead be told where to start, or such shows be dropped.
+- **What if the clock is behind after a power cut,** as on a machine with no clock battery? The show
+  that was on air is written off for good, even if the clock is only seconds out. It could instead
+  go on from the last save, which may repeat 10 s and makes the night late. Until then, have the
+  daemon start only once the clock is set.
+- **Must encoders be able to follow each other with no pause?** If one quits in the middle of a
+  frame, and the next opens the pipe before the daemon has had a turn, that one gets static for as
+  long as it runs. A new pipe for each encoder would rule that out, but then none could stay
+  connected through a restart of the daemon.
 
 ## Rules that must always hold
 1. Listeners never get dead air. Every moment has a player's audio or filler.
@@ -23,6 +39,7 @@
 **Players**
 - At most 8 players run for items that follow on, counting the one on air, and 8 more stand by for
   fixed shows. So one that's behind more very short items than that starts less than 10 s early.
+  A paused item keeps its player, on top of those.
 - A player needs 2 s of audio in hand to go on air, at first and after a stall. It then goes on from
   where it stopped, so a stall makes things late.
 - Stalls add up, and ten seconds of playing earns one back. At `--patience` the player is stopped:
@@ -38,7 +55,7 @@
 - No item starts or resumes for less than 3 s, unless that's all of it. Filler takes the time.
 - If things run early, filler plays until the next fixed show. Later items don't move ahead of it.
 - Skipping a fixed show in advance frees its time, so the items after it follow straight on from
-  those before it.
+  those before it. But a load or a restart after its time still misses the expendable ones before it.
 - Sources blend over 10 ms, filler fades in over 250 ms, and an item fades for 500 ms before a cut
   or a pause.
 - A delay of up to 2 s is caught up. After a longer one, or a change of the clock, the item on air
@@ -56,6 +73,7 @@
   real speed is taken to be live, and is joined wherever it is. So a recording that paces itself
   starts again near its beginning, for the time that it had left. The log says that its player
   couldn't skip.
+- An item that's being joined keeps to the clock while filler covers for it, even if it was paused.
 - A player that has been a minute ahead of the clock is never taken to be live. While it's being
   joined, any time at under twice the real speed is a stall.
 - A missed item can still air if its time is put right. One that was cut or skipped can't.
@@ -75,6 +93,9 @@
 - The stream comes before the records. While the disk is failing they wait in memory, `status` says
   so, and a skip or a load takes effect but reports that it isn't saved. A crash then can repeat an
   item that began after the last save, and so can a progress.json that's damaged or unreadable.
+- Records that are still waiting when the daemon stops are lost. If only schedule.txt can't be saved,
+  the log is still kept, and says why.
+- The files in the station's folder can't be links that lead out of it.
 - The daemon only refuses to start if it can't have its lock, its pipe or its filler. If it can't
   make the socket, it says so and runs without one.
 - SIGTERM, SIGINT and SIGHUP stop the daemon and its players. The log's `stopped` line is missing
