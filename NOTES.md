@@ -1,22 +1,10 @@
 # Notes
 
 ## Open questions
-- **What if the news is due, and only items that aren't expendable are left to cut?** The spec
-  wants both the news on time and those items whole. So the item on air is paused, and it and the
-  others go on after the news. The owner may prefer to lose a short tail than to hear it later.
-- **What if a player has more audio than the schedule says?** An item's length is taken to be all
-  the airtime that it's given, so it ends there, whatever its kind. Otherwise a live relay would
-  never end.
-- **Where does a show go on after a crash?** It's joined where the clock says it would be by now.
-  That repeats nothing and keeps the night on time, but what fell in the outage is never heard.
 - **Should a live relay keep to its source's clock?** Its player starts 10 s early like any other,
   and all of its audio is kept. So relayed news begins with the 10 s before the bulletin, and loses
   its last 10 s. Putting `sleep 7;` before the command makes that 3 s. The schedule could instead
   mark an item as live, and have its early audio dropped.
-- **What if a player is too slow to be joined?** One that paces itself can't be told from a live
-  one, so a crash repeats its beginning. One that's only a few times faster than real time leaves
-  filler on until it catches up, which is 5 minutes for a show that's 10 minutes in at three times
-  the speed. Players could instead be told where to start, or such shows be dropped.
 - **What if the clock is behind after a power cut,** as on a machine with no clock battery? The show
   that was on air is written off for good, even if the clock is only seconds out. It could instead
   go on from the last save, which may repeat 10 s and makes the night late. Until then, have the
@@ -65,6 +53,8 @@
 - A fixed show that's already due is joined in progress, or missed if it would be over.
 - Once the next fixed show is due, the expendable items before it are missed. So are the `keep`
   items, unless the daemon had got to some item since the fixed show above them.
+- After a crash, the item that was on air is joined where the clock says it would be by now. What
+  fell in the outage is never heard.
 - The item that was on air doesn't move on during fixed shows that came due in the outage. It has
   been paused for them, or cut if it's expendable.
 - If a crash comes during a stall, the item is taken to have played on from the last save, so up to
@@ -73,6 +63,8 @@
   real speed is taken to be live, and is joined wherever it is. So a recording that paces itself
   starts again near its beginning, for the time that it had left. The log says that its player
   couldn't skip.
+- A player that's only a few times faster than real time leaves filler on until it catches up. That's
+  5 minutes for a show that's 10 minutes in, at three times the speed.
 - An item that's being joined keeps to the clock while filler covers for it, even if it was paused.
 - A player that has been a minute ahead of the clock is never taken to be live. While it's being
   joined, any time at under twice the real speed is a stall.
