@@ -6,7 +6,7 @@ import zone
 import ./aired { Entry }
 import ./audio { Frame, Rate }
 import ./filler { Filler }
-import ./progress { Progress }
+import ./progress { Mark, Progress }
 import ./schedule
 import ./station { Settings, Station }
 
@@ -69,6 +69,13 @@ fn new_station(lines: Str, progress: Progress, now: Moment) -> Station {
 }
 
 pub fn Bench.new(lines: Str) -> Bench { Bench { station: new_station(lines, Progress {}, at(0)) } }
+
+// Starts at `clock`, from a save that has that mark for the item of that name.
+pub fn Bench.restarted(lines: Str, name: Str, mark: Mark, clock: Int) -> Bench {
+  id = schedule.ItemId { night: schedule_of("").night, name }
+  saved = Progress { marks: Map.of_pairs([(id, mark)]) }
+  Bench { station: new_station(lines, saved, at(clock)), skew: clock, saved }
+}
 
 // Nothing is heard for `outage` ms, and then a new station starts from what was last saved.
 pub fn Bench.crash(edit self, lines: Str, outage: Size) {

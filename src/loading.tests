@@ -52,6 +52,25 @@ test "an expendable item that the news would have cut during the outage doesn't 
   )
 }
 
+test "an item doesn't move on in any of an outage's fixed shows, and the first is what cuts it" {
+  kind = each("keep", "expendable")
+  lines = """
+    {kind} 60s talk 200 gives:60000
+    22:00:01 1s pips 300 gives:1000
+    22:00:03 2s news 400 gives:2000
+    """
+  var bench = Bench.restarted(lines, "talk", :on_air(1_000_000, at(0)), 6000)
+  bench.run(1000)
+
+  // Its player takes a tick to start.
+  expect bench.log_of("talk").lines().last()
+    == if kind == "keep" {
+      "6020 play talk from 4.02s"
+    } else {
+      "6000 cut talk aired 0s of 1m0s: it's expendable, and was still ahead of pips when that was due"
+    }
+}
+
 test "a paused show loses nothing in a crash" {
   lines =
     "22:00:01 1s a 100 gives:1000\nkeep 9s talk 200 gives:9000\n22:00:06 5s news 400 gives:5000"
