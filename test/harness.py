@@ -70,11 +70,11 @@ def is_running(pid_file):
         return False
 
 
-def start_daemon(*options):
+def start_daemon(*options, folder="station"):
     with open("filler.pcm", "wb") as file:
         file.write(struct.pack("<hh", *FILLER))
     starts = log().count("daemon  - started")
-    daemon = subprocess.Popen([PROGRAM, "run", "station", "--filler", "filler.pcm", *options])
+    daemon = subprocess.Popen([PROGRAM, "run", folder, "--filler", "filler.pcm", *options])
     atexit.register(daemon.kill)
     wait_for_log("daemon  - started", starts + 1)
     return daemon
