@@ -243,3 +243,16 @@ test "the log is still kept when a new schedule can't be saved" {
     expect read_file("st/schedule.txt") == read_file("new")
   })
 }
+
+test "a stop says if records were lost" {
+  is_sound = each(true, false)
+  with_station(() => {
+    write_file("st/schedule.txt", "night 2027-03-01\nkeep 1s a play-a\n")
+    if not is_sound { write_file("st/progress.json/file", "") }
+    daemon = start_daemon()
+    wait(2s)
+    daemon.signal(:term)
+    expect daemon.wait_for_exit(5s) == if is_sound { 0 } else { 1 }
+    expect daemon.stderr().contains("records were lost") == not is_sound
+  })
+}
