@@ -1,5 +1,6 @@
 // These run the real main on a simulated machine. It has no encoder, so they go by the log.
 import exec { Script }
+import unix
 import server/scenarios {
   CommandResult, DiskFault, HostProcess, main_host, read_file, run_command, start_command, wait,
   write_file, power_loss, set_disk_fault,
@@ -254,5 +255,42 @@ test "a stop says if records were lost" {
     daemon.signal(:term)
     expect daemon.wait_for_exit(5s) == if is_sound { 0 } else { 1 }
     expect daemon.stderr().contains("records were lost") == not is_sound
+  })
+}
+
+test "whatever the disk does, a stop gives 0 if all the records are on it, and otherwise 1" {
+  set_time_limit(120s)
+  fault = each(
+    DiskFault.ok,
+    :full,
+    :error,
+    :error_after(1),
+    :error_after(3),
+    :stalled("st/aired.log"),
+    :stalled("st/schedule.txt"),
+  )
+  (signal, is_mended) = (each(unix.SignalKind.term, :int, :hup), each(false, true))
+  with_station(() => {
+    write_file("new", "{night}# revised")
+    daemon = start_daemon()
+    wait(500ms)
+    set_disk_fault(fault, optional: true)
+    _ = start_command("load st new")
+    wait(500ms)
+    daemon.signal(signal)
+    if is_mended {
+      wait(9s)
+      set_disk_fault(:ok)
+    }
+
+    exit_code = daemon.wait_for_exit(30s)
+    power_loss()
+    set_disk_fault(:ok)
+    is_saved = log().ends_with("stopped\n") and read_file("st/schedule.txt") == read_file("new")
+    expect exit_code == if is_saved { 0 } else { 1 }
+    expect daemon.stderr().contains("records were lost") == not is_saved
+
+    // A disk that's only slow is waited for.
+    if fault is :ok or (fault is :stalled(_) and is_mended) { expect is_saved }
   })
 }
