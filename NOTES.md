@@ -85,8 +85,9 @@
 - The stream comes before the records. While the disk is failing they wait in memory, `status` says
   so, and a skip or a load takes effect but reports that it isn't saved. A crash then can repeat an
   item that began after the last save, and so can a progress.json that's damaged or unreadable.
-- Records that are still waiting when the daemon stops are lost. If only schedule.txt can't be saved,
-  the log is still kept, and says why.
+- Records that are still waiting when the daemon stops are lost, and so is a new schedule. It then
+  says so on standard error, and exits with 1. It waits 10 s for a disk that has hung.
+- If only schedule.txt can't be saved, the log is still kept, and says why.
 - The files in the station's folder can't be links that lead out of it.
 - The daemon only refuses to start if it can't have its lock, its pipe or its filler. If it can't
   make the socket, it says so and runs without one.

@@ -53,7 +53,18 @@ fn open_socket(edit station: Station, folder: Folder) -> net.Conn? {
   }
 }
 
-pub fn run(folder: Folder, pipe: Path, settings: Settings, take filler: Filler) {
+fn report_loss() -> u8 {
+  io.report(1, "playout: records were lost, since they couldn't be saved before stopping")
+}
+
+// A save on a disk that has hung never returns, so the loss has to be reported from another task.
+fn quit_if_saving_hangs() {
+  _ = tasks.sleep(forever)  // This ends at the signal.
+  if not recorder.wait_until_closed(shutdown_time) { tasks.quit(report_loss()) }
+}
+
+// Returns the exit code.
+pub fn run(folder: Folder, pipe: Path, settings: Settings, take filler: Filler) -> u8 {
   local = zone.local(system.time_zone())
 
   // On a disk that can't sync, this fails even if the folder is there.
@@ -88,15 +99,22 @@ pub fn run(folder: Folder, pipe: Path, settings: Settings, take filler: Filler) 
 
   var recorder = Recorder.new(folder, local)
   with Studio = take station, Saves = Changes.new() {
-    _ = sockets.until_signal([:int, :term, :hup], shutdown_time, () => {
-      _ = tasks.all(
-        () => recorder.run(),
-        () => outlet.run(pipe, settings.rate),
-        () => players.run(folder.top, settings.rate),
-        () => if listener is some(socket) { control.serve(socket, local) },
+    (is_saved, _) = sockets.until_signal([:int, :term, :hup], shutdown_time + 1s, () => {
+      tasks.cancel_when(
+        () => {
+          _ = tasks.all(
+            () => recorder.run(),
+            () => outlet.run(pipe, settings.rate),
+            () => players.run(folder.top, settings.rate),
+            () => if listener is some(socket) { control.serve(socket, local) },
+          )
+          Studio.note("stopped")
+          recorder.close()
+        },
+        () => quit_if_saving_hangs(),
       )
-      Studio.note("stopped")
-      recorder.flush()
     })
+
+    if is_saved { 0 } else { report_loss() }
   }
 }

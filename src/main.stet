@@ -61,7 +61,6 @@ fn run(folder: Folder, options: RunOptions) -> u8 {
   sound = if options.filler is some(file) { read_filler(file, rate) } else { Filler.built_in(rate) }
   pipe = options.pipe?.path() else folder.pipe()
   daemon.run(folder, pipe, station.Settings { rate, patience: options.patience }, sound)
-  0
 }
 
 fn ask(top: cli.File, request: control.Request) -> u8 {

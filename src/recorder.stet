@@ -23,9 +23,21 @@ pub type Changes {
   schedule: Text? = none,
   is_failing: Bool = false,
   saving_since: MonotonicTime? = none,
+  is_closed: Bool = false,
 }
 
-pub shared port Saves = Changes { add, begin_save, report, is_saved, has_failed, is_stuck }
+pub shared port Saves = Changes {
+  add,
+  begin_save,
+  report,
+  is_saved,
+  has_failed,
+  is_stuck,
+  close,
+  has_closed,
+}
+
+const closed = tasks.Notify.new()
 
 pub fn Changes.new() -> Changes { Changes {} }
 
@@ -47,6 +59,12 @@ fn Changes.report(edit self, saved: Int?) {
   @saving_since = none
 }
 
+fn Changes.close(edit self) {
+  @is_closed = true
+  closed.wake_all()
+}
+
+fn Changes.has_closed(self) -> Bool { @is_closed }
 fn Changes.is_saved(self, change: Int) -> Bool { change <= @saved }
 fn Changes.has_failed(self) -> Bool { @is_failing }
 
@@ -151,4 +169,16 @@ pub fn Recorder.run(edit self) {
   while (if Saves.has_failed() { tasks.sleep(retry_interval) } else { ticked.wait() }) is :woke {
     @flush()
   }
+}
+
+// Makes the last save, and returns whether all the records are on the disk.
+pub fn Recorder.close(edit self) -> Bool {
+  @flush()
+  Saves.close()
+  not Saves.has_failed()
+}
+
+// Returns false if the last save isn't over in that time. It waits even in a canceled task.
+pub fn wait_until_closed(limit: Duration) -> Bool {
+  tasks.uncanceled(limit, () => closed.wait_until(forever, () => Saves.has_closed()))
 }
