@@ -71,6 +71,19 @@ test "an item doesn't move on in any of an outage's fixed shows, and the first i
     }
 }
 
+test "if the clock is behind the last save, the show on air goes on from ten seconds past it" {
+  (saved, line) = each(
+    (10_000, "-29980 play talk from 20.02s"),  // Its player takes a tick to start.
+    (30_000, "-30000 end talk it was on air when the daemon went down"),
+    (31_000, "-30000 end talk it was on air when the daemon went down"),
+  )
+  lines = "keep 40s talk 200 gives:40000"
+  var bench = Bench.restarted(lines, "talk", :on_air(Position(saved * 1000), at(0)), -30_000)
+  bench.run(1000)
+  expect bench.log_of("talk").lines().last() == line
+  expect bench.is_filler_at(500) == (saved > 10_000)
+}
+
 test "a paused show loses nothing in a crash" {
   lines =
     "22:00:01 1s a 100 gives:1000\nkeep 9s talk 200 gives:9000\n22:00:06 5s news 400 gives:5000"

@@ -99,6 +99,17 @@ test "the log says roughly when a crash came" {
   })
 }
 
+test "the log says when the clock is behind the last save" {
+  (as_of, is_behind) = each(("09:00:30", true), ("08:59:30", false))
+  with_station(() => {
+    write_file("st/progress.json", "\{\"as_of\":\"2027-03-01T{as_of}Z\"}")
+    _ = start_daemon()
+    wait(1s)
+    expect log().contains("the last run is known to have aired until 2027-03-01T{as_of}")
+    expect log().contains("the clock was behind") == is_behind
+  })
+}
+
 test "a hung player that ignores SIGTERM is killed two seconds later" {
   with_station(() => {
     write_file("st/schedule.txt", "night 2027-03-01\nkeep 1h a play-a\n")
