@@ -85,6 +85,13 @@ pub fn Bench.crash(edit self, lines: Str, outage: Size) {
   @station = new_station(lines, saved, at(@heard.size + @skew))
 }
 
+// A crash after which the clock is `ms` behind the last save.
+pub fn Bench.lose_power(edit self, lines: Str, ms: Int) {
+  last_save = @saved.as_of else panic("a start is saved")
+  @skew = (last_save - at(@heard.size)).ms() - ms
+  @crash(lines, 0)
+}
+
 // The clock is put back, or forward by more than the stream catches up on.
 pub fn Bench.jump(edit self, ms: Int) {
   @skew += ms
@@ -157,6 +164,10 @@ fn Bench.run_players(edit self) {
 
 // Does the recorder's job.
 pub fn Bench.record(edit self) {
+  if @saved.as_of is some(time) and at(@heard.size + @skew) - time >= 10s {
+    @saved = @station.current_progress()
+  }
+
   for entry in @station.take_entries() {
     @saved = @station.current_progress()
     if entry.event is :daemon { continue }

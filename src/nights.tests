@@ -1,6 +1,6 @@
 // Generated nights, checked against the rules in NOTES.md by listening to what comes out.
 import time
-import ./stories { Delay, Listed, Night, Planned, Story, Stretch, Upset, tell }
+import ./stories { Delay, Line, Listed, Night, Planned, Story, Stretch, Upset, tell }
 
 // Every item that any of the night's schedules had, in each of its versions.
 fn all_items(story: Story) -> List<Listed> { story.spells.flat_map(spell => spell.listing) }
@@ -10,7 +10,7 @@ fn expect_no_dead_air(story: Story) {
   limit = if all_items(story).any(item => item.is_silent_at(300)) { 10_100 } else { 99 }
   var silence = 0
   for spell in story.spells {
-    if spell.cause is some(:crash(_)) { silence = 0 }
+    if spell.restarts() { silence = 0 }
     for frame in story.bench.heard[spell.start..spell.end] {
       silence = if frame.is_silent() { silence + 1 } else { 0 }
       expect silence <= limit
@@ -113,12 +113,7 @@ fn expect_nothing_lost(story: Story) {
     var on_air: Stretch? = none
     for line in lines {
       if on_air is some(stretch) and stretch.run != story.spells[line.spell].run {
-        // A restart can't know that a stall went on until the crash, and mustn't risk a repeat.
-        last_heard = if stretch.line.event is :play { stretch.end } else { stretch.line.at }
-        passed += line.at - last_heard
-        if story.item_of(line).planned.role is not :expendable {
-          passed -= time_for_shows(story, stretch.run, last_heard)
-        }
+        passed += time_passed_over(story, stretch, line)
       }
 
       on_air = if line.has_begun() {
@@ -137,6 +132,17 @@ fn expect_nothing_lost(story: Story) {
       }
     }
   }
+}
+
+// How much of an item may be passed over, if its run ended in that stretch, and that line is next.
+fn time_passed_over(story: Story, stretch: Stretch, line: Line) -> Int {
+  restart = story.spells.first_where(spell => spell.run > stretch.run) else panic("there was one")
+  if restart.cause is some(:power_cut(_)) { return 10_000 + line.at - restart.start }
+
+  // A restart can't know that a stall went on until the crash, and mustn't risk a repeat.
+  last_heard = if stretch.line.event is :play { stretch.end } else { stretch.line.at }
+  if story.item_of(line).planned.role is :expendable { return line.at - last_heard }
+  line.at - last_heard - time_for_shows(story, stretch.run, last_heard)
 }
 
 // The schedule's fixed shows that hadn't had a turn, and weren't skipped, before that spell.

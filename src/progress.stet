@@ -6,6 +6,9 @@ import ./schedule { Item, ItemId }
 // Records are kept this many days, in case an old schedule is loaded by mistake.
 const days_kept = 7
 
+// The progress is saved at least this often, so a crash comes at most this long after a save.
+pub const heartbeat = 10s
+
 // How far into an item's audio, in microseconds.
 pub type Position = Int where 0 <= it <= 86_400_000_000
 
@@ -42,6 +45,12 @@ data Block { is_over: Bool, was_begun: Bool }
 // The fixed shows that came due in an outage: the name of the first, and how much of it they took.
 data Shows { first: Text? = none, time: Duration = 0s }
 
+// How far an item that was on air can have got, in microseconds.
+spec fn furthest(position: Position, since: Moment, shows: Shows, now: Moment) -> Int {
+  if now < since { return position + 10_000_000 }
+  position + now.micros() - since.micros() - shows.time.micros()
+}
+
 fn place(item: Item, mark: Mark?, block: Block, shows: Shows, now: Moment) -> Place {
   // A show that has finished never airs again. Nor does one that may have, without the record of
   // that having been saved.
@@ -49,16 +58,15 @@ fn place(item: Item, mark: Mark?, block: Block, shows: Shows, now: Moment) -> Pl
   claim if mark is some(:on_air(position, since)) {
     result is :ran_out | :gave_way(_)
       or (result is :resume(from)
-        and since <= now
-        and from.micros() == position + now.micros() - since.micros() - shows.time.micros()
+        and from.micros() == furthest(position, since, shows, now)
         and from < item.length)
   }
 
   // One that has begun does go on, if it would still have time left and wouldn't have been cut.
   claim if result is :gave_way(name) { item.kind is :expendable and shows.first == name }
-  claim if mark is some(:on_air(position, since)) and since <= now {
+  claim if mark is some(:on_air(position, since)) {
     result is :resume(_) | :gave_way(_)
-      or position + now.micros() - since.micros() - shows.time.micros() >= item.length.micros()
+      or furthest(position, since, shows, now) >= item.length.micros()
   }
 
   claim if mark is some(:paused(position)) and position < item.length.micros() {

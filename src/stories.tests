@@ -32,6 +32,7 @@ pub type Revision = same | drop(place: Index) | put(number: Index, place: Index,
 
 pub type Upset =
   | crash(outage: Seconds)
+  | power_cut(behind: Seconds)  // The clock comes back that far behind the last save.
   | load(Revision)
   | skip(place: Index?)
   | clock_forward(Seconds)
@@ -124,9 +125,11 @@ pub data Spell {
   listing: List<Listed>,
 }
 
+pub fn Spell.restarts(self) -> Bool { @cause is some(:crash(_) | :power_cut(_)) }
+
 // Whether the running order is worked out afresh as it starts.
 pub fn Spell.rejoins(self) -> Bool {
-  @cause is none | some(:crash(_) | :load(_) | :clock_forward(_) | :clock_back(_))
+  @restarts() or @cause is none | some(:load(_) | :clock_forward(_) | :clock_back(_))
 }
 
 pub fn Spell.name_at(self, place: Index?) -> Text? {
@@ -177,6 +180,10 @@ fn Story.suffer(edit self, upset: Upset, before: Spell) -> Spell {
     :crash(outage) => {
       @bench.crash(write_out(spell.listing), outage * 460)
       (spell.start, spell.run) = (@bench.heard.size, @spells.size)
+    }
+    :power_cut(behind) => {
+      @bench.lose_power(write_out(spell.listing), behind * 1000)
+      spell.run = @spells.size
     }
     :load(revision) => {
       revise(edit spell.listing, revision)
@@ -257,7 +264,8 @@ fn draw_upset(edit rng: random.Rng) -> (Delay, Upset) {
   skip = pick(edit rng, [Upset.skip(none), :skip(place)])
   jump = pick(edit rng, [Upset.clock_forward(seconds), :clock_back(seconds), :hold_up])
   delay = pick(edit rng, [Delay.at_once, :between(wait), :to_second(wait), :to_second(wait)])
-  (delay, pick(edit rng, [Upset.crash(seconds), :load(revision), skip, jump, :encoder]))
+  crash = pick(edit rng, [Upset.crash(seconds), :crash(seconds), :power_cut(seconds)])
+  (delay, pick(edit rng, [crash, :load(revision), skip, jump, :encoder]))
 }
 
 // A night of eight items, with a dozen upsets while they're on.
