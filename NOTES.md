@@ -5,10 +5,6 @@
   and all of its audio is kept. So relayed news begins with the 10 s before the bulletin, and loses
   its last 10 s. Putting `sleep 7;` before the command makes that 3 s. The schedule could instead
   mark an item as live, and have its early audio dropped.
-- **What if the clock is behind after a power cut,** as on a machine with no clock battery? The show
-  that was on air is written off for good, even if the clock is only seconds out. It could instead
-  go on from the last save, which may repeat 10 s and makes the night late. Until then, have the
-  daemon start only once the clock is set.
 - **Must encoders be able to follow each other with no pause?** If one quits in the middle of a
   frame, and the next opens the pipe before the daemon has had a turn, that one gets static for as
   long as it runs. A new pipe for each encoder would rule that out, but then none could stay
@@ -55,6 +51,8 @@
   items, unless the daemon had got to some item since the fixed show above them.
 - After a crash, the item that was on air is joined where the clock says it would be by now. What
   fell in the outage is never heard.
+- If the clock is behind the last save, that item goes on from 10 s past its saved place, the furthest
+  that it can have got. It's over if that leaves none of it. The log says that the clock was behind.
 - The item that was on air doesn't move on during fixed shows that came due in the outage. It has
   been paused for them, or cut if it's expendable.
 - If a crash comes during a stall, the item is taken to have played on from the last save, so up to

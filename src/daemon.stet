@@ -84,10 +84,14 @@ pub fn run(folder: Folder, pipe: Path, settings: Settings, take filler: Filler) 
   progress = read_progress(folder)
   is_damaged = progress is none
   last_seen = progress?.as_of
-  var station = Station.new(settings, filler, progress else Progress {}, Clock.now())
+  now = Clock.now()
+  var station = Station.new(settings, filler, progress else Progress {}, now)
   station.note("started")
   if last_seen is some(time) {
     station.note("the last run is known to have aired until {aired.stamp(time, local)}")
+    if now < time {
+      station.note("the clock was behind the last save by {aired.show(time - now)}")
+    }
   }
 
   if is_damaged {

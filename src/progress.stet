@@ -81,10 +81,9 @@ fn place(item: Item, mark: Mark?, block: Block, shows: Shows, now: Moment) -> Pl
   match mark {
     some(:finished) => :done
     some(:on_air(position, since)) => {
-      from = 1us * position + (now - since - shows.time)
-
-      // If the clock has gone back, there's no telling how far it got.
-      if since > now or from >= item.length { return :ran_out }
+      // A clock that's behind the save can't tell how far it got, so it's taken to be the furthest.
+      from = 1us * position + if now < since { heartbeat } else { now - since - shows.time }
+      if from >= item.length { return :ran_out }
       if item.kind is :expendable and shows.first is some(name) {
         :gave_way(name)
       } else {

@@ -41,7 +41,8 @@ test "the item on air moves on with the clock, and a paused one doesn't" {
 }
 
 test "an item isn't repeated when the clock has gone back" {
-  expect places_at(-5, [("news1", :on_air(0, at(0)))])[0] is :ran_out
+  expect places_at(-5, [("news1", :on_air(0, at(0)))])[0] == :resume(10s)
+  expect places_at(-5, [("news1", :on_air(290_000_000, at(0)))])[0] is :ran_out
 }
 
 test "a missed item gets another chance, and a finished one doesn't" {

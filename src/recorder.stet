@@ -6,12 +6,10 @@ import json
 import tasks
 import zone
 import ./folder { Folder }
+import ./progress { heartbeat }
 import ./studio { Studio, ticked }
 
 const retry_interval = 1s
-
-// The progress is saved at least this often, so that the log can tell when a crash came.
-const heartbeat = 10s
 
 // How long a volunteer waits to hear that a change is saved.
 const confirm_time = 5s
