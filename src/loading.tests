@@ -84,6 +84,42 @@ test "if the clock is behind the last save, the show on air goes on from ten sec
   expect bench.is_filler_at(500) == (saved > 10_000)
 }
 
+test "a keep item that was stalled goes on from where it stopped, whatever the clock says" {
+  (outage, start_up) = (each(-30_000, 1400, 100_000), each(0, 3000))
+  var bench = run("keep 20s talk 200 gives:3000 sleeps:99000", 5020)
+  lines = "keep 20s talk 200 sleeps:{start_up} gives:20000"
+  if outage < 0 { bench.lose_power(lines, -outage) } else { bench.crash(lines, Size(outage)) }
+  bench.run(21_000)
+  expect bench.log_of("talk").contains(" play talk from 3s\n")
+  expect bench.log_of("talk").ends_with(" end talk aired 17s of 20s: complete")
+}
+
+test "a keep item whose player wasn't ready airs whole after a crash" {
+  var bench = run("keep 2s talk 200 sleeps:99000", 3000)
+  bench.crash("keep 2s talk 200 gives:2000", 1000)
+  bench.run(3000)
+  expect bench.log_of("talk").ends_with("play talk from 0s\n6020 end talk aired 2s of 2s: complete")
+}
+
+test "a fixed show or an expendable item that was stalled keeps to the clock" {
+  start = each("22:00", "expendable")
+  var bench = run("{start} 20s talk 200 gives:3000 sleeps:99000", 5020)
+  bench.crash("{start} 20s talk 200 gives:20000", 1000)
+  bench.run(1000)
+  expect bench.log.last() == "6040 play talk from 6s"
+}
+
+test "a keep item that has come back from a stall keeps to the clock again" {
+  var bench = run("keep 20s talk 200 gives:3000 sleeps:4000 gives:17000", 6000)
+  bench.crash("keep 20s talk 200 gives:20000", 1000)
+  bench.run(1000)
+  expect bench.log[3..] == [
+    "4000 play talk from 3s",
+    "7000 filler talk its player isn't ready",
+    "7020 play talk from 6.02s",
+  ]
+}
+
 test "a paused show loses nothing in a crash" {
   lines =
     "22:00:01 1s a 100 gives:1000\nkeep 9s talk 200 gives:9000\n22:00:06 5s news 400 gives:5000"
