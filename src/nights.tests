@@ -134,12 +134,41 @@ fn expect_nothing_lost(story: Story) {
   }
 }
 
+// Whatever its player is like, a `keep` item that a crash finds stalled goes on from the next
+// frame.
+fn expect_stalls_to_lose_nothing(story: Story) {
+  stretches = story.stretches()
+  for index, stall in stretches {
+    run = stretches.get(index + 1)?.run else continue
+    if run == stall.run or not stall.is_stall() { continue }
+    name = stall.line.name
+    item = story.spells[run].listing.first_where(item => item.name() == name) else continue
+    if item.planned.role is not :keep { continue }
+
+    // These would have moved it on by the clock, or without a line in the log.
+    earlier = stretches[..index].filter(stretch => stretch.line.name == name)
+    if earlier.any(stretch => stretch.line.detail.starts_with("its player is silent")) { continue }
+    is_joined =
+      earlier.any(stretch => stretch.run != stall.run) or story.item_of(stall.line).due is not none
+    if is_joined and stall.line.detail.starts_with("its player isn't ready") { continue }
+
+    last_play = earlier.last_where(stretch => stretch.line.event is :play)
+    stopped_at = last_play.map(play => play.from() + play.size()) else 0
+    lines = story.lines.filter(line => line.name == name and story.spells[line.spell].run == run)
+    expect stopped_at >= item.length() or not lines.any(line => line.is_after_outage())
+    if lines.first_where(line => line.event is :play) is some(line) {
+      expect line.figure("from") == stopped_at or item.is_silent_at(stopped_at)
+    }
+  }
+}
+
 // How much of an item may be passed over, if its run ended in that stretch, and that line is next.
 fn time_passed_over(story: Story, stretch: Stretch, line: Line) -> Int {
+  if stretch.is_stall() and story.item_of(line).planned.role is :keep { return 0 }
   restart = story.spells.first_where(spell => spell.run > stretch.run) else panic("there was one")
   if restart.cause is some(:power_cut(_)) { return 10_000 + line.at - restart.start }
 
-  // A restart can't know that a stall went on until the crash, and mustn't risk a repeat.
+  // The other kinds keep to the clock, even in a stall.
   last_heard = if stretch.line.event is :play { stretch.end } else { stretch.line.at }
   if story.item_of(line).planned.role is :expendable { return line.at - last_heard }
   line.at - last_heard - time_for_shows(story, stretch.run, last_heard)
@@ -304,6 +333,7 @@ fn expect_the_rules(story: Story) {
   expect_fair_cuts(story)
   expect_only_wanted_skips(story)
   expect_nothing_lost(story)
+  expect_stalls_to_lose_nothing(story)
   expect_no_comebacks(story)
   expect_nothing_forgotten(story)
   expect story.bench.running() == 0  // Rule 5.

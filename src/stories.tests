@@ -292,6 +292,11 @@ pub data Stretch { line: Line, run: Size, end: Int }
 pub fn Stretch.size(self) -> Int { @end - @line.at }
 pub fn Stretch.from(self) -> Int { @line.figure("from") }
 
+// Whether filler was covering for a player that had stalled or wasn't ready.
+pub fn Stretch.is_stall(self) -> Bool {
+  ["its player has stalled", "its player isn't ready"].any(why => @line.detail.starts_with(why))
+}
+
 pub fn Story.stretches(self) -> List<Stretch> {
   var stretches = List<Stretch>()
   for index, line in @lines {
