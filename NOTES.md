@@ -55,8 +55,9 @@
   that it can have got. It's over if that leaves none of it. The log says that the clock was behind.
 - The item that was on air doesn't move on during fixed shows that came due in the outage. It has
   been paused for them, or cut if it's expendable.
-- If a crash comes during a stall, the item is taken to have played on from the last save, so up to
-  10 s more of it is passed over.
+- A `keep` item that was stalled or not ready at the last save goes on from where it stopped, however
+  long the outage and whatever the clock says. The other kinds are taken to have played on from that
+  save.
 - Joining discards the player's audio up to the right place. A player that can't run at twice the
   real speed is taken to be live, and is joined wherever it is. So a recording that paces itself
   starts again near its beginning, for the time that it had left. The log says that its player
@@ -64,6 +65,7 @@
 - A player that's only a few times faster than real time leaves filler on until it catches up. That's
   5 minutes for a show that's 10 minutes in, at three times the speed.
 - An item that's being joined keeps to the clock while filler covers for it, even if it was paused.
+  Only a `keep` item that was stalled or not ready waits for its player.
 - A player that has been a minute ahead of the clock is never taken to be live. While it's being
   joined, any time at under twice the real speed is a stall.
 - A missed item can still air if its time is put right. One that was cut or skipped can't.
@@ -82,7 +84,8 @@
 - A filler file is refused if it has a silence of over 2 s.
 - The stream comes before the records. While the disk is failing they wait in memory, `status` says
   so, and a skip or a load takes effect but reports that it isn't saved. A crash then can repeat an
-  item that began after the last save, and so can a progress.json that's damaged or unreadable.
+  item that began, or came back from a stall, after the last save. So can a progress.json that's
+  damaged or unreadable.
 - Records that are still waiting when the daemon stops are lost, and so is a new schedule. It then
   says so on standard error, and exits with 1. It waits 10 s for a disk that has hung.
 - If only schedule.txt can't be saved, the log is still kept, and says why.

@@ -9,6 +9,7 @@ pub fn Station.current_progress(self) -> Progress {
     result.has_begun(slot.item.id) == (slot.turn is not :waiting)
   }
 
+  is_stalled = @source is some(:filler(:stalled | :not_ready, _))
   var progress = Progress { ..@progress, as_of: @time() }
   for done, slot in @slots {
     invariant every id: ItemId { progress.is_finished(id) == @progress.is_finished(id) }
@@ -24,7 +25,11 @@ pub fn Station.current_progress(self) -> Progress {
     position = Position(@settings.rate.duration(slot.position).micros())
     match slot.turn {
       :waiting => {}
-      :on_air => progress.marks[slot.item.id] = :on_air(position, @time())
+      :on_air => progress.marks[slot.item.id] = if is_stalled {
+        :stalled(position, @time())
+      } else {
+        :on_air(position, @time())
+      }
       :paused => progress.marks[slot.item.id] = :paused(position)
     }
   }
@@ -96,9 +101,11 @@ pub fn Station.load(edit self, take schedule: Schedule) -> ignorable Text {
       :missed => @write_off(item, :missed, :missed, "its time has passed")
       :start(from) => to_come.push(@slot_for(item, from))
       :resume(from) => {
-        was_on_air = @progress.marks.get(item.id) is some(:on_air(_, _))
+        mark = @progress.marks.get(item.id)
+        was_on_air = mark is some(:on_air(_, _) | :stalled(_, _))
+        keeps_place = mark is some(:stalled(_, _)) and item.kind is :keep
         at = if was_on_air and @slots.is_empty() { 0 } else { begun.size }
-        slot = Slot { ..@slot_for(item, from), due: none, turn: :paused }
+        slot = Slot { ..@slot_for(item, from), due: none, turn: :paused, keeps_place }
         spec before = begun
         begun.insert(at, slot)
         proof insert_keeps_items(before, at, begun[at], begun)

@@ -14,6 +14,8 @@ pub type Position = Int where 0 <= it <= 86_400_000_000
 
 pub type Mark =
   | on_air(position: Position, since: Moment)
+  // It had its turn, but its player had nothing to air.
+  | stalled(position: Position, since: Moment)
   | paused(position: Position)
   | postponed  // A fixed show went ahead of it before it had begun.
   | finished  // It ended, or was cut or skipped.
@@ -27,7 +29,7 @@ pub Progress is Json { is_saved = true }
 pub spec fn Progress.is_finished(self, id: ItemId) -> Bool { @marks.get(id) is some(:finished) }
 
 pub spec fn Progress.has_begun(self, id: ItemId) -> Bool {
-  @marks.get(id) is some(:on_air(_, _) | :paused(_) | :finished)
+  @marks.get(id) is some(:on_air(_, _) | :stalled(_, _) | :paused(_) | :finished)
 }
 
 // Where an item stands.
@@ -45,6 +47,15 @@ data Block { is_over: Bool, was_begun: Bool }
 // The fixed shows that came due in an outage: the name of the first, and how much of it they took.
 data Shows { first: Text? = none, time: Duration = 0s }
 
+// The saved place and time of an item that moves on with the clock.
+spec fn clocked_from(item: Item, mark: Mark?) -> (Position, Moment)? {
+  match mark {
+    some(:on_air(position, since)) => (position, since)
+    some(:stalled(position, since)) if item.kind is not :keep => (position, since)
+    else => none
+  }
+}
+
 // How far an item that was on air can have got, in microseconds.
 spec fn furthest(position: Position, since: Moment, shows: Shows, now: Moment) -> Int {
   if now < since { return position + 10_000_000 }
@@ -55,7 +66,7 @@ fn place(item: Item, mark: Mark?, block: Block, shows: Shows, now: Moment) -> Pl
   // A show that has finished never airs again. Nor does one that may have, without the record of
   // that having been saved.
   claim if mark is some(:finished) { result is :done }
-  claim if mark is some(:on_air(position, since)) {
+  claim if clocked_from(item, mark) is some((position, since)) {
     result is :ran_out | :gave_way(_)
       or (result is :resume(from)
         and from.micros() == furthest(position, since, shows, now)
@@ -64,13 +75,22 @@ fn place(item: Item, mark: Mark?, block: Block, shows: Shows, now: Moment) -> Pl
 
   // One that has begun does go on, if it would still have time left and wouldn't have been cut.
   claim if result is :gave_way(name) { item.kind is :expendable and shows.first == name }
-  claim if mark is some(:on_air(position, since)) {
+  claim if clocked_from(item, mark) is some((position, since)) {
     result is :resume(_) | :gave_way(_)
       or furthest(position, since, shows, now) >= item.length.micros()
   }
 
   claim if mark is some(:paused(position)) and position < item.length.micros() {
     result is :resume(from) and from.micros() == position
+  }
+
+  // A `keep` item that was stalled neither loses nor repeats anything, whatever the time is.
+  claim if mark is some(:stalled(position, _)) and item.kind is :keep {
+    if position < item.length.micros() {
+      result is :resume(from) and from.micros() == position
+    } else {
+      result is :ran_out
+    }
   }
 
   // A restart doesn't lose a protected item from a block that was under way.
@@ -80,7 +100,9 @@ fn place(item: Item, mark: Mark?, block: Block, shows: Shows, now: Moment) -> Pl
 
   match mark {
     some(:finished) => :done
-    some(:on_air(position, since)) => {
+    some(:paused(position)) => resume_at(item, position)
+    some(:stalled(position, _)) if item.kind is :keep => resume_at(item, position)
+    some(:on_air(position, since) | :stalled(position, since)) => {
       // A clock that's behind the save can't tell how far it got, so it's taken to be the furthest.
       from = 1us * position + if now < since { heartbeat } else { now - since - shows.time }
       if from >= item.length { return :ran_out }
@@ -89,11 +111,6 @@ fn place(item: Item, mark: Mark?, block: Block, shows: Shows, now: Moment) -> Pl
       } else {
         :resume(from)
       }
-    }
-    some(:paused(position)) => if 1us * position < item.length {
-      :resume(1us * position)
-    } else {
-      :ran_out
     }
     none | some(:postponed | :missed) => match item.kind {
       :fixed(start) => if now < start + item.length {
@@ -105,6 +122,10 @@ fn place(item: Item, mark: Mark?, block: Block, shows: Shows, now: Moment) -> Pl
       :expendable => if block.is_over { :missed } else { :start(0s) }
     }
   }
+}
+
+fn resume_at(item: Item, position: Position) -> Place {
+  if 1us * position < item.length { :resume(1us * position) } else { :ran_out }
 }
 
 // Whether it's too late for the item at that index: it's a fixed show that would be over, or it
@@ -136,7 +157,7 @@ pub fn Progress.places(self, items: [Item], now: Moment) -> List<Place> {
 
     if index == 0 or item.kind is :fixed(_) { block = @first_block(items[index..], now) }
     mark = @marks.get(item.id)
-    shows = if mark is some(:on_air(_, since)) {
+    shows = if mark is some(:on_air(_, since) | :stalled(_, since)) {
       @shows_between(items, since, now)
     } else {
       Shows {}

@@ -286,7 +286,7 @@ fn Station.cover(edit self, count: Size, player: Int, edit out: List<Frame>) {
   }
 
   // An item that's being joined keeps to the clock, so that it still ends on time.
-  if deck.is_searching() {
+  if deck.is_searching() and not slot.keeps_place {
     deck.skip_ahead(count)
     slot.position += count
     slot.left -= count
