@@ -16,7 +16,8 @@ pub const filler_mark = 30_000
 // An imaginary player's command is its mark, which it writes in the left channel, and then its
 // steps. The right channel counts its frames, in a cycle of 30,000.
 // - `gives:N` writes N frames as fast as they're taken, and `silence:N` writes N silent ones.
-// - `slowly:P` writes forever, at P percent of the real speed.
+// - `slowly:P` writes forever, at P percent of the real speed, and `paced:N` writes N frames
+//   at 100.
 // - `sleeps:N` waits for N ms, and `dies:0` fails in the middle of a frame.
 type Player { mark: i16, steps: Deque<(Text, Int)>, written: Int = 0 }
 
@@ -117,12 +118,13 @@ fn run_player(edit station: Station, number: Int, edit player: Player) -> Bool {
 
     used = match verb {
       "gives" | "silence" => min(count, room)
+      "paced" => min(min(count, tick), room)
       "sleeps" => min(count, tick)
       else => 0
     }
 
     bytes = match verb {
-      "gives" => player.write(used)
+      "gives" | "paced" => player.write(used)
       "silence" => player.write(used).map(_ => u8(0))
       "slowly" => player.write(min(tick * count / 100, room))
       "dies" => copy [u8(1), 2, 3][..]
@@ -136,7 +138,7 @@ fn run_player(edit station: Station, number: Int, edit player: Player) -> Bool {
       return false
     }
 
-    if used < count {
+    if used < count or (verb == "paced" and used > 0) {
       player.steps.push_front((verb, count - used))
       return true
     }

@@ -150,6 +150,47 @@ test "another night may use the same names, and doesn't wipe the record of this 
   expect bench.log_of("jingle").count(" play ") == airings
 }
 
+const bulletin = "live 22:00:05 9s news 100 slowly:100\nkeep 2s talk 200 gives:2000"
+
+test "a show that's marked live is back two seconds after a crash, and ends on time" {
+  var bench = run(bulletin, 6000)
+  bench.crash(bulletin, 0)
+  bench.run(9000)
+  expect bench.heard_at(8010) == (100, 10)
+  expect bench.log[2..].join("\n") == """
+    6000 filler news its player isn't ready
+    8000 play news from 3s
+    14000 end news aired 6s of 9s: its time was up, though its player had more
+    14000 play talk from 0s
+    """
+}
+
+test "one that's found already due isn't skipped ahead either" {
+  expect run("live 21:30 1h news 100 slowly:100", 3000).log.last() == "2000 play news from 30m2s"
+}
+
+test "if the clock jumps, it outlasts neither its time nor its length" {
+  (jump, end) = each((3000, 14_000), (60_000, 66_000), (-60_000, -46_000))
+  var bench = run(bulletin, 6000)
+  bench.jump(jump)
+  bench.run(9000)
+  expect bench.log.has("{end} play talk from 0s")
+}
+
+test "if a new schedule interrupts it, it comes back to the present or not at all" {
+  var bench = run(bulletin, 6000)
+  is_short = each(true, false)
+  flash = "22:00:07 {if is_short { 4 } else { 8 }}s flash 300 gives:9000"
+  bench.station.load(schedule_of("{flash}\nkeep 2s talk 200 gives:2000"))
+  bench.run(10_000)
+  expect bench.log.has("7000 pause news it's live, so it only follows flash if its time isn't up")
+  if is_short {
+    expect bench.heard_at(11_010) == (100, 9010) and bench.log.has("14000 play talk from 0s")
+  } else {
+    expect bench.log.has("15000 play talk from 0s")
+  }
+}
+
 test "a live show is rejoined after a few seconds" {
   lines = "21:30 1h relay 100 slowly:100"
   expect run(lines, 6000).heard_at(5000).0 == 100

@@ -23,6 +23,17 @@ test "check counts the items, or names the line that's wrong" {
   })
 }
 
+test "check refuses live before anything but a time" {
+  start = each("keep", "expendable", "live 23:00", "soon")
+  scenarios.run(main, autostart: false, () => {
+    write_file("bad", "night 2027-03-01\nlive 22:00 4s news x\nlive {start} 4s a x\n")
+    expect run_command("check bad") == CommandResult {
+      exit_code: 1,
+      stderr: "playout: bad: line 3: live has to be followed by a time such as 23:00\n",
+    }
+  })
+}
+
 test "a rehearsal player writes its tone, and dies if it's told to" {
   scenarios.run(main, autostart: false, () => {
     for (then, exit_code, size) in [("finish", 0, 19_200), ("die", 1, 19_201)] {

@@ -67,6 +67,46 @@ test "a live player keeps up" {
   expect run("22:00:10 1m a 100 slowly:100", 71_000).log_of("a").lines().size == 3
 }
 
+// The feed starts with the daemon, so the number of each frame is when it was written.
+test "a live show begins with its feed's newest two seconds, and any other with its first" {
+  (mark, first) = each(("live", 3000), ("", 0))
+  bench = run("{mark} 22:00:05 4s news 100 slowly:100", 10_000)
+  expect bench.heard_at(5010) == (100, first + 10) and bench.heard_at(8999) == (100, first + 3999)
+  expect bench.log[1..3] == [
+    "5000 play news from 0s",
+    "9000 end news aired 4s of 4s: its time was up, though its player had more",
+  ]
+}
+
+test "a live show's stall makes nothing late" {
+  bench = run(
+    "live 22:00:05 9s news 100 paced:5000 sleeps:3020 slowly:100\nkeep 2s talk 200 gives:2000",
+    15_000,
+  )
+  expect bench.heard_at(10_010) == (100, 5010)
+  expect bench.log[1..].join("\n") == """
+    5000 play news from 0s
+    7000 filler news its player has stalled
+    10000 play news from 5s
+    14000 end news aired 6s of 9s: its time was up, though its player had more
+    14000 play talk from 0s
+    """
+}
+
+test "a live show comes back from a stall without its feed's backlog" {
+  bench = run("live 22:00:05 9s news 100 paced:5000 sleeps:4020 gives:4000 slowly:100", 10_000)
+  expect bench.heard_at(9030) == (100, 7030)
+}
+
+test "a live show ends with its time or its player, whichever is first" {
+  (steps, line) = each(
+    ("sleeps:99000", "14000 end news aired 3s of 9s: its time was up"),
+    ("", "8000 end news aired 3s of 9s: complete"),
+    ("dies:0", "10000 end news aired 3s of 9s: its player died: it crashed"),
+  )
+  expect run("live 22:00:05 9s news 100 paced:6000 {steps}", 15_000).log.has(line)
+}
+
 test "when a player dies, what it wrote airs and then filler takes over" {
   bench = run("22:00:01 1h a 100 gives:3000 dies:0\nkeep 2s b 200 gives:2000", 9000)
   expect bench.heard_at(3999) == (100, 2999) and bench.heard_at(6010) == (200, 10)
