@@ -57,6 +57,30 @@ fn expect_shows_on_time(story: Story) {
   }
 }
 
+// A live show's turn is over by its time plus its length. It's only over sooner if its player is,
+// or if the clock has been put back.
+fn expect_relays_to_keep_time(story: Story) {
+  for stretch in story.stretches() {
+    if not stretch.line.has_begun() { continue }
+    item = story.item_of(stretch.line)
+    if not item.is_relay() { continue }
+    end = (item.due else panic("it's fixed")) + item.length()
+    for spell in story.spells {
+      until = min(spell.end, stretch.end)
+      if max(spell.start, stretch.line.at) < until { expect until + spell.skew <= end }
+    }
+  }
+
+  for line in story.lines {
+    if line.event is not :end or story.spells.any(spell => spell.skew != 0) { continue }
+    versions = all_items(story).filter(item => item.name() == line.name)
+    item = versions[0]
+    if item.is_relay() and item.planned.behavior is :live and versions.all(other => other == item) {
+      expect line.clock >= (item.due else panic("it's fixed")) + item.length()
+    }
+  }
+}
+
 // Whether a fixed show's player had time to get ready, with no upset that would start it afresh.
 fn had_notice(story: Story, index: Size, item: Listed) -> Bool {
   spell = story.spells[index]
@@ -252,7 +276,7 @@ fn expect_no_repeats(story: Story) {
       expect story.bench.started.all(((at, started)) => started != mark or at <= lines[index].at)
     }
 
-    if versions.any(item => item.is_slow()) { continue }
+    if versions.any(item => item.is_slow() or item.is_relay()) { continue }
     var latest = -1
     for at in 1..story.bench.heard.size {
       (before, frame) = (story.bench.heard[at - 1], story.bench.heard[at])
@@ -305,6 +329,7 @@ fn expect_a_true_log(story: Story) {
 
 fn expect_heard(story: Story, play: Stretch) {
   (item, offset) = (story.item_of(play.line), play.from() - play.line.at)
+  if item.is_relay() { return expect_relayed(story, play, item) }
   is_adrift = play.line.detail.contains("its player couldn't skip there")
   expect item.is_slow() or not is_adrift
   for ms in play.line.at + 10..play.end {
@@ -312,11 +337,28 @@ fn expect_heard(story: Story, play: Stretch) {
     if frame == expected { continue }
     if is_adrift and frame.left == expected.left { continue }
 
-    // It's fading for a cut or a pause, though an upset may yet call that off.
-    expect 0 <= frame.left < expected.left
-    expect ms >= play.end - 500
-      or story.spells[1..].any(spell => spell.start - 500 <= ms < spell.start + 100)
+    expect 0 <= frame.left < expected.left and may_be_fading(story, play, ms)
   }
+}
+
+// A live show's place is a time and not a frame, but its audio has to be in order, up to any fade.
+fn expect_relayed(story: Story, play: Stretch, item: Listed) {
+  expect not play.line.detail.contains("couldn't skip")
+  for ms in play.line.at + 11..play.end {
+    (before, frame) = (story.bench.heard[ms - 1], story.bench.heard[ms])
+    if before.left == item.mark() and frame.left == item.mark() {
+      expect frame.right == (before.right + 1) % 30_000
+    } else if not item.is_silent_at(300) {
+      expect frame.left <= item.mark()
+        and (may_be_fading(story, play, ms - 1) or may_be_fading(story, play, ms))
+    }
+  }
+}
+
+// It fades for a cut or a pause, though an upset may yet call that off.
+fn may_be_fading(story: Story, play: Stretch, ms: Int) -> Bool {
+  ms >= play.end - 500
+    or story.spells[1..].any(spell => spell.start - 500 <= ms < spell.start + 100)
 }
 
 // How much of a stretch the encoder got.
@@ -330,6 +372,7 @@ fn expect_the_rules(story: Story) {
   expect_no_dead_air(story)
   expect_pauses_left_alone(story)
   expect_shows_on_time(story)
+  expect_relays_to_keep_time(story)
   expect_fair_cuts(story)
   expect_only_wanted_skips(story)
   expect_nothing_lost(story)
@@ -346,7 +389,7 @@ test "whatever the players do, the rules hold" (night: Night) {
   story = tell(night, [])
   expect_the_rules(story)
   for item in story.spells[0].listing {
-    if item.is_silent_at(300) { continue }
+    if item.is_silent_at(300) or item.is_relay() { continue }
     log = story.bench.log_of(item.name())
     plays = story.plays_of(item.name())
 

@@ -7,7 +7,7 @@ import ./audio { Frame }
 import ./bench { Bench, schedule_of }
 
 pub type Seconds = Int where 1 <= it <= 12
-pub type Role = fixed(gap: Seconds) | keep | expendable
+pub type Role = fixed(gap: Seconds) | relay(gap: Seconds) | keep | expendable
 
 pub type Behavior =
   | good
@@ -52,8 +52,13 @@ pub fn Listed.length(self) -> Int { @planned.length * 1000 }
 // An item's mark is far enough from the others that a fade is seldom taken for it.
 pub fn Listed.mark(self) -> Int { 1000 * (@number + 1) + 1 }
 
-// Whether its player has sound for the whole length, and keeps up.
-pub fn Listed.is_reliable(self) -> Bool { @planned.behavior is :good | :endless | :live }
+// Whether it's a fixed show that's marked live, whatever its player is really like.
+pub fn Listed.is_relay(self) -> Bool { @planned.role is :relay(_) }
+
+// Whether its player has sound for the whole length and keeps up, and all of that is meant to air.
+pub fn Listed.is_reliable(self) -> Bool {
+  @planned.behavior is :good | :endless | :live and not @is_relay()
+}
 
 // A slow player that's started again can't skip ahead, and is taken for a live one.
 pub fn Listed.is_slow(self) -> Bool { @planned.behavior is :live | :stalls(_) | :hangs | :trickles }
@@ -84,7 +89,7 @@ fn Listed.line(self) -> Text {
   }
 
   start = if @due is some(due) { "{bench.at(due)}" } else { "{@planned.role}" }
-  "{start} {@planned.length}s {@name()} {@mark()} {steps}\n"
+  "{if @is_relay() { "live " } else { "" }}{start} {@planned.length}s {@name()} {@mark()} {steps}\n"
 }
 
 fn write_out(listing: [Listed]) -> Text { listing.map(item => item.line()).join("") }
@@ -93,7 +98,7 @@ fn write_out(listing: [Listed]) -> Text { listing.map(item => item.line()).join(
 fn set_times(edit listing: List<Listed>) {
   var fixed_end = 3000
   for edit item in listing {
-    :fixed(gap) = item.planned.role else continue
+    :fixed(gap) | :relay(gap) = item.planned.role else continue
     off_the_tick = if gap % 4 == 0 { 7 } else { 0 }
     due = fixed_end + (gap - 1) * 1000 + off_the_tick
     item.due = due
@@ -250,8 +255,9 @@ fn draw_item(edit rng: random.Rng) -> Planned {
     :falls_silent,
   ]
   fault = pick(edit rng, faults)
+  show = pick(edit rng, [Role.fixed(gap), :fixed(gap), :relay(gap)])
   Planned {
-    role: pick(edit rng, [Role.fixed(gap), :keep, :expendable]),
+    role: pick(edit rng, [show, :keep, :expendable]),
     length: Seconds(1 + rng.below(12)),
     behavior: pick(edit rng, [Behavior.good, :endless, :live, fault, fault, fault]),
   }
