@@ -1,10 +1,6 @@
 # Notes
 
 ## Open questions
-- **Should a live relay keep to its source's clock?** Its player starts 10 s early like any other,
-  and all of its audio is kept. So relayed news begins with the 10 s before the bulletin, and loses
-  its last 10 s. Putting `sleep 7;` before the command makes that 3 s. The schedule could instead
-  mark an item as live, and have its early audio dropped.
 - **Must encoders be able to follow each other with no pause?** If one quits in the middle of a
   frame, and the next opens the pipe before the daemon has had a turn, that one gets static for as
   long as it runs. A new pipe for each encoder would rule that out, but then none could stay
@@ -18,6 +14,7 @@
 5. A player that doesn't recover is stopped, and so is everything that it started.
 6. A finished show is never replayed, whether after a crash or a new schedule.
 7. The log tells what really aired.
+8. A live show's turn begins on time, and never lasts past its time plus its length.
 
 ## Other rules that a user would notice
 **Players**
@@ -25,7 +22,7 @@
   fixed shows. So one that's behind more very short items than that starts less than 10 s early.
   A paused item keeps its player, on top of those.
 - A player needs 2 s of audio in hand to go on air, at first and after a stall. It then goes on from
-  where it stopped, so a stall makes things late.
+  where it stopped, so a stall makes things late, unless the show is marked `live`.
 - Stalls add up, and ten seconds of playing earns one back. At `--patience` the player is stopped:
   SIGTERM for its process group, and SIGKILL 2 s later for all its descendants. One that keeps up over nine tenths
   of the real speed is left to limp on.
@@ -33,7 +30,16 @@
 - A player that dies isn't restarted. What it wrote airs, then 2 s of filler, then the next item.
 - After 10 s of silence (below -60 dB), filler covers until the sound is back. The item runs on.
   A shorter silence carries over into the next item, unless filler comes between them.
-- A player that's standing by or paused is held back by its pipe, so a live relay airs that much late.
+- A player that's standing by or paused is held back by its pipe, so a relay that isn't marked `live`
+  airs that much late.
+
+**Shows that are marked `live`**
+- The log's `from` is how far into its turn the show is, counting its stalls.
+- Its stalls count toward `--patience` as any player's do, so it can be stopped before its time is up.
+- Its length is still the most that airs. So if the clock is put back, or is behind at a restart, it
+  ends before its time plus its length by that clock.
+- If a new schedule puts another fixed show inside it, it's paused. It then comes back with its
+  newest 2 s, unless its time is up.
 
 **Timing**
 - No item starts or resumes for less than 3 s, unless that's all of it. Filler takes the time.
@@ -59,8 +65,8 @@
   long the outage and whatever the clock says. The other kinds are taken to have played on from that
   save.
 - Joining discards the player's audio up to the right place. A player that can't run at twice the
-  real speed is taken to be live, and is joined wherever it is. So a recording that paces itself
-  starts again near its beginning, for the time that it had left. The log says that its player
+  real speed is taken to be live, even with no mark, and is joined wherever it is. So a recording that
+  paces itself starts again near its beginning, for the time that it had left. The log says that its player
   couldn't skip.
 - A player that's only a few times faster than real time leaves filler on until it catches up. That's
   5 minutes for a show that's 10 minutes in, at three times the speed.

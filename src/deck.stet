@@ -23,6 +23,8 @@ data Search { received: Size = 0, time: Size = 0 }
 
 pub type Deck {
   rate: Rate,
+  // Whether its show is marked live, so that only the newest audio is kept while it's off air.
+  is_live: Bool,
   decoder: Decoder = Decoder.new(),
   frames: Deque<Frame> = Deque(),
   pub readonly ending: Ending? = none,
@@ -41,7 +43,7 @@ pub type Deck {
   pub readonly fell_short: Bool = false,
 }
 
-pub fn Deck.new(rate: Rate) -> Deck { Deck { rate } }
+pub fn Deck.new(rate: Rate, is_live: Bool = false) -> Deck { Deck { rate, is_live } }
 
 pub fn Deck.size(self) -> Size { @frames.size }
 
@@ -59,6 +61,19 @@ pub fn Deck.feed(edit self, piece: [u8]) {
   discarded = min(@to_discard, frames.size)
   @to_discard -= discarded
   for frame in frames[discarded..] { @frames.push_back(frame) }
+  @drop_stale_audio()
+}
+
+fn Deck.drop_stale_audio(edit self) {
+  if not @is_live or @is_flowing { return }
+  for _ in @rate.frames(cushion)..@frames.size { @frames.pop_front() }
+}
+
+// Another show has taken its place for now. A player that has ended has nothing newer to wait for.
+pub fn Deck.pause(edit self) {
+  if not @is_live or @ending is not none { return }
+  @is_flowing = false
+  @drop_stale_audio()
 }
 
 // The stream has moved on by `count` frames, whatever was on air.

@@ -107,3 +107,37 @@ test "a player that never starts isn't excused by having to skip ahead" {
   deck.stall(3000)
   expect deck.has_outlasted(3s)
 }
+
+type Move = write(Pace) | air(Pace) | pause
+
+test "whenever a live deck goes on air, it begins with the newest two seconds" (moves: List<Move>) {
+  var deck = Deck.new(Rate { hertz: 1000 }, is_live: true), given = 0, aired = 0, is_on_air = false
+  for move in moves + [:pause, :write(30), :air(1)] {
+    match move {
+      :write(tenths) => {
+        count = min(tenths * 100, deck.room() / frame_bytes)
+        deck.feed(audio.encode(List.filled_by(count, n => counted(given + n))))
+        given += count
+        if not is_on_air { expect deck.room() > 0 }  // Its feed is never held back.
+      }
+      :air(tenths) => for _ in 0..tenths {
+        if deck.playable(60_000) == 0 {
+          expect given - aired < 2000
+          deck.stall(100)
+          is_on_air = false
+          continue
+        }
+
+        if not is_on_air { (aired, is_on_air) = (given - 2000, true) }
+        expect deck.play(100) == List.filled_by(100, n => counted(aired + n))
+        aired += 100
+      }
+      :pause => {
+        deck.pause()
+        is_on_air = false
+      }
+    }
+  }
+
+  expect is_on_air
+}

@@ -138,9 +138,15 @@ fn Station.slot_for(self, item: Item, from: Duration) -> Slot {
   // Saved times are rounded, so `from` can be just short of its frame. That one frame would then
   // overrun the next fixed show, and be kept until after it.
   position = @frames(from + 1us)
+  rate = @settings.rate
   Slot {
     item,
-    due: if item.kind is :fixed(start) { @settings.rate.frame_at(start) } else { none },
+    due: if item.kind is :fixed(start) { rate.frame_at(start) } else { none },
+    deadline: if item.is_live and item.kind is :fixed(start) {
+      rate.frame_at(start + item.length)
+    } else {
+      none
+    },
     position,
     left: @frames(item.length) - position,
   }

@@ -52,7 +52,17 @@ spec fn same_items(before: [Slot], after: [Slot]) -> Bool {
   }
 }
 
+// The frame at which a live show has to be over.
+spec fn live_until(item: Item, rate: Rate) -> Int? {
+  if item.is_live and item.kind is :fixed(start) {
+    audio.frames_in(start.micros() + item.length.micros(), rate.hertz)
+  } else {
+    none
+  }
+}
+
 spec fn is_timed(slot: Slot, rate: Rate) -> Bool {
+  if slot.deadline != live_until(slot.item, rate) { return false }
   if slot.turn is :waiting and slot.item.kind is :fixed(start) {
     slot.due is some(due) and due == audio.frames_in(start.micros(), rate.hertz)
   } else {
@@ -76,6 +86,7 @@ spec fn may_retire(station: Station, slot: Slot, event: Event) -> Bool {
   match event {
     :cut => slot.item.kind is :expendable
     :end => slot.left == 0
+      or (live_until(slot.item, station.settings.rate) is some(end) and end <= station.now)
       or (slot.player is some(player)
         and station.decks.get(player) is some(deck)
         and deck.has_outlasted(station.settings.patience))

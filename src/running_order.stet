@@ -9,6 +9,7 @@ pub data Slot {
   item: Item,
   due: Int?,  // When a fixed show has to start. It's none once it has, and for the other kinds.
   left: Size,
+  deadline: Int? = none,  // When a live show is over, however much it has left.
   turn: Turn = :waiting,
   position: Size = 0,  // How far into its audio it is.
   aired: Size = 0,     // How much of that went out in this run of the daemon.
@@ -29,6 +30,12 @@ pub type Step =
   | idle                      // Nothing is left.
 
 pub fn Slot.is_expendable(self) -> Bool { @item.kind is :expendable }
+
+// How much more of it can air, if it goes on from `now`.
+pub fn Slot.left_at(self, now: Int) -> Size {
+  deadline = @deadline else return @left
+  min(@left, max(deadline - now, 0))
+}
 
 // Returns the index and the time of the fixed show that's due first.
 fn next_fixed(slots: [Slot]) -> (Size, Int)? {
@@ -63,6 +70,7 @@ pub fn next_step(slots: [Slot], now: Int, scrap: Size) -> Step {
   }
 
   claim if result is :play(time) { slots[0].due is none and time <= slots[0].left }
+  claim if result is :play(time) and slots[0].deadline is some(deadline) { now + time <= deadline }
   claim if result is :start_fixed(index) { slots[index].due is some(due) and due <= now }
   claim (result is :idle) == slots.is_empty()
 
@@ -73,7 +81,10 @@ pub fn next_step(slots: [Slot], now: Int, scrap: Size) -> Step {
 
   // A slot that has time left only goes if it's expendable and doesn't fit, and the figures that
   // explain that are true.
-  claim if result is :finish { slots[0].left == 0 }
+  claim if result is :finish {
+    slots[0].left == 0 or (slots[0].deadline is some(deadline) and deadline <= now)
+  }
+
   claim if result is :cut(why) {
     slots[0].item.kind is :expendable
       and slots[why.fixed].due == now + why.available
@@ -89,16 +100,17 @@ pub fn next_step(slots: [Slot], now: Int, scrap: Size) -> Step {
   }
 
   first = slots.first() else return :idle
-  if first.due is none and first.left == 0 { return :finish }
-  (index, due) = next_fixed(slots) else return :play(first.left)
+  left = first.left_at(now)
+  if first.due is none and left == 0 { return :finish }
+  (index, due) = next_fixed(slots) else return :play(left)
   if due <= now { return :start_fixed(index) }
 
   available = due - now
   if first.due is not none { return :wait(available, index) }
 
   needed = time_to_keep(slots[..index])
-  airtime = min(first.left, if first.is_expendable() { available - needed } else { available })
-  is_scrap = first.turn is not :on_air and airtime < min(first.left, scrap)
+  airtime = min(left, if first.is_expendable() { available - needed } else { available })
+  is_scrap = first.turn is not :on_air and airtime < min(left, scrap)
   if airtime > 0 and not is_scrap { return :play(airtime) }
   if not first.is_expendable() { return :wait(available, index) }
   :cut(Shortfall { fixed: index, available, needed })
@@ -145,7 +157,7 @@ pub fn starting_soon(slots: [Slot], now: Int, lead: Size, max_count: Size) -> Li
       start = max(start, due) + slot.left
       spare = spare_time(slots[index + 1..], start)
     } else if start <= now + lead and followers.size < max_count {
-      var airtime = Int(slot.left)
+      var airtime = Int(slot.left_at(start))
       if slot.is_expendable() and spare is some(time) {
         if time <= 0 { continue }
         airtime = min(airtime, time)

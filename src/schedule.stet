@@ -16,7 +16,8 @@ pub type Kind =
   | keep           // It follows the item above it, and is never cut.
   | expendable     // It follows the item above it, as far as there's time.
 
-pub data Item { id: ItemId, kind: Kind, length: Length, command: Text }
+// A fixed show `is_live` if its player relays something as it happens.
+pub data Item { id: ItemId, kind: Kind, length: Length, command: Text, is_live: Bool = false }
 
 // Whether each fixed show is due to end before any below it starts.
 spec fn shows_are_apart(items: [Item]) -> Bool {
@@ -40,6 +41,7 @@ pub table Problem | message: LogLine {
   no_night        | "a schedule has to begin with a line such as: night 2027-01-06"
   incomplete      | "expected a start, a length, a name and a command"
   bad_start       | "the start has to be a time such as 23:00, or keep, or expendable"
+  untimed_live    | "live has to be followed by a time such as 23:00"
   repeated_time   | "the clocks show that time twice, so write it as in 2027-10-31T01:30+01:00"
   skipped_time    | "the clocks skip that time on this night"
   bad_length      | "the length has to be from 1ms to 24h, as in 3m20s"
@@ -74,10 +76,15 @@ fn parse_local_time(word: Str, night: time.Date, local: zone.Zone) -> zone.Local
   zone.parse_iso8601(word)?.moment_in(local)
 }
 
-fn parse_kind(word: Str, night: time.Date, local: zone.Zone) -> Kind {
-  if word == "keep" { return :keep }
-  if word == "expendable" { return :expendable }
-  match parse_local_time(word, night, local) else fail Problem.bad_start {
+fn parse_kind(word: Str, is_live: Bool, night: time.Date, local: zone.Zone) -> Kind {
+  time_given = parse_local_time(word, night, local) else {
+    if is_live { fail Problem.untimed_live }
+    if word == "keep" { return :keep }
+    if word == "expendable" { return :expendable }
+    fail Problem.bad_start
+  }
+
+  match time_given {
     :unique(start) => :fixed(start)
     :ambiguous(_, _) => fail Problem.repeated_time
     :skipped(_, _) => fail Problem.skipped_time
@@ -85,14 +92,16 @@ fn parse_kind(word: Str, night: time.Date, local: zone.Zone) -> Kind {
 }
 
 fn parse_item(line: Str, night: time.Date, local: zone.Zone) -> Item {
-  (start, after_start) = cut_word(line)
+  (first, after_first) = cut_word(line)
+  is_live = first == "live"
+  (start, after_start) = if is_live { cut_word(after_first) } else { (first, after_first) }
   (length_word, after_length) = cut_word(after_start)
   (name, command) = cut_word(after_length)
-  kind = parse_kind(start, night, local)
+  kind = parse_kind(start, is_live, night, local)
   duration = time.parse_duration(length_word) else fail Problem.bad_length
   length = Length.of(duration) else fail Problem.bad_length
   if name.chars.any(c => c.is_unsafe_to_print()) { fail Problem.bad_name }
-  Item { id: ItemId { night, name }, kind, length, command }
+  Item { id: ItemId { night, name }, kind, length, command, is_live }
 }
 
 type Parser {

@@ -62,6 +62,7 @@ pub type Station {
   entries: List<Entry> = [],
 }
   // A fixed show that hasn't begun is waiting for the time in its schedule, and nothing else is.
+  // Only a live show has a deadline, which is its time plus its length.
   claim every slot in @slots { is_timed(slot, @settings.rate) }
 
   // An item is in the running order at most once, and never if it's recorded as finished.
@@ -131,6 +132,13 @@ pub fn Station.advance(edit self, time: Moment) -> List<Frame> {
 
   claim before Station.start_fixed(station, index) {
     station.slots[index].due is some(due) and station.now == max(due, old @now)
+  }
+
+  // A live show is never given a frame after its time plus its length, for its audio or for filler.
+  claim before Station.play(station, room, _, _) {
+    if live_until(station.slots[0].item, station.settings.rate) is some(end) {
+      station.now + room <= end
+    }
   }
 
   // An item only leaves by being retired, which logs why. One that's cut is expendable. Any other
@@ -249,12 +257,13 @@ fn Station.play(edit self, room: Size, airtime: Int, edit out: List<Frame>) {
   edit slot = @slots[0]
   slot.turn = :on_air
   edit deck = @decks.get(player) else panic("a cued slot has a deck")
-  count = min(deck.playable(slot.left), room)
+  left = slot.left_at(@now)
+  count = min(deck.playable(left), room)
   if count == 0 { return @cover(room, player, edit out) }
 
   frames = deck.play(count)
   (id, position, fell_short) = (slot.item.id, slot.position, deck.fell_short)
-  cut_in: Int? = if airtime < slot.left { airtime } else { none }
+  cut_in: Int? = if airtime < left { airtime } else { none }
   slot.position += count
   slot.left -= count
   if @mixer.hears_dead_air(frames) { return @fill(count, :silent, id.name, edit out) }
@@ -285,9 +294,10 @@ fn Station.cover(edit self, count: Size, player: Int, edit out: List<Frame>) {
     return @fill(count, :died, slot.item.id.name, edit out)
   }
 
-  // An item that's being joined keeps to the clock, so that it still ends on time.
-  if deck.is_searching() and not slot.keeps_place {
-    deck.skip_ahead(count)
+  // A live show and an item that's being joined keep to the clock, so that they still end on time.
+  is_chasing = deck.is_searching() and not slot.keeps_place
+  if is_chasing { deck.skip_ahead(count) }
+  if is_chasing or slot.item.is_live {
     slot.position += count
     slot.left -= count
   }
@@ -321,8 +331,19 @@ fn Station.start_fixed(edit self, index: Size) {
 
     // It's logged and blended when it goes on, even if the show turns out to have no audio.
     if @source is some(:item(_)) { @source = none }
-    @log(:pause, @slots[1].item.id.name, "{@show(@slots[1].left)} of it will follow {name}")
+    @pause(@slots[1], name)
   }
+}
+
+fn Station.pause(edit self, slot: Slot, show: Str) {
+  if slot.player is some(player) and edit @decks.get(player) is some(deck) { deck.pause() }
+  detail = if slot.item.is_live {
+    "it's live, so it only follows {show} if its time isn't up"
+  } else {
+    "{@show(slot.left)} of it will follow {show}"
+  }
+
+  @log(:pause, slot.item.id.name, detail)
 }
 
 fn Station.cut_for_show(edit self, cut: [Slot], name: Str) {
@@ -344,11 +365,12 @@ fn why_overtaken(show: Str) -> Text {
 fn Station.why_finished(self, slot: Slot) -> Text {
   deck = (if slot.player is some(player) { @decks.get(player) } else { none })
   if slot.position >= @frames(slot.item.length) {
-    has_more = (deck?.size() else 0) > 0
-    return if has_more { "its time was up, though its player had more" } else { "complete" }
+    if (deck?.size() else 0) > 0 { return "its time was up, though its player had more" }
+  } else if deck?.ending is some(:died(reason)) {
+    return "its player died: {reason}"
   }
 
-  if deck?.ending is some(:died(reason)) { "its player died: {reason}" } else { "complete" }
+  if slot.item.is_live and deck?.ending is none { "its time was up" } else { "complete" }
 }
 
 fn Station.why_cut(self, shortfall: Shortfall) -> Text {
@@ -388,8 +410,8 @@ fn Station.cue(edit self, index: Size) -> Int {
   player = @next_player
   @next_player += 1
   slot.player = player
-  var deck = Deck.new(@settings.rate)
-  deck.skip_ahead(slot.position)
+  var deck = Deck.new(@settings.rate, slot.item.is_live)
+  if not slot.item.is_live { deck.skip_ahead(slot.position) }
   @decks[player] = deck
   @cues.push_back(Cue { player, command: slot.item.command })
   player

@@ -56,5 +56,5 @@ fn Station.describe(self, slot: Slot) -> Text {
     }
   }
 
-  "{slot.item.id.name}: {@show(slot.left)}, {state}"
+  "{slot.item.id.name}: {@show(slot.left_at(@now))}, {state}"
 }
