@@ -89,6 +89,7 @@ pub fn Station.load(edit self, take schedule: Schedule) -> ignorable Text {
 
     item = schedule.items[index]
     if begun_ids.has(item.id) { continue }
+    prove place is :missed | :start(_) or record.has_begun(item.id)
     match place {
       :done => {}
       :ran_out => @write_off(item, :finished, :end, "it was on air when the daemon went down")
@@ -135,20 +136,19 @@ fn Station.write_off(edit self, item: Item, mark: Mark, event: Event, reason: St
 }
 
 fn Station.slot_for(self, item: Item, from: Duration) -> Slot {
+  claim result.item == item and result.turn is :waiting and is_timed(result, @settings.rate)
+
   // Saved times are rounded, so `from` can be just short of its frame. That one frame would then
   // overrun the next fixed show, and be kept until after it.
   position = @frames(from + 1us)
-  rate = @settings.rate
+  length = @frames(item.length)
+  due: Int? = if item.kind is :fixed(start) { @settings.rate.frame_at(start) } else { none }
   Slot {
     item,
-    due: if item.kind is :fixed(start) { rate.frame_at(start) } else { none },
-    deadline: if item.is_live and item.kind is :fixed(start) {
-      rate.frame_at(start + item.length)
-    } else {
-      none
-    },
+    due,
+    deadline: if item.is_live and due is some(frame) { frame + length } else { none },
     position,
-    left: @frames(item.length) - position,
+    left: length - position,
   }
 }
 

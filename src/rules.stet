@@ -55,7 +55,7 @@ spec fn same_items(before: [Slot], after: [Slot]) -> Bool {
 // The frame at which a live show has to be over.
 spec fn live_until(item: Item, rate: Rate) -> Int? {
   if item.is_live and item.kind is :fixed(start) {
-    audio.frames_in(start.micros() + item.length.micros(), rate.hertz)
+    audio.frames_in(start.micros(), rate.hertz) + audio.frames_in(item.length.micros(), rate.hertz)
   } else {
     none
   }

@@ -311,7 +311,7 @@ fn Station.cover(edit self, count: Size, player: Int, edit out: List<Frame>) {
 }
 
 fn Station.start_fixed(edit self, index: Size) {
-  claim @slots[0].item == (old @slots)[index].item and @slots[0].turn is :on_air
+  claim @slots.size > 0 and @slots[0].item == (old @slots)[index].item and @slots[0].turn is :on_air
   claim if none_due_before(old @slots, @now) { none_due_before(@slots, @now) }
   claim @now == old @now and items_kept(old @slots, 0, @slots)
   claim finished_kept(old @progress, @progress, none)
@@ -321,6 +321,8 @@ fn Station.start_fixed(edit self, index: Size) {
 
   name = @slots[index].item.id.name
   for slot in @slots[..index] {
+    invariant finished_kept(old @progress, @progress, none)
+
     if slot.turn is :waiting { @progress.marks[slot.item.id] = :postponed }
   }
 
@@ -336,6 +338,8 @@ fn Station.start_fixed(edit self, index: Size) {
 }
 
 fn Station.pause(edit self, slot: Slot, show: Str) {
+  claim @slots == old @slots and @now == old @now and identical(@progress, old @progress)
+
   if slot.player is some(player) and edit @decks.get(player) is some(deck) { deck.pause() }
   detail = if slot.item.is_live {
     "it's live, so it only follows {show} if its time isn't up"
