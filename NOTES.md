@@ -1,10 +1,10 @@
 # Notes
 
 ## Open questions
-- **Must encoders be able to follow each other with no pause?** If one quits in the middle of a
-  frame, and the next opens the pipe before the daemon has had a turn, that one gets static for as
-  long as it runs. A new pipe for each encoder would rule that out, but then none could stay
-  connected through a restart of the daemon.
+- **May the daemon edit the folder that holds a `--pipe`?** It's only allowed the pipe's own name and
+  the station's folder. So with a pipe on another file system, it has nowhere to keep the old one,
+  and no encoder stays connected through a restart. Mending that takes `may edit anything` in
+  package.stet, which would also let links lead out of the station's folder.
 
 ## Rules that must always hold
 1. Listeners never get dead air. Every moment has a player's audio or filler.
@@ -80,6 +80,10 @@
 **The encoder**
 - The night keeps to the clock whether or not the encoder reads. It may fall 2 s behind, beyond what
   the pipe holds. After that, audio is dropped until it's back, and the log says `off_air`.
+- One encoder gets the stream at a time. Another that opens the pipe waits until the first has closed
+  it, or has stopped reading and gone `off_air`. The first is then disconnected.
+- A pipe outside the station's folder is missing for an instant as it's replaced, just after an
+  encoder opens it. Replacing a pipe is given up after 1 s, as on a disk that has hung.
 - In the log, an item's `aired` leaves out the time from `off_air` to `on_air`, and anything before
   a restart. It does count the 2 s that a stuck encoder missed just before `off_air`, which that line
   reports.

@@ -12,6 +12,7 @@ import ./control
 import ./filler { Filler }
 import ./folder { Folder }
 import ./outlet
+import ./pipe
 import ./players
 import ./progress { Progress }
 import ./recorder { Changes, Recorder, Saves }
@@ -64,7 +65,7 @@ fn quit_if_saving_hangs() {
 }
 
 // Returns the exit code.
-pub fn run(folder: Folder, pipe: Path, settings: Settings, take filler: Filler) -> u8 {
+pub fn run(folder: Folder, pipe_path: Path, settings: Settings, take filler: Filler) -> u8 {
   local = zone.local(system.time_zone())
 
   // On a disk that can't sync, this fails even if the folder is there.
@@ -77,8 +78,8 @@ pub fn run(folder: Folder, pipe: Path, settings: Settings, take filler: Filler) 
     fail error.other("another playout is using {folder.top.display()}")
   }
 
-  outlet.prepare(pipe) catch outlet.NotAPipe(_) {
-    fail error.other("{pipe.display()} isn't a named pipe")
+  pipe.prepare(pipe_path) catch pipe.NotAPipe(_) {
+    fail error.other("{pipe_path.display()} isn't a named pipe")
   }
 
   progress = read_progress(folder)
@@ -108,7 +109,7 @@ pub fn run(folder: Folder, pipe: Path, settings: Settings, take filler: Filler) 
         () => {
           _ = tasks.all(
             () => recorder.run(),
-            () => outlet.run(pipe, settings.rate),
+            () => outlet.run(pipe_path, folder, settings.rate),
             () => players.run(folder.top, settings.rate),
             () => if listener is some(socket) { control.serve(socket, local) },
           )

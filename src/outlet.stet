@@ -1,11 +1,11 @@
 // Writes the stream to the named pipe. It never waits for the encoder, since the night has to keep
 // to the clock whether or not anyone is reading.
 import exec
-import file_details
-import io
 import net
 import tasks
 import ./audio { Frame, Rate, frame_bytes }
+import ./folder { Folder }
+import ./pipe { Renewal }
 import ./studio { Studio, ticked }
 
 const tick = 20ms
@@ -73,35 +73,42 @@ fn Connection.send(edit self, frames: [Frame], max_backlog_bytes: Int) -> Bool {
   true
 }
 
-pub data NotAPipe {}
+// `renewal` is what became of the last pipe that an encoder opened by its name.
+type Outlet { path: Path, folder: Folder, connection: Connection? = none, renewal: Renewal = :held }
 
-// Makes the pipe if it isn't there.
-pub fn prepare(path: Path) {
-  file_details.make_pipe(path, 0o640) catch io.Error { reason: :exists, .. } {
-    if io.stat(path)?.kind != :pipe { fail NotAPipe {} }
+// Looks for an encoder, unless one is reading. Returns why none is connected, if none is.
+fn Outlet.connect(edit self) -> Text? {
+  if @connection is some(connection) {
+    // One that's stuck gives way to the next, which can only be told apart if it has its own pipe.
+    if not connection.is_stuck or @renewal is :failed(_) { return none }
+  } else if @renewal is :held and pipe.open_held(@path, @folder) is some(held) {
+    @connection = Connection { pipe: held }
+    return none
+  }
+
+  match Exec.open_stream(@path, :writes) {
+    :ok(opened) => {
+      renewal = pipe.renew(@path, @folder)
+      if renewal != @renewal and renewal.warning() is some(warning) { Studio.note(warning) }
+      (@connection, @renewal) = (Connection { pipe: opened }, renewal)
+      none
+    }
+    :failed(_) if @connection is not none => none
+    :failed(:closed) => "nothing is reading the pipe"
+    :failed(cause) => {
+      // Someone may have removed it. If it can't be made again, the next tick tries too.
+      if cause is :missing {
+        pipe.prepare(@path) catch _ {}
+      }
+
+      "the pipe can't be opened: {cause}"
+    }
   }
 }
 
-type Outlet { connection: Connection? = none }
-
 // Returns why the encoder isn't getting the stream, if it isn't.
-fn Outlet.send(edit self, path: Path, frames: [Frame], rate: Rate) -> Text? {
-  if @connection is none {
-    match Exec.open_stream(path, :writes) {
-      :ok(pipe) => @connection = Connection { pipe }
-      :failed(:closed) => return "nothing is reading the pipe"
-      :failed(cause) => {
-        // Someone may have removed it. If it can't be made again, the next tick tries too.
-        if cause is :missing {
-          prepare(path) catch _ {}
-        }
-
-        return "the pipe can't be opened: {cause}"
-      }
-    }
-  }
-
-  edit connection = @connection else panic("it has just been opened")
+fn Outlet.send(edit self, frames: [Frame], rate: Rate) -> Text? {
+  edit connection = @connection else panic("an encoder is connected")
   if not connection.send(frames, rate.frames(max_backlog) * frame_bytes) {
     @connection = none
     return "the encoder closed the pipe"
@@ -110,8 +117,8 @@ fn Outlet.send(edit self, path: Path, frames: [Frame], rate: Rate) -> Text? {
   if connection.is_stuck { "the encoder has stopped reading, and missed the last 2s" } else { none }
 }
 
-// An encoder may quit in the middle of a frame. Linux only empties a pipe once both ends are
-// closed, so this end is closed at once, before the next encoder can open it and read the rest.
+// Linux only empties a pipe once both ends are closed. So this end is closed at once, in case the
+// pipe couldn't be replaced and the next encoder opens the same one.
 fn Outlet.wait_for_tick(edit self) {
   connection = @connection else {
     _ = tasks.sleep(tick)
@@ -125,10 +132,11 @@ fn Outlet.wait_for_tick(edit self) {
 }
 
 // Paces the stream by the clock, until the task is canceled.
-pub fn run(path: Path, rate: Rate) {
-  var outlet = Outlet {}
+pub fn run(path: Path, folder: Folder, rate: Rate) {
+  var outlet = Outlet { path, folder }
   while not tasks.is_canceled() {
-    Studio.report_encoder(outlet.send(path, Studio.advance(Clock.now()), rate))
+    frames = Studio.advance(Clock.now())
+    Studio.report_encoder(outlet.connect() else outlet.send(frames, rate))
     ticked.wake_all()
     outlet.wait_for_tick()
   }

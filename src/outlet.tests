@@ -22,16 +22,20 @@ fn new_pipe(extra: Int) -> (Connection, net.ConnId) {
   (Connection { pipe: near.into_owner() }, far)
 }
 
+fn outlet_of(take connection: Connection) -> Outlet {
+  Outlet { path: "air.pcm", folder: Folder.new("."), connection }
+}
+
 fn drain(encoder: net.ConnId, edit got: List<u8>) { _ = Net.read_some(encoder, edit got, 1 << 16) }
 
 // At this rate a frame is a millisecond.
 fn Outlet.send_numbered(edit self, from: Int, to: Int) -> Text? {
-  @send("air.pcm", numbered(from, to), Rate { hertz: 1000 })
+  @send(numbered(from, to), Rate { hertz: 1000 })
 }
 
 test "an encoder that falls two seconds behind its pipe loses nothing" {
   (connection, encoder) = new_pipe(each(0..4))
-  var outlet = Outlet { connection }, got = List<u8>()
+  var outlet = outlet_of(connection), got = List<u8>()
   expect outlet.send_numbered(0, 5000) is none
   drain(encoder, edit got)
   expect outlet.send_numbered(5000, 5020) is none
@@ -42,7 +46,7 @@ test "an encoder that falls two seconds behind its pipe loses nothing" {
 test "one that falls further behind is off air, and comes back to the present in whole frames" {
   extra = each(0..4)
   (connection, encoder) = new_pipe(extra)
-  var outlet = Outlet { connection }, got = List<u8>()
+  var outlet = outlet_of(connection), got = List<u8>()
   stopped = "the encoder has stopped reading, and missed the last 2s"
   expect outlet.send_numbered(0, 5001) == stopped and outlet.send_numbered(5001, 5020) == stopped
   drain(encoder, edit got)

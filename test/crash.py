@@ -14,8 +14,8 @@ write_schedule(
 daemon = start_daemon()
 
 # With a writer that stays, the encoder reads both runs as one stream.
-holder = os.open("station/air.pcm", os.O_RDWR)
 encoder = Encoder()
+holder = os.open(f"/proc/self/fd/{encoder.pipe}", os.O_RDWR)
 wait_for_log("play    talk from 0s")
 time.sleep(1)
 assert is_running("child.pid")

@@ -3,6 +3,7 @@
 import errno
 import os
 import select
+import shutil
 import struct
 import subprocess
 import tempfile
@@ -95,6 +96,14 @@ os.close(pipe)
 os.close(hung)
 daemon.terminate()
 daemon.wait(30)
+
+# A pipe that can't be replaced still gets the stream.
+os.makedirs("station/.next-pipe/in the way")
+daemon = check_restarts(start(), "station/air.pcm")
+wait_for_log("the pipe can't be replaced, so the next encoder may get static")
+daemon.terminate()
+daemon.wait(30)
+shutil.rmtree("station")
 
 # The daemon is given a link to a pipe outside its folder.
 os.mkfifo("outside")
