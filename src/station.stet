@@ -321,8 +321,6 @@ fn Station.start_fixed(edit self, index: Size) {
 
   name = @slots[index].item.id.name
   for slot in @slots[..index] {
-    invariant finished_kept(old @progress, @progress, none)
-
     if slot.turn is :waiting { @progress.marks[slot.item.id] = :postponed }
   }
 
@@ -354,9 +352,11 @@ fn Station.cut_for_show(edit self, cut: [Slot], name: Str) {
   proved require running_order.are_apart(cut, @slots)
   claim @slots == old @slots and @now == old @now
   claim every slot in cut { was_retired(slot.item) }
+  claim finished_kept(old @progress, @progress, none)
 
   for done, slot in cut {
     invariant every earlier in cut[..done] { was_retired(earlier.item) }
+    invariant finished_kept(old @progress, @progress, none)
 
     @retire(slot, :cut, why_overtaken(name))
   }
