@@ -3,8 +3,8 @@
 ## Open questions
 - **May the daemon edit the folder that holds a `--pipe`?** It's only allowed the pipe's own name and
   the station's folder. So with a pipe on another file system, it has nowhere to keep the old one,
-  and no encoder stays connected through a restart. Mending that takes `may edit anything` in
-  package.stet, which would also let links lead out of the station's folder.
+  and no encoder stays connected through a restart. Mending that takes a wider `may edit` in
+  package.stet, or another option to name that folder.
 
 ## Rules that must always hold
 1. Listeners never get dead air. Every moment has a player's audio or filler.
@@ -65,9 +65,9 @@
   long the outage and whatever the clock says. The other kinds are taken to have played on from that
   save.
 - Joining discards the player's audio up to the right place. A player that can't run at twice the
-  real speed is taken to be live, even with no mark, and is joined wherever it is. So a recording that
-  paces itself starts again near its beginning, for the time that it had left. The log says that its player
-  couldn't skip.
+  real speed is taken to be live, even with no mark, and is joined wherever it is. So a recording
+  that paces itself starts again near its beginning, for the time that it had left. The log says
+  that its player couldn't skip.
 - A player that's only a few times faster than real time leaves filler on until it catches up. That's
   5 minutes for a show that's 10 minutes in, at three times the speed.
 - An item that's being joined keeps to the clock while filler covers for it, even if it was paused.
@@ -95,7 +95,7 @@
 - The stream comes before the records. While the disk is failing they wait in memory, `status` says
   so, and a skip or a load takes effect but reports that it isn't saved. A crash then can repeat an
   item that began, or came back from a stall, after the last save. So can a progress.json that's
-  damaged or unreadable.
+  damaged or unreadable. If the clock is behind too, part of the item on air can repeat.
 - Records that are still waiting when the daemon stops are lost, and so is a new schedule. It then
   says so on standard error, and exits with 1. It waits 10 s for a disk that has hung.
 - If only schedule.txt can't be saved, the log is still kept, and says why.
