@@ -354,12 +354,7 @@ fn Station.cut_for_show(edit self, cut: [Slot], name: Str) {
   claim every slot in cut { was_retired(slot.item) }
   claim finished_kept(old @progress, @progress, none)
 
-  for done, slot in cut {
-    invariant every earlier in cut[..done] { was_retired(earlier.item) }
-    invariant finished_kept(old @progress, @progress, none)
-
-    @retire(slot, :cut, why_overtaken(name))
-  }
+  for slot in cut { @retire(slot, :cut, why_overtaken(name)) }
 }
 
 fn why_overtaken(show: Str) -> Text {
