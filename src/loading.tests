@@ -94,6 +94,18 @@ test "a keep item that was stalled goes on from where it stopped, whatever the c
   expect bench.log_of("talk").ends_with(" end talk aired 17s of 20s: complete")
 }
 
+test "it still does after a second crash, which comes before it has had its turn again" {
+  var bench = run("keep 20s talk 200 gives:3000 sleeps:99000", 5020)
+  lines = "22:00:05 2s news 400 gives:2000\nkeep 20s talk 200 sleeps:3000 gives:20000"
+  bench.crash(lines, 0)
+  bench.run(each(0, 500))
+  bench.record()
+  bench.crash(lines, 0)
+  bench.run(5000)
+  expect bench.heard_at(6000) == (400, 1000)
+  expect bench.log.last() is some(line) and line.ends_with(" play talk from 3s")
+}
+
 test "a keep item whose player wasn't ready airs whole after a crash" {
   var bench = run("keep 2s talk 200 sleeps:99000", 3000)
   bench.crash("keep 2s talk 200 gives:2000", 1000)
