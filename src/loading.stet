@@ -30,6 +30,7 @@ pub fn Station.current_progress(self) -> Progress {
       } else {
         :on_air(position, @time())
       }
+      :paused if slot.keeps_place => progress.marks[slot.item.id] = :stalled(position, @time())
       :paused => progress.marks[slot.item.id] = :paused(position)
     }
   }
@@ -103,8 +104,8 @@ pub fn Station.load(edit self, take schedule: Schedule) -> ignorable Text {
       :start(from) => to_come.push(@slot_for(item, from))
       :resume(from) => {
         mark = @progress.marks.get(item.id)
-        was_on_air = mark is some(:on_air(_, _) | :stalled(_, _))
         keeps_place = mark is some(:stalled(_, _)) and item.kind is :keep
+        was_on_air = mark is some(:on_air(_, _) | :stalled(_, _)) and not keeps_place
         at = if was_on_air and @slots.is_empty() { 0 } else { begun.size }
         slot = Slot { ..@slot_for(item, from), due: none, turn: :paused, keeps_place }
         spec before = begun

@@ -14,7 +14,9 @@ pub data Slot {
   position: Size = 0,  // How far into its audio it is.
   aired: Size = 0,     // How much of that went out in this run of the daemon.
   player: Int? = none,
-  keeps_place: Bool = false,  // Whether `position` stays put while a new player gets there.
+  // Whether it's a `keep` item that a restart found stalled, and that hasn't aired since. Its
+  // `position` stays put while the new player gets there.
+  keeps_place: Bool = false,
 }
 
 // Why there's no time for an expendable slot. The fixed show at the index `fixed` is due in

@@ -266,6 +266,7 @@ fn Station.play(edit self, room: Size, airtime: Int, edit out: List<Frame>) {
   cut_in: Int? = if airtime < left { airtime } else { none }
   slot.position += count
   slot.left -= count
+  slot.keeps_place = false
   if @mixer.hears_dead_air(frames) { return @fill(count, :silent, id.name, edit out) }
 
   if @source != :item(id) {
