@@ -1,10 +1,9 @@
 # Notes
 
 ## Open questions
-- **May the daemon edit the folder that holds a `--pipe`?** It's only allowed the pipe's own name and
-  the station's folder. So with a pipe on another file system, it has nowhere to keep the old one,
-  and no encoder stays connected through a restart. Mending that takes a wider `may edit` in
-  package.stet, or another option to name that folder.
+- **What if a restart finds an item on its backup, and a load has since removed that `backup` line?**
+  The item can't go back to its own command, and the schedule no longer has the other. It ends, and
+  the log says why. To carry on, progress.json would have to hold commands.
 
 ## Rules that must always hold
 1. Listeners never get dead air. Every moment has a player's audio or filler.
@@ -15,26 +14,62 @@
 6. A finished show is never replayed, whether after a crash or a new schedule.
 7. The log tells what really aired.
 8. A live show's turn begins on time, and never lasts past its time plus its length.
+9. A backup never displaces a player that's ready and keeps up, and an item never goes back from its
+   backup, even after a restart or a load.
+10. No retry or backup repeats audio from a recording, splits a sample or delays a fixed show's turn.
 
 ## Other rules that a user would notice
 **Players**
 - At most 8 players run for items that follow on, counting the one on air, and 8 more stand by for
   fixed shows. So one that's behind more very short items than that starts less than 10 s early.
-  A paused item keeps its player, on top of those.
+  A paused item keeps its player, on top of those, and backups don't count.
 - A player needs 2 s of audio in hand to go on air, at first and after a stall. It then goes on from
   where it stopped, so a stall makes things late, unless the show is marked `live`.
 - Stalls add up, and ten seconds of playing earns one back. At `--patience` the player is stopped:
   SIGTERM for its process group, and SIGKILL 2 s later for all its descendants. One that keeps up over nine tenths
   of the real speed is left to limp on.
 - When a player's shell exits, anything that it left running is killed.
-- A player that dies isn't restarted. What it wrote airs, then 2 s of filler, then the next item.
+- A recording that dies after writing a whole frame isn't restarted. What it wrote airs, then 2 s of
+  filler, then the next item, unless a backup takes over.
 - After 10 s of silence (below -60 dB), filler covers until the sound is back. The item runs on.
   A shorter silence carries over into the next item, unless filler comes between them.
 - A player that's standing by or paused is held back by its pipe, so a relay that isn't marked `live`
   airs that much late.
 
+**Trying again**
+- A try fails if its player ends without writing a whole frame, even with exit code 0. A `live` show's
+  also fails if it dies at any time, or ends before the show's turn.
+- The command is run again 1 s later, or once all that the last try started has gone if that's later.
+  Tries stop when the item ends, is cut, skipped or replaced.
+- A relay that fails on air has what it wrote aired, and comes back as after a stall. One that fails
+  off air has its audio dropped. It's off air before its turn, in a pause, and while filler waits for it.
+- Once the item's turn has come, waiting is a stall. Stalls add up across tries, until `--patience`.
+- An expendable item whose turn finds its player failed and not ready, with no backup to stand in, gets
+  2 s of filler and ends. It isn't tried again in those 2 s.
+- A player counts as having failed until a later try has gone on air. All its failures until then are
+  in a row, and get one `retry` line, with the first reason. `status` gives the latest.
+- `status` says `NOT READY` of an item whose player has failed, or has had 5 s, and isn't ready. It
+  lists such an item even if it's not among the first ten.
+
+**Backups**
+- A backup is a recording, even for a `live` show. It starts with the item's own player, and is held
+  ready and retried in the same way. If it isn't used, it's stopped with its item.
+- It takes over, as soon as it's ready, if the item's turn has come, none of the item has aired, and
+  its own player isn't ready, having failed or been started at least 5 s ago. What aired before a
+  restart counts. A player that's skipping ahead is waited for, once it has written something.
+- It also takes over if the item's own player reaches `--patience`, or has died, won't be retried, and
+  what it wrote has aired. If it isn't ready at `--patience`, or within the 2 s of filler after the
+  death, the item ends.
+- It airs from its beginning, for what's left of the item's length, and the item's own player is
+  stopped for good. Its stalls count from zero, and if it dies or reaches `--patience`, the item ends.
+- The item keeps its kind, for cuts, pauses, skips and a live show's end. Until it's known to be
+  shorter, cuts allow for all its length. Silence never brings on a backup.
+- After a restart it's joined at its own place, as any player is. That's also the log's `from`.
+- A load treats a backup as part of its item, so changing either command starts both again, unless
+  the item has begun.
+
 **Shows that are marked `live`**
-- The log's `from` is how far into its turn the show is, counting its stalls.
+- The log's `from` is how far into its turn the show is, counting its stalls, until a backup takes over.
 - Its stalls count toward `--patience` as any player's do, so it can be stopped before its time is up.
 - Its length is still the most that airs. So if the clock is put back, or is behind at a restart, it
   ends before its time plus its length by that clock.
@@ -84,6 +119,8 @@
   it, or has stopped reading and gone `off_air`. The first is then disconnected.
 - A pipe outside the station's folder is missing for an instant as it's replaced, just after an
   encoder opens it. Replacing a pipe is given up after 1 s, as on a disk that has hung.
+- The daemon may only edit a `--pipe`'s own name and the station's folder, and takes no wider access.
+  So with a pipe on another file system, no encoder stays connected through a restart.
 - In the log, an item's `aired` leaves out the time from `off_air` to `on_air`, and anything before
   a restart. It does count the 2 s that a stuck encoder missed just before `off_air`, which that line
   reports.
@@ -94,8 +131,9 @@
 - A filler file is refused if it has a silence of over 2 s.
 - The stream comes before the records. While the disk is failing they wait in memory, `status` says
   so, and a skip or a load takes effect but reports that it isn't saved. A crash then can repeat an
-  item that began, or came back from a stall, after the last save. So can a progress.json that's
-  damaged or unreadable. If the clock is behind too, part of the item on air can repeat.
+  item that began, or came back from a stall, after the last save, or forget that a backup took over
+  since. So can a progress.json that's damaged or unreadable. If the clock is behind too, part of the
+  item on air can repeat.
 - Records that are still waiting when the daemon stops are lost, and so is a new schedule. It then
   says so on standard error, and exits with 1. It waits 10 s for a disk that has hung.
 - If only schedule.txt can't be saved, the log is still kept, and says why.
