@@ -7,6 +7,7 @@ pub type Event =
   | play     // An item's audio is on air from now.
   | filler   // Filler is on air from now.
   | pause    // An item makes way for a fixed show, and will go on afterward.
+  | retry    // A player has failed, and its command will be run again.
   | end      // An item or its player came to an end.
   | cut      // An expendable item was dropped or shortened.
   | skip     // A volunteer dropped an item.

@@ -18,12 +18,17 @@ pub const filler_mark = 30_000
 // - `gives:N` writes N frames as fast as they're taken, and `silence:N` writes N silent ones.
 // - `slowly:P` writes forever, at P percent of the real speed, and `paced:N` writes N frames
 //   at 100.
-// - `sleeps:N` waits for N ms, and `dies:0` fails in the middle of a frame.
+// - `sleeps:N` waits for N ms, and `dies:N` fails in the middle of a frame, and has gone N ms
+//   later.
+// - A `|` begins the steps for the next time that it's run. The last ones do for all later times.
 type Player { mark: i16, steps: Deque<(Text, Int)>, written: Int = 0 }
 
-fn Player.new(command: Str) -> Player {
-  var words = Deque.of(command.words().map(word => Text(word)))
-  mark = i16(words.pop_front()?.to_int() else panic("a command starts with a mark"))
+// `started` has the marks of the players that have been run before.
+fn Player.new(command: Str, started: [i16]) -> Player {
+  (first, rest) = command.cut(' ')
+  mark = i16(first.to_int() else panic("a command starts with a mark"))
+  tries = (rest else "").split('|').list()
+  words = tries[min(started.count(other => other == mark), tries.size - 1)].words()
   Player {
     mark,
     steps: Deque.of(words.map(word => {
@@ -107,19 +112,21 @@ pub fn Bench.hold_up(edit self, ms: Int) {
 
 pub fn Bench.running(self) -> Size { @players.size }
 
-// Returns false once the player has ended.
+// Returns false once the player has gone.
 fn run_player(edit station: Station, number: Int, edit player: Player) -> Bool {
   loop {
     room = (station.room(number) else return false) / 4
     (verb, count) = player.steps.pop_front() else {
-      station.player_ended(number, :finished)
+      station.player_ended(number, :finished("exit code 0"))
       return false
     }
+
+    if verb == "lingers" and count <= tick { return false }
 
     used = match verb {
       "gives" | "silence" => min(count, room)
       "paced" => min(min(count, tick), room)
-      "sleeps" => min(count, tick)
+      "sleeps" | "lingers" => min(count, tick)
       else => 0
     }
 
@@ -135,7 +142,8 @@ fn run_player(edit station: Station, number: Int, edit player: Player) -> Bool {
     for piece in bytes.chunks(4093) { station.feed(number, piece) }
     if verb == "dies" {
       station.player_ended(number, :died("it crashed"))
-      return false
+      player.steps.push_front(("lingers", count))
+      return count > 0
     }
 
     if used < count or (verb == "paced" and used > 0) {
@@ -153,14 +161,18 @@ fn Bench.listen(edit self, ms: Int) {
 
 fn Bench.run_players(edit self) {
   while @station.next_cue() is some(cue) {
-    player = Player.new(cue.command)
+    expect not @players.has(cue.player)
+    player = Player.new(cue.command, @started.map(((_, mark)) => mark))
     @started.push((@heard.size, player.mark))
     @players[cue.player] = player
   }
 
   for number in @players.keys() {
     edit player = @players.get(number) else panic("it was listed")
-    if not run_player(edit @station, number, edit player) { @players.swap_remove(number) }
+    if not run_player(edit @station, number, edit player) {
+      @players.swap_remove(number)
+      @station.player_gone(number)
+    }
   }
 }
 
@@ -189,6 +201,11 @@ pub fn Bench.run(edit self, ms: Int) {
 // What was heard at that time, as the mark and the frame's number.
 pub fn Bench.heard_at(self, ms: Int) -> (Int, Int) { (Int(@heard[ms].left), Int(@heard[ms].right)) }
 pub fn Bench.is_filler_at(self, ms: Int) -> Bool { @heard[ms].left == filler_mark }
+
+// When the players with that mark were started.
+pub fn Bench.starts_of(self, mark: Int) -> List<Int> {
+  @started.filter(((_, other)) => other == mark).map(((time, _)) => time)
+}
 
 pub fn Bench.log_of(self, name: Str) -> Text {
   @log.filter(line => line.words().get(2) == name).join("\n")

@@ -16,18 +16,29 @@ const search_window = 2s
 // A live source may start with a burst, but it never gets this far ahead of the clock.
 const max_live_lead = 1m
 
-pub type Ending = finished | died(reason: Text)
+// A command is run again this long after a try fails.
+const retry_delay = 1s
+
+pub type Ending = finished(how: Text) | died(how: Text)
+
+// The wait between two tries, and whether all that the first one started has gone.
+data Retry { waited: Size = 0, is_gone: Bool = false }
 
 // How much audio has come in the current `search_window`, and how long that has taken.
 data Search { received: Size = 0, time: Size = 0 }
 
 pub type Deck {
   rate: Rate,
+  pub readonly command: Text,
   // Whether its show is marked live, so that only the newest audio is kept while it's off air.
   is_live: Bool,
   decoder: Decoder = Decoder.new(),
   frames: Deque<Frame> = Deque(),
+  // How the player ended, once there will be no more tries.
   pub readonly ending: Ending? = none,
+  // Why the last try to fail did, until a later one has gone on air.
+  pub readonly failure: Text? = none,
+  retry: Retry? = none,
   // Whether it has been on air since it last ran dry.
   is_flowing: Bool = false,
   // The time that filler has covered for it and that it hasn't earned back, times `repayment`.
@@ -43,16 +54,20 @@ pub type Deck {
   pub readonly fell_short: Bool = false,
 }
 
-pub fn Deck.new(rate: Rate, is_live: Bool = false) -> Deck { Deck { rate, is_live } }
+pub fn Deck.new(rate: Rate, command: Str, is_live: Bool = false) -> Deck {
+  Deck { rate, command, is_live }
+}
 
 pub fn Deck.size(self) -> Size { @frames.size }
 
-// How many more bytes the deck has room for.
-pub fn Deck.room(self) -> Int {
+// How many more bytes the deck has room for, or none if it has no more use for its player.
+pub fn Deck.room(self) -> Int? {
+  if @ending is not none { return none }
   max(@rate.frames(held) + @to_discard - @frames.size, 0) * frame_bytes
 }
 
 pub fn Deck.feed(edit self, piece: [u8]) {
+  if @ending is not none { return }
   frames = @decoder.push(piece)
   if not frames.is_empty() { @has_received = true }
   @lead += frames.size
@@ -77,10 +92,53 @@ pub fn Deck.pause(edit self) {
 }
 
 // The stream has moved on by `count` frames, whatever was on air.
-pub fn Deck.pass_time(edit self, count: Size) { @lead -= count }
+pub fn Deck.pass_time(edit self, count: Size) {
+  @lead -= count
+  if edit @retry is some(retry) { retry.waited += count }
+}
 
-// The player has written all that it will. Any part of a frame that it left never airs.
-pub fn Deck.end(edit self, take ending: Ending) { @ending = ending }
+// Returns why a try that ended in that way has failed, if it has.
+fn Deck.why_failed(self, ending: Ending) -> Text? {
+  if @has_received { return none }
+  match ending {
+    :finished(how) => "it wrote no audio: {how}"
+    :died(how) => how
+  }
+}
+
+// The try has written all that it will. Any part of a frame that it left never airs. Returns why it
+// failed, if that's the first of its player's failures in a row.
+pub fn Deck.end(edit self, take ending: Ending) -> ignorable Text? {
+  if @ending is not none { return none }
+  reason = @why_failed(ending) else {
+    @ending = ending
+    return none
+  }
+
+  is_first = @failure is none
+  (@failure, @retry, @decoder) = (reason, Retry {}, Decoder.new())
+  if is_first { reason } else { none }
+}
+
+// All that the last try started has gone.
+pub fn Deck.note_gone(edit self) {
+  if edit @retry is some(retry) { retry.is_gone = true }
+}
+
+// Returns whether the command has to be run again now. It only says so once for each failure.
+pub fn Deck.try_again(edit self) -> Bool {
+  retry = @retry else return false
+  if not retry.is_gone or retry.waited <= @rate.frames(retry_delay) { return false }
+  (@retry, @lead) = (none, 0)
+  true
+}
+
+// If the player has failed, it's taken to have died, and any try that's under way is dropped.
+pub fn Deck.stop_trying(edit self) {
+  reason = @failure else return
+  (@ending, @retry) = (:died(reason), none)
+  @frames.clear()
+}
 
 // Throws away the next `count` frames, including any that haven't come yet.
 pub fn Deck.skip_ahead(edit self, count: Size) {
@@ -106,7 +164,7 @@ pub fn Deck.play(edit self, count: Size) -> List<Frame> {
   require count <= @size()
   claim result.size == count
 
-  (@has_played, @is_flowing, @search) = (true, true, none)
+  (@has_played, @is_flowing, @search, @failure) = (true, true, none, none)
   @debt = max(@debt - count, 0)
   var played = List<Frame>()
   for done in 0..count {

@@ -1,13 +1,15 @@
 import ./audio
 
 // At this rate a frame is a millisecond.
-fn new_deck() -> Deck { Deck.new(Rate { hertz: 1000 }) }
+fn new_deck() -> Deck { Deck.new(Rate { hertz: 1000 }, "play") }
 
 fn numbered(from: Int, to: Int) -> List<Frame> {
   List.filled_by(to - from, n => Frame { left: i16(from + n), right: i16(-from - n) })
 }
 
 fn Deck.feed_numbered(edit self, from: Int, to: Int) { @feed(audio.encode(numbered(from, to))) }
+
+fn Deck.room_in_frames(self) -> Int { (@room() else panic("it hasn't ended")) / frame_bytes }
 
 test "it holds five seconds" {
   var deck = new_deck()
@@ -72,7 +74,7 @@ test "a player that has run a minute ahead only ever airs from the right place" 
   var deck = new_deck(), given = 0, wanted = 100_000
   deck.skip_ahead(wanted)
   for pace in [650] + paces.map(pace => Int(pace)) + List.filled(20, each(0, 10, 15, 100)) {
-    count = min(pace * 100, deck.room() / frame_bytes)
+    count = min(pace * 100, deck.room_in_frames())
     deck.feed(audio.encode(List.filled_by(count, n => counted(given + n))))
     given += count
     if deck.playable(60_000) > 0 {
@@ -111,14 +113,15 @@ test "a player that never starts isn't excused by having to skip ahead" {
 type Move = write(Pace) | air(Pace) | pause
 
 test "whenever a live deck goes on air, it begins with the newest two seconds" (moves: List<Move>) {
-  var deck = Deck.new(Rate { hertz: 1000 }, is_live: true), given = 0, aired = 0, is_on_air = false
+  var deck = Deck.new(Rate { hertz: 1000 }, "relay", is_live: true)
+  var given = 0, aired = 0, is_on_air = false
   for move in moves + [:pause, :write(30), :air(1)] {
     match move {
       :write(tenths) => {
-        count = min(tenths * 100, deck.room() / frame_bytes)
+        count = min(tenths * 100, deck.room_in_frames())
         deck.feed(audio.encode(List.filled_by(count, n => counted(given + n))))
         given += count
-        if not is_on_air { expect deck.room() > 0 }  // Its feed is never held back.
+        if not is_on_air { expect deck.room_in_frames() > 0 }  // Its feed is never held back.
       }
       :air(tenths) => for _ in 0..tenths {
         if deck.playable(60_000) == 0 {

@@ -135,6 +135,21 @@ test "a hung player that ignores SIGTERM is killed two seconds later" {
   })
 }
 
+test "a command that writes nothing is run again a second later, and the log says what it said" {
+  code = each(0, 1)
+  with_station(() => {
+    write_file("st/schedule.txt", "night 2027-03-01\nkeep 1s a play-a\n")
+    Exec.register_once("/bin/sh", Script { code, steps: [:stdout("AAB"), :stderr("no file\n")] })
+    _ = start_daemon()
+    wait(1s)
+    expect starts_of("play-a") == 1
+    wait(2s)
+    expect starts_of("play-a") == 2 and log().contains("play    a from 0s")
+    expect log().count(" retry   a ") == 1
+    expect log().contains("exit code {code}, after saying: no file\n")
+  })
+}
+
 test "the night goes on while the disk is full, and the records catch up" {
   with_station(() => {
     _ = start_daemon()

@@ -36,6 +36,11 @@ fn run_player(cue: Cue, folder: Path, rate: Rate) {
   claim before exec.start(_, how) { how.group is :tree(_) }
   claim after exec.start(_, _) returned :started(_) { exec.stop called }
 
+  // The next try isn't let in until this one has been stopped.
+  claim before Studio.player_gone(_) {
+    if exec.start returned :started(_) { exec.stop returned _ }
+  }
+
   options = exec.Start {
     output: :pipe,
     error: :pipe,
@@ -53,11 +58,15 @@ fn run_player(cue: Cue, folder: Path, rate: Rate) {
           _ = ticked.wait_until(forever, () => Studio.room(cue.player) is none)
         },
       )
-      _ = exec.stop(child, :term, grace)
+
+      // A process that's stuck in the kernel can outlast SIGKILL.
+      if exec.stop(child, :term, grace) is :timed_out { _ = exec.wait_for_end(child) }
     }
     :not_runnable => Studio.player_ended(cue.player, :died("the shell can't be run"))
     :failed(cause) => Studio.player_ended(cue.player, :died("it couldn't be started: {cause}"))
   }
+
+  Studio.player_gone(cue.player)
 }
 
 // Feeds the player's deck, and reports how the player ended unless it's canceled first.
@@ -106,18 +115,17 @@ fn read_errors(errors: net.ConnId, edit tail: List<u8>) {
 
 fn ending_of(status: exec.StopResult, complaints: [u8]) -> Ending {
   how: Text = match status {
-    :exited(0) => return :finished
     :exited(code) => "exit code {code}"
     :killed(signal) => "signal {signal}"
     :gone | :timed_out => "it closed its output but didn't exit"
   }
 
   text = complaints.last_items(kept_error_bytes).utf8_lossy()
-  last_line = text.trim().lines().last() else return :died(how)
-  :died("{how}, after saying: {last_line}")
+  told = if text.trim().lines().last() is some(line) { "{how}, after saying: {line}" } else { how }
+  if status is :exited(0) { :finished(told) } else { :died(told) }
 }
 
-expect ending_of(:exited(0), "a warning") is :finished
+expect ending_of(:exited(0), "a warning") == :finished("exit code 0, after saying: a warning")
 expect ending_of(:killed(9), "") == :died("signal 9")
 
 expect ending_of(:exited(2), "opening\nno such file\n")

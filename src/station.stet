@@ -193,7 +193,11 @@ fn Station.render(edit self, count: Size) -> List<Frame> {
     @take_step(min(count - out.size, @frames(max_step)), edit out)
   }
 
-  for _, edit deck in @decks { deck.pass_time(count) }
+  for player, edit deck in @decks {
+    deck.pass_time(count)
+    if deck.try_again() { @cues.push_back(Cue { player, command: deck.command }) }
+  }
+
   @cue_early()
   out
 }
@@ -259,7 +263,15 @@ fn Station.play(edit self, room: Size, airtime: Int, edit out: List<Frame>) {
   edit deck = @decks.get(player) else panic("a cued slot has a deck")
   left = slot.left_at(@now)
   count = min(deck.playable(left), room)
-  if count == 0 { return @cover(room, player, edit out) }
+  if count == 0 {
+    // An expendable item isn't worth waiting for.
+    if slot.is_expendable() and deck.failure is not none and deck.ending is none {
+      deck.stop_trying()
+      return @shorten(0)
+    }
+
+    return @cover(room, player, edit out)
+  }
 
   frames = deck.play(count)
   (id, position, fell_short) = (slot.item.id, slot.position, deck.fell_short)
@@ -410,7 +422,7 @@ fn Station.cue(edit self, index: Size) -> Int {
   player = @next_player
   @next_player += 1
   slot.player = player
-  var deck = Deck.new(@settings.rate, slot.item.is_live)
+  var deck = Deck.new(@settings.rate, slot.item.command, slot.item.is_live)
   if not slot.item.is_live { deck.skip_ahead(slot.position) }
   @decks[player] = deck
   @cues.push_back(Cue { player, command: slot.item.command })
@@ -419,7 +431,7 @@ fn Station.cue(edit self, index: Size) -> Int {
 
 // Returns a player to start, if there is one.
 pub fn Station.next_cue(edit self) -> Cue? {
-  @cues.retain(cue => @decks.has(cue.player))
+  @cues.retain(cue => @decks.get(cue.player)?.room() is not none)
   @cues.pop_front()
 }
 
@@ -430,11 +442,30 @@ pub fn Station.feed(edit self, player: Int, piece: [u8]) {
   if edit @decks.get(player) is some(deck) { deck.feed(piece) }
 }
 
-// The slot shrinks to what its player really gave, which may save another from being cut.
 pub fn Station.player_ended(edit self, player: Int, ending: Ending) {
-  extra = if ending is :finished { 0 } else { @frames(bridge) }
   edit deck = @decks.get(player) else return
-  deck.end(ending)
-  edit slot = @slots.first_where(slot => slot.player == player) else panic("a deck has a slot")
-  slot.left = min(slot.left, deck.size() + extra)
+  index = @slots.find_where(slot => slot.player == player) else panic("a deck has a slot")
+  if deck.end(ending) is some(reason) {
+    @log(:retry, @slots[index].item.id.name, "its player failed: {reason}")
+  }
+
+  @shorten(index)
+}
+
+// The player that ended has gone, and so has everything that it started.
+pub fn Station.player_gone(edit self, player: Int) {
+  if edit @decks.get(player) is some(deck) { deck.note_gone() }
+}
+
+// The slot shrinks to what its player really gave, which may save another from being cut.
+fn Station.shorten(edit self, index: Size) {
+  if @time_held(@slots[index].player) is some(time) {
+    @slots[index].left = min(@slots[index].left, time)
+  }
+}
+
+// How long the player can still fill, with the bridge after a death. It's none until it has ended.
+fn Station.time_held(self, player: Int?) -> Size? {
+  deck = try @decks.get(try player)
+  deck.size() + if (try deck.ending) is :died(_) { @frames(bridge) } else { 0 }
 }

@@ -208,11 +208,12 @@ test "there's no step in the wave where filler, an item or the news takes over" 
 }
 
 test "the log says that a paused item went on, even if the news had no audio" {
-  bench = run("keep 9s talk 100 gives:9000\n22:00:05 2s news 500 gives:0", 6000)
-  expect bench.log[2..] == [
+  bench = run("keep 9s talk 100 gives:9000\n22:00:05 2s news 500 gives:0", 16_000)
+  expect bench.log[3..] == [
     "5000 pause talk 4.02s of it will follow news",
-    "5000 end news aired 0s of 2s: complete",
-    "5000 play talk from 4.98s",
+    "5000 filler news its player isn't ready",
+    "15000 end news aired 0s of 2s: its player didn't recover, and was stopped",
+    "15000 play talk from 4.98s",
   ]
 }
 

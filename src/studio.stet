@@ -15,6 +15,7 @@ pub shared port Studio = Station {
   room,
   feed,
   player_ended,
+  player_gone,
   load,
   skip,
   status,

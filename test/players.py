@@ -36,7 +36,8 @@ wait_for("the player that hangs", lambda: is_running("player.pid") and is_runnin
 wait_for_log("end     hangs aired 2.5s of 1h0m0s: its player didn't recover")
 wait_for("its processes to stop", lambda: not is_running("player.pid") and not is_running("orphan.pid"))
 wait_for_log("end     trickles aired 0s of 1h0m0s: its player didn't recover")
-wait_for_log("end     missing aired 0s of 1h0m0s: its player died: exit code 127")
+wait_for_log("retry   missing its player failed: exit code 127")
+wait_for_log("end     missing aired 0s of 1h0m0s: its player didn't recover")
 assert not is_running("trickle.pid")
 daemon.terminate()
 frames = encoder.finish()
