@@ -34,6 +34,8 @@ pub type Deck {
   is_live: Bool,
   decoder: Decoder = Decoder.new(),
   frames: Deque<Frame> = Deque(),
+  // What a relay had in hand when it failed on air. It airs first, and isn't joined to `frames`.
+  remains: Deque<Frame> = Deque(),
   // How the player ended, once there will be no more tries.
   pub readonly ending: Ending? = none,
   // Why the last try to fail did, until a later one has gone on air.
@@ -58,7 +60,7 @@ pub fn Deck.new(rate: Rate, command: Str, is_live: Bool = false) -> Deck {
   Deck { rate, command, is_live }
 }
 
-pub fn Deck.size(self) -> Size { @frames.size }
+pub fn Deck.size(self) -> Size { @remains.size + @frames.size }
 
 // How many more bytes the deck has room for, or none if it has no more use for its player.
 pub fn Deck.room(self) -> Int? {
@@ -86,6 +88,7 @@ fn Deck.drop_stale_audio(edit self) {
 
 // Another show has taken its place for now. A player that has ended has nothing newer to wait for.
 pub fn Deck.pause(edit self) {
+  @remains.clear()
   if not @is_live or @ending is not none { return }
   @is_flowing = false
   @drop_stale_audio()
@@ -98,25 +101,29 @@ pub fn Deck.pass_time(edit self, count: Size) {
 }
 
 // Returns why a try that ended in that way has failed, if it has.
-fn Deck.why_failed(self, ending: Ending) -> Text? {
-  if @has_received { return none }
+fn Deck.why_failed(self, ending: Ending, is_before_turn: Bool) -> Text? {
   match ending {
-    :finished(how) => "it wrote no audio: {how}"
-    :died(how) => how
+    :died(how) if not @has_received or @is_live => how
+    :finished(how) if not @has_received => "it wrote no audio: {how}"
+    :finished(how) if @is_live and is_before_turn => "it ended before its turn: {how}"
+    else => none
   }
 }
 
 // The try has written all that it will. Any part of a frame that it left never airs. Returns why it
 // failed, if that's the first of its player's failures in a row.
-pub fn Deck.end(edit self, take ending: Ending) -> ignorable Text? {
+pub fn Deck.end(edit self, take ending: Ending, is_before_turn: Bool) -> ignorable Text? {
   if @ending is not none { return none }
-  reason = @why_failed(ending) else {
+  reason = @why_failed(ending, is_before_turn) else {
     @ending = ending
     return none
   }
 
+  in_hand = replace(edit @frames, Deque())
+  if @is_flowing { @remains = in_hand }
+  (@decoder, @has_received, @is_flowing) = (Decoder.new(), false, false)
   is_first = @failure is none
-  (@failure, @retry, @decoder) = (reason, Retry {}, Decoder.new())
+  (@failure, @retry) = (reason, Retry {})
   if is_first { reason } else { none }
 }
 
@@ -156,21 +163,32 @@ pub fn Deck.is_searching(self) -> Bool { @search is not none }
 pub fn Deck.playable(self, left: Size) -> Size {
   claim result <= left and result <= @size()
 
+  if not @remains.is_empty() { return min(@remains.size, left) }
   is_ready = @is_flowing or @ending is not none or @frames.size >= min(@rate.frames(cushion), left)
   if is_ready { min(@frames.size, left) } else { 0 }
 }
 
+// Whether its next frame follows on from the last one that aired, with no break.
+pub fn Deck.is_unbroken(self) -> Bool { @is_flowing or not @remains.is_empty() }
+
 pub fn Deck.play(edit self, count: Size) -> List<Frame> {
-  require count <= @size()
+  require count <= @playable(count)
   claim result.size == count
 
-  (@has_played, @is_flowing, @search, @failure) = (true, true, none, none)
   @debt = max(@debt - count, 0)
+  if not @remains.is_empty() { return take_first(edit @remains, count) }
+  (@has_played, @is_flowing, @search, @failure) = (true, true, none, none)
+  take_first(edit @frames, count)
+}
+
+fn take_first(edit frames: Deque<Frame>, count: Size) -> List<Frame> {
+  claim result.size == count
+
   var played = List<Frame>()
   for done in 0..count {
     invariant played.size == done
 
-    played.push(@frames.pop_front() else panic("there are at least `count` frames"))
+    played.push(frames.pop_front() else panic("there are at least `count` frames"))
   }
 
   played

@@ -37,7 +37,7 @@ test "less will do if it's all there is to come, but never part of a frame" {
   deck.feed_numbered(0, 300)
   deck.feed([1, 2, 3])
   expect deck.playable(300) == 300 and deck.playable(301) == 0
-  deck.end(:died("it crashed"))
+  deck.end(:died("it crashed"), is_before_turn: false)
   expect deck.playable(301) == 300
 }
 

@@ -106,3 +106,63 @@ test "after a restart, the try that works is joined at the right place" {
   bench.run(3000)
   expect bench.heard_at(7500) == (100, 6500)
 }
+
+test "a relay that dies on air has what it wrote aired, and comes back with its newest two seconds" {
+  bench = run(
+    "live 22:00:03 7s news 100 paced:4000 dies:0 | slowly:100\nkeep 2s b 200 gives:2000",
+    11_000,
+  )
+  expect bench.heard_at(5999) == (100, 3999) and bench.is_filler_at(6500)
+  expect every ms in 7030..10_000 { bench.heard_at(ms) == (100, ms - 7020) }
+  expect bench.log[1..].join("\n") == """
+    3000 play news from 0s
+    4020 retry news its player failed: it crashed
+    6000 filler news its player has stalled
+    7020 play news from 4.02s
+    10000 end news aired 5.98s of 7s: its time was up, though its player had more
+    10000 play b from 0s
+    """
+}
+
+test "if the next try is ready before that has aired, it's blended in, and the log says so" {
+  bench = run("live 22:00:03 7s news 100 paced:4000 dies:0 | gives:2000 slowly:100", 7000)
+  expect bench.log[3..] == ["6000 play news from 3s"]
+  expect bench.heard_at(5999) == (100, 3999) and bench.heard_at(6010) == (100, 990)
+  expect 990 < bench.heard_at(6004).1 < 3999
+}
+
+test "a try that fails meanwhile doesn't cut it short" {
+  bench = run("live 22:00:03 7s news 100 paced:4000 dies:0 | gives:500 dies:0", 11_000)
+  expect bench.heard_at(5999) == (100, 3999) and bench.is_filler_at(6500)
+  expect bench.log_of("news").ends_with("10000 end news aired 3s of 7s: its time was up")
+  expect bench.log_of("news").count("retry") == 1
+}
+
+test "a relay that ends before its turn has its audio dropped, and is tried again" {
+  (ending, reason) = each(("dies:0", "it crashed"), ("", "it ended before its turn: exit code 0"))
+  bench = run("live 22:00:05 4s news 100 paced:3000 {ending} | slowly:100", 7000)
+  expect bench.log[1..] == [
+    "3020 retry news its player failed: {reason}",
+    "5000 filler news its player isn't ready",
+    "6020 play news from 1.02s",
+  ]
+  expect bench.heard_at(6030) == (100, 10)
+}
+
+test "a relay's failures are in a row until it has been back on air" {
+  bench = run("live 22:00:03 30s news 100 dies:0 | paced:500 dies:0 | paced:5000 dies:0", 17_000)
+  retries = bench.log.filter(line => line.contains(" retry "))
+  expect retries.map(line => line.words().first() else "") == ["20", "7560", "13580"]
+}
+
+test "a relay that keeps dropping runs out of patience" {
+  bench = run("live 22:00:03 1h news 100 paced:2500 dies:0", 60_000)
+  expect bench.log_of("news").ends_with("didn't recover, and was stopped") and bench.running() == 0
+}
+
+test "what a failed relay left is dropped if its show is paused" {
+  var bench = run("live 22:00:03 9s news 100 paced:4000 dies:0 | slowly:100", 4500)
+  bench.station.load(schedule_of("22:00:05 3s flash 300 gives:3000"))
+  bench.run(4000)
+  expect bench.heard_at(8010) == (100, 990)
+}

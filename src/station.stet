@@ -273,6 +273,7 @@ fn Station.play(edit self, room: Size, airtime: Int, edit out: List<Frame>) {
     return @cover(room, player, edit out)
   }
 
+  is_unbroken = deck.is_unbroken()
   frames = deck.play(count)
   (id, position, fell_short) = (slot.item.id, slot.position, deck.fell_short)
   cut_in: Int? = if airtime < left { airtime } else { none }
@@ -281,7 +282,7 @@ fn Station.play(edit self, room: Size, airtime: Int, edit out: List<Frame>) {
   slot.keeps_place = false
   if @mixer.hears_dead_air(frames) { return @fill(count, :silent, id.name, edit out) }
 
-  if @source != :item(id) {
+  if @source != :item(id) or not is_unbroken {
     @mixer.switch()
     @source = :item(id)
     doubt = if fell_short { " by the clock, but its player couldn't skip there" } else { "" }
@@ -445,7 +446,7 @@ pub fn Station.feed(edit self, player: Int, piece: [u8]) {
 pub fn Station.player_ended(edit self, player: Int, ending: Ending) {
   edit deck = @decks.get(player) else return
   index = @slots.find_where(slot => slot.player == player) else panic("a deck has a slot")
-  if deck.end(ending) is some(reason) {
+  if deck.end(ending, @slots[index].turn is :waiting) is some(reason) {
     @log(:retry, @slots[index].item.id.name, "its player failed: {reason}")
   }
 

@@ -102,7 +102,7 @@ test "a live show ends with its time or its player, whichever is first" {
   (steps, line) = each(
     ("sleeps:99000", "14000 end news aired 3s of 9s: its time was up"),
     ("", "8000 end news aired 3s of 9s: complete"),
-    ("dies:0", "10000 end news aired 3s of 9s: its player died: it crashed"),
+    ("dies:0 | dies:0", "14000 end news aired 3s of 9s: its time was up"),
   )
   expect run("live 22:00:05 9s news 100 paced:6000 {steps}", 15_000).log.has(line)
 }
