@@ -19,6 +19,9 @@ const max_live_lead = 1m
 // A command is run again this long after a try fails.
 const retry_delay = 1s
 
+// A player is expected to be ready this long after it's started.
+const start_time = 5s
+
 pub type Ending = finished(how: Text) | died(how: Text)
 
 // The wait between two tries, and whether all that the first one started has gone.
@@ -41,6 +44,8 @@ pub type Deck {
   // Why the last try to fail did, until a later one has gone on air.
   pub readonly failure: Text? = none,
   retry: Retry? = none,
+  // How long ago the latest try was started.
+  age: Size = 0,
   // Whether it has been on air since it last ran dry.
   is_flowing: Bool = false,
   // The time that filler has covered for it and that it hasn't earned back, times `repayment`.
@@ -59,6 +64,9 @@ pub type Deck {
 pub fn Deck.new(rate: Rate, command: Str, is_live: Bool = false) -> Deck {
   Deck { rate, command, is_live }
 }
+
+// Its command is being run now.
+pub fn Deck.start(edit self) { (@age, @lead) = (0, 0) }
 
 pub fn Deck.size(self) -> Size { @remains.size + @frames.size }
 
@@ -96,6 +104,7 @@ pub fn Deck.pause(edit self) {
 
 // The stream has moved on by `count` frames, whatever was on air.
 pub fn Deck.pass_time(edit self, count: Size) {
+  @age += count
   @lead -= count
   if edit @retry is some(retry) { retry.waited += count }
 }
@@ -136,7 +145,7 @@ pub fn Deck.note_gone(edit self) {
 pub fn Deck.try_again(edit self) -> Bool {
   retry = @retry else return false
   if not retry.is_gone or retry.waited <= @rate.frames(retry_delay) { return false }
-  (@retry, @lead) = (none, 0)
+  @retry = none
   true
 }
 
@@ -159,13 +168,31 @@ pub fn Deck.skip_ahead(edit self, count: Size) {
 // Whether it's still on its way to the place that it was told to skip to.
 pub fn Deck.is_searching(self) -> Bool { @search is not none }
 
+// Whether it's on that way and has written something, so that it isn't just slow to start.
+pub fn Deck.is_skipping(self) -> Bool { @is_searching() and @has_received }
+
+// Whether the latest try has enough in hand to air, for an item that still has `left`.
+pub fn Deck.is_ready(self, left: Size) -> Bool {
+  needed = if @is_flowing or @ending is not none { 1 } else { @rate.frames(cushion) }
+  @frames.size >= min(needed, left)
+}
+
+// Returns why the player isn't ready, if it has failed or has had time to be.
+pub fn Deck.trouble(self, left: Size) -> Text? {
+  if @is_ready(left) or (@failure is none and @age < @rate.frames(start_time)) { return none }
+  if @ending is some(:died(how)) { return how }
+  if @is_skipping() { return "it's still skipping ahead" }
+  if @failure is some(reason) { return reason }
+  if @has_played { return "it has stalled" }
+  if @has_received { "it has written too little" } else { "it has written no audio" }
+}
+
 // How many frames can air now, of the `left` that its item still has.
 pub fn Deck.playable(self, left: Size) -> Size {
   claim result <= left and result <= @size()
 
   if not @remains.is_empty() { return min(@remains.size, left) }
-  is_ready = @is_flowing or @ending is not none or @frames.size >= min(@rate.frames(cushion), left)
-  if is_ready { min(@frames.size, left) } else { 0 }
+  if @is_ready(left) { min(@frames.size, left) } else { 0 }
 }
 
 // Whether its next frame follows on from the last one that aired, with no break.

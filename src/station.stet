@@ -3,6 +3,7 @@
 // take its log entries.
 part loading, rules, volunteers
 
+import printf
 import time { Date }
 import ./aired { Entry, Event }
 import ./audio { Frame, Rate }
@@ -92,6 +93,8 @@ pub fn Station.new(
 fn Station.frames(self, time: Duration) -> Size { Size(@settings.rate.frames(time)) }
 fn Station.show(self, frames: Int) -> Text { aired.show(@settings.rate.duration(frames)) }
 fn Station.time(self) -> Moment { @settings.rate.moment(@now) }
+
+fn Station.deck_of(self, player: Int?) -> read Deck? { @decks.get(try player) }
 
 fn Station.log(edit self, event: Event, item: Str, detail: Str) {
   warning = if event is :play | :filler and not @is_heard { " (off air)" } else { "" }
@@ -376,7 +379,7 @@ fn why_overtaken(show: Str) -> Text {
 }
 
 fn Station.why_finished(self, slot: Slot) -> Text {
-  deck = (if slot.player is some(player) { @decks.get(player) } else { none })
+  deck = @deck_of(slot.player)
   if slot.position >= @frames(slot.item.length) {
     if (deck?.size() else 0) > 0 { return "its time was up, though its player had more" }
   } else if deck?.ending is some(:died(reason)) {
@@ -433,7 +436,10 @@ fn Station.cue(edit self, index: Size) -> Int {
 // Returns a player to start, if there is one.
 pub fn Station.next_cue(edit self) -> Cue? {
   @cues.retain(cue => @decks.get(cue.player)?.room() is not none)
-  @cues.pop_front()
+  cue = try @cues.pop_front()
+  edit deck = @decks.get(cue.player) else panic("the other cues were dropped")
+  deck.start()
+  cue
 }
 
 // Returns how many bytes to read from a player, or none if it should be stopped.
@@ -467,6 +473,6 @@ fn Station.shorten(edit self, index: Size) {
 
 // How long the player can still fill, with the bridge after a death. It's none until it has ended.
 fn Station.time_held(self, player: Int?) -> Size? {
-  deck = try @decks.get(try player)
+  deck = try @deck_of(player)
   deck.size() + if (try deck.ending) is :died(_) { @frames(bridge) } else { 0 }
 }

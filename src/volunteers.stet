@@ -38,10 +38,21 @@ pub fn Station.status(self) -> Text {
     "playing: {playing}",
     "encoder: {if @is_heard { "reading" } else { "NOT READING" }}",
   ]
-  for slot in @slots.first_items(max_listed) { lines.push("  {@describe(slot)}") }
-  if @slots.size > max_listed { lines.push("  and {@slots.size - max_listed} more") }
+  var unlisted = 0
+  for index, slot in @slots {
+    // The news may be in trouble behind any number of items that will be cut.
+    if index < max_listed or @trouble(slot) is not none {
+      lines.push("  {@describe(slot)}")
+    } else {
+      unlisted += 1
+    }
+  }
+
+  if unlisted > 0 { lines.push("  and {unlisted} more") }
   lines.join("\n")
 }
+
+fn Station.trouble(self, slot: Slot) -> Text? { @deck_of(slot.player)?.trouble(slot.left_at(@now)) }
 
 fn Station.describe(self, slot: Slot) -> Text {
   state: Text = match slot.turn {
@@ -56,5 +67,12 @@ fn Station.describe(self, slot: Slot) -> Text {
     }
   }
 
-  "{slot.item.id.name}: {@show(slot.left_at(@now))}, {state}"
+  var line = "{slot.item.id.name}: {@show(slot.left_at(@now))}, {state}"
+
+  // The reason may quote a player, which mustn't be able to control a volunteer's terminal.
+  if @trouble(slot) is some(reason) {
+    line.add(", NOT READY: {printf.replace_control_chars(reason)}")
+  }
+
+  line
 }
