@@ -34,6 +34,28 @@ test "check refuses live before anything but a time" {
   })
 }
 
+test "check refuses a backup with no item or no command, and an item's second" {
+  (lines, message) = each(
+    ("backup cat b", "line 2: a backup has to follow the item that it's for"),
+    ("keep 1s a x\nbackup", "line 3: backup has to be followed by a command"),
+    ("keep 1s a x\nbackup \t", "line 3: backup has to be followed by a command"),
+    ("keep 1s a x\nbackup cat b\nbackup cat c", "line 4: the item above already has a backup"),
+  )
+  scenarios.run(main, autostart: false, () => {
+    write_file("bad", "night 2027-03-01\n{lines}\n")
+    expect run_command("check bad")
+      == CommandResult { exit_code: 1, stderr: "playout: bad: {message}\n" }
+  })
+}
+
+test "check counts an item and its backup as one" {
+  scenarios.run(main, autostart: false, () => {
+    write_file("good", "night 2027-03-01\nkeep 1s backup x\n# In case it fails\nbackup cat b\n")
+    expect run_command("check good")
+      == CommandResult { stdout: "1 item for the night of 2027-03-01\n" }
+  })
+}
+
 test "a rehearsal player writes its tone, and dies if it's told to" {
   scenarios.run(main, autostart: false, () => {
     for (then, exit_code, size) in [("finish", 0, 19_200), ("die", 1, 19_201)] {

@@ -17,7 +17,14 @@ pub type Kind =
   | expendable     // It follows the item above it, as far as there's time.
 
 // A fixed show `is_live` if its player relays something as it happens.
-pub data Item { id: ItemId, kind: Kind, length: Length, command: Text, is_live: Bool = false }
+pub data Item {
+  id: ItemId,
+  kind: Kind,
+  length: Length,
+  command: Text,
+  is_live: Bool = false,
+  backup: Text? = none,  // The command for a recording that can take its place.
+}
 
 // Whether each fixed show is due to end before any below it starts.
 spec fn shows_are_apart(items: [Item]) -> Bool {
@@ -48,6 +55,9 @@ pub table Problem | message: LogLine {
   bad_name        | "the name has a control character"
   repeated_name   | "an earlier item has the same name"
   overlap         | "it starts before the fixed show above it has ended"
+  stray_backup    | "a backup has to follow the item that it's for"
+  empty_backup    | "backup has to be followed by a command"
+  second_backup   | "the item above already has a backup"
 }
 
 pub data Invalid { line_number: Int, problem: Problem }
@@ -123,6 +133,11 @@ fn Parser.add_line(edit self, bytes: [u8], local: zone.Zone) {
     return
   }
 
+  (word, rest) = line.cut_in(blank)
+  if word == "backup" {
+    return @add_backup((rest else fail Problem.empty_backup).trim_start())
+  }
+
   if @items.size == max_items { fail Problem.too_large }
   item = parse_item(line, night, local)
   if not @names.add(item.id.name) { fail Problem.repeated_name }
@@ -132,6 +147,12 @@ fn Parser.add_line(edit self, bytes: [u8], local: zone.Zone) {
   }
 
   @items.push(item)
+}
+
+fn Parser.add_backup(edit self, command: Str) {
+  edit item = @items.last() else fail Problem.stray_backup
+  if item.backup is not none { fail Problem.second_backup }
+  item.backup = command
 }
 
 // Times that have no offset are in the zone `local`.

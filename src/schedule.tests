@@ -55,13 +55,22 @@ test "a mistake is reported with its line" {
   }
 }
 
+test "a backup belongs to the item above it, of any kind" {
+  start = each("23:00", "live 23:00", "keep", "expendable")
+  items =
+    items_of("keep 1s a x\n{start} 5m b x\n# A comment\n\n backup\t cat  b \nkeep 1s backup x")
+  expect items.map(item => item.backup else "none") == ["none", "cat  b", "none"]
+  expect items[1].command == "x" and items[2].id.name == "backup"
+}
+
 expect items_of("23:00 5m news x\n23:05 5m talk x").size == 2
 expect parse("", london()) fails Invalid { problem: :no_night, .. }
 expect parse("keep 5m talk x", london()) fails Invalid { problem: :no_night, .. }
 expect parse("\u{feff}night 2027-06-01", london()).items.is_empty()
 
-test "a schedule can have 5,000 items" {
-  lines = List.filled_by(5000, n => "keep 1s item{n} x").join("\n")
+test "a schedule can have 5,000 items, with or without backups" {
+  backup = each("", "\nbackup y")
+  lines = List.filled_by(5000, n => "keep 1s item{n} x{backup}").join("\n")
   expect items_of(lines).size == 5000
   expect items_of("{lines}\nkeep 1s more x") fails Invalid { problem: :too_large, .. }
 }
