@@ -169,6 +169,6 @@ fn Station.replace_slots(edit self, take slots: List<Slot>) {
     if slot.turn is :waiting and same is some(cued) { slot = cued }
   }
 
-  players = Set.of(@slots.filter_map(slot => slot.player))
+  players = Set.of(@slots.filter_map(slot => slot.player) + @slots.filter_map(slot => slot.standby))
   @decks.retain((player, _) => players.has(player))
 }

@@ -42,8 +42,9 @@ spec fn only_first_moved(before: [Slot], after: [Slot]) -> Bool {
 }
 
 spec fn same_but_for_players(before: [Slot], after: [Slot]) -> Bool {
-  after.size == before.size
-    and every index, slot in before { after[index] == Slot { ..slot, player: after[index].player } }
+  after.size == before.size and every index, slot in before {
+    after[index] == Slot { ..slot, player: after[index].player, standby: after[index].standby }
+  }
 }
 
 spec fn same_items(before: [Slot], after: [Slot]) -> Bool {

@@ -14,6 +14,7 @@ pub data Slot {
   position: Size = 0,  // How far into its audio it is.
   aired: Size = 0,     // How much of that went out in this run of the daemon.
   player: Int? = none,
+  standby: Int? = none,  // Its backup's player, until that takes over.
   // Whether it's a `keep` item that a restart found stalled, and that hasn't aired since. Its
   // `position` stays put while the new player gets there.
   keeps_place: Bool = false,

@@ -405,6 +405,7 @@ fn Station.retire(edit self, slot: Slot, event: Event, reason: Str) {
   proved require every other in @slots { other.item.id != slot.item.id }
   claim @progress.is_finished(slot.item.id)
   claim if slot.player is some(player) { not @decks.has(player) }
+  claim if slot.standby is some(player) { not @decks.has(player) }
   claim @entries.last() is some(entry)
     and @entries == old @entries + [entry]
     and entry.event == event
@@ -412,24 +413,39 @@ fn Station.retire(edit self, slot: Slot, event: Event, reason: Str) {
   claim @slots == old @slots and @now == old @now
 
   if slot.player is some(player) { @decks.swap_remove(player) }
+  if slot.standby is some(player) { @decks.swap_remove(player) }
   @progress.marks[slot.item.id] = :finished
   lengths = "aired {@show(slot.aired)} of {aired.show(slot.item.length)}"
   @log(event, slot.item.id.name, "{lengths}: {reason}")
 }
 
-// Returns the slot's player, and asks for one if it has none.
+// Returns the slot's player. If it has none, this asks for one, and for its backup's.
 fn Station.cue(edit self, index: Size) -> Int {
-  claim @slots == (old @slots).with_item_at(index, Slot { ..(old @slots)[index], player: result })
+  claim @slots == (old @slots).with_item_at(index, Slot {
+    ..(old @slots)[index],
+    player: result,
+    standby: @slots[index].standby,
+  })
 
-  edit slot = @slots[index]
+  slot = @slots[index]
   if slot.player is some(player) { return player }
-  player = @next_player
-  @next_player += 1
-  slot.player = player
   var deck = Deck.new(@settings.rate, slot.item.command, slot.item.is_live)
   if not slot.item.is_live { deck.skip_ahead(slot.position) }
+  player = @add_deck(deck)
+  if slot.item.backup is some(command) {
+    @slots[index].standby = @add_deck(Deck.new(@settings.rate, command))
+  }
+
+  @slots[index].player = player
+  player
+}
+
+// Asks for the deck's player to be started, and returns its number.
+fn Station.add_deck(edit self, take deck: Deck) -> Int {
+  player = @next_player
+  @next_player += 1
+  @cues.push_back(Cue { player, command: deck.command })
   @decks[player] = deck
-  @cues.push_back(Cue { player, command: slot.item.command })
   player
 }
 
@@ -451,9 +467,12 @@ pub fn Station.feed(edit self, player: Int, piece: [u8]) {
 
 pub fn Station.player_ended(edit self, player: Int, ending: Ending) {
   edit deck = @decks.get(player) else return
-  index = @slots.find_where(slot => slot.player == player) else panic("a deck has a slot")
-  if deck.end(ending, @slots[index].turn is :waiting) is some(reason) {
-    @log(:retry, @slots[index].item.id.name, "its player failed: {reason}")
+  index = @slots.find_where(slot => slot.player == player or slot.standby == player)
+    else panic("a deck has a slot")
+  slot = @slots[index]
+  if deck.end(ending, slot.turn is :waiting) is some(reason) {
+    whose = if slot.standby == player { "backup" } else { "player" }
+    @log(:retry, slot.item.id.name, "its {whose} failed: {reason}")
   }
 
   @shorten(index)

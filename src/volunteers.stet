@@ -68,6 +68,11 @@ fn Station.describe(self, slot: Slot) -> Text {
   }
 
   var line = "{slot.item.id.name}: {@show(slot.left_at(@now))}, {state}"
+  if @deck_of(slot.standby) is some(deck) {
+    line.add(
+      if deck.is_ready(slot.left_at(@now)) { ", backup ready" } else { ", backup not ready" }
+    )
+  }
 
   // The reason may quote a player, which mustn't be able to control a volunteer's terminal.
   if @trouble(slot) is some(reason) {
