@@ -8,6 +8,7 @@ pub type Event =
   | filler   // Filler is on air from now.
   | pause    // An item makes way for a fixed show, and will go on afterward.
   | retry    // A player has failed, and its command will be run again.
+  | backup   // An item's backup has taken the place of its own player.
   | end      // An item or its player came to an end.
   | cut      // An expendable item was dropped or shortened.
   | skip     // A volunteer dropped an item.

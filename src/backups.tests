@@ -68,3 +68,150 @@ test "a load keeps a backup that's standing by, unless its item has changed" {
   expect bench.started.map(((_, mark)) => "{mark}").join(" ") == marks
   expect bench.running() == running
 }
+
+test "the backup airs from exactly the show's time, if its own player hangs or has failed" {
+  (steps, reason) = each(("sleeps:99000", "it has written no audio"), ("dies:0", "it crashed"))
+  var bench = run("{each("", "live")} 22:00:06 3s news 100 {steps}\n{spare}", 6020)
+  expect bench.station.status().starts_with("playing: news (backup)\n") and bench.running() == 1
+  bench.run(4000)
+  expect every ms in 10..3000 { bench.heard_at(6000 + ms) == (900, ms) }
+  expect bench.starts_of(100).all(time => time < 6000) and bench.running() == 0
+  expect bench.log_of("news").ends_with("""
+    6000 backup news took over 0s in: its player wasn't ready: {reason}
+    6000 play news from 0s of its backup
+    9000 end news aired 3s of 3s, of which 3s was the backup: its time was up, though its player had more
+    """)
+}
+
+test "a player that's slow to start gets five seconds, and the backup gets as long as it needs" {
+  (own, backup, line) = each(
+    (5000, 0, "5000 play a from 0s"),
+    (5020, 0, "5020 play a from 0s"),
+    (5040, 0, "5020 play a from 0s of its backup"),
+    (99_000, 7000, "7000 play a from 0s of its backup"),
+    (7000, 7000, "7000 play a from 0s"),
+  )
+  bench = run("keep 9s a 100 sleeps:{own} gives:9000\nbackup 900 sleeps:{backup} gives:9000", 8000)
+  expect bench.log.last() == line
+}
+
+test "a player that has failed, but is ready in time, isn't displaced" {
+  bench = run("22:00:06 3s news 100 dies:0 | gives:3000\n{spare}", 10_000)
+  expect bench.log.has("9000 end news aired 3s of 3s: complete")
+}
+
+test "nor is one that has aired and comes back from a stall, or one that's silent" {
+  steps = each("gives:3000 sleeps:9000 gives:17000", "silence:20000", "gives:3000")
+  expect not run("keep 20s a 100 {steps}\n{spare}", 30_000).log_of("a").contains("backup")
+}
+
+test "a player that's skipping ahead is waited for, but not one that never starts to" {
+  (steps, line) = each(
+    ("slowly:300", "11000 play talk from 31s"),
+    ("sleeps:99000", "5020 play talk from 0s of its backup"),
+  )
+  expect run("21:59:40 1m talk 100 {steps}\n{spare}", 12_000).log.last() == line
+}
+
+test "when a player dies, the backup follows what it wrote, for what's left of the length" {
+  bench = run("keep 6s a 100 gives:2000 dies:0\n{spare}", 7000)
+  expect bench.heard_at(2019) == (100, 1999) and bench.starts_of(100) == [20]
+  expect every ms in 10..4000 { bench.heard_at(2020 + ms) == (900, ms) }
+  expect bench.log[1..5].join("\n") == """
+    20 play a from 0s
+    2020 backup a took over 2s in: its player died: it crashed
+    2020 play a from 0s of its backup
+    6020 end a aired 6s of 6s, of which 4s was the backup: its time was up, though its player had more
+    """
+}
+
+test "after a death, the backup has until the item would have ended to get ready" {
+  (length, ready_at, line) = each(
+    (6, 4980, "8980 end a aired 6s of 6s, of which 4s was the backup: complete"),
+    (6, 5000, "5000 end a aired 2s of 6s: its player died: it crashed"),
+    (3, 3980, "4980 end a aired 3s of 3s, of which 1s was the backup: complete"),
+    (3, 4000, "4000 end a aired 2s of 3s: its player died: it crashed"),
+  )
+  backup = "backup 900 sleeps:{ready_at} gives:{length * 1000 - 2000}"
+  bench = run("22:00:01 {length}s a 100 gives:2000 dies:0\n{backup}", 10_000)
+  expect bench.log.has("3000 filler a its player has died") and bench.log.has(line)
+  expect bench.running() == 0
+}
+
+test "when the station's patience runs out, the backup takes over if it's ready" {
+  (backup, line) = each(
+    (spare, "13000 play a from 0s of its backup"),
+    ("backup 900 dies:0", "13000 end a aired 2s of 6s: its player didn't recover, and was stopped"),
+  )
+  bench = run("22:00:01 6s a 100 gives:2000 sleeps:99000\n{backup}", 17_020)
+  expect bench.is_filler_at(12_999) and bench.log.has(line) and bench.running() == 0
+}
+
+test "the backup's stalls count from zero, and the item ends if it fails too" {
+  (steps, time, reason) = each(
+    ("sleeps:99000", 26_000, "its player didn't recover, and was stopped"),
+    ("dies:0", 18_000, "its player died: it crashed"),
+    ("", 16_000, "complete"),
+  )
+  bench = run("22:00:01 1h a 100 gives:2000 sleeps:99000\nbackup 900 gives:3000 {steps}", 30_000)
+  expect bench.log.has("{time} end a aired 5s of 1h0m0s, of which 3s was the backup: {reason}")
+  expect bench.started.size == 2 and bench.running() == 0
+}
+
+test "an expendable item that has a backup waits for it" {
+  bench = run("expendable 3s song 100 dies:0\nbackup 900 sleeps:4000 gives:3000", 5000)
+  expect bench.log.last() == "4000 play song from 0s of its backup"
+}
+
+test "a live show's backup loses nothing in a stall, and still ends at the show's end" {
+  bench = run(
+    "live 22:00:03 9s news 100 dies:0\nbackup 900 gives:3000 sleeps:8000 gives:9000\nkeep 2s b 200 gives:2000",
+    13_000,
+  )
+  expect bench.log.has("8000 play news from 3s of its backup")
+  expect bench.heard_at(8010) == (900, 3010) and bench.log.has("12000 play b from 0s")
+}
+
+test "a relay that has aired is tried again until the station's patience runs out" {
+  bench = run("live 22:00:03 20s news 100 paced:4000 dies:0 | dies:0\n{spare}", 24_000)
+  expect bench.log.has(
+    "16000 backup news took over 13s in: its player didn't recover, and was stopped"
+  )
+  expect bench.heard_at(22_999) == (900, 6999) and bench.is_filler_at(23_500)
+}
+
+test "an item on its backup is paused or cut for the news, as its kind says" {
+  (kind, line) = each(
+    ("keep", "8000 play a from 5.98s of its backup"),
+    ("expendable", "6000 cut a aired 5.98s of 9s, of which 5.98s was the backup: it's expendable"),
+  )
+  bench = run("{kind} 9s a 100 dies:0\n{spare}\n22:00:06 2s news 200 gives:2000", 9000)
+  expect bench.log.has("6000 play news from 0s") and bench.log_of("a").contains(line)
+}
+
+test "cuts allow for all of an item, until it's known to be shorter" {
+  (own, backup, needed) = each(
+    ("gives:1000 dies:0", "gives:99000", 9000),
+    ("gives:1000 dies:0", "dies:0", 9000),
+    ("gives:99000", "gives:3000", 9000),
+    ("gives:1000 dies:0", "gives:3000", 4000),
+    ("gives:1000 dies:0", "sleeps:100 gives:3000 dies:0", 6000),
+    ("gives:1000", "gives:99000", 1000),
+  )
+  bench = run(
+    "expendable 1m song 200 gives:60000\nkeep 9s a 100 {own}\nbackup 900 {backup}\n22:00:15 1s news 300 gives:1000",
+    15_000,
+  )
+  expect bench.log_of("song").contains("\n{15_000 - needed} cut song ")
+}
+
+test "the backup's share leaves out what the encoder never got" {
+  var bench = run("22:00:01 6s a 100 gives:2000 dies:0\n{spare}", 4000)
+  bench.station.report_encoder("nothing is reading the pipe")
+  bench.run(1000)
+  expect bench.station.skip(none) == "a"
+  bench.run(20)
+  expect bench.log.has(
+    "5000 skip a aired 3s of 6s, of which 1s was the backup: a volunteer skipped it"
+  )
+}

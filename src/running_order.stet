@@ -15,6 +15,11 @@ pub data Slot {
   aired: Size = 0,     // How much of that went out in this run of the daemon.
   player: Int? = none,
   standby: Int? = none,  // Its backup's player, until that takes over.
+  has_aired: Bool = false,
+  // Once its backup has taken over, the `position` at which that recording begins.
+  backup_start: Size? = none,
+  backup_aired: Size = 0,  // How much of `aired` was the backup.
+  bridged: Size = 0,       // How long filler has waited for the backup since its player died.
   // Whether it's a `keep` item that a restart found stalled, and that hasn't aired since. Its
   // `position` stays put while the new player gets there.
   keeps_place: Bool = false,
@@ -33,6 +38,11 @@ pub type Step =
   | idle                      // Nothing is left.
 
 pub fn Slot.is_expendable(self) -> Bool { @item.kind is :expendable }
+
+pub fn Slot.is_on_backup(self) -> Bool { @backup_start is not none }
+
+// How far it is into the audio of the player that it has now.
+pub fn Slot.place(self) -> Size { @position - (@backup_start else 0) }
 
 // How much more of it can air, if it goes on from `now`.
 pub fn Slot.left_at(self, now: Int) -> Size {

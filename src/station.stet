@@ -1,7 +1,7 @@
 // The station makes the stream, a frame for every moment, out of its running order and its decks.
 // It does no input or output. Callers start the players that it cues, feed it their audio, and
 // take its log entries.
-part loading, rules, volunteers
+part backups, loading, rules, volunteers
 
 import printf
 import time { Date }
@@ -46,7 +46,7 @@ table Gap   | reason: Str {
   silent    | "its player is silent"
 }
 
-type Source = item(ItemId) | filler(Gap, name: Text)
+type Source = item(ItemId, is_backup: Bool) | filler(Gap, name: Text)
 
 pub type Station {
   settings: Settings,
@@ -266,35 +266,50 @@ fn Station.play(edit self, room: Size, airtime: Int, edit out: List<Frame>) {
   edit deck = @decks.get(player) else panic("a cued slot has a deck")
   left = slot.left_at(@now)
   count = min(deck.playable(left), room)
-  if count == 0 {
-    // An expendable item isn't worth waiting for.
-    if slot.is_expendable() and deck.failure is not none and deck.ending is none {
-      deck.stop_trying()
-      return @shorten(0)
-    }
-
-    return @cover(room, player, edit out)
-  }
+  if count == 0 { return @do_without(room, player, edit out) }
 
   is_unbroken = deck.is_unbroken()
   frames = deck.play(count)
-  (id, position, fell_short) = (slot.item.id, slot.position, deck.fell_short)
+  (id, place, fell_short) = (slot.item.id, slot.place(), deck.fell_short)
+  is_backup = slot.is_on_backup()
   cut_in: Int? = if airtime < left { airtime } else { none }
   slot.position += count
   slot.left -= count
-  slot.keeps_place = false
+  (slot.keeps_place, slot.has_aired) = (false, true)
   if @mixer.hears_dead_air(frames) { return @fill(count, :silent, id.name, edit out) }
 
-  if @source != :item(id) or not is_unbroken {
+  if @source != :item(id, is_backup) or not is_unbroken {
     @mixer.switch()
-    @source = :item(id)
+    @source = :item(id, is_backup)
+    whose = if is_backup { " of its backup" } else { "" }
     doubt = if fell_short { " by the clock, but its player couldn't skip there" } else { "" }
-    @log(:play, id.name, "from {@show(position)}{doubt}")
+    @log(:play, id.name, "from {@show(place)}{whose}{doubt}")
   }
 
   @mixer.add_item(frames, cut_in, edit out)
   if @is_heard { @slots[0].aired += count }
+  if @is_heard and is_backup { @slots[0].backup_aired += count }
   @now += count
+}
+
+// The first slot's player has nothing to air, so it's replaced, given up or covered for.
+fn Station.do_without(edit self, room: Size, player: Int, edit out: List<Frame>) {
+  deck = @decks.get(player) else panic("a cued slot has a deck")
+  if @slots[0].standby is not none {
+    if @has_backup_ready() and @why_not_wait(deck) is some(reason) { return @take_over(reason) }
+    if deck.ending is not none { return @await_backup(room, edit out) }
+  } else if @slots[0].is_expendable() and deck.failure is not none and deck.ending is none {
+    return @give_up(player)
+  }
+
+  @cover(room, player, edit out)
+}
+
+// The first slot isn't worth waiting for, so all that it has left is the bridge.
+fn Station.give_up(edit self, player: Int) {
+  edit deck = @decks.get(player) else panic("a cued slot has a deck")
+  deck.stop_trying()
+  @shorten(0)
 }
 
 // Covers for the first slot's player, which has nothing to air.
@@ -317,14 +332,17 @@ fn Station.cover(edit self, count: Size, player: Int, edit out: List<Frame>) {
   if is_chasing or slot.item.is_live {
     slot.position += count
     slot.left -= count
+
+    // A live show's backup is a recording, so it goes on from where it stopped.
+    if not is_chasing and edit slot.backup_start is some(start) { start += count }
   }
 
   deck.stall(count)
   is_hopeless = deck.has_outlasted(@settings.patience)
   @fill(count, if deck.has_played { :stalled } else { :not_ready }, slot.item.id.name, edit out)
-  if is_hopeless {
-    @remove(0, :end, "its player didn't recover, and was stopped")
-  }
+  if not is_hopeless { return }
+  reason = "its player didn't recover, and was stopped"
+  if @has_backup_ready() { @take_over(reason) } else { @remove(0, :end, reason) }
 }
 
 fn Station.start_fixed(edit self, index: Size) {
@@ -347,7 +365,7 @@ fn Station.start_fixed(edit self, index: Size) {
     @slots[1].turn = :paused
 
     // It's logged and blended when it goes on, even if the show turns out to have no audio.
-    if @source is some(:item(_)) { @source = none }
+    if @source is some(:item(_, _)) { @source = none }
     @pause(@slots[1], name)
   }
 }
@@ -415,7 +433,11 @@ fn Station.retire(edit self, slot: Slot, event: Event, reason: Str) {
   if slot.player is some(player) { @decks.swap_remove(player) }
   if slot.standby is some(player) { @decks.swap_remove(player) }
   @progress.marks[slot.item.id] = :finished
-  lengths = "aired {@show(slot.aired)} of {aired.show(slot.item.length)}"
+  var lengths = "aired {@show(slot.aired)} of {aired.show(slot.item.length)}"
+  if slot.is_on_backup() {
+    lengths.add(", of which {@show(slot.backup_aired)} was the backup")
+  }
+
   @log(event, slot.item.id.name, "{lengths}: {reason}")
 }
 
@@ -471,7 +493,7 @@ pub fn Station.player_ended(edit self, player: Int, ending: Ending) {
     else panic("a deck has a slot")
   slot = @slots[index]
   if deck.end(ending, slot.turn is :waiting) is some(reason) {
-    whose = if slot.standby == player { "backup" } else { "player" }
+    whose = if slot.standby == player or slot.is_on_backup() { "backup" } else { "player" }
     @log(:retry, slot.item.id.name, "its {whose} failed: {reason}")
   }
 
@@ -483,15 +505,23 @@ pub fn Station.player_gone(edit self, player: Int) {
   if edit @decks.get(player) is some(deck) { deck.note_gone() }
 }
 
-// The slot shrinks to what its player really gave, which may save another from being cut.
+// The slot shrinks to what its players really gave, which may save another from being cut.
 fn Station.shorten(edit self, index: Size) {
-  if @time_held(@slots[index].player) is some(time) {
-    @slots[index].left = min(@slots[index].left, time)
-  }
+  slot = @slots[index]
+  if @time_held(slot) is some(time) { @slots[index].left = min(slot.left, time) }
 }
 
-// How long the player can still fill, with the bridge after a death. It's none until it has ended.
-fn Station.time_held(self, player: Int?) -> Size? {
-  deck = try @deck_of(player)
+// How long the slot's players can still fill, if that's known yet.
+fn Station.time_held(self, slot: Slot) -> Size? {
+  deck = try @deck_of(slot.player)
+  if deck.ending is some(:died(_)) and @deck_of(slot.standby) is some(backup) {
+    return deck.size() + try @time_to_end(backup)
+  }
+
+  @time_to_end(deck)
+}
+
+// What a player that has ended still holds, with the bridge if it died.
+fn Station.time_to_end(self, deck: Deck) -> Size? {
   deck.size() + if (try deck.ending) is :died(_) { @frames(bridge) } else { 0 }
 }

@@ -29,7 +29,7 @@ pub fn Station.skip(edit self, name: Text?) -> Text? {
 pub fn Station.status(self) -> Text {
   playing: Text = match @source {
     none => "nothing yet"
-    some(:item(id)) => id.name
+    some(:item(id, is_backup)) => if is_backup { "{id.name} (backup)" } else { id.name }
     some(:filler(:idle, _)) => "filler ({Gap.idle.reason})"
     some(:filler(gap, name)) => "filler ({name}: {gap.reason})"
   }
@@ -68,7 +68,7 @@ fn Station.describe(self, slot: Slot) -> Text {
   }
 
   var line = "{slot.item.id.name}: {@show(slot.left_at(@now))}, {state}"
-  if @deck_of(slot.standby) is some(deck) {
+  if @deck_of(if slot.is_on_backup() { slot.player } else { slot.standby }) is some(deck) {
     line.add(
       if deck.is_ready(slot.left_at(@now)) { ", backup ready" } else { ", backup not ready" }
     )
