@@ -1,3 +1,4 @@
+import json
 import ./bench { Bench, schedule_of }
 
 // A recording of ten seconds.
@@ -215,3 +216,111 @@ test "the backup's share leaves out what the encoder never got" {
     "5000 skip a aired 3s of 6s, of which 1s was the backup: a volunteer skipped it"
   )
 }
+
+// Its own command would work if it were run again.
+const dying = "22:00:01 8s a 100 gives:2000 dies:0 | gives:8000"
+
+test "after a restart the backup is joined at its own place, and a load changes nothing" {
+  lines = "{dying}\n{spare}"
+  var bench = run(lines, 4000)
+  bench.station.load(schedule_of(lines))
+  bench.run(1000)
+  for _ in 0..each(1, 2) {
+    bench.crash(lines, 0)
+    bench.run(500)
+    bench.station.load(schedule_of(lines))
+  }
+
+  bench.run(5000)
+  expect bench.heard_at(4500) == (900, 1500) and bench.starts_of(100) == [20]
+  expect bench.log.has("5020 play a from 2.02s of its backup")
+  expect every ms in 5600..9000 { bench.heard_at(ms) == (900, ms - 3000) }
+  expect bench.is_filler_at(9250)
+}
+
+test "so is a live show's, which has fallen behind the show in a stall" {
+  lines =
+    "live 22:00:03 20s news 100 dies:0\nbackup 900 gives:3000 sleeps:8000 gives:9000 | gives:20000"
+  var bench = run(lines, 9000)
+  bench.crash(lines, 1000)
+  bench.run(14_000)
+  expect bench.heard_at(8999) == (900, 3999) and bench.heard_at(11_000) == (900, 6000)
+  expect bench.heard_at(22_999) == (900, 17_999) and bench.is_filler_at(23_250)
+}
+
+test "a keep item's backup that was stalled or paused goes on from where it stopped" {
+  (steps, news) = each(("sleeps:99000", ""), ("gives:9000", "22:00:06 3s news 200 gives:3000"))
+  backup = "backup 900 gives:3000 {steps} | gives:9000"
+  lines = "22:00 980ms pip 300 gives:980\nkeep 9s a 100 gives:2000 dies:0\n{backup}\n{news}"
+  var bench = run(lines, 7000)
+  bench.crash(lines, 60_000)
+  bench.run(1000)
+
+  // A paused item keeps to the clock while its player takes a tick to start.
+  from = if news.is_empty() { "3s" } else { "3.02s" }
+  expect bench.log.last() == "67020 play a from {from} of its backup"
+  expect bench.starts_of(100) == [20]
+}
+
+test "a backup that fails after a restart is tried again, and the item's own command isn't" {
+  lines = "{dying}\n{spare} | dies:0 | gives:10000"
+  var bench = run(lines, 5000)
+  bench.crash(lines, 0)
+  bench.run(2000)
+  expect bench.log.has("5020 retry a its backup failed: it crashed")
+  expect bench.heard_at(6500) == (900, 3500) and bench.starts_of(100) == [20]
+}
+
+test "an item doesn't go back from its backup, even if the schedule has lost that" {
+  var bench = run("{dying}\n{spare}", 4000)
+  bench.station.load(schedule_of(dying))
+  bench.run(1000)
+  expect bench.heard_at(4999) == (900, 1999)
+  bench.crash(dying, 0)
+  bench.run(1000)
+  expect bench.log.has(
+    "5000 end a its backup had taken over when the daemon went down, and can't be joined"
+  )
+  expect bench.starts_of(100) == [20]
+}
+
+test "nor if it's left out of the schedule at the restart, and loaded again" {
+  var bench = run("{dying}\n{spare}", 5000)
+  bench.crash("", 0)
+  bench.run(1000)
+  bench.crash("", 0)
+  bench.station.load(schedule_of("{dying}\n{spare}"))
+  bench.run(1000)
+  expect bench.heard_at(6500) == (900, 3500) and bench.starts_of(100) == [20]
+}
+
+test "whether any of an item has aired is remembered through a restart" {
+  (first_try, time) = each(("sleeps:99000", 4020), ("slowly:100", 14_000))
+  lines = "{each("", "live")} 22:00:03 1m a 100 {first_try} | dies:0\n{spare}"
+  var bench = run(lines, 4000)
+  bench.crash(lines, 0)
+  bench.run(11_000)
+  expect bench.log.has("{time} play a from 0s of its backup")
+}
+
+test "a save from before there were backups still opens" {
+  saved = json.decode_saved<Progress>(
+    `{"marks":[[{"night":"2027-03-01","name":"a"},{"on_air":[1000000,"2027-03-01T22:00:00Z"]}]]}`
+  )
+  var bench = Bench.from_save("keep 9s a 100 gives:9000\n{spare}", saved, 1000)
+  bench.run(1000)
+  expect bench.log.last() == "1020 play a from 2.02s"
+}
+
+test "a save that has a backup begin in the future doesn't stop the daemon" {
+  saved = Progress {
+    marks: Map.of_pairs([(item_id("a"), :paused(1_000_000))]),
+    backups: Map.of_pairs([(item_id("a"), 2_000_000)]),
+  }
+
+  var bench = Bench.from_save("keep 9s a 100 gives:9000\n{spare}", saved, 0)
+  bench.run(1000)
+  expect bench.log_of("a").ends_with("can't be joined") and bench.started.is_empty()
+}
+
+fn item_id(name: Str) -> ItemId { ItemId { night: schedule_of("").night, name } }

@@ -79,7 +79,10 @@ pub fn Bench.new(lines: Str) -> Bench { Bench { station: new_station(lines, Prog
 // Starts at `clock`, from a save that has that mark for the item of that name.
 pub fn Bench.restarted(lines: Str, name: Str, mark: Mark, clock: Int) -> Bench {
   id = schedule.ItemId { night: schedule_of("").night, name }
-  saved = Progress { marks: Map.of_pairs([(id, mark)]) }
+  Bench.from_save(lines, Progress { marks: Map.of_pairs([(id, mark)]) }, clock)
+}
+
+pub fn Bench.from_save(lines: Str, saved: Progress, clock: Int) -> Bench {
   Bench { station: new_station(lines, saved, at(clock)), skew: clock, saved }
 }
 

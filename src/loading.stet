@@ -22,9 +22,9 @@ pub fn Station.current_progress(self) -> Progress {
         }
     }
 
-    position = Position(@settings.rate.duration(slot.position).micros())
+    position = @to_position(slot.position)
     match slot.turn {
-      :waiting => {}
+      :waiting => continue
       :on_air => progress.marks[slot.item.id] = if is_stalled {
         :stalled(position, @time())
       } else {
@@ -33,9 +33,17 @@ pub fn Station.current_progress(self) -> Progress {
       :paused if slot.keeps_place => progress.marks[slot.item.id] = :stalled(position, @time())
       :paused => progress.marks[slot.item.id] = :paused(position)
     }
+
+    id = slot.item.id
+    if slot.backup_start is some(start) { progress.backups[id] = @to_position(start) }
+    if slot.has_aired { progress.unaired.swap_remove(id) } else { progress.unaired.add(id) }
   }
 
   progress
+}
+
+fn Station.to_position(self, frames: Size) -> Position {
+  Position(@settings.rate.duration(frames).micros())
 }
 
 // Items that have begun carry on, whatever the new schedule says. The others are replaced. Returns
@@ -55,6 +63,7 @@ pub fn Station.load(edit self, take schedule: Schedule) -> ignorable Text {
   var begun = @slots.filter(slot => slot.turn is not :waiting), to_come = List<Slot>()
   begun_ids = Set.of(begun.map(slot => slot.item.id))
   places = @progress.places(schedule.items, @time())
+  var finished = places.count(place => place is :done | :ran_out | :gave_way(_))
   spec record = @progress
   prove every slot in @slots { slot.turn is :waiting or begun_ids.has(slot.item.id) }
   prove every slot in begun { begun_ids.has(slot.item.id) }
@@ -102,12 +111,25 @@ pub fn Station.load(edit self, take schedule: Schedule) -> ignorable Text {
       )
       :missed => @write_off(item, :missed, :missed, "its time has passed")
       :start(from) => to_come.push(@slot_for(item, from))
+      :resume(from) if @has_lost_backup(item, from) => {
+        reason = "its backup had taken over when the daemon went down, and can't be joined"
+        @write_off(item, :finished, :end, reason)
+        finished += 1
+      }
       :resume(from) => {
         mark = @progress.marks.get(item.id)
         keeps_place = mark is some(:stalled(_, _)) and item.kind is :keep
         was_on_air = mark is some(:on_air(_, _) | :stalled(_, _)) and not keeps_place
         at = if was_on_air and @slots.is_empty() { 0 } else { begun.size }
-        slot = Slot { ..@slot_for(item, from), due: none, turn: :paused, keeps_place }
+        slot = Slot {
+          ..@slot_for(item, from),
+          due: none,
+          turn: :paused,
+          keeps_place,
+          has_aired: not @progress.unaired.has(item.id),
+          backup_start: @progress.backups.get(item.id).map(start => @frames(1us * start)),
+        }
+
         spec before = begun
         begun.insert(at, slot)
         proof insert_keeps_items(before, at, begun[at], begun)
@@ -116,14 +138,18 @@ pub fn Station.load(edit self, take schedule: Schedule) -> ignorable Text {
   }
 
   summary = "loaded the night of {schedule.night}: {to_come.size} to come, {begun.size} under way, "
-    + "{places.count(place => place is :done | :ran_out | :gave_way(_))} already finished, "
-    + "{places.count(place => place is :missed)} missed"
+    + "{finished} already finished, {places.count(place => place is :missed)} missed"
   @note(summary)
   spec parts = (begun, to_come)
   @replace_slots(begun + to_come)
   proof joining_keeps_items(parts.0, parts.1, @slots)
   @schedule = schedule
   summary
+}
+
+// Whether the item was on its backup, and the schedule no longer has one, or the record is unsound.
+fn Station.has_lost_backup(self, item: Item, from: Duration) -> Bool {
+  @progress.backups.get(item.id) is some(start) and (item.backup is none or 1us * start > from)
 }
 
 fn Station.write_off(edit self, item: Item, mark: Mark, event: Event, reason: Str) {

@@ -21,8 +21,13 @@ pub type Mark =
   | finished  // It ended, or was cut or skipped.
   | missed  // It never had a turn. That isn't final, since its time or the clock may be put right.
 
-// `as_of` is how far the stream had got when this was saved.
-pub data Progress { marks: Map<ItemId, Mark> = Map(), as_of: Moment? = none }
+pub data Progress {
+  marks: Map<ItemId, Mark> = Map(),
+  as_of: Moment? = none,  // How far the stream had got when this was saved.
+  // The items whose backups took over, and the position in each at which that recording begins.
+  backups: Map<ItemId, Position> = Map(),
+  unaired: Set<ItemId> = Set(),  // The items that had a turn, but have aired nothing.
+}
 
 pub Progress is Json { is_saved = true }
 
@@ -200,4 +205,7 @@ pub fn Progress.forget_old_nights(edit self, current: time.Date, now: Moment) {
   @marks.retain(
     (id, _) => id.night == current or time.days_between(id.night, time.date(now)) <= days_kept
   )
+
+  @backups.retain((id, _) => @marks.has(id))
+  @unaired.retain(id => @marks.has(id))
 }

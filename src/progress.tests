@@ -51,10 +51,12 @@ test "a missed item gets another chance, and a finished one doesn't" {
 
 test "a night is forgotten after a week, unless it's the current one" {
   var progress = progress_of([("a", :finished)])
+  id = progress.marks.keys()[0]
+  (progress.backups, progress.unaired) = (Map.of_pairs([(id, 0)]), Set.of([id]))
   other = time.date(Moment.epoch())
   progress.forget_old_nights(other, at(0) + 24h * 7)
   progress.forget_old_nights(schedule_of("").night, at(0) + 24h * 999)
-  expect progress.marks.size == 1
+  expect progress.marks.has(id) and progress.backups.has(id) and progress.unaired.has(id)
   progress.forget_old_nights(other, at(0) + 24h * 8)
-  expect progress.marks.is_empty()
+  expect progress == Progress {}
 }

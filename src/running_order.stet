@@ -41,6 +41,11 @@ pub fn Slot.is_expendable(self) -> Bool { @item.kind is :expendable }
 
 pub fn Slot.is_on_backup(self) -> Bool { @backup_start is not none }
 
+pub fn Slot.command(self) -> Text {
+  if not @is_on_backup() { return @item.command }
+  @item.backup else panic("only an item that has a backup goes over to it")
+}
+
 // How far it is into the audio of the player that it has now.
 pub fn Slot.place(self) -> Size { @position - (@backup_start else 0) }
 

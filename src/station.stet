@@ -451,10 +451,11 @@ fn Station.cue(edit self, index: Size) -> Int {
 
   slot = @slots[index]
   if slot.player is some(player) { return player }
-  var deck = Deck.new(@settings.rate, slot.item.command, slot.item.is_live)
-  if not slot.item.is_live { deck.skip_ahead(slot.position) }
+  is_live = slot.item.is_live and not slot.is_on_backup()
+  var deck = Deck.new(@settings.rate, slot.command(), is_live)
+  if not is_live { deck.skip_ahead(slot.place()) }
   player = @add_deck(deck)
-  if slot.item.backup is some(command) {
+  if slot.item.backup is some(command) and not slot.is_on_backup() {
     @slots[index].standby = @add_deck(Deck.new(@settings.rate, command))
   }
 
