@@ -5,9 +5,12 @@ import ./stories { Delay, Line, Listed, Night, Planned, Story, Stretch, Upset, t
 // Every item that any of the night's schedules had, in each of its versions.
 fn all_items(story: Story) -> List<Listed> { story.spells.flat_map(spell => spell.listing) }
 
+fn with_backups(items: [Listed]) -> List<Listed> { items + items.filter_map(item => item.backup()) }
+
 // Rule 1. Only the ends of fades are ever silent, and up to ten seconds of a player's own silence.
 fn expect_no_dead_air(story: Story) {
-  limit = if all_items(story).any(item => item.is_silent_at(300)) { 10_100 } else { 99 }
+  has_silence = with_backups(all_items(story)).any(item => item.is_silent_at(300))
+  limit = if has_silence { 10_100 } else { 99 }
   var silence = 0
   for spell in story.spells {
     if spell.restarts() { silence = 0 }
@@ -52,6 +55,13 @@ fn expect_shows_on_time(story: Story) {
       expect turn?.at == start
       if item.is_reliable() and had_notice(story, index, item) {
         expect turn?.event == :play and turn?.figure("from") == 0
+      }
+
+      // A show whose player never works is still heard on time, if it has a sound backup.
+      if item.planned.behavior is :empty
+          and item.planned.backup is some(:good | :endless)
+          and had_notice(story, index, item) {
+        expect turn is some(line) and line.plays_backup() and line.figure("from") == 0
       }
     }
   }
@@ -181,7 +191,13 @@ fn expect_stalls_to_lose_nothing(story: Story) {
     lines = story.lines.filter(line => line.name == name and story.spells[line.spell].run == run)
     expect stopped_at >= item.length() or not lines.any(line => line.is_after_outage())
     if lines.first_where(line => line.event is :play) is some(line) {
-      expect line.figure("from") == stopped_at or item.is_silent_at(stopped_at)
+      from = if line.plays_backup() and last_play?.line.plays_backup() != true {
+        0
+      } else {
+        stopped_at
+      }
+
+      expect line.figure("from") == from or story.player_of(line).is_silent_at(from)
     }
   }
 }
@@ -270,27 +286,60 @@ fn may_be_missed(story: Story, index: Size, name: Str) -> Bool {
 fn expect_no_repeats(story: Story) {
   for name, versions in all_items(story).group_by(item => item.name()) {
     lines = story.lines.filter(line => line.name == name)
-    mark = versions[0].mark()
+    players = with_backups(versions).group_by(player => player.mark())
     if lines.find_where(line => line.is_final()) is some(index) {
       expect index == lines.size - 1
-      expect story.bench.started.all(((at, started)) => started != mark or at <= lines[index].at)
+      expect story.bench.started.all(((at, mark)) => not players.has(mark) or at <= lines[index].at)
     }
 
-    if versions.any(item => item.is_slow() or item.is_relay()) { continue }
-    var latest = -1
-    for at in 1..story.bench.heard.size {
-      (before, frame) = (story.bench.heard[at - 1], story.bench.heard[at])
-      if frame.left != mark or before.left != frame.left { continue }
+    for _, player in players { expect_no_frame_twice(story, player, lines) }
+  }
+}
 
-      // An item that's paused for no time is blended with itself, and that rounds its count down.
-      if frame.right == latest
-          and lines.any(line => line.event is :pause and 0 <= at - line.at < 10) {
-        continue
-      }
+// Rules 6 and 10, for the versions of an item's player or of its backup.
+fn expect_no_frame_twice(story: Story, versions: [Listed], lines: [Line]) {
+  if versions.any(item => item.is_slow() or item.is_relay()) { return }
+  mark = versions[0].mark()
+  var latest = -1
+  for at in 1..story.bench.heard.size {
+    (before, frame) = (story.bench.heard[at - 1], story.bench.heard[at])
+    if frame.left != mark or before.left != frame.left { continue }
 
-      expect frame.right > latest
-      latest = Int(frame.right)
+    // An item that's paused for no time is blended with itself, and that rounds its count down.
+    if frame.right == latest
+        and lines.any(line => line.event is :pause and 0 <= at - line.at < 10) {
+      continue
     }
+
+    expect frame.right > latest
+    latest = Int(frame.right)
+  }
+}
+
+// Rule 9. A backup takes over once and for good, from its beginning, and never from a sound player.
+fn expect_backups_to_know_their_place(story: Story) {
+  for name, versions in all_items(story).group_by(item => item.name()) {
+    lines = story.lines.filter(line => line.name == name)
+    index = lines.find_where(line => line.event is :backup) else lines.size
+    expect not lines[..index].any(line => line.plays_backup() or line.has_lost_backup())
+    takeover = lines.get(index) else continue
+    expect not story.item_of(takeover).is_reliable()
+    expect story.bench.starts_of(versions[0].mark()).all(at => at <= takeover.at)
+    later = lines[index + 1..]
+    expect later.all(
+      line => line.event is not :backup and line.plays_backup() == (line.event is :play)
+    )
+    first = later.first_where(line => line.event is :play) else continue
+    is_same_run = story.spells[first.spell].run == story.spells[takeover.spell].run
+    if is_same_run and not story.player_of(first).is_silent_at(300) {
+      expect first.figure("from") == 0
+    }
+  }
+
+  for line in story.lines {
+    if not line.has_lost_backup() { continue }
+    item = story.spells[line.spell].listing.first_where(item => item.name() == line.name)
+    expect item is some(listed) and listed.planned.backup is none
   }
 }
 
@@ -320,15 +369,18 @@ fn expect_a_true_log(story: Story) {
   }
 
   for line in story.lines {
-    if not line.is_final() or line.is_after_outage() { continue }
+    if not line.is_final() or line.is_after_outage() or line.has_lost_backup() { continue }
     run = story.spells[line.spell].run
     plays = story.plays_of(line.name).filter(play => play.run == run)
     expect line.figure("aired") == plays.sum(play => time_heard(story, play))
+    share = if line.detail.contains(" was the backup: ") { line.figure("of which") } else { 0 }
+    expect share
+      == plays.filter(play => play.line.plays_backup()).sum(play => time_heard(story, play))
   }
 }
 
 fn expect_heard(story: Story, play: Stretch) {
-  (item, offset) = (story.item_of(play.line), play.from() - play.line.at)
+  (item, offset) = (story.player_of(play.line), play.from() - play.line.at)
   if item.is_relay() { return expect_relayed(story, play, item) }
   is_adrift = play.line.detail.contains("its player couldn't skip there")
   expect item.is_slow() or not is_adrift
@@ -381,6 +433,7 @@ fn expect_the_rules(story: Story) {
   expect_nothing_forgotten(story)
   expect story.bench.running() == 0  // Rule 5.
   expect_no_repeats(story)
+  expect_backups_to_know_their_place(story)
   expect_a_true_log(story)
 }
 
@@ -389,21 +442,25 @@ test "whatever the players do, the rules hold" (night: Night) {
   story = tell(night, [])
   expect_the_rules(story)
   for item in story.spells[0].listing {
-    if item.is_silent_at(300) or item.is_relay() { continue }
+    if with_backups([item]).any(player => player.is_silent_at(300)) or item.is_relay() { continue }
     log = story.bench.log_of(item.name())
     plays = story.plays_of(item.name())
 
     // What the log says was on air really was, apart from the fades, in order and only once.
-    var heard = 0
+    var heard = 0, heard_from_backup = 0
     for play in plays {
-      expect play.from() == heard
+      from = if play.line.plays_backup() { heard_from_backup } else { heard }
+      player = story.player_of(play.line)
+      expect play.from() == from
       for ms in play.line.at + 10..play.end - 500 {
-        expect story.bench.heard[ms] == item.frame_at(heard + ms - play.line.at)
+        expect story.bench.heard[ms] == player.frame_at(from + ms - play.line.at)
       }
 
       heard += play.size()
+      if play.line.plays_backup() { heard_from_backup += play.size() }
     }
 
+    expect heard <= item.length()
     expect log.contains(" aired {time.format_duration(Duration.from_ms(heard))} of ")
     if item.planned.role is :expendable {
       if item.is_reliable() and heard < item.length() {

@@ -21,8 +21,10 @@ pub type Behavior =
   | dies
   | silent
   | falls_silent
+  | flaky(failures: Seconds)  // It's good once it has failed that many times.
+  | drops                     // It writes in real time, and dies.
 
-pub data Planned { role: Role, length: Seconds, behavior: Behavior }
+pub data Planned { role: Role, length: Seconds, behavior: Behavior, backup: Behavior? = none }
 pub type Night = List<Planned> where it.size <= 8
 
 pub type Index = Int where 0 <= it <= 7
@@ -52,6 +54,12 @@ pub fn Listed.length(self) -> Int { @planned.length * 1000 }
 // An item's mark is far enough from the others that a fade is seldom taken for it.
 pub fn Listed.mark(self) -> Int { 1000 * (@number + 1) + 1 }
 
+// Its backup, as a recording with a mark of its own.
+pub fn Listed.backup(self) -> Listed? {
+  planned = Planned { role: :keep, length: @planned.length, behavior: try @planned.backup }
+  Listed { number: @number + 10, planned }
+}
+
 // Whether it's a fixed show that's marked live, whatever its player is really like.
 pub fn Listed.is_relay(self) -> Bool { @planned.role is :relay(_) }
 
@@ -61,7 +69,9 @@ pub fn Listed.is_reliable(self) -> Bool {
 }
 
 // A slow player that's started again can't skip ahead, and is taken for a live one.
-pub fn Listed.is_slow(self) -> Bool { @planned.behavior is :live | :stalls(_) | :hangs | :trickles }
+pub fn Listed.is_slow(self) -> Bool {
+  @planned.behavior is :live | :stalls(_) | :hangs | :trickles | :drops
+}
 
 pub fn Listed.is_silent_at(self, position: Int) -> Bool {
   @planned.behavior is :silent or (@planned.behavior is :falls_silent and 300 <= position < 11_000)
@@ -72,7 +82,7 @@ pub fn Listed.frame_at(self, position: Int) -> Frame {
   Frame { left: i16(@mark()), right: i16(position) }
 }
 
-fn Listed.line(self) -> Text {
+fn Listed.command(self) -> Text {
   (whole, half) = (@length(), @length() / 2)
   steps: Text = match @planned.behavior {
     :good => "gives:{whole}"
@@ -86,10 +96,17 @@ fn Listed.line(self) -> Text {
     :dies => "gives:{half} dies:0"
     :silent => "silence:{whole}"
     :falls_silent => "gives:300 silence:10700 gives:1000"
+    :flaky(failures) => "{"dies:0 | ".repeat(failures)}gives:{whole}"
+    :drops => "paced:{half} dies:500"
   }
 
+  "{@mark()} {steps}"
+}
+
+fn Listed.line(self) -> Text {
+  backup = @backup().map(backup => "backup {backup.command()}\n") else ""
   start = if @due is some(due) { "{bench.at(due)}" } else { "{@planned.role}" }
-  "{if @is_relay() { "live " } else { "" }}{start} {@planned.length}s {@name()} {@mark()} {steps}\n"
+  "{if @is_relay() { "live " } else { "" }}{start} {@planned.length}s {@name()} {@command()}\n{backup}"
 }
 
 fn write_out(listing: [Listed]) -> Text { listing.map(item => item.line()).join("") }
@@ -153,6 +170,9 @@ pub fn Line.figure(self, words: Str) -> Int {
 pub fn Line.is_final(self) -> Bool { @event is :end | :cut | :skip }
 
 pub fn Line.is_after_outage(self) -> Bool { @detail == "it was on air when the daemon went down" }
+
+pub fn Line.has_lost_backup(self) -> Bool { @detail.ends_with("and can't be joined") }
+pub fn Line.plays_backup(self) -> Bool { @event is :play and @detail.contains(" of its backup") }
 
 // Whether the line shows that its item has had its turn.
 pub fn Line.has_begun(self) -> Bool {
@@ -253,13 +273,17 @@ fn draw_item(edit rng: random.Rng) -> Planned {
     :dies,
     :silent,
     :falls_silent,
+    :flaky(stall),
+    :drops,
   ]
   fault = pick(edit rng, faults)
+  backup = pick(edit rng, [Behavior.endless, pick(edit rng, faults)])
   show = pick(edit rng, [Role.fixed(gap), :fixed(gap), :relay(gap)])
   Planned {
     role: pick(edit rng, [show, :keep, :expendable]),
     length: Seconds(1 + rng.below(12)),
     behavior: pick(edit rng, [Behavior.good, :endless, :live, fault, fault, fault]),
+    backup: if rng.below(2) == 0 { backup } else { none },
   }
 }
 
@@ -290,6 +314,12 @@ pub fn Story.item_of(self, line: Line) -> Listed {
   }
 
   panic("the log names an item that no schedule has")
+}
+
+// The item or the backup that a `play` line is about.
+pub fn Story.player_of(self, line: Line) -> Listed {
+  item = @item_of(line)
+  if line.plays_backup() { item.backup() else panic("it has a backup") } else { item }
 }
 
 // What a `play` or a `filler` line says was on air, and until when.
