@@ -136,7 +136,9 @@ fn expect_nothing_lost(story: Story) {
   stretches = story.stretches()
   for name, versions in all_items(story).group_by(item => item.name()) {
     if not versions.all(item => item.is_reliable()) { continue }
-    lines = story.lines.filter(line => line.name == name)
+
+    // A backup that's tried again doesn't end the stretch that's on air.
+    lines = story.lines.filter(line => line.name == name and line.event is not :retry)
     first = lines.first_where(line => line.has_begun()) else {
       expect not lines.any(line => line.event is :end)
       continue
@@ -498,4 +500,8 @@ test "they hold when a jump of the clock pauses an item for a show that has no a
     Planned { role: :fixed(3), length: 9, behavior: :empty },
   ]
   expect_the_rules(tell(night, [(:to_second(3), :clock_forward(1))]))
+}
+
+test "they hold when an unused backup fails just before a crash" {
+  expect_the_rules(stories.crowded(each(10_120, 20_628, 30_157)))
 }
