@@ -56,7 +56,8 @@
   ready and retried in the same way. If it isn't used, it's stopped with its item.
 - It takes over, as soon as it's ready, if the item's turn has come, none of the item has aired, and
   its own player isn't ready, having failed or been started at least 5 s ago. What aired before a
-  restart counts. A player that's skipping ahead is waited for, once it has written something.
+  restart counts. A player that's skipping ahead is waited for, once it has written something. If it
+  turns out that it can't skip, it has until its stalls add up to 5 s.
 - It also takes over if the item's own player reaches `--patience`, or has died, won't be retried, and
   what it wrote has aired. If it isn't ready at `--patience`, or within the 2 s of filler after the
   death, the item ends.

@@ -110,6 +110,11 @@ test "a player that's skipping ahead is waited for, but not one that never start
   (steps, line) = each(
     ("slowly:300", "11000 play talk from 31s"),
     ("sleeps:99000", "5020 play talk from 0s of its backup"),
+    (
+      "sleeps:2000 slowly:100",
+      "5980 play talk from 24s by the clock, but its player couldn't skip there",
+    ),
+    ("gives:100 sleeps:99000", "7000 play talk from 0s of its backup"),
   )
   expect run("21:59:40 1m talk 100 {steps}\n{spare}", 12_000).log.last() == line
 }

@@ -52,6 +52,7 @@ pub type Deck {
   debt: Size = 0,
   to_discard: Size = 0,
   search: Search? = none,
+  was_told_to_skip: Bool = false,
   has_received: Bool = false,
   // How far the player is ahead of the clock, and whether that has ever shown that it isn't live.
   lead: Int = 0,
@@ -162,14 +163,19 @@ pub fn Deck.skip_ahead(edit self, count: Size) {
   in_hand = min(count, @frames.size)
   for _ in 0..in_hand { @frames.pop_front() }
   @to_discard += count - in_hand
+  @was_told_to_skip = true
   if @search is none { @search = Search {} }
 }
 
 // Whether it's still on its way to the place that it was told to skip to.
 pub fn Deck.is_searching(self) -> Bool { @search is not none }
 
-// Whether it's on that way and has written something, so that it isn't just slow to start.
-pub fn Deck.is_skipping(self) -> Bool { @is_searching() and @has_received }
+// Whether it's on that way and has written something, so that it isn't just slow to start. One that
+// couldn't get ahead has thrown that away, so it still has `start_time` of stalls to get ready in.
+pub fn Deck.is_skipping(self) -> Bool {
+  is_refilling = @was_told_to_skip and not @has_played and not @has_outlasted(start_time)
+  @has_received and (@is_searching() or is_refilling)
+}
 
 // Whether the latest try has enough in hand to air, for an item that still has `left`.
 pub fn Deck.is_ready(self, left: Size) -> Bool {

@@ -505,3 +505,7 @@ test "they hold when a jump of the clock pauses an item for a show that has no a
 test "they hold when an unused backup fails just before a crash" {
   expect_the_rules(stories.crowded(each(10_120, 20_628, 30_157)))
 }
+
+test "they hold when a real-time player with a backup is interrupted while it's being joined" {
+  expect_the_rules(stories.crowded(each(12_927, 43_835)))
+}
