@@ -166,3 +166,8 @@ test "what a failed relay left is dropped if its show is paused" {
   bench.run(4000)
   expect bench.heard_at(8010) == (100, 990)
 }
+
+test "a show whose player is still failing when the clock reaches its end isn't logged as complete" {
+  expect run("21:59:58 5s news 100 dies:0", 4000).log
+    .has("3000 end news aired 0s of 5s: its time was up")
+}

@@ -404,7 +404,8 @@ fn Station.why_finished(self, slot: Slot) -> Text {
     return "its player died: {reason}"
   }
 
-  if slot.item.is_live and deck?.ending is none { "its time was up" } else { "complete" }
+  is_cut_off = deck?.ending is none and (slot.item.is_live or deck?.failure is not none)
+  if is_cut_off { "its time was up" } else { "complete" }
 }
 
 fn Station.why_cut(self, shortfall: Shortfall) -> Text {
