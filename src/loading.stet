@@ -31,6 +31,8 @@ pub fn Station.current_progress(self) -> Progress {
         :on_air(position, @time())
       }
       :paused if slot.keeps_place => progress.marks[slot.item.id] = :stalled(position, @time())
+      // An expendable item is never paused for a show, so it's only waiting to be joined.
+      :paused if slot.is_expendable() => progress.marks[slot.item.id] = :on_air(position, @time())
       :paused => progress.marks[slot.item.id] = :paused(position)
     }
 

@@ -509,3 +509,11 @@ test "they hold when an unused backup fails just before a crash" {
 test "they hold when a real-time player with a backup is interrupted while it's being joined" {
   expect_the_rules(stories.crowded(each(12_927, 43_835)))
 }
+
+test "they hold when a second crash comes before the first frame, and lasts through a show" {
+  night = [
+    Planned { role: :expendable, length: 12, behavior: :good },
+    Planned { role: :fixed(3), length: 1, behavior: :good },
+  ]
+  expect_the_rules(tell(night, [(:to_second(2), :crash(1)), (:at_once, :crash(10))]))
+}
