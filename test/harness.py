@@ -106,3 +106,19 @@ class Encoder:
     def first_frame_time(self):
         """A busy machine can only make a piece late, so the earliest one is the best guide."""
         return min(at - frames / RATE for at, frames in self.arrivals)
+
+
+def status():
+    return subprocess.run([PROGRAM, "status", "station"], capture_output=True, text=True).stdout
+
+
+def count_lines(name):
+    return len(open(f"station/{name}").readlines())
+
+
+def in_new_folder(case):
+    """Runs a case at once, in a folder of its own."""
+    os.mkdir(case.__name__)
+    os.chdir(case.__name__)
+    case()
+    os.chdir("..")
