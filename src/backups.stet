@@ -16,18 +16,28 @@ fn Station.why_not_wait(self, deck: Deck) -> Text? {
 }
 
 fn Station.take_over(edit self, reason: Str) {
+  claim @now == old @now and identical(@progress, old @progress)
+  claim only_first_moved(old @slots, @slots) and backups_kept(old @slots, @slots)
+  claim items_kept(old @slots, 0, @slots)
+
   edit slot = @slots[0]
   if slot.player is some(player) { @decks.swap_remove(player) }
   slot.player = slot.standby.take()
   slot.backup_start = slot.position
   (name, position) = (slot.item.id.name, slot.position)
   @log(:backup, name, "took over {@show(position)} in: {reason}")
-  @shorten(0)
+  if @deck_of(@slots[0].player)?.ending is not none { @shorten(0) }
 }
 
 // The player has died, and the backup has until the end of the bridge to get ready. That's counted
 // apart from the item's own time, all of which the backup would have.
 fn Station.await_backup(edit self, room: Size, edit out: List<Frame>) {
+  proved require @is_starved() and @deck_of(@slots[0].player)?.ending is not none
+  claim old @now <= @now <= old @now + room and out.size == old out.size + @now - old @now
+  claim only_first_moved(old @slots, @slots) and backups_kept(old @slots, @slots)
+  claim items_kept(old @slots, @now - old @now, @slots)
+  claim finished_kept(old @progress, @progress, none)
+
   to_go = min(@frames(bridge), @slots[0].left) - @slots[0].bridged
   count = min(room, to_go)
   @slots[0].bridged += count

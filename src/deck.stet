@@ -61,6 +61,8 @@ pub type Deck {
   // Whether it was taken to be live before it got to the place that it was told to skip to.
   pub readonly fell_short: Bool = false,
 }
+  // Only the end of a try can lead to another.
+  claim every pub method except [end] { old @retry is not none or @retry is none }
 
 pub fn Deck.new(rate: Rate, command: Str, is_live: Bool = false) -> Deck {
   Deck { rate, command, is_live }
@@ -122,7 +124,17 @@ fn Deck.why_failed(self, ending: Ending, is_before_turn: Bool) -> Text? {
 
 // The try has written all that it will. Any part of a frame that it left never airs. Returns why it
 // failed, if that's the first of its player's failures in a row.
-pub fn Deck.end(edit self, take ending: Ending, is_before_turn: Bool) -> ignorable Text? {
+pub fn Deck.end(edit self, ending: Ending, is_before_turn: Bool) -> ignorable Text? {
+  // A recording that has given a frame is never run again, since that would repeat its audio.
+  claim if old @has_received and not @is_live { @retry == old @retry and @ending is not none }
+
+  // Any other try that's over is followed by another, unless it's a relay that finished in its
+  // turn. The next one starts on a whole frame.
+  claim if old @ending is none
+      and (not old @has_received or (@is_live and (is_before_turn or ending is :died(_)))) {
+    @retry == Retry {} and @ending is none and @decoder == Decoder.new() and @frames.is_empty()
+  }
+
   if @ending is not none { return none }
   reason = @why_failed(ending, is_before_turn) else {
     @ending = ending
@@ -144,6 +156,9 @@ pub fn Deck.note_gone(edit self) {
 
 // Returns whether the command has to be run again now. It only says so once for each failure.
 pub fn Deck.try_again(edit self) -> Bool {
+  claim result == (old @retry is some(wait) and wait.is_gone and wait.waited > @rate.hertz)
+  claim if result { @retry is none }
+
   retry = @retry else return false
   if not retry.is_gone or retry.waited <= @rate.frames(retry_delay) { return false }
   @retry = none
@@ -183,8 +198,13 @@ pub fn Deck.is_ready(self, left: Size) -> Bool {
   @frames.size >= min(needed, left)
 }
 
+// Whether the player has failed, or was started at least five seconds ago.
+pub spec fn Deck.is_overdue(self) -> Bool { @failure is not none or @age >= 5 * @rate.hertz }
+
 // Returns why the player isn't ready, if it has failed or has had time to be.
 pub fn Deck.trouble(self, left: Size) -> Text? {
+  claim (result is not none) == (@is_overdue() and not @is_ready(left))
+
   if @is_ready(left) or (@failure is none and @age < @rate.frames(start_time)) { return none }
   if @ending is some(:died(how)) { return how }
   if @is_skipping() { return "it's still skipping ahead" }

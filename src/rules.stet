@@ -49,7 +49,9 @@ spec fn same_but_for_players(before: [Slot], after: [Slot]) -> Bool {
 
 spec fn same_items(before: [Slot], after: [Slot]) -> Bool {
   after.size == before.size and every index, slot in before {
-    after[index].item == slot.item and after[index].turn == slot.turn
+    after[index].item == slot.item
+      and after[index].turn == slot.turn
+      and after[index].backup_start == slot.backup_start
   }
 }
 
@@ -75,10 +77,16 @@ spec fn was_retired(item: Item) -> Bool {
   any Station.retire(_, slot, _, _) returned _ { slot.item == item }
 }
 
-// Whether each item was retired during this call, or has lost no more of its time than has passed.
+spec fn was_shortened(item: Item) -> Bool {
+  any Station.shorten(after, index) returned _ { after.slots.get(index)?.item == item }
+}
+
+// Whether each item was retired or shortened during this call, or has lost no more of its time than
+// has passed.
 spec fn items_kept(before: [Slot], passed: Int, after: [Slot]) -> Bool {
   every slot in before {
     was_retired(slot.item)
+      or was_shortened(slot.item)
       or any kept in after { kept.item == slot.item and kept.left >= slot.left - passed }
   }
 }
@@ -90,8 +98,47 @@ spec fn may_retire(station: Station, slot: Slot, event: Event) -> Bool {
       or (live_until(slot.item, station.settings.rate) is some(end) and end <= station.now)
       or (slot.player is some(player)
         and station.decks.get(player) is some(deck)
-        and deck.has_outlasted(station.settings.patience))
+        and (deck.has_outlasted(station.settings.patience) or is_past_bridge(station, slot, deck)))
     else => false
+  }
+}
+
+// Whether its player has ended with nothing left, and filler has covered for that as it would with
+// no backup.
+spec fn is_past_bridge(station: Station, slot: Slot, deck: Deck) -> Bool {
+  deck.ending is not none
+    and deck.size() == 0
+    and slot.bridged >= min(2 * station.settings.rate.hertz, slot.left)
+}
+
+// Whether the first slot has its turn and time left, and its player has nothing that can air.
+spec fn Station.is_starved(self) -> Bool {
+  @slots.first() is some(slot)
+    and slot.turn is :on_air
+    and slot.left_at(@now) > 0
+    and @deck_of(slot.player) is some(deck)
+    and deck.playable(slot.left_at(@now)) == 0
+}
+
+// Whether the first slot's backup is ready, and its own player has been given up or has let it
+// down.
+spec fn Station.may_take_over(self) -> Bool {
+  slot = @slots.first() else return false
+  own = @deck_of(slot.player) else return false
+  backup = @deck_of(slot.standby) else return false
+  is_given_up =
+    own.has_outlasted(@settings.patience) or (own.ending is some(:died(_)) and own.size() == 0)
+  slot.turn is :on_air
+    and backup.playable(slot.left_at(@now)) > 0
+    and (is_given_up or (@is_starved() and own.is_overdue() and not slot.has_aired))
+}
+
+// Whether each item that was on its backup still is, or was retired during this call.
+spec fn backups_kept(before: [Slot], after: [Slot]) -> Bool {
+  every slot in before {
+    slot.backup_start is none
+      or was_retired(slot.item)
+      or any kept in after { kept.item == slot.item and kept.backup_start is not none }
   }
 }
 

@@ -73,7 +73,8 @@ pub type Station {
   // Nothing takes that record back, as long as the item's night is the one that's loaded.
   claim every pub method { finished_kept(old @progress, @progress, @schedule?.night) }
 
-  // Nothing that the players or the encoder do can add, move or drop an item.
+  // Nothing that the players or the encoder do can add, move or drop an item, or change whether
+  // it's on its backup.
   claim every pub method except [advance, load, skip] {
     same_items(old @slots, @slots) and @now == old @now
   }
@@ -145,9 +146,23 @@ pub fn Station.advance(edit self, time: Moment) -> List<Frame> {
   }
 
   // An item only leaves by being retired, which logs why. One that's cut is expendable. Any other
-  // has no time left, or a player that has outlasted the station's patience.
+  // has no time left, or a player that has outlasted the station's patience, or the bridge.
   claim if not result.is_empty() { items_kept(old @slots, result.size, @slots) }
   claim before Station.retire(station, slot, event, _) { may_retire(station, slot, event) }
+
+  // An item is only shortened once its player has ended, and only an expendable one's is given up
+  // for having failed.
+  claim before Station.shorten(station, index) {
+    station.deck_of(station.slots[index].player)?.ending is not none
+  }
+
+  claim before Station.give_up(station, _) {
+    station.slots[0].item.kind is :expendable and station.slots[0].standby is none
+  }
+
+  // A backup never displaces a player that's ready and keeps up, and no item goes back from one.
+  claim before Station.take_over(station, _) { station.may_take_over() }
+  claim if not result.is_empty() { backups_kept(old @slots, @slots) }
 
   // When there's no stream to make, nothing changes, or else the schedule is rejoined.
   claim if result.is_empty() {
@@ -182,6 +197,7 @@ fn Station.render(edit self, count: Size) -> List<Frame> {
 
   claim shows_kept(old @slots, old @now, @slots)
   claim items_kept(old @slots, count, @slots)
+  claim backups_kept(old @slots, @slots)
   claim finished_kept(old @progress, @progress, none)
 
   var out = List<Frame>()
@@ -191,6 +207,7 @@ fn Station.render(edit self, count: Size) -> List<Frame> {
     invariant out.is_empty() or none_due_before(@slots, @now)
     invariant shows_kept(old @slots, old @now, @slots)
     invariant items_kept(old @slots, out.size, @slots)
+    invariant backups_kept(old @slots, @slots)
     invariant finished_kept(old @progress, @progress, none)
 
     @take_step(min(count - out.size, @frames(max_step)), edit out)
@@ -207,11 +224,13 @@ fn Station.render(edit self, count: Size) -> List<Frame> {
 
 // Does what the running order says is next, which adds at most `room` frames.
 fn Station.take_step(edit self, room: Size, edit out: List<Frame>) {
+  proved require room > 0
   claim old @now <= @now <= old @now + room and out.size == old out.size + @now - old @now
   claim if @now > old @now or none_due_before(old @slots, @now) { none_due_before(@slots, @now) }
   claim shows_kept(old @slots, old @now, @slots)
   claim items_kept(old @slots, @now - old @now, @slots)
   claim finished_kept(old @progress, @progress, none)
+  claim backups_kept(old @slots, @slots)
 
   match running_order.next_step(@slots, @now, @frames(scrap)) {
     :finish => @remove(0, :end, @why_finished(@slots[0]))
@@ -255,8 +274,9 @@ fn Station.fill(edit self, count: Size, gap: Gap, name: Str, edit out: List<Fram
 // Gives the first slot up to `room` frames, of the `airtime` that it may have in all.
 fn Station.play(edit self, room: Size, airtime: Int, edit out: List<Frame>) {
   proved require @slots.size > 0 and @slots[0].due is none
+  proved require room > 0 and @slots[0].left_at(@now) > 0
   claim old @now <= @now <= old @now + room and out.size == old out.size + @now - old @now
-  claim only_first_moved(old @slots, @slots)
+  claim only_first_moved(old @slots, @slots) and backups_kept(old @slots, @slots)
   claim items_kept(old @slots, @now - old @now, @slots)
   claim finished_kept(old @progress, @progress, none)
 
@@ -294,6 +314,12 @@ fn Station.play(edit self, room: Size, airtime: Int, edit out: List<Frame>) {
 
 // The first slot's player has nothing to air, so it's replaced, given up or covered for.
 fn Station.do_without(edit self, room: Size, player: Int, edit out: List<Frame>) {
+  proved require @is_starved() and @slots[0].player == player
+  claim old @now <= @now <= old @now + room and out.size == old out.size + @now - old @now
+  claim only_first_moved(old @slots, @slots) and backups_kept(old @slots, @slots)
+  claim items_kept(old @slots, @now - old @now, @slots)
+  claim finished_kept(old @progress, @progress, none)
+
   deck = @decks.get(player) else panic("a cued slot has a deck")
   if @slots[0].standby is not none {
     if @has_backup_ready() and @why_not_wait(deck) is some(reason) { return @take_over(reason) }
@@ -314,8 +340,9 @@ fn Station.give_up(edit self, player: Int) {
 
 // Covers for the first slot's player, which has nothing to air.
 fn Station.cover(edit self, count: Size, player: Int, edit out: List<Frame>) {
+  proved require @slots.size > 0 and @slots[0].turn is :on_air and @slots[0].player == player
   claim out.size == old out.size + count and @now == old @now + count
-  claim only_first_moved(old @slots, @slots)
+  claim only_first_moved(old @slots, @slots) and backups_kept(old @slots, @slots)
   claim items_kept(old @slots, @now - old @now, @slots)
   claim finished_kept(old @progress, @progress, none)
 
@@ -348,7 +375,7 @@ fn Station.cover(edit self, count: Size, player: Int, edit out: List<Frame>) {
 fn Station.start_fixed(edit self, index: Size) {
   claim @slots.size > 0 and @slots[0].item == (old @slots)[index].item and @slots[0].turn is :on_air
   claim if none_due_before(old @slots, @now) { none_due_before(@slots, @now) }
-  claim @now == old @now and items_kept(old @slots, 0, @slots)
+  claim @now == old @now and items_kept(old @slots, 0, @slots) and backups_kept(old @slots, @slots)
   claim finished_kept(old @progress, @progress, none)
   claim every other, slot in old @slots {
     other == index or slot.is_expendable() or still_waits(@slots, slot)
@@ -450,6 +477,12 @@ fn Station.cue(edit self, index: Size) -> Int {
     standby: @slots[index].standby,
   })
 
+  // No player that's started for an item on its backup has the item's own command.
+  claim before Station.add_deck(_, deck) {
+    slot = (old @slots)[index]
+    slot.backup_start is none or slot.item.backup == deck.command
+  }
+
   slot = @slots[index]
   if slot.player is some(player) { return player }
   is_live = slot.item.is_live and not slot.is_on_backup()
@@ -509,6 +542,19 @@ pub fn Station.player_gone(edit self, player: Int) {
 
 // The slot shrinks to what its players really gave, which may save another from being cut.
 fn Station.shorten(edit self, index: Size) {
+  claim @slots
+    == (old @slots).with_item_at(index, Slot { ..(old @slots)[index], left: @slots[index].left })
+
+  // It keeps the time for all that's in hand, and all its time while there may be more to come.
+  claim if @deck_of(@slots[index].player) is some(deck) {
+    (before, left) = ((old @slots)[index].left, @slots[index].left)
+    may_go_on = deck.ending is none
+      or (deck.ending is some(:died(_))
+        and @deck_of(@slots[index].standby) is some(backup)
+        and backup.ending is none)
+    if may_go_on { left == before } else { min(before, deck.size()) <= left <= before }
+  }
+
   slot = @slots[index]
   if @time_held(slot) is some(time) { @slots[index].left = min(slot.left, time) }
 }
