@@ -99,8 +99,8 @@ fn Deck.drop_stale_audio(edit self) {
 
 // Another show has taken its place for now. A player that has ended has nothing newer to wait for.
 pub fn Deck.pause(edit self) {
-  @remains.clear()
   if not @is_live or @ending is not none { return }
+  @remains.clear()
   @is_flowing = false
   @drop_stale_audio()
 }

@@ -171,3 +171,11 @@ test "a show whose player is still failing when the clock reaches its end isn't 
   expect run("21:59:58 5s news 100 dies:0", 4000).log
     .has("3000 end news aired 0s of 5s: its time was up")
 }
+
+test "but it's kept if the next try has finished, so that there's nothing newer to come" {
+  var bench = run("live 22:00:03 9s news 100 paced:4000 dies:0 | gives:500", 5200)
+  bench.station.load(schedule_of("22:00:05 3s flash 300 gives:3000"))
+  bench.run(5000)
+  expect bench.heard_at(8100) == (100, 3300)
+  expect bench.log.has("9300 end news aired 3.5s of 9s: complete")
+}
