@@ -66,6 +66,7 @@
 - The item keeps its kind, for cuts, pauses, skips and a live show's end. Until it's known to be
   shorter, cuts allow for all its length. Silence never brings on a backup.
 - After a restart it's joined at its own place, as any player is. That's also the log's `from`.
+  A takeover is saved just before its line is logged, so a crash in that instant forgets it.
 - A load treats a backup as part of its item, so changing either command starts both again, unless
   the item has begun.
 
