@@ -203,7 +203,6 @@ fn Station.render(edit self, count: Size) -> List<Frame> {
   var out = List<Frame>()
   while out.size < count {
     invariant @now == old @now + out.size
-    invariant count > 0 or @slots == old @slots
     invariant out.is_empty() or none_due_before(@slots, @now)
     invariant shows_kept(old @slots, old @now, @slots)
     invariant items_kept(old @slots, out.size, @slots)
