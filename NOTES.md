@@ -1,9 +1,12 @@
 # Notes
 
 ## Open questions
-- **What if a restart finds an item on its backup, and a load has since removed that `backup` line?**
-  The item can't go back to its own command, and the schedule no longer has the other. It ends, and
-  the log says why. To carry on, progress.json would have to hold commands.
+- **Should an item that was skipped on air start again from its beginning when it's put back?** For
+  now it goes on from where it was skipped, on its backup if that had taken over, because of rules 6
+  and 9.
+- **May an expendable item on air be cut short to make room for one that's put back?** A load would
+  do that, but rule 11 is taken to forbid it. So a `keep` item that's put back may have to wait until
+  after the next fixed show, where it would have aired before it had it never been skipped.
 
 ## Rules that must always hold
 1. Listeners never get dead air. Every moment has a player's audio or filler.
@@ -11,12 +14,15 @@
 3. The news starts on time.
 4. Only expendable items are cut to make up time, and the log says why each was picked.
 5. A player that doesn't recover is stopped, and so is everything that it started.
-6. A finished show is never replayed, whether after a crash or a new schedule.
+6. A finished show is never replayed, whether after a crash or a new schedule. Only a skip can be
+   taken back, and only what hadn't aired then airs.
 7. The log tells what really aired.
 8. A live show's turn begins on time, and never lasts past its time plus its length.
 9. A backup never displaces a player that's ready and keeps up, and an item never goes back from its
-   backup, even after a restart or a load.
+   backup, even after a restart, a load or being put back.
 10. No retry or backup repeats audio from a recording, splits a sample or delays a fixed show's turn.
+11. Putting an item back never interrupts the one on air, except for a fixed show's turn.
+12. Once putting an item back is confirmed, a crash doesn't undo it.
 
 ## Other rules that a user would notice
 **Players**
@@ -67,8 +73,25 @@
   shorter, cuts allow for all its length. Silence never brings on a backup.
 - After a restart it's joined at its own place, as any player is. That's also the log's `from`.
   A takeover is saved just before its line is logged, so a crash in that instant forgets it.
+- If a restart finds an item on its backup, and a load has since removed that `backup` line, the item
+  ends and the log says why.
 - A load treats a backup as part of its item, so changing either command starts both again, unless
   the item has begun.
+
+**Putting an item back**
+- It goes where loading the schedule now would put it, had it not been skipped, and it's refused if
+  that load would miss it. Nothing else is moved or missed, and players that are no longer due soon
+  are stopped, as in a load.
+- For that, the daemon had got to a skipped `keep` item if it had begun or been put off, or if the
+  fixed show below it has since started on time. Its own skip doesn't count.
+- One that had aired goes on from where it was skipped, and a fixed show from where the clock has
+  taken it if that's later. Its player is joined there, as after a crash, so one that can't skip
+  starts again near its beginning. The log's `aired` counts from when it was put back.
+- It's refused if the schedule leaves none of it to air, or if it was on its backup and the schedule
+  no longer has one. If a later load does either before its turn, it ends and the log says why.
+- An expendable item on air keeps the time that it would have had without the item, up to a fixed
+  show's turn. That lasts through a load, but not a restart.
+- A skip from before there was `unskip` was saved as an ordinary end, so it can't be taken back.
 
 **Shows that are marked `live`**
 - The log's `from` is how far into its turn the show is, counting its stalls, until a backup takes over.
@@ -111,7 +134,8 @@
   Only a `keep` item that was stalled or not ready waits for its player.
 - A player that has been a minute ahead of the clock is never taken to be live. While it's being
   joined, any time at under twice the real speed is a stall.
-- A missed item can still air if its time is put right. One that was cut or skipped can't.
+- A missed item can still air if its time is put right. One that was cut can't, and one that was
+  skipped has to be put back.
 - What has aired is remembered for a week, and for as long as its night is the one loaded.
 
 **The encoder**
@@ -132,10 +156,10 @@
   5,000 items and 1 MiB, and its fixed shows can't overlap.
 - A filler file is refused if it has a silence of over 2 s.
 - The stream comes before the records. While the disk is failing they wait in memory, `status` says
-  so, and a skip or a load takes effect but reports that it isn't saved. A crash then can repeat an
-  item that began, or came back from a stall, after the last save, or forget that a backup took over
-  since. So can a progress.json that's damaged or unreadable. If the clock is behind too, part of the
-  item on air can repeat.
+  so, and a skip, an unskip or a load takes effect but reports that it isn't saved. A crash then can
+  repeat an item that began, or came back from a stall, after the last save, or forget that a backup
+  took over since. So can a progress.json that's damaged or unreadable. If the clock is behind too,
+  part of the item on air can repeat.
 - Records that are still waiting when the daemon stops are lost, and so is a new schedule. It then
   says so on standard error, and exits with 1. It waits 10 s for a disk that has hung.
 - If only schedule.txt can't be saved, the log is still kept, and says why.
