@@ -81,13 +81,13 @@ spec fn was_shortened(item: Item) -> Bool {
   any Station.shorten(after, index) returned _ { after.slots.get(index)?.item == item }
 }
 
-// Whether each item was retired or shortened during this call, or has lost no more of its time than
-// has passed.
+// Whether each item was retired during this call, or is still there. Unless it was shortened, it
+// has lost no more of its time than has passed.
 spec fn items_kept(before: [Slot], passed: Int, after: [Slot]) -> Bool {
   every slot in before {
-    was_retired(slot.item)
-      or was_shortened(slot.item)
-      or any kept in after { kept.item == slot.item and kept.left >= slot.left - passed }
+    was_retired(slot.item) or any kept in after {
+      kept.item == slot.item and (kept.left >= slot.left - passed or was_shortened(slot.item))
+    }
   }
 }
 
