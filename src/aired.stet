@@ -12,6 +12,7 @@ pub type Event =
   | end      // An item or its player came to an end.
   | cut      // An expendable item was dropped or shortened.
   | skip     // A volunteer dropped an item.
+  | unskip   // A volunteer put it back.
   | missed   // An item's time passed before the daemon could air it.
   | off_air  // The encoder isn't getting the stream.
   | on_air   // It is again.

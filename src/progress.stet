@@ -18,7 +18,10 @@ pub type Mark =
   | stalled(position: Position, since: Moment)
   | paused(position: Position)
   | postponed  // A fixed show went ahead of it before it had begun.
-  | finished  // It ended, or was cut or skipped.
+  | finished   // It ended, or was cut.
+  // It's finished too, unless a volunteer puts it back. `was_reached` is whether it would have
+  // begun or been postponed, had it not been skipped.
+  | skipped(was_reached: Bool)
   | missed  // It never had a turn. That isn't final, since its time or the clock may be put right.
 
 pub data Progress {
@@ -31,10 +34,14 @@ pub data Progress {
 
 pub Progress is Json { is_saved = true }
 
-pub spec fn Progress.is_finished(self, id: ItemId) -> Bool { @marks.get(id) is some(:finished) }
+pub spec fn Progress.is_finished(self, id: ItemId) -> Bool {
+  @marks.get(id) is some(:finished | :skipped(_))
+}
+
+pub spec fn Progress.is_skipped(self, id: ItemId) -> Bool { @marks.get(id) is some(:skipped(_)) }
 
 pub spec fn Progress.has_begun(self, id: ItemId) -> Bool {
-  @marks.get(id) is some(:on_air(_, _) | :stalled(_, _) | :paused(_) | :finished)
+  @marks.get(id) is some(:on_air(_, _) | :stalled(_, _) | :paused(_) | :finished | :skipped(_))
 }
 
 // Where an item stands.
@@ -70,7 +77,7 @@ spec fn furthest(position: Position, since: Moment, shows: Shows, now: Moment) -
 fn place(item: Item, mark: Mark?, block: Block, shows: Shows, now: Moment) -> Place {
   // A show that has finished never airs again. Nor does one that may have, without the record of
   // that having been saved.
-  claim if mark is some(:finished) { result is :done }
+  claim if mark is some(:finished | :skipped(_)) { result is :done }
   claim if clocked_from(item, mark) is some((position, since)) {
     result is :ran_out | :gave_way(_)
       or (result is :resume(from)
@@ -104,7 +111,7 @@ fn place(item: Item, mark: Mark?, block: Block, shows: Shows, now: Moment) -> Pl
   }
 
   match mark {
-    some(:finished) => :done
+    some(:finished | :skipped(_)) => :done
     some(:paused(position)) => resume_at(item, position)
     some(:stalled(position, _)) if item.kind is :keep => resume_at(item, position)
     some(:on_air(position, since) | :stalled(position, since)) => {
@@ -198,6 +205,23 @@ fn Progress.first_block(self, items: [Item], now: Moment) -> Block {
     is_over: items.get(size)?.kind is some(:fixed(start)) and start <= now,
     was_begun: items[..size].any(item => @marks.get(item.id) is some(mark) and mark is not :missed),
   }
+}
+
+// That fixed show is starting on time, so it would have postponed the skipped items in the block
+// above it.
+pub fn Progress.pass_skipped(edit self, items: [Item], show: ItemId) {
+  end = items.find_where(item => item.id == show) else return
+  for _, item in reverse items[..end] {
+    if @marks.get(item.id) is some(:skipped(_)) { @marks[item.id] = :skipped(true) }
+    if item.kind is :fixed(_) { break }
+  }
+}
+
+// Leaves the item as it would be had it not been skipped, and returns whether it was.
+pub fn Progress.forget_skip(edit self, id: ItemId) -> Bool {
+  some(:skipped(was_reached)) = @marks.get(id) else return false
+  if was_reached { @marks[id] = :postponed } else { @marks.swap_remove(id) }
+  true
 }
 
 // `current` is kept however old it looks, in case it's the clock that's wrong.

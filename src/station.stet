@@ -1,7 +1,7 @@
 // The station makes the stream, a frame for every moment, out of its running order and its decks.
 // It does no input or output. Callers start the players that it cues, feed it their audio, and
 // take its log entries.
-part backups, loading, rules, volunteers
+part backups, loading, rules, unskipping, volunteers
 
 import printf
 import time { Date }
@@ -70,12 +70,14 @@ pub type Station {
   claim running_order.are_distinct(@slots)
   claim every slot in @slots { agrees_with(slot, @progress) }
 
-  // Nothing takes that record back, as long as the item's night is the one that's loaded.
-  claim every pub method { finished_kept(old @progress, @progress, @schedule?.night) }
+  // Nothing else takes that record back, as long as the item's night is the one that's loaded.
+  claim every pub method except [unskip] {
+    finished_kept(old @progress, @progress, @schedule?.night)
+  }
 
   // Nothing that the players or the encoder do can add, move or drop an item, or change whether
   // it's on its backup.
-  claim every pub method except [advance, load, skip] {
+  claim every pub method except [advance, load, skip, unskip] {
     same_items(old @slots, @slots) and @now == old @now
   }
 
@@ -385,6 +387,10 @@ fn Station.start_fixed(edit self, index: Size) {
     if slot.turn is :waiting { @progress.marks[slot.item.id] = :postponed }
   }
 
+  if @slots[index].due == @now and @schedule is some(loaded) {
+    @progress.pass_skipped(loaded.items, @slots[index].item.id)
+  }
+
   cut = running_order.start_fixed(edit @slots, index)
   @cut_for_show(cut, name)
   if @slots.size > 1 and @slots[1].turn is :on_air {
@@ -459,7 +465,8 @@ fn Station.retire(edit self, slot: Slot, event: Event, reason: Str) {
 
   if slot.player is some(player) { @decks.swap_remove(player) }
   if slot.standby is some(player) { @decks.swap_remove(player) }
-  @progress.marks[slot.item.id] = :finished
+  was_reached = slot.turn is not :waiting or @progress.marks.get(slot.item.id) is some(:postponed)
+  @progress.marks[slot.item.id] = if event is :skip { :skipped(was_reached) } else { :finished }
   var lengths = "aired {@show(slot.aired)} of {aired.show(slot.item.length)}"
   if slot.is_on_backup() {
     lengths.add(", of which {@show(slot.backup_aired)} was the backup")

@@ -1,4 +1,4 @@
-// What volunteers can see and do, apart from loading a schedule.
+// What volunteers can see and do, apart from loading a schedule and taking back a skip.
 part of station
 
 const max_listed = 10

@@ -1,0 +1,47 @@
+// Takes back a skip.
+part of station
+
+// Why an item can't be put back.
+pub table Refusal | reason: Str {
+  unknown         | "it isn't in the schedule"
+  to_come         | "it's still to come"
+  under_way       | "it's under way"
+  finished        | "it has ended or been cut"
+  missed          | "it was missed, and not skipped"
+  too_late        | "its time has passed"
+}
+
+// Puts a skipped item where a load would, had it not been skipped. Unlike a load, this misses and
+// moves nothing else. Returns none if that's done.
+pub fn Station.unskip(edit self, name: Str) -> Refusal? {
+  items = @schedule?.items else return :unknown
+  index = items.find_where(item => item.id.name == name) else return :unknown
+  item = items[index]
+  if @slots.first_where(slot => slot.item.id == item.id) is some(slot) {
+    return if slot.turn is :waiting { :to_come } else { :under_way }
+  }
+
+  var record = @current_progress()
+  if not record.forget_skip(item.id) {
+    return if record.marks.get(item.id) is some(:finished) { :finished } else { :missed }
+  }
+
+  :start(from) = record.places(items, @time())[index] else return :too_late
+  above = Set.of(items[..index].map(other => other.id))
+  ahead = @slots.find_last_where(slot => slot.turn is not :waiting or above.has(slot.item.id))
+  @progress = record
+  @insert_slot(ahead.map(last => last + 1) else 0, @slot_for(item, from))
+  @log(:unskip, name, "a volunteer put it back")
+  none
+}
+
+// This puts off the items behind it, so their players are stopped if they're no longer due soon.
+fn Station.insert_slot(edit self, at: Size, take added: Slot) {
+  var slots = @slots.map(slot => {
+    if slot.turn is not :waiting { return slot }
+    Slot { ..slot, left: @frames(slot.item.length) - slot.position, player: none, standby: none }
+  })
+
+  slots.insert(at, added)
+  @replace_slots(slots)
+}

@@ -1,0 +1,231 @@
+import json
+import ./bench { Bench, at, schedule_of }
+
+fn run(lines: Str, ms: Int) -> Bench {
+  var bench = Bench.new(lines)
+  bench.run(ms)
+  bench
+}
+
+// Runs the night until `ms`, and then skips that item.
+fn skipping(lines: Str, name: Str, ms: Int) -> Bench {
+  var bench = run(lines, ms)
+  expect bench.station.skip(name) == name
+  bench.record()
+  bench
+}
+
+// Runs on until `ms`, and then puts that item back.
+fn put_back(edit bench: Bench, name: Str, ms: Int) {
+  bench.run(ms - bench.heard.size)
+  expect bench.station.unskip(name) is none
+  bench.record()
+}
+
+fn expect_refusal(edit bench: Bench, name: Str, refusal: Refusal) {
+  before = bench.station
+  expect bench.station.unskip(name) == refusal
+  expect bench.station.slots == before.slots and bench.station.progress == before.progress
+  expect bench.station.entries == before.entries
+}
+
+fn order(bench: Bench) -> List<Text> { bench.station.slots.map(slot => slot.item.id.name) }
+
+// Whether that player was heard from `start` until `end`, beginning at its frame `from`.
+fn is_heard(bench: Bench, mark: Int, start: Int, end: Int, from: Int = 0) -> Bool {
+  every ms in start + 10..end { bench.heard_at(ms) == (mark, from + ms - start) }
+}
+
+// In these a player takes a tick to start, so the first item airs from 20 ms.
+test "a fixed show that's put back airs on time, and the items below it wait for it again" {
+  lines = "keep 3s a 100 gives:3000\n22:00:05 2s news 200 gives:2000\nkeep 2s b 300 gives:2000"
+  var bench = skipping(lines, "news", 1000)
+  put_back(edit bench, "news", 2000)
+  expect order(bench) == ["a", "news", "b"]
+  bench.run(8000)
+  expect is_heard(bench, 100, 20, 3020) and bench.is_filler_at(3300) and bench.is_filler_at(4999)
+  expect is_heard(bench, 200, 5000, 7000) and is_heard(bench, 300, 7000, 9000)
+  expect bench.starts_of(200) == [20, 2020] and bench.starts_of(300) == [20]
+  expect bench.log_of("news") == """
+    1000 skip news aired 0s of 2s: a volunteer skipped it
+    2000 unskip news a volunteer put it back
+    3020 filler news waiting for its start time
+    5000 play news from 0s
+    7000 end news aired 2s of 2s: complete
+    """
+}
+
+const three = "keep 3s a 100 gives:3000\nkeep 3s b 200 gives:3000\nkeep 3s c 300 gives:3000"
+
+test "an item whose place has gone by follows the one on air" {
+  var bench = skipping("{three}\nkeep 1s d 400 gives:1000", "b", 1000)
+  put_back(edit bench, "b", 4000)
+  bench.run(7000)
+  expect is_heard(bench, 300, 3020, 6020) and is_heard(bench, 200, 6020, 9020)
+  expect is_heard(bench, 400, 9020, 10_020)
+}
+
+test "it follows a paused item too, and keeps its order among those that are put back" {
+  var bench = skipping("{three}\nkeep 9s d 400 gives:9000\n22:00:07 3s news 500 gives:3000", "b", 0)
+  expect bench.station.skip("c") == "c"
+  (first, second) = each(("b", "c"), ("c", "b"))
+  put_back(edit bench, first, 8000)
+  put_back(edit bench, second, 8000)
+  expect order(bench) == ["news", "d", "b", "c"]
+}
+
+test "a skip can be taken back after a restart and a load, and a crash doesn't undo that" {
+  lines = "keep 6s a 100 gives:6000\nkeep 2s b 200 gives:2000"
+  var bench = skipping(lines, "b", 1000)
+  bench.run(1000)
+  bench.crash(lines, 0)
+  bench.station.load(schedule_of(lines))
+  expect order(bench) == ["a"]
+  put_back(edit bench, "b", 3000)
+  bench.crash(lines, 0)
+  bench.run(6000)
+  expect is_heard(bench, 200, 6020, 8020)
+}
+
+test "it can be however long after, and airs as the loaded schedule has it" {
+  var bench = skipping(three, "b", 1000)
+  bench.run(9000)
+  bench.jump((24h * 30).ms())
+  bench.station.load(schedule_of("keep 1s b 250 gives:1000"))
+  put_back(edit bench, "b", 11_000)
+  bench.run(2000)
+  expect is_heard(bench, 250, 11_020, 12_020)
+}
+
+const show = "22:00:02 5s news 100 gives:5000"
+
+test "a fixed show that's already due is joined in progress, and pauses what's on air" {
+  var bench = skipping("{show}{each("", "\nkeep 9s talk 200 gives:9000")}", "news", 1000)
+  put_back(edit bench, "news", 4000)
+  bench.run(4000)
+  expect is_heard(bench, 100, 4020, 7000, from: 2020)
+  expect bench.log.has("7000 end news aired 2.98s of 5s: complete")
+  expect order(bench).is_empty() or is_heard(bench, 200, 7000, 8000, from: 3000)
+}
+
+test "a live show that's put back still ends at its time" {
+  var bench = skipping("live 22:00:02 7s news 100 slowly:100", "news", 1000)
+  put_back(edit bench, "news", 4000)
+  bench.run(6000)
+  expect bench.log.has("6000 play news from 4s") and bench.is_filler_at(9250)
+}
+
+test "a fixed show that would be over is refused, until its time is put right" {
+  var bench = skipping(show, "news", 1000)
+  bench.run(each(6000, 7000))
+  expect_refusal(edit bench, "news", :too_late)
+  bench.station.load(schedule_of(show.replace("22:00:02", "22:00:10")))
+  put_back(edit bench, "news", 9000)
+  bench.run(7000)
+  expect is_heard(bench, 100, 10_000, 15_000)
+}
+
+test "an item that can't be put back is refused with its own reason, and nothing changes" {
+  lines = """
+    21:00 1s early 500 gives:1000
+    keep 3s a 100 gives:3000
+    expendable 3s song 200 gives:3000
+    {at(3020)} 3s news 300 gives:3000
+    keep 2s b 400 gives:2000
+    """
+  var bench = skipping(lines, "song", 1000)
+  bench.run(3000)
+  expect_refusal(edit bench, "song", :too_late)
+  expect_refusal(edit bench, "b", :to_come)
+  expect_refusal(edit bench, "nosuch", :unknown)
+  expect_refusal(edit bench, "", :unknown)
+  expect_refusal(edit bench, "news", :under_way)
+  expect_refusal(edit bench, "a", :finished)
+  expect_refusal(edit bench, "early", :missed)
+  bench.run(5000)
+  expect is_heard(bench, 300, 3020, 6020) and is_heard(bench, 400, 6020, 8020)
+}
+
+test "so is one that was cut, one that has aired since it was put back, and one that's not loaded" {
+  var bench =
+    skipping("expendable 9s song 400 gives:9000\n{three}\n22:00:10 1s news 500 gives:1000", "b", 0)
+  put_back(edit bench, "b", 0)
+  expect_refusal(edit bench, "b", :to_come)
+  expect bench.station.skip("c") == "c"
+  bench.run(12_000)
+  expect_refusal(edit bench, "song", :finished)
+  expect_refusal(edit bench, "b", :finished)
+  bench.station.load(schedule_of(""))
+  expect_refusal(edit bench, "c", :unknown)
+}
+
+test "a skip that the older program saved stays finished" {
+  saved = json.decode_saved<Progress>(`{"marks":[[{"night":"2027-03-01","name":"b"},"finished"]]}`)
+  var bench = Bench.from_save(three, saved, 0)
+  expect_refusal(edit bench, "b", :finished)
+}
+
+test "its backup starts with it, and it can be skipped again" {
+  lines = "keep 4s a 100 gives:4000\nkeep 2s b 200 dies:0\nbackup 900 gives:2000"
+  var bench = skipping(lines, "b", 1000)
+  put_back(edit bench, "b", 2000)
+  bench.run(1000)
+  is_skipped_again = each(false, true)
+  if is_skipped_again { expect bench.station.skip("b") == "b" }
+  bench.run(4000)
+  expect bench.starts_of(900) == [20, 2020] and bench.running() == 0
+  if is_skipped_again {
+    expect every ms in 4270..7000 { bench.is_filler_at(ms) }
+  } else {
+    expect is_heard(bench, 900, 4020, 6020)
+  }
+}
+
+test "an expendable item that's put back can still be cut" {
+  lines =
+    "keep 5s a 100 gives:5000\nexpendable 9s song 200 gives:9000\n22:00:09 1s news 300 gives:1000"
+  var bench = skipping(lines, "song", 1000)
+  put_back(edit bench, "song", 2000)
+  bench.run(8000)
+  expect bench.log_of("song").contains("\n9000 cut song aired 3.98s of 9s")
+}
+
+test "a keep item that the news would have put off follows it, even after a restart" {
+  lines = "keep 9s talk 200 gives:9000\n22:00:02 2s news 400 gives:2000"
+  var bench = skipping(lines, "talk", each(1000, 2500))
+  bench.run(3000 - bench.heard.size)
+  bench.crash(lines, 0)
+  put_back(edit bench, "talk", 3500)
+  bench.crash(lines, 0)
+  bench.run(2000)
+  expect bench.log.has("4000 play talk from 0s")
+}
+
+test "one whose whole block fell in an outage is refused, as a load would have missed it" {
+  lines = """
+    22:00:02 1s pips 100 gives:1000
+    keep 2s talk 200 gives:2000
+    22:00:06 2s news 300 gives:2000
+    22:00:09 1s sport 400 gives:1000
+    """
+  var bench = skipping(lines, "talk", 1000)
+  bench.crash(lines, 6000)
+  bench.run(each(500, 5000))
+  expect_refusal(edit bench, "talk", :too_late)
+}
+
+test "nothing else is missed, as it would be in a load" {
+  lines = "{three}\nexpendable 2s song 400 gives:2000\n22:00:02 1s news 500 gives:1000"
+  var bench = skipping(lines, "news", 1000)
+  expect bench.station.skip("b") == "b"
+  put_back(edit bench, "b", 2500)
+  expect order(bench) == ["a", "b", "c", "song"]
+}
+
+test "a player that's no longer due soon is stopped, and starts again in its time" {
+  lines = "keep 3s a 100 gives:3000\n22:00:30 1s news 200 gives:1000\nkeep 20s b 300 gives:9000 | gives:20000"
+  var bench = skipping(lines.replace("gives:9000", each("gives:9000", "gives:1000")), "news", 1000)
+  put_back(edit bench, "news", 2000)
+  bench.run(50_000)
+  expect bench.starts_of(300) == [1020, 21_000] and is_heard(bench, 300, 31_000, 51_000)
+}
