@@ -36,9 +36,8 @@ pub fn Station.current_progress(self) -> Progress {
       :paused => progress.marks[slot.item.id] = :paused(position)
     }
 
-    id = slot.item.id
-    if slot.backup_start is some(start) { progress.backups[id] = @to_position(start) }
-    if slot.has_aired { progress.unaired.swap_remove(id) } else { progress.unaired.add(id) }
+    backup_start = slot.backup_start.map(start => @to_position(start))
+    progress.note_airing(slot.item.id, slot.has_aired, backup_start)
   }
 
   progress
@@ -112,6 +111,10 @@ pub fn Station.load(edit self, take schedule: Schedule) -> ignorable Text {
         "aired 0s of {aired.show(item.length)}: {why_overtaken(show)}",
       )
       :missed => @write_off(item, :missed, :missed, "its time has passed")
+      :start(from) if @why_stranded(item, from) is some(refusal) => {
+        @write_off(item, :finished, :end, "it was put back, but {refusal.reason}")
+        finished += 1
+      }
       :start(from) => to_come.push(@slot_for(item, from))
       :resume(from) if @has_lost_backup(item, from) => {
         reason = "its backup had taken over when the daemon went down, and can't be joined"
@@ -124,12 +127,10 @@ pub fn Station.load(edit self, take schedule: Schedule) -> ignorable Text {
         was_on_air = mark is some(:on_air(_, _) | :stalled(_, _)) and not keeps_place
         at = if was_on_air and @slots.is_empty() { 0 } else { begun.size }
         slot = Slot {
-          ..@slot_for(item, from),
+          ..@with_history(@slot_for(item, from)),
           due: none,
           turn: :paused,
           keeps_place,
-          has_aired: not @progress.unaired.has(item.id),
-          backup_start: @progress.backups.get(item.id).map(start => @frames(1us * start)),
         }
 
         spec before = begun
@@ -172,12 +173,24 @@ fn Station.slot_for(self, item: Item, from: Duration) -> Slot {
   position = @frames(from + 1us)
   length = @frames(item.length)
   due: Int? = if item.kind is :fixed(start) { @settings.rate.frame_at(start) } else { none }
-  Slot {
+  slot = Slot {
     item,
     due,
     deadline: if item.is_live and due is some(frame) { frame + length } else { none },
     position,
     left: length - position,
+  }
+
+  if not @progress.skipped_at.has(item.id) { return slot }
+  Slot { ..@with_history(slot), keeps_place: due is none }
+}
+
+// Adds what's recorded of an item that has had a turn.
+fn Station.with_history(self, slot: Slot) -> Slot {
+  Slot {
+    ..slot,
+    has_aired: not @progress.unaired.has(slot.item.id),
+    backup_start: @progress.backups.get(slot.item.id).map(start => @frames(1us * start)),
   }
 }
 

@@ -30,6 +30,8 @@ pub data Progress {
   // The items whose backups took over, and the position in each at which that recording begins.
   backups: Map<ItemId, Position> = Map(),
   unaired: Set<ItemId> = Set(),  // The items that had a turn, but have aired nothing.
+  // How far items had got when they were skipped, if they'd aired or gone over to their backups.
+  skipped_at: Map<ItemId, Position> = Map(),
 }
 
 pub Progress is Json { is_saved = true }
@@ -51,7 +53,7 @@ pub type Place =
   | gave_way(show: Text)  // It was on air then, and that fixed show would have cut it.
   | missed
   | resume(Duration)  // It has begun, and goes on from here.
-  | start(Duration)   // It hasn't begun. A fixed show that's already due is joined this far in.
+  | start(Duration)   // It's to come. It starts this far in if it's already due, or was put back.
 
 // A block is a fixed show and the items that follow on from it. It's over once the next is due.
 data Block { is_over: Bool, was_begun: Bool }
@@ -175,7 +177,14 @@ pub fn Progress.places(self, items: [Item], now: Moment) -> List<Place> {
       Shows {}
     }
 
-    places.push(place(item, mark, block, shows, now))
+    found = place(item, mark, block, shows, now)
+    places.push(
+      if found is :start(from) and @skipped_at.get(item.id) is some(position) {
+        :start(max(from, 1us * position))
+      } else {
+        found
+      }
+    )
   }
 
   places
@@ -207,6 +216,11 @@ fn Progress.first_block(self, items: [Item], now: Moment) -> Block {
   }
 }
 
+pub fn Progress.note_airing(edit self, id: ItemId, has_aired: Bool, backup_start: Position?) {
+  if backup_start is some(start) { @backups[id] = start }
+  if has_aired { @unaired.swap_remove(id) } else { @unaired.add(id) }
+}
+
 // That fixed show is starting on time, so it would have postponed the skipped items in the block
 // above it.
 pub fn Progress.pass_skipped(edit self, items: [Item], show: ItemId) {
@@ -232,4 +246,5 @@ pub fn Progress.forget_old_nights(edit self, current: time.Date, now: Moment) {
 
   @backups.retain((id, _) => @marks.has(id))
   @unaired.retain(id => @marks.has(id))
+  @skipped_at.retain((id, _) => @marks.has(id))
 }

@@ -53,10 +53,12 @@ test "a night is forgotten after a week, unless it's the current one" {
   var progress = progress_of([("a", :finished)])
   id = progress.marks.keys()[0]
   (progress.backups, progress.unaired) = (Map.of_pairs([(id, 0)]), Set.of([id]))
+  progress.skipped_at[id] = 0
   other = time.date(Moment.epoch())
   progress.forget_old_nights(other, at(0) + 24h * 7)
   progress.forget_old_nights(schedule_of("").night, at(0) + 24h * 999)
   expect progress.marks.has(id) and progress.backups.has(id) and progress.unaired.has(id)
+  expect progress.skipped_at.has(id)
   progress.forget_old_nights(other, at(0) + 24h * 8)
   expect progress == Progress {}
 }

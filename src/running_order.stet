@@ -20,8 +20,8 @@ pub data Slot {
   backup_start: Size? = none,
   backup_aired: Size = 0,  // How much of `aired` was the backup.
   bridged: Size = 0,       // How long filler has waited for the backup since its player died.
-  // Whether it's a `keep` item that a restart found stalled, and that hasn't aired since. Its
-  // `position` stays put while the new player gets there.
+  // Whether it's a `keep` item that a restart found stalled, or follows on and was put back, and
+  // hasn't aired since. Its `position` stays put while the new player gets there.
   keeps_place: Bool = false,
 }
 

@@ -9,6 +9,23 @@ pub table Refusal | reason: Str {
   finished        | "it has ended or been cut"
   missed          | "it was missed, and not skipped"
   too_late        | "its time has passed"
+  used_up         | "none of its length is left"
+  lost_backup     | "its backup had taken over, and the schedule no longer has one"
+}
+
+// Records how far an item that's being skipped has got, so that it never goes back before that.
+fn Station.keep_place(edit self, slot: Slot) {
+  if not slot.has_aired and not slot.is_on_backup() { return }
+  @progress.skipped_at[slot.item.id] = @to_position(slot.position)
+  backup_start = slot.backup_start.map(start => @to_position(start))
+  @progress.note_airing(slot.item.id, slot.has_aired, backup_start)
+}
+
+// Why an item that was skipped after it had begun can't go on, as the schedule now has it.
+fn Station.why_stranded(self, item: Item, from: Duration) -> Refusal? {
+  if not @progress.skipped_at.has(item.id) { return none }
+  if from >= item.length { return :used_up }
+  if @has_lost_backup(item, from) { :lost_backup } else { none }
 }
 
 // Puts a skipped item where a load would, had it not been skipped. Unlike a load, this misses and
@@ -27,6 +44,7 @@ pub fn Station.unskip(edit self, name: Str) -> Refusal? {
   }
 
   :start(from) = record.places(items, @time())[index] else return :too_late
+  if @why_stranded(item, from) is some(refusal) { return refusal }
   above = Set.of(items[..index].map(other => other.id))
   ahead = @slots.find_last_where(slot => slot.turn is not :waiting or above.has(slot.item.id))
   @progress = record

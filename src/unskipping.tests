@@ -229,3 +229,109 @@ test "a player that's no longer due soon is stopped, and starts again in its tim
   bench.run(50_000)
   expect bench.starts_of(300) == [1020, 21_000] and is_heard(bench, 300, 31_000, 51_000)
 }
+
+test "an item that was skipped on air goes on from that frame, whatever comes between" {
+  (kind, start_up) = (each("keep", "expendable"), each(0, 3000))
+  lines = "{kind} 6s a 100 gives:6000 | sleeps:{start_up} gives:6000\nkeep 2s b 200 gives:2000"
+  var bench = skipping(lines, "a", 2020)
+  upset = each("none", "crash before", "crash after", "load after")
+  if upset == "crash before" { bench.crash(lines, 0) }
+  put_back(edit bench, "a", 3000)
+  if upset == "crash after" { bench.crash(lines.replace("gives:6000 | ", ""), 0) }
+  if upset == "load after" { bench.station.load(schedule_of(lines)) }
+  bench.run(9000)
+  expect bench.log_of("a").lines().count(line => line.contains(" play ")) == 2
+  expect bench.log_of("a").contains(" play a from 2s\n")
+  expect bench.log_of("a").ends_with(" end a aired 4s of 6s: complete")
+}
+
+test "it does from its latest place if it's skipped again, on air or not" {
+  var bench = skipping("keep 6s a 100 gives:6000", "a", 1020)
+  put_back(edit bench, "a", 2000)
+  bench.run(1020)
+  for _ in 0..each(1, 2) {
+    expect bench.station.skip("a") == "a"
+    put_back(edit bench, "a", 4000)
+  }
+
+  bench.run(5000)
+  expect is_heard(bench, 100, 2020, 3020, from: 1000)
+    and is_heard(bench, 100, 4020, 8020, from: 2000)
+}
+
+test "a keep item that was skipped on air isn't missed, though it's alone above the news" {
+  var bench = skipping("keep 9s talk 100 gives:9000\n22:00:04 2s news 200 gives:2000", "talk", 1020)
+  bench.crash("keep 9s talk 100 gives:9000\n22:00:04 2s news 200 gives:2000", 4000)
+  put_back(edit bench, "talk", 5500)
+  bench.run(2000)
+  expect is_heard(bench, 100, 6000, 7500, from: 1000)
+}
+
+test "a fixed show that was skipped on air is joined by the clock, and takes over again" {
+  var bench = skipping("{show}\nkeep 9s talk 200 gives:9000", "news", 3000)
+  put_back(edit bench, "news", 5000)
+  bench.run(3000)
+  expect is_heard(bench, 100, 5020, 7000, from: 3020)
+  expect bench.log_of("talk").contains("\n5000 pause talk ")
+}
+
+test "none of it repeats if the clock has gone back, or it has been given a later time" {
+  var bench = skipping(show, "news", 4000)
+  if each(true, false) {
+    bench.jump(-4000)
+  } else {
+    bench.station.load(schedule_of(show.replace("22:00:02", "22:00:06")))
+  }
+
+  put_back(edit bench, "news", 4000)
+  bench.run(6000)
+  expect is_heard(bench, 100, 6000, 9000, from: 2000) and bench.is_filler_at(9250)
+}
+
+// Its own command would work if it were run again.
+const dying = "keep 8s a 100 gives:2000 dies:0 | gives:8000"
+const spare = "backup 900 gives:10000"
+
+test "an item that was skipped on its backup comes back on that, even after a restart" {
+  lines = "{dying}\n{spare}"
+  var bench = skipping(lines, "a", 3020)
+  if each(false, true) { bench.crash(lines, 0) }
+  put_back(edit bench, "a", 4000)
+  if each(false, true) { bench.crash(lines, 0) }
+  bench.run(6000)
+  expect is_heard(bench, 900, 4020, 9020, from: 1000) and bench.starts_of(100) == [20]
+  expect bench.log_of("a").contains("\n9020 end a aired 5s of 8s, of which 5s was the backup: ")
+}
+
+test "one that has aired isn't handed to its backup just because its player fails to start" {
+  var bench = skipping("keep 8s a 100 gives:8000 | dies:0 | gives:8000\n{spare}", "a", 2020)
+  put_back(edit bench, "a", 3000)
+  bench.run(3000)
+  expect is_heard(bench, 100, 4040, 6000, from: 2000)
+}
+
+test "one that hadn't aired is" {
+  var bench = skipping("keep 8s a 100 sleeps:99000 | dies:0\n{spare}", "a", 2000)
+  put_back(edit bench, "a", 3000)
+  bench.run(3000)
+  expect is_heard(bench, 900, 3020, 6000)
+}
+
+test "it's refused if the schedule leaves it nothing to go on with, and ends if a later one does" {
+  lines = "{dying}\n{spare}\nkeep 9s b 200 gives:9000"
+  (revised, refusal) = each(
+    (lines.replace(spare, ""), Refusal.lost_backup),
+    (lines.replace("8s", "3s"), Refusal.used_up),
+    (lines.replace("8s", "1s"), Refusal.used_up),
+  )
+  var bench = skipping(lines, "a", 3020)
+  bench.run(980)
+  bench.station.load(schedule_of(revised))
+  expect_refusal(edit bench, "a", refusal)
+  bench.station.load(schedule_of(lines))
+  put_back(edit bench, "a", 4000)
+  expect bench.station.load(schedule_of(revised)).contains("1 already finished")
+  bench.run(10_000)
+  expect bench.log_of("a").ends_with("\n4000 end a it was put back, but {refusal.reason}")
+  expect bench.starts_of(100) == [20]
+}
