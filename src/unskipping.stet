@@ -53,12 +53,17 @@ pub fn Station.unskip(edit self, name: Str) -> Refusal? {
   none
 }
 
-// This puts off the items behind it, so their players are stopped if they're no longer due soon.
+// The item on air loses no time to the new one. Those behind it are put off, so their players are
+// stopped if they're no longer due soon.
 fn Station.insert_slot(edit self, at: Size, take added: Slot) {
   var slots = @slots.map(slot => {
     if slot.turn is not :waiting { return slot }
     Slot { ..slot, left: @frames(slot.item.length) - slot.position, player: none, standby: none }
   })
+
+  if edit slots.first() is some(first) and first.turn is :on_air and first.is_expendable() {
+    first.overlooks.push_unique(added.item.id)
+  }
 
   slots.insert(at, added)
   @replace_slots(slots)

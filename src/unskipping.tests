@@ -335,3 +335,48 @@ test "it's refused if the schedule leaves it nothing to go on with, and ends if 
   expect bench.log_of("a").ends_with("\n4000 end a it was put back, but {refusal.reason}")
   expect bench.starts_of(100) == [20]
 }
+
+const song = "expendable 8s song 100 gives:8000"
+
+test "an expendable item on air isn't cut for one that's put back, which waits for the news" {
+  lines = "{song}\nkeep 7s talk 200 gives:7000\n22:00:10 2s news 300 gives:2000"
+  var bench = skipping(lines, "talk", 1000)
+  put_back(edit bench, "talk", each(2000, 5000))
+  if each(false, true) { bench.station.load(schedule_of(lines)) }
+  bench.run(18_000)
+  expect is_heard(bench, 100, 20, 8020) and is_heard(bench, 300, 10_000, 12_000)
+  expect is_heard(bench, 200, 12_000, 19_000)
+}
+
+test "a fixed show that's put back only cuts it when its turn comes" {
+  (start, end) = each(("06", 6000), ("09", 8020))
+  lines = "{song}\nkeep 4s talk 200 gives:4000\n22:00:{start} 2s news 300 gives:2000"
+  var bench = skipping(lines, "news", 0)
+  put_back(edit bench, "news", 3000)
+  bench.run(13_000)
+  expect bench.log_of("song").lines().last() is some(line) and line.starts_with("{end} ")
+  expect bench.log_of("talk").ends_with("aired 4s of 4s: complete")
+}
+
+test "it still gives way to the items that it would have, and the next gives way to them all" {
+  (length, line) = each(("1m", "12000 cut song "), ("6s", "10000 cut next "))
+  lines = """
+    expendable {length} song 100 gives:60000
+    expendable 1m next 400 gives:60000
+    keep 8s talk 200 gives:8000
+    keep 2s notice 500 gives:2000
+    22:00:20 2s news 300 gives:2000
+    """
+  var bench = skipping(lines, "notice", 1000)
+  put_back(edit bench, "notice", 2000)
+  bench.run(23_000)
+  expect bench.log.any(other => other.starts_with(line))
+}
+
+test "the player of an item that's put back behind it still starts ten seconds early" {
+  lines = "expendable 30s song 100 gives:30000\nkeep 1m talk 200 gives:60000\n22:00:40 2s news 300 gives:2000"
+  var bench = skipping(lines, "talk", 0)
+  put_back(edit bench, "talk", 2000)
+  bench.run(29_000)
+  expect bench.starts_of(200) == [20_020] and is_heard(bench, 200, 30_020, 31_000)
+}
