@@ -10,7 +10,7 @@ import ./recorder
 import ./schedule
 import ./studio { Studio }
 
-pub type Request = status | skip(name: Text?) | load(schedule: Text)
+pub type Request = status | skip(name: Text?) | unskip(name: Text) | load(schedule: Text)
 pub data Reply { ok: Bool, message: Text }
 
 Request is Json
@@ -67,6 +67,13 @@ fn respond(request: Request, local: zone.Zone) -> Reply {
         if name is some(wanted) { "{wanted} isn't on air or to come" } else { "no item is on air" }
       )
       confirm("skipped {skipped}", none)
+    }
+    :unskip(name) => {
+      if Studio.unskip(name) is some(refusal) {
+        return refuse("{name} can't be put back: {refusal.reason}")
+      }
+
+      confirm("put back {name}", none)
     }
     :load(text) => {
       parsed = schedule.parse(text, local) catch e { return refuse("{e}") }

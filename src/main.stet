@@ -22,6 +22,7 @@ type Action =
   | run(folder: cli.File, RunOptions)  // air the schedule in a station's folder
   | status(folder: cli.File)  // show what's on air and what's next
   | skip(folder: cli.File, name: Text?)  // drop the item on air, or a later one by its name
+  | unskip(folder: cli.File, name: Text)  // put a skipped item back in the running order
   | load(folder: cli.File, schedule: cli.File)  // replace the schedule
   | check(schedule: cli.File)  // look for mistakes in a schedule, without airing it
   | tone(length: schedule.Length, ToneOptions)  // be a player for a rehearsal
@@ -102,6 +103,7 @@ fn perform(action: Action) -> u8 {
     :run(top, options) => run(Folder.new(top.path()), options)
     :status(top) => ask(top, :status)
     :skip(top, name) => ask(top, :skip(name))
+    :unskip(top, name) => ask(top, :unskip(name))
     :load(top, file) => ask(top, :load(io.read_text(file.path(), schedule.max_bytes)))
     :check(file) => check(file)
     :tone(length, options) => tone(length, options)

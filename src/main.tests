@@ -255,6 +255,73 @@ test "whatever fails, a confirmed skip or load outlasts a power cut" {
   })
 }
 
+test "unskip puts a skipped item back, or says why it can't" {
+  with_station(() => {
+    _ = start_daemon()
+    wait(2s)
+    expect run_command("skip st c").exit_code == 0
+    expect run_command("unskip st c") == CommandResult { stdout: "put back c\n" }
+    for (name, reason) in [
+      ("a", "it has ended or been cut"),
+      ("b", "it's under way"),
+      ("c", "it's still to come"),
+      ("d", "it isn't in the schedule"),
+    ] {
+      expect run_command("unskip st {name}")
+        == CommandResult { exit_code: 1, stderr: "playout: {name} can't be put back: {reason}\n" }
+    }
+
+    wait(10s)
+    expect log().count(" unskip ") == 1 and log().contains("unskip  c a volunteer put it back\n")
+    expect log().contains("play    c from 0s") and log().contains("end     c ")
+    expect run_command("unskip st").exit_code == 2
+      and run_command("--help").stdout.contains("unskip")
+  })
+}
+
+test "an unskip isn't confirmed while the disk is full, and is saved once it's mended" {
+  with_station(() => {
+    _ = start_daemon()
+    wait(1s)
+    expect run_command("skip st c").exit_code == 0
+    set_disk_fault(:full)
+    expect run_command("unskip st c") == CommandResult {
+      exit_code: 1,
+      stderr: "playout: put back c, but that isn't saved yet, so a restart could undo it\n",
+    }
+
+    set_disk_fault(:ok)
+    wait(1500ms)
+    power_loss()
+    _ = start_daemon()
+    wait(100ms)
+    expect run_command("status st").stdout.contains("  c: ")
+  })
+}
+
+test "whatever fails, a confirmed unskip outlasts a power cut" {
+  set_time_limit(120s)
+  with_station(() => {
+    write_file("st/schedule.txt", "night 2027-03-01\n22:00 1h c play-c\n")
+    _ = start_daemon()
+    wait(100ms)
+    expect run_command("skip st c").exit_code == 0
+    answer = simulate(() => run_command("unskip st c"))
+    power_loss()
+    _ = start_daemon()
+    wait(100ms)
+    status = run_command("status st")
+    expect status.exit_code == 0 and not log().contains("damaged")
+
+    // If it was lost, it can be asked for again.
+    if answer.exit_code != 0 and not status.stdout.contains("  c: ") {
+      expect run_command("unskip st c").exit_code == 0
+    } else {
+      expect status.stdout.contains("  c: ")
+    }
+  })
+}
+
 test "a progress.json that can't be read doesn't keep the station off the air" {
   with_station(() => {
     main_host().edit_disk(disk => { disk.denied = ["st/progress.json"] })

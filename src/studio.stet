@@ -18,5 +18,6 @@ pub shared port Studio = Station {
   player_gone,
   load,
   skip,
+  unskip,
   status,
 }
