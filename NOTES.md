@@ -89,8 +89,8 @@
   starts again near its beginning. The log's `aired` counts from when it was put back.
 - It's refused if the schedule leaves none of it to air, or if it was on its backup and the schedule
   no longer has one. If a later load does either before its turn, it ends and the log says why.
-- An expendable item on air keeps the time that it would have had without the item, up to a fixed
-  show's turn. That lasts through a load, but not a restart.
+- If it would take time from an expendable item on air, that one still airs as much as it was due to,
+  up to a fixed show's turn. This lasts through a stall or a load, but not a restart.
 - A skip from before there was `unskip` was saved as an ordinary end, so it can't be taken back.
 
 **Shows that are marked `live`**

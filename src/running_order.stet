@@ -1,6 +1,6 @@
 // Decides what airs when. A running order lists the slots that haven't finished, and the first one
 // is on air unless it has to wait. All times here are in frames.
-import ./schedule { Item, ItemId }
+import ./schedule { Item }
 
 pub type Turn = waiting | on_air | paused
 
@@ -23,8 +23,9 @@ pub data Slot {
   // Whether it's a `keep` item that a restart found stalled, or follows on and was put back, and
   // hasn't aired since. Its `position` stays put while the new player gets there.
   keeps_place: Bool = false,
-  // If it's expendable, the items that were put back while it was on air. It isn't cut for them.
-  overlooks: List<ItemId> = [],
+  // The `position` that it was due to reach before an item was put back. Up to there, it only gives
+  // way to a fixed show's turn.
+  promised: Size = 0,
 }
 
 // Why there's no time for an expendable slot. The fixed show at the index `fixed` is due in
@@ -51,6 +52,8 @@ pub fn Slot.command(self) -> Text {
 // How far it is into the audio of the player that it has now.
 pub fn Slot.place(self) -> Size { @position - (@backup_start else 0) }
 
+fn Slot.time_promised(self) -> Int { @promised - @position }
+
 // How much more of it can air, if it goes on from `now`.
 pub fn Slot.left_at(self, now: Int) -> Size {
   deadline = @deadline else return @left
@@ -74,20 +77,6 @@ fn time_to_keep(slots: [Slot]) -> Int {
 
 pub spec fn protected_time(slots: [Slot]) -> Int {
   slots.sum(slot => if slot.item.kind is :expendable { 0 } else { Int(slot.left) })
-}
-
-// How long the first slot would air without the items that it overlooks, or 0 if there are none.
-fn time_promised(slots: [Slot], now: Int) -> Int {
-  first = slots.first() else return 0
-  if first.overlooks.is_empty() { return 0 }
-  var needed = 0
-  for slot in slots {
-    if first.overlooks.has(slot.item.id) { continue }
-    if slot.due is some(due) { return min(first.left, due - now - needed) }
-    if not slot.is_expendable() { needed += slot.left }
-  }
-
-  first.left
 }
 
 // A slot isn't put on air only to be taken off again in less than `scrap`.
@@ -143,7 +132,7 @@ pub fn next_step(slots: [Slot], now: Int, scrap: Size) -> Step {
   if first.due is not none { return :wait(available, index) }
 
   needed = time_to_keep(slots[..index])
-  share = min(max(available - needed, time_promised(slots, now)), available)
+  share = min(max(available - needed, first.time_promised()), available)
   airtime = min(left, if first.is_expendable() { share } else { available })
   is_scrap = first.turn is not :on_air and airtime < min(left, scrap)
   if airtime > 0 and not is_scrap { return :play(airtime) }
@@ -184,7 +173,7 @@ pub fn start_fixed(edit slots: List<Slot>, index: Size) -> List<Slot> {
 // `max_count` that follow on, and as many fixed shows, however short they are.
 pub fn starting_soon(slots: [Slot], now: Int, lead: Size, max_count: Size) -> List<Size> {
   var followers = List<Size>(), fixed = List<Size>()
-  var start = now, spare = spare_time(slots, now).map(time => max(time, time_promised(slots, now)))
+  var start = now, spare = spare_time(slots, now)
   for index, slot in slots {
     if slot.due is some(due) {
       if due > now + lead or fixed.size == max_count { break }
@@ -194,8 +183,9 @@ pub fn starting_soon(slots: [Slot], now: Int, lead: Size, max_count: Size) -> Li
     } else if start <= now + lead and followers.size < max_count {
       var airtime = Int(slot.left_at(start))
       if slot.is_expendable() and spare is some(time) {
-        if time <= 0 { continue }
-        airtime = min(airtime, time)
+        share = max(time, slot.time_promised())
+        if share <= 0 { continue }
+        airtime = min(airtime, share)
         spare = time - airtime
       }
 

@@ -61,10 +61,14 @@ fn Station.insert_slot(edit self, at: Size, take added: Slot) {
     Slot { ..slot, left: @frames(slot.item.length) - slot.position, player: none, standby: none }
   })
 
-  if edit slots.first() is some(first) and first.turn is :on_air and first.is_expendable() {
-    first.overlooks.push_unique(added.item.id)
-  }
-
+  airtime = @airtime()
   slots.insert(at, added)
   @replace_slots(slots)
+  if @airtime() < airtime { @slots[0].promised = @slots[0].position + airtime }
+}
+
+// How much longer the item on air may go on, as things stand.
+fn Station.airtime(self) -> Int {
+  if @slots.first()?.turn is not some(:on_air) { return 0 }
+  if running_order.next_step(@slots, @now, @frames(scrap)) is :play(time) { time } else { 0 }
 }

@@ -380,3 +380,16 @@ test "the player of an item that's put back behind it still starts ten seconds e
   bench.run(29_000)
   expect bench.starts_of(200) == [20_020] and is_heard(bench, 200, 30_020, 31_000)
 }
+
+test "it isn't cut for an item whose player is stopped, and that may now need all its length" {
+  lines = """
+    {song}
+    keep 20s talk 200 gives:20000
+    keep 9s notice 400 gives:1000
+    22:00:12 2s news 300 gives:2000
+    """
+  var bench = skipping(lines, "talk", 0)
+  put_back(edit bench, "talk", 2000)
+  bench.run(7000)
+  expect is_heard(bench, 100, 20, 8020)
+}
