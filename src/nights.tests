@@ -40,13 +40,11 @@ fn expect_shows_on_time(story: Story) {
   for index, spell in story.spells {
     for item in spell.listing {
       due = (item.due else continue) - spell.skew
-      turn = story.lines.first_where(line => {
-        line.name == item.name() and (line.has_begun() or line.is_final())
-      })
-
+      turn =
+        story.lines_of(item.name(), index).first_where(line => line.has_begun() or line.is_final())
       if turn is some(line) {
         if line.spell < index { continue }
-        if line.spell == index and line.event is :skip { continue }
+        if line.spell == index and (line.event is :skip or line.is_stranded()) { continue }
         if line.spell == index { expect line.at >= due }
       }
 
@@ -97,6 +95,14 @@ fn had_notice(story: Story, index: Size, item: Listed) -> Bool {
   to_start = if story.spells.any(other => other.cause is some(:hold_up)) { 2000 } else { 20 }
   to_fill = if item.is_slow() { 2000 } else { 0 }
   since = (item.due else panic("it's fixed")) - spell.skew - to_start - to_fill
+
+  // One that's put back has a new player, and only starts from its beginning if it hadn't begun.
+  back = story.put_back_in(item.name(), index)
+  if story.spells[back].start > since { return false }
+  if story.lines.any(line => line.name == item.name() and line.spell < back and line.has_begun()) {
+    return false
+  }
+
   story.spells[spell.run].start <= since and story.spells[..index].all(earlier => {
     earlier.end <= since or (earlier.skew == spell.skew and earlier.listing.has(item))
   })
@@ -130,6 +136,48 @@ fn expect_only_wanted_skips(story: Story) {
   }
 }
 
+// Just the skipped item that's asked for is put back, unless it's too late or can't go on.
+fn expect_only_wanted_unskips(story: Story) {
+  for index, spell in story.spells {
+    said = story.lines.filter(line => line.spell == index and line.event is :unskip)
+    earlier = story.lines.filter(line => line.spell < index)
+    name = if spell.cause is some(:unskip(place)) {
+      stories.wanted_back(earlier, spell, place)
+    } else {
+      none
+    }
+
+    lines = earlier.filter(line => line.name == name)
+    place = spell.listing.find_where(item => item.name() == name)
+    if lines.last()?.event != :skip or place is none {
+      expect said.is_empty()
+    } else if not said.is_empty() {
+      expect said.size == 1 and said[0].name == name and said[0].at == spell.start
+    } else if place is some(at) {
+      item = spell.listing[at]
+      clock = spell.start + spell.skew
+      is_late = if item.due is some(due) {
+        clock >= due + item.length()
+      } else {
+        spell.listing[at..].any(later => later.due is some(due) and due <= clock)
+      }
+
+      // A `keep` item is only lost if the daemon was away, or the schedule has changed.
+      is_upset = story.spells[1..index].any(other => other.rejoins())
+      is_show_skipped =
+        earlier.any(line => line.event is :skip and story.item_of(line).due is not none)
+      may_be_late = item.planned.role is not :keep or is_upset or is_show_skipped
+      may_be_stranded = lines.any(line => line.has_begun())
+        and (is_upset
+          or lines.sum(line => if line.event is :skip { line.figure("aired") } else { 0 })
+            >= item.length()
+          or not item.is_reliable()
+          or story.spells.any(other => not other.is_heard))
+      expect (is_late and may_be_late) or may_be_stranded
+    }
+  }
+}
+
 // Rule 4. A reliable player's audio airs in order and to its end, unless it's cut or skipped. The
 // only parts lost are those that the clock passed before it could be joined.
 fn expect_nothing_lost(story: Story) {
@@ -146,10 +194,20 @@ fn expect_nothing_lost(story: Story) {
 
     // It has aired up to `position`, and may go on from up to `passed` later than that.
     var position = 0, passed = first.clock - (story.item_of(first).due else first.clock)
-    var on_air: Stretch? = none
+    var on_air: Stretch? = none, is_back = false
     for line in lines {
       if on_air is some(stretch) and stretch.run != story.spells[line.spell].run {
         passed += time_passed_over(story, stretch, line)
+      }
+
+      // A fixed show that's put back is joined where the clock has taken it.
+      if line.event is :unskip { is_back = true }
+      if is_back and line.has_begun() {
+        if story.item_of(line).due is some(due) {
+          passed = max(passed, line.clock - due - position)
+        }
+
+        is_back = false
       }
 
       on_air = if line.has_begun() {
@@ -182,6 +240,7 @@ fn expect_stalls_to_lose_nothing(story: Story) {
     if item.planned.role is not :keep { continue }
 
     // These would have moved it on by the clock, or without a line in the log.
+    if story.item_of(stall.line).is_relay() { continue }
     earlier = stretches[..index].filter(stretch => stretch.line.name == name)
     if earlier.any(stretch => stretch.line.detail.starts_with("its player is silent")) { continue }
     is_joined =
@@ -207,21 +266,27 @@ fn expect_stalls_to_lose_nothing(story: Story) {
 // How much of an item may be passed over, if its run ended in that stretch, and that line is next.
 fn time_passed_over(story: Story, stretch: Stretch, line: Line) -> Int {
   if stretch.is_stall() and story.item_of(line).planned.role is :keep { return 0 }
-  restart = story.spells.first_where(spell => spell.run > stretch.run) else panic("there was one")
-  if restart.cause is some(:power_cut(_)) { return 10_000 + line.at - restart.start }
+  first = story.spells.find_where(spell => spell.run > stretch.run) else panic("there was one")
+  restart = story.spells[first]
+
+  // An expendable item that's waiting to be joined still counts as on air, in a later power cut.
+  is_expendable = story.item_of(line).planned.role is :expendable
+  later_cuts =
+    story.spells[first + 1..line.spell + 1].count(spell => spell.cause is some(:power_cut(_)))
+  again = if is_expendable { 10_000 * later_cuts } else { 0 }
+  if restart.cause is some(:power_cut(_)) { return 10_000 + line.at - restart.start + again }
 
   // The other kinds keep to the clock, even in a stall.
   last_heard = if stretch.line.event is :play { stretch.end } else { stretch.line.at }
-  if story.item_of(line).planned.role is :expendable { return line.at - last_heard }
+  if is_expendable { return line.at - last_heard + again }
   line.at - last_heard - time_for_shows(story, stretch.run, last_heard)
 }
 
 // The schedule's fixed shows that hadn't had a turn, and weren't skipped, before that spell.
 fn shows_to_come(story: Story, index: Size) -> List<Listed> {
   story.spells[index].listing.filter(
-    item => item.due is not none and not story.lines.any(line => {
-      line.spell < index and line.name == item.name() and (line.has_begun() or line.is_final())
-    })
+    item => item.due is not none and not story.lines_of(item.name(), index)
+      .any(line => { line.spell < index and (line.has_begun() or line.is_final()) })
   )
 }
 
@@ -244,7 +309,10 @@ fn expect_no_comebacks(story: Story) {
     if not shows.any(show => show.due is some(due) and outage.0 <= due <= outage.1) { continue }
     on_air = story.lines.last_where(line => line.spell < index and line.has_begun()) else continue
     item = spell.listing.first_where(item => item.name() == on_air.name) else continue
-    if item.planned.role is :expendable {
+
+    // One that had been skipped wasn't on air, and may be put back if its time is put right.
+    last = story.lines.last_where(line => line.spell < index and line.name == on_air.name)
+    if item.planned.role is :expendable and last?.event is not some(:skip | :unskip) {
       expect story.plays_of(item.name()).all(play => play.line.spell < index)
     }
   }
@@ -258,7 +326,7 @@ fn expect_nothing_forgotten(story: Story) {
 
   latest = story.spells.find_last_where(spell => spell.rejoins()) else 0
   for item in story.spells[latest].listing {
-    expect story.lines.any(line => line.name == item.name() and line.is_final())
+    expect story.lines_of(item.name(), story.spells.size).any(line => line.is_final())
       or (may_be_missed(story, latest, item.name())
         and story.lines.any(line => line.name == item.name() and line.event is :missed))
   }
@@ -268,10 +336,17 @@ fn expect_nothing_forgotten(story: Story) {
 fn may_be_missed(story: Story, index: Size, name: Str) -> Bool {
   spell = story.spells[index]
   clock = spell.start + spell.skew
+  is_current = story.lines_of(name, index)
+    .any(line => line.spell < index and (line.has_begun() or line.is_final()))
+  if not spell.rejoins() or is_current { return false }
+
+  // A skip that has been taken back doesn't count.
   reached = story.lines
-    .filter(line => line.spell < index and (line.has_begun() or line.is_final()))
+    .filter(line => {
+      stands = line.spell >= story.put_back_in(line.name, index)
+      line.spell < index and (line.has_begun() or (line.is_final() and stands))
+    })
     .map(line => line.name)
-  if not spell.rejoins() or reached.has(name) { return false }
 
   place = spell.listing.find_where(item => item.name() == name) else return false
   item = spell.listing[place]
@@ -289,9 +364,13 @@ fn expect_no_repeats(story: Story) {
   for name, versions in all_items(story).group_by(item => item.name()) {
     lines = story.lines.filter(line => line.name == name)
     players = with_backups(versions).group_by(player => player.mark())
-    if lines.find_where(line => line.is_final()) is some(index) {
-      expect index == lines.size - 1
-      expect story.bench.started.all(((at, mark)) => not players.has(mark) or at <= lines[index].at)
+    for index, line in lines {
+      if not line.is_final() { continue }
+      next = lines.get(index + 1)
+      expect next is none or (line.event is :skip and next?.event == :unskip)
+      expect story.bench.started.all(((at, mark)) => {
+        not players.has(mark) or at <= line.at or (next is some(back) and at >= back.at)
+      })
     }
 
     for _, player in players { expect_no_frame_twice(story, player, lines) }
@@ -371,9 +450,16 @@ fn expect_a_true_log(story: Story) {
   }
 
   for line in story.lines {
-    if not line.is_final() or line.is_after_outage() or line.has_lost_backup() { continue }
-    run = story.spells[line.spell].run
-    plays = story.plays_of(line.name).filter(play => play.run == run)
+    if not line.is_final()
+        or line.is_after_outage()
+        or line.has_lost_backup()
+        or line.is_stranded() {
+      continue
+    }
+
+    (run, since) = (story.spells[line.spell].run, story.put_back_in(line.name, line.spell))
+    plays = story.plays_of(line.name)
+      .filter(play => play.run == run and since <= play.line.spell <= line.spell)
     expect line.figure("aired") == plays.sum(play => time_heard(story, play))
     share = if line.detail.contains(" was the backup: ") { line.figure("of which") } else { 0 }
     expect share
@@ -429,6 +515,7 @@ fn expect_the_rules(story: Story) {
   expect_relays_to_keep_time(story)
   expect_fair_cuts(story)
   expect_only_wanted_skips(story)
+  expect_only_wanted_unskips(story)
   expect_nothing_lost(story)
   expect_stalls_to_lose_nothing(story)
   expect_no_comebacks(story)
@@ -494,6 +581,16 @@ test "they hold on any crowded night" (seed: u32) {
   expect_the_rules(stories.crowded(seed))
 }
 
+test "they hold on nights when skips are taken back" {
+  set_time_limit(120s)
+  expect_the_rules(stories.dithering(u32(each(0..250))))
+}
+
+test "they hold on any such night" (seed: u32) {
+  set_time_limit(120s)
+  expect_the_rules(stories.dithering(seed))
+}
+
 test "they hold when a jump of the clock pauses an item for a show that has no audio" {
   night = [
     Planned { role: :keep, length: 9, behavior: :good },
@@ -516,4 +613,16 @@ test "they hold when a second crash comes before the first frame, and lasts thro
     Planned { role: :fixed(3), length: 1, behavior: :good },
   ]
   expect_the_rules(tell(night, [(:to_second(2), :crash(1)), (:at_once, :crash(10))]))
+}
+
+test "they hold when a power cut comes straight after a crash" {
+  night = [Planned { role: :expendable, length: 11, behavior: :good }]
+  expect_the_rules(tell(night, [(:to_second(2), :crash(4)), (:at_once, :power_cut(4))]))
+}
+
+// Its place moved on in the stall, as a live show's does, so it doesn't go on from its last frame.
+test "they hold when a stalled live show is made a keep item just before a crash" {
+  night = [Planned { role: :relay(1), length: 12, behavior: :hangs }]
+  kept = Planned { role: :keep, length: 12, behavior: :good }
+  expect_the_rules(tell(night, [(:to_second(7), :load(:put(0, 0, kept))), (:at_once, :crash(1))]))
 }

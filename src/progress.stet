@@ -234,7 +234,9 @@ pub fn Progress.pass_skipped(edit self, items: [Item], show: ItemId) {
 // Leaves the item as it would be had it not been skipped, and returns whether it was.
 pub fn Progress.forget_skip(edit self, id: ItemId) -> Bool {
   some(:skipped(was_reached)) = @marks.get(id) else return false
-  if was_reached { @marks[id] = :postponed } else { @marks.swap_remove(id) }
+
+  // One that has aired always keeps a mark, since its other records would be forgotten with that.
+  if was_reached or @skipped_at.has(id) { @marks[id] = :postponed } else { @marks.swap_remove(id) }
   true
 }
 

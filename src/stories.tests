@@ -37,6 +37,7 @@ pub type Upset =
   | power_cut(behind: Seconds)  // The clock comes back that far behind the last save.
   | load(Revision)
   | skip(place: Index?)
+  | unskip(place: Index?)  // With no place, it's the item that was skipped last.
   | clock_forward(Seconds)
   | clock_back(Seconds)
   | hold_up
@@ -172,6 +173,7 @@ pub fn Line.is_final(self) -> Bool { @event is :end | :cut | :skip }
 pub fn Line.is_after_outage(self) -> Bool { @detail == "it was on air when the daemon went down" }
 
 pub fn Line.has_lost_backup(self) -> Bool { @detail.ends_with("and can't be joined") }
+pub fn Line.is_stranded(self) -> Bool { @detail.starts_with("it was put back, but ") }
 pub fn Line.plays_backup(self) -> Bool { @event is :play and @detail.contains(" of its backup") }
 
 // Whether the line shows that its item has had its turn.
@@ -198,6 +200,44 @@ fn Story.close(edit self, spell: Spell) {
   @spells.push(Spell { ..spell, end: @bench.heard.size, skew: @bench.skew })
 }
 
+fn names_listed(bench: Bench, state: Str = "") -> List<Text> {
+  lines = bench.station.status().lines()[2..].filter(line => line.contains(state))
+  lines.map(line => Text(line.trim().cut(':').0))
+}
+
+// Asks for the item, and if that's granted, tries what might come next on copies of the bench.
+fn put_back(edit bench: Bench, name: Str, spell: Spell) {
+  var untouched = copy bench
+  if bench.station.unskip(name) is not none { return }
+  bench.record()
+  var loaded = copy bench, crashed = copy bench, next = copy bench
+
+  // It's where a load puts it.
+  loaded.station.load(schedule_of(write_out(spell.listing)))
+  order = names_listed(loaded)
+  expect order.has(name) and order == names_listed(bench).filter(other => order.has(other))
+
+  // Rule 12.
+  crashed.crash(write_out(spell.listing), 0)
+  expect names_listed(crashed).has(name)
+
+  // Rule 11.
+  on_air = names_listed(bench, ", on now")
+  untouched.run(20)
+  next.run(20)
+  is_turn = spell.listing.any(
+    item => item.name() == name and item.due is some(due) and due < next.heard.size + next.skew
+  )
+  if names_listed(untouched, ", on now") == on_air and not on_air.is_empty() and not is_turn {
+    expect names_listed(next, ", on now") == on_air
+  }
+}
+
+// The name that an unskip asks for, at the start of that spell.
+pub fn wanted_back(earlier: [Line], spell: Spell, place: Index?) -> Text? {
+  spell.name_at(place) else earlier.last_where(line => line.event is :skip)?.name
+}
+
 // Returns the spell that the upset begins.
 fn Story.suffer(edit self, upset: Upset, before: Spell) -> Spell {
   var spell = Spell { ..before, cause: upset, start: @bench.heard.size }
@@ -215,6 +255,9 @@ fn Story.suffer(edit self, upset: Upset, before: Spell) -> Spell {
       @bench.station.load(schedule_of(write_out(spell.listing)))
     }
     :skip(place) => { _ = @bench.station.skip(spell.name_at(place)) }
+    :unskip(place) => if wanted_back(@lines, spell, place) is some(name) {
+      put_back(edit @bench, name, spell)
+    }
     :clock_forward(seconds) => @bench.jump(2000 + seconds * 1000)
     :clock_back(seconds) => @bench.jump(-seconds * 1000)
     :hold_up => @bench.hold_up(2000)
@@ -305,9 +348,36 @@ pub fn crowded(seed: u32) -> Story {
   tell(night, List.filled_by(12, _ => draw_upset(edit rng)))
 }
 
-// The item that a line is about. Once it has begun, a new schedule only changes it at a restart.
+// Such a night, on which a volunteer keeps skipping items and taking that back.
+pub fn dithering(seed: u32) -> Story {
+  var rng = random.new(seed)
+  night = List.filled_by(8, _ => draw_item(edit rng))
+  tell(night, List.filled_by(18, _ => {
+    (delay, other) = draw_upset(edit rng)
+    place = Index(rng.below(8))
+    skip = pick(edit rng, [Upset.skip(none), :skip(place)])
+    unskip = pick(edit rng, [Upset.unskip(none), :unskip(none), :unskip(place)])
+    (pick(edit rng, [delay, :at_once, :between(1)]), pick(edit rng, [other, skip, unskip]))
+  }))
+}
+
+// The spell in which the item was last put back, up to the one with that index, or else 0.
+pub fn Story.put_back_in(self, name: Str, index: Size) -> Size {
+  @lines.last_where(
+    line => line.name == name and line.event is :unskip and line.spell <= index
+  )?.spell else 0
+}
+
+// The item's lines, leaving out those from before it was last put back as of that spell.
+pub fn Story.lines_of(self, name: Str, index: Size) -> List<Line> {
+  since = @put_back_in(name, index)
+  @lines.filter(line => line.name == name and line.spell >= since)
+}
+
+// The item that a line is about. Once it has begun, a new schedule only changes it at a restart, or
+// when it's put back.
 pub fn Story.item_of(self, line: Line) -> Listed {
-  begun = @lines.first_where(other => other.name == line.name and other.has_begun())
+  begun = @lines_of(line.name, line.spell).first_where(other => other.has_begun())
   since = max(min(begun?.spell else line.spell, line.spell), @spells[line.spell].run)
   for spell in @spells[since..] {
     if spell.listing.first_where(item => item.name() == line.name) is some(item) { return item }

@@ -15,7 +15,7 @@ pub table Refusal | reason: Str {
 
 // Records how far an item that's being skipped has got, so that it never goes back before that.
 fn Station.keep_place(edit self, slot: Slot) {
-  if not slot.has_aired and not slot.is_on_backup() { return }
+  if slot.turn is :waiting or not (slot.has_aired or slot.is_on_backup()) { return }
   @progress.skipped_at[slot.item.id] = @to_position(slot.position)
   backup_start = slot.backup_start.map(start => @to_position(start))
   @progress.note_airing(slot.item.id, slot.has_aired, backup_start)
@@ -50,6 +50,9 @@ pub fn Station.unskip(edit self, name: Str) -> Refusal? {
   @progress = record
   @insert_slot(ahead.map(last => last + 1) else 0, @slot_for(item, from))
   @log(:unskip, name, "a volunteer put it back")
+
+  // Its new turn is logged, even if the stream hasn't moved on from the filler for its last.
+  if @source is some(:filler(_, covered)) and covered == name { @source = none }
   none
 }
 

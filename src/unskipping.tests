@@ -393,3 +393,32 @@ test "it isn't cut for an item whose player is stopped, and that may now need al
   bench.run(7000)
   expect is_heard(bench, 100, 20, 8020)
 }
+
+test "the log shows its new turn, even if it's put back in the instant that it was skipped" {
+  var bench = skipping("keep 8s a 100 sleeps:99000", "a", 1000)
+  put_back(edit bench, "a", 1000)
+  bench.run(20)
+  expect bench.log.last() == "1000 filler a its player isn't ready"
+}
+
+test "a fixed show that's skipped again before its new turn keeps the place that it had aired to" {
+  var bench = skipping(show, "news", 3000)
+  put_back(edit bench, "news", 5000)
+  expect bench.station.skip("news") == "news"
+  bench.jump(-4000)
+  put_back(edit bench, "news", 5000)
+  bench.run(2000)
+  expect is_heard(bench, 100, 6000, 7000, from: 1000)
+}
+
+test "it keeps that place even if it's missed in between" {
+  var bench = skipping(show, "news", 3000)
+  put_back(edit bench, "news", 3000)
+  bench.jump(9000)
+  bench.jump(-12_000)
+  expect bench.station.skip("news") == "news"
+  put_back(edit bench, "news", 3000)
+  bench.station.load(schedule_of(show))
+  bench.run(3000)
+  expect is_heard(bench, 100, 5000, 6000, from: 1000)
+}
