@@ -5,6 +5,8 @@ part of station
 // Returns what has to be saved, for a later run to rejoin from.
 pub fn Station.current_progress(self) -> Progress {
   claim every id: ItemId { result.is_finished(id) == @progress.is_finished(id) }
+  claim every id: ItemId { result.is_skipped(id) == @progress.is_skipped(id) }
+  claim identical(result.skipped_at, @progress.skipped_at)
   claim every slot in @slots {
     result.has_begun(slot.item.id) == (slot.turn is not :waiting)
   }
@@ -13,6 +15,8 @@ pub fn Station.current_progress(self) -> Progress {
   var progress = Progress { ..@progress, as_of: @time() }
   for done, slot in @slots {
     invariant every id: ItemId { progress.is_finished(id) == @progress.is_finished(id) }
+    invariant every id: ItemId { progress.is_skipped(id) == @progress.is_skipped(id) }
+    invariant identical(progress.skipped_at, @progress.skipped_at)
     invariant every index, other in @slots {
       progress.has_begun(other.item.id)
         == if index < done {
@@ -53,9 +57,11 @@ pub fn Station.load(edit self, take schedule: Schedule) -> ignorable Text {
   claim @schedule == schedule and @follows_schedule()
   claim begun_kept(old @slots, @slots)
 
-  // Only an item that had begun can be written off as finished.
+  // Only an item that had begun can be written off as finished. That may be before it was put back.
   claim every id: ItemId {
-    if @progress.is_finished(id) { (old self).current_progress().has_begun(id) }
+    if @progress.is_finished(id) {
+      (old self).current_progress().has_begun(id) or (old @progress).skipped_at.has(id)
+    }
   }
 
   @progress = @current_progress()
@@ -66,7 +72,8 @@ pub fn Station.load(edit self, take schedule: Schedule) -> ignorable Text {
   places = @progress.places(schedule.items, @time())
   var finished = places.count(place => place is :done | :ran_out | :gave_way(_))
   spec record = @progress
-  prove every slot in @slots { slot.turn is :waiting or begun_ids.has(slot.item.id) }
+  prove finished_kept(old @progress, record, schedule.night)
+  prove every id, _ in record.skipped_at { (old @progress).skipped_at.has(id) }
   prove every slot in begun { begun_ids.has(slot.item.id) }
   for index, place in places {
     // The slots so far would keep the Station's claims.
@@ -75,11 +82,13 @@ pub fn Station.load(edit self, take schedule: Schedule) -> ignorable Text {
     invariant running_order.are_distinct(begun) and running_order.are_distinct(to_come)
     invariant running_order.are_apart(begun, to_come)
     invariant finished_kept(record, @progress, none)
+    invariant every slot in @slots { slot.turn is :waiting or begun_ids.has(slot.item.id) }
 
     // Nothing has been left out.
     invariant begun_kept(old @slots, begun)
+    invariant identical(@progress.skipped_at, record.skipped_at)
     invariant every id: ItemId {
-      if @progress.is_finished(id) { record.has_begun(id) }
+      if @progress.is_finished(id) { record.has_begun(id) or record.skipped_at.has(id) }
     }
 
     invariant every other: Item {
@@ -112,6 +121,7 @@ pub fn Station.load(edit self, take schedule: Schedule) -> ignorable Text {
       )
       :missed => @write_off(item, :missed, :missed, "its time has passed")
       :start(from) if @why_stranded(item, from) is some(refusal) => {
+        @slots.retain(slot => slot.item.id != item.id)  // A finished item is never listed.
         @write_off(item, :finished, :end, "it was put back, but {refusal.reason}")
         finished += 1
       }
@@ -156,7 +166,8 @@ fn Station.has_lost_backup(self, item: Item, from: Duration) -> Bool {
 }
 
 fn Station.write_off(edit self, item: Item, mark: Mark, event: Event, reason: Str) {
-  proved require mark is :missed or not is_listed(@slots, item.id)
+  proved require mark is :missed or (mark is :finished and not is_listed(@slots, item.id))
+  claim identical(@progress.skipped_at, (old @progress).skipped_at)
   claim every id: ItemId {
     id == item.id or @progress.marks.get(id) == (old @progress).marks.get(id)
   }
@@ -199,7 +210,7 @@ fn Station.with_history(self, slot: Slot) -> Slot {
 fn Station.replace_slots(edit self, take slots: List<Slot>) {
   proved require every slot in slots { may_be_listed(slot, @settings.rate, @progress) }
   proved require running_order.are_distinct(slots)
-  claim same_order(slots, @slots)
+  claim same_order(slots, @slots) and players_kept(slots, old @decks, @decks)
 
   standing_by = @slots.filter(slot => slot.turn is :waiting and slot.player is not none)
   @slots = slots

@@ -224,8 +224,16 @@ pub fn Progress.note_airing(edit self, id: ItemId, has_aired: Bool, backup_start
 // That fixed show is starting on time, so it would have postponed the skipped items in the block
 // above it.
 pub fn Progress.pass_skipped(edit self, items: [Item], show: ItemId) {
+  claim every id: ItemId {
+    @marks.get(id) == (old @marks).get(id) or (@is_skipped(id) and (old self).is_skipped(id))
+  }
+
   end = items.find_where(item => item.id == show) else return
   for _, item in reverse items[..end] {
+    invariant every id: ItemId {
+      @marks.get(id) == (old @marks).get(id) or (@is_skipped(id) and (old self).is_skipped(id))
+    }
+
     if @marks.get(item.id) is some(:skipped(_)) { @marks[item.id] = :skipped(true) }
     if item.kind is :fixed(_) { break }
   }

@@ -156,10 +156,13 @@ spec fn is_listed(slots: [Slot], id: ItemId) -> Bool {
   any slot in slots { slot.item.id == id }
 }
 
-// Whether that night's finished items still are, or every night's if it's none.
+// Whether that night's finished items still are, or every night's if it's none. A skip stays a
+// skip, and no other end becomes one.
 spec fn finished_kept(before: Progress, after: Progress, night: Date?) -> Bool {
   every id: ItemId {
-    if before.is_finished(id) and (night is none or id.night == night) { after.is_finished(id) }
+    if before.is_finished(id) and (night is none or id.night == night) {
+      after.is_finished(id) and after.is_skipped(id) == before.is_skipped(id)
+    }
   }
 }
 
@@ -193,7 +196,48 @@ spec fn begun_kept(before: [Slot], after: [Slot]) -> Bool {
 // Whether they have the same items in the same order, and those that have begun are unchanged.
 spec fn same_order(before: [Slot], after: [Slot]) -> Bool {
   after.size == before.size and every index, slot in before {
-    after[index].item == slot.item and (slot.turn is :waiting or after[index] == slot)
+    after[index].item == slot.item
+      and after[index].turn == slot.turn
+      and (slot.turn is :waiting or after[index] == slot)
+  }
+}
+
+// Whether a waiting slot has been added at that index, behind all those that have begun, and the
+// others have the same items in the same order.
+spec fn is_added(before: [Slot], at: Int, after: [Slot]) -> Bool {
+  after.size == before.size + 1
+    and after.get(at)?.turn == :waiting
+    and every index, slot in before {
+      after[if index < at { index } else { index + 1 }].item == slot.item
+        and (slot.turn is :waiting
+          or after[index] == Slot { ..slot, promised: after[index].promised })
+    }
+}
+
+// Whether that item was skipped and is no longer finished, and no other's end has changed.
+spec fn is_taken_back(before: Progress, id: ItemId, after: Progress) -> Bool {
+  before.is_skipped(id) and every other: ItemId {
+    after.is_finished(other) == (other != id and before.is_finished(other))
+      and after.is_skipped(other) == (other != id and before.is_skipped(other))
+  }
+}
+
+// Whether the players of the slots that have begun are just as they were.
+spec fn players_kept(slots: [Slot], before: Map<Int, Deck>, after: Map<Int, Deck>) -> Bool {
+  every slot in slots {
+    if slot.turn is not :waiting and slot.player is some(player) {
+      identical(after.get(player), before.get(player))
+    }
+  }
+}
+
+// Whether the first slot may play for as long as before, or else until a fixed show is due.
+spec fn airs_on(before: Step, after: Step, slots: [Slot], now: Int) -> Bool {
+  :play(had) = before else return true
+  match after {
+    :play(time) => time >= had or any slot in slots { slot.due == now + time }
+    :start_fixed(_) => true
+    else => false
   }
 }
 

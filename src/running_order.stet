@@ -102,6 +102,15 @@ pub fn next_step(slots: [Slot], now: Int, scrap: Size) -> Step {
     slot.item.kind is :expendable or result is :play(_) | :finish | :start_fixed(_)
   }
 
+  // So does any slot, for the time that it was promised.
+  claim if slots.first() is some(slot) and slot.turn is :on_air and slot.due is none {
+    owed = min(slot.promised - slot.position, slot.left_at(now))
+    owed <= 0
+      or result is :start_fixed(_)
+      or (result is :play(time)
+        and (time >= owed or any other in slots { other.due == now + time }))
+  }
+
   // A slot that has time left only goes if it's expendable and doesn't fit, and the figures that
   // explain that are true.
   claim if result is :finish {
@@ -115,10 +124,12 @@ pub fn next_step(slots: [Slot], now: Int, scrap: Size) -> Step {
       and why.needed + slots[0].left > why.available
   }
 
-  // An expendable slot never takes time that a protected one needs before the next fixed show.
+  // An expendable slot never takes time that a protected one needs before the next fixed show,
+  // beyond what it was promised when an item was put back.
   claim if result is :play(time) and slots[0].item.kind is :expendable {
     if next_fixed(slots) is some((index, due)) {
       now + time + protected_time(slots[..index]) <= due
+        or slots[0].position + time <= slots[0].promised
     }
   }
 

@@ -11,7 +11,7 @@ import ./deck { Deck, Ending }
 import ./filler { Filler }
 import ./mixer { Mixer }
 import ./progress { Mark, Position, Progress }
-import ./running_order { Shortfall, Slot }
+import ./running_order { Shortfall, Slot, Step }
 import ./schedule { Item, ItemId, Schedule }
 
 // Players start this long before they're expected on air, and at most this many items ahead.
@@ -233,7 +233,7 @@ fn Station.take_step(edit self, room: Size, edit out: List<Frame>) {
   claim finished_kept(old @progress, @progress, none)
   claim backups_kept(old @slots, @slots)
 
-  match running_order.next_step(@slots, @now, @frames(scrap)) {
+  match @next_step() {
     :finish => @remove(0, :end, @why_finished(@slots[0]))
     :start_fixed(index) => {
       @start_fixed(index)
@@ -247,6 +247,8 @@ fn Station.take_step(edit self, room: Size, edit out: List<Frame>) {
     :idle => @fill(room, :idle, "-", edit out)
   }
 }
+
+fn Station.next_step(self) -> Step { running_order.next_step(@slots, @now, @frames(scrap)) }
 
 fn Station.cue_early(edit self) {
   claim same_but_for_players(old @slots, @slots) and identical(@progress, old @progress)
@@ -417,6 +419,7 @@ fn Station.pause(edit self, slot: Slot, show: Str) {
 
 fn Station.cut_for_show(edit self, cut: [Slot], name: Str) {
   proved require running_order.are_apart(cut, @slots)
+  proved require every slot in cut { not @progress.is_finished(slot.item.id) }
   claim @slots == old @slots and @now == old @now
   claim every slot in cut { was_retired(slot.item) }
   claim finished_kept(old @progress, @progress, none)
@@ -455,6 +458,7 @@ fn Station.remove(edit self, index: Size, event: Event, reason: Str) {
 fn Station.retire(edit self, slot: Slot, event: Event, reason: Str) {
   proved require every other in @slots { other.item.id != slot.item.id }
   claim @progress.is_finished(slot.item.id)
+  claim @progress.is_skipped(slot.item.id) == (event is :skip)
   claim if slot.player is some(player) { not @decks.has(player) }
   claim if slot.standby is some(player) { not @decks.has(player) }
   claim @entries.last() is some(entry)

@@ -31,6 +31,41 @@ fn Station.why_stranded(self, item: Item, from: Duration) -> Refusal? {
 // Puts a skipped item where a load would, had it not been skipped. Unlike a load, this misses and
 // moves nothing else. Returns none if that's done.
 pub fn Station.unskip(edit self, name: Str) -> Refusal? {
+  // A refusal changes and logs nothing.
+  claim result is none or identical(self, old self)
+
+  // Only the skipped item of that name comes back, as the schedule has it, and that's logged.
+  claim if result is none {
+    @schedule is some(loaded) and any at, slot in @slots {
+      slot.item.id.name == name
+        and loaded.items.has(slot.item)
+        and is_added(old @slots, at, @slots)
+        and is_taken_back(old @progress, slot.item.id, @progress)
+    }
+  }
+
+  claim if result is none {
+    @entries.last() is some(entry)
+      and @entries == old @entries + [entry]
+      and entry.event is :unskip
+      and entry.item == name
+  }
+
+  // One that was skipped before it aired is only refused if it's too late.
+  claim if @schedule is some(loaded)
+      and loaded.items.find_where(item => item.id.name == name) is some(index) {
+    id = loaded.items[index].id
+    if (old @progress).is_skipped(id) and not (old @progress).skipped_at.has(id) {
+      result is none or progress.is_too_late(loaded.items, index, @time())
+    }
+  }
+
+  // The item on air isn't interrupted, except for a fixed show's turn.
+  claim @now == old @now and players_kept(old @slots, old @decks, @decks)
+  claim if (old @slots).first()?.turn == :on_air {
+    airs_on((old self).next_step(), @next_step(), @slots, @now)
+  }
+
   items = @schedule?.items else return :unknown
   index = items.find_where(item => item.id.name == name) else return :unknown
   item = items[index]
@@ -59,6 +94,15 @@ pub fn Station.unskip(edit self, name: Str) -> Refusal? {
 // The item on air loses no time to the new one. Those behind it are put off, so their players are
 // stopped if they're no longer due soon.
 fn Station.insert_slot(edit self, at: Size, take added: Slot) {
+  proved require at <= @slots.size and every slot in @slots[at..] { slot.turn is :waiting }
+  proved require added.turn is :waiting and may_be_listed(added, @settings.rate, @progress)
+  proved require not is_listed(@slots, added.item.id)
+  claim is_added(old @slots, at, @slots) and @slots[at].item == added.item
+  claim players_kept(old @slots, old @decks, @decks)
+  claim if (old @slots).first()?.turn == :on_air {
+    airs_on((old self).next_step(), @next_step(), @slots, @now)
+  }
+
   var slots = @slots.map(slot => {
     if slot.turn is not :waiting { return slot }
     Slot { ..slot, left: @frames(slot.item.length) - slot.position, player: none, standby: none }
@@ -73,5 +117,5 @@ fn Station.insert_slot(edit self, at: Size, take added: Slot) {
 // How much longer the item on air may go on, as things stand.
 fn Station.airtime(self) -> Int {
   if @slots.first()?.turn is not some(:on_air) { return 0 }
-  if running_order.next_step(@slots, @now, @frames(scrap)) is :play(time) { time } else { 0 }
+  if @next_step() is :play(time) { time } else { 0 }
 }

@@ -10,7 +10,7 @@ pub fn Station.skip(edit self, name: Text?) -> Text? {
     any at, slot in old @slots {
       @slots == (old @slots).without(at)
         and slot.item.id.name == dropped
-        and @progress.is_finished(slot.item.id)
+        and @progress.is_skipped(slot.item.id)
         and (name == dropped or (name is none and slot.turn is :on_air))
     }
   } else {
