@@ -60,6 +60,13 @@ fn read_line(connection: net.Conn) -> Text {
 }
 
 fn respond(request: Request, local: zone.Zone) -> Reply {
+  // An item is only said to be back if it was put back, and the recorder then reported a save.
+  claim before recorder.wait_until_saved(_) {
+    request is not :unskip(_) or Studio.unskip returned none
+  }
+
+  claim if request is :unskip(_) and result.ok { recorder.wait_until_saved returned true }
+
   match request {
     :status => Reply { ok: true, message: Studio.status() + recorder.status() }
     :skip(name) => {

@@ -241,6 +241,16 @@ spec fn airs_on(before: Step, after: Step, slots: [Slot], now: Int) -> Bool {
   }
 }
 
+// Whether the slots that have begun are promised what they were, or else the first is promised just
+// the time that its step gave it.
+spec fn promises_kept(before: [Slot], step: Step, after: [Slot]) -> Bool {
+  after.size >= before.size and every index, slot in before {
+    slot.turn is :waiting
+      or after[index].promised == slot.promised
+      or (index == 0 and step is :play(time) and after[0].promised == slot.position + time)
+  }
+}
+
 proof fn insert_keeps_items(before: [Slot], at: Int, slot: Slot, after: [Slot]) {
   require 0 <= at <= before.size, after == before[..at] + [slot] + before[at..]
   claim has_slot(after, slot.item)

@@ -66,6 +66,9 @@ pub fn Station.unskip(edit self, name: Str) -> Refusal? {
     airs_on((old self).next_step(), @next_step(), @slots, @now)
   }
 
+  // Nor does it gain time that it didn't have, at the cost of a protected item.
+  claim promises_kept(old @slots, (old self).next_step(), @slots)
+
   items = @schedule?.items else return :unknown
   index = items.find_where(item => item.id.name == name) else return :unknown
   item = items[index]
@@ -99,6 +102,7 @@ fn Station.insert_slot(edit self, at: Size, take added: Slot) {
   proved require not is_listed(@slots, added.item.id)
   claim is_added(old @slots, at, @slots) and @slots[at].item == added.item
   claim players_kept(old @slots, old @decks, @decks)
+  claim promises_kept(old @slots, (old self).next_step(), @slots)
   claim if (old @slots).first()?.turn == :on_air {
     airs_on((old self).next_step(), @next_step(), @slots, @now)
   }
