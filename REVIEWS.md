@@ -74,3 +74,93 @@ these gaps. I didn't run the tests on that copy.
 - A player's 5 s to get ready pass a hundred times too fast.
 - The recorder says that a change is saved before it is.
 - Items that a load, a restart or a clock jump writes off aren't logged.
+
+## 2027-01-07, a second review, of 0692e32
+The code hasn't changed since the review above, so its findings stand, and I looked elsewhere. I read
+the program, and ran it in real time with real players and pipes. I tried recordings that are shorter
+than their lengths, loading an unchanged schedule, skips before an outage, a wrong date, a locked log,
+and files removed or replaced while in use. Those gave what's listed below.
+
+I found nothing wrong with these:
+- Steps in the clock, from 1 s to 30 days forward and up to 30 days back, and starting in 1970. I
+  shifted the clock that the daemon reads, and not the machine's.
+- Writes that fail from startup or in the middle of a log line, and then recover. A limit on file
+  size stood in for a full disk.
+- The nights when the clocks change (by `check` only), `nohup`, two skips in quick succession, and
+  players that run `kill 0`, stop themselves, read standard input or flood their output.
+- 1,000 short items with failing backups, which leaked no memory or descriptors, and a restart with
+  a week of 5,000-item schedules on record.
+
+Nothing panicked. I didn't check what README.md calls proved, as the issue said to skip that.
+
+### Bugs
+Times are from startup.
+
+**1. Loading an unchanged schedule can cut the song on air, or lose a ready show to its backup.** Both
+need a coming item whose recording is shorter than its length, which README.md allows.
+- Input A: `j1.pcm` and `j2.pcm` last 3 s each, and `news` is a fixed show at 45 s, below these. Load
+  the same schedule at 31 s. Holding the daemon up from 28 s to 31 s does the same.
+
+      expendable  1m   song  cat song.pcm
+      keep        15s  j1    cat j1.pcm
+      keep        15s  j2    cat j2.pcm
+
+- Right: `song` airs until 39 s, and the two jingles lead up to the news, as they do with no load.
+  README.md says that in a load "what has begun carries on", and nothing was running later than before.
+- Seen: `song` was cut at the instant of the load, with no fade, and 8 s of filler came before the news.
+  The log said "items that can't be cut need 18s", though `status` gave each jingle as 3 s, both just
+  before the load and just after it.
+- Input B: `j.pcm` lasts 2 s. Load the same schedule at 11.5 s. Putting back a skipped item from below
+  `b` at that time does the same.
+
+      keep    12s  a  cat a.pcm
+      keep    30s  j  cat j.pcm
+      keep    5s   b  sleep 7; cat b.pcm
+      backup          cat other.pcm
+
+- Right: `b` airs from 14 s, as it does with no load, or with the load if `j`'s length is `2s`. Its
+  player had been ready since 11 s, and was still due soon. Rule 9 says that a backup never displaces
+  a player that's ready and keeps up.
+- Seen: `b`'s command was run again at the load. Filler aired from 14 s to 16.5 s, and then the backup
+  took over, as "its player wasn't ready: it has written no audio". None of `b` aired.
+
+**2. While another program has a lock on aired.log, progress isn't saved, so a crash replays shows.**
+- Input: `a`, `b` and `c` are `keep` items of 3 s. From 1 s, hold a shared `flock` on aired.log, as a
+  script that copies the log might. That only needs the log open for reading. At 11 s, kill the
+  daemon, release the lock and restart.
+- Right: nothing airs again, since all three had finished by 9 s (rule 6). NOTES.md allows a repeat
+  while the disk is failing, but it was sound, and no document says that the log mustn't be locked.
+- Seen: all of `c` aired a second time, and the log had no line for its first airing. `status` did say
+  `records: NOT BEING SAVED`, with no reason.
+
+**3. Skipping one item in advance makes its neighbors air late after an outage, when they should be missed.**
+- Input: the schedule has fixed show `x` of 1 s at 3 s, `keep` items `a` and `b` of 3 s, fixed show `y`
+  of 3 s at 10 s, and `keep` item `p`. Skip `b` at 1 s, kill the daemon at 2 s, and restart it at 11 s.
+- Right: `a` is missed, and `p` follows `y`, as happens with no skip. NOTES.md says that such `keep`
+  items are missed "unless the daemon had got to some item since the fixed show above them", and it
+  was down from before `x` until after `y` began.
+- Seen: `a` aired after `y`, and made `p` late by all of its length.
+
+### For the owner to decide
+I saw each of these. The documents allow them or don't cover them, but they could hurt.
+- **Should a show lose its head start when the item above ends early?** With a 15 s recording given a
+  length of `1m`, the next command was run 5 s early, though README.md says ten. It took 7 s to start,
+  so its backup took over and it never aired. With a length of `15s`, it aired whole.
+- **Should a load mend a show that's on its turn, but has aired nothing?** The news had a mistyped file
+  name, and a corrected schedule was loaded 3 s into its turn. The load reported success, but the old
+  command was tried until `--patience`. The news then counted as finished, so neither a load nor
+  `unskip` could bring it back.
+- **Should a relay that has hung before its turn count as ready?** One wrote 3 s and hung, 11 s ahead of
+  its time. `status` gave no warning. Listeners got 2 s of old audio and 10 s of filler before the
+  backup, which had been ready all along.
+- **Should the daemon refuse to start if the encoder got there first?** If there's no pipe yet,
+  README.md's `encoder <> station/air.pcm` makes an ordinary file. Every start then fails with "isn't a
+  named pipe", until someone removes it. A `--pipe` in a folder that's emptied at boot risks this at
+  each reboot.
+- **Should a schedule for another night load without a warning?** One that was dated tomorrow by mistake
+  aired its opening `keep` items at once. When the date was put right they all aired again, and they
+  now count as finished for tomorrow.
+- **Should `load` write through a link?** With schedule.txt a link to nights/mon.txt in the station's
+  folder, loading Tuesday's schedule overwrote Monday's file.
+- **Should a mistyped `TZ` stop the daemon from starting?** It does, with a clear message. That seems
+  safer than wrong times, but NOTES.md says that it only refuses for its lock, its pipe or its filler.
