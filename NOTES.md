@@ -23,6 +23,8 @@
 10. No retry or backup repeats audio from a recording, splits a sample or delays a fixed show's turn.
 11. Putting an item back never interrupts the one on air, except for a fixed show's turn.
 12. Once putting an item back is confirmed, a crash doesn't undo it.
+13. A second reader never splits the stream, or keeps it from the encoder after leaving, within the
+    limits that README.md gives.
 
 ## Other rules that a user would notice
 **Players**
@@ -141,10 +143,15 @@
 **The encoder**
 - The night keeps to the clock whether or not the encoder reads. It may fall 2 s behind, beyond what
   the pipe holds. After that, audio is dropped until it's back, and the log says `off_air`.
-- One encoder gets the stream at a time. Another that opens the pipe waits until the first has closed
-  it, or has stopped reading and gone `off_air`. The first is then disconnected.
-- A pipe outside the station's folder is missing for an instant as it's replaced, just after an
-  encoder opens it. Replacing a pipe is given up after 1 s, as on a disk that has hung.
+- A reader that's waiting takes over once the first has closed the pipe, or has stopped reading and
+  gone `off_air`. The log then says `on_air`. The first stays connected and goes to the back of the
+  line, and so does any that's still not reading when its turn comes.
+- Readers that stay connected through a restart keep their places in the line.
+- The daemon looks for a new reader every 20 ms, once the pipe's disk has answered. If that disk hangs
+  in the instant between, the stream stops until it's back.
+- A pipe outside the station's folder is missing for an instant as it's replaced, just after a
+  reader opens it. Replacing a pipe is given up after 1 s, as on a disk that has hung. The stream
+  waits for that, and is then caught up.
 - The daemon may only edit a `--pipe`'s own name and the station's folder, and takes no wider access.
   So with a pipe on another file system, no encoder stays connected through a restart.
 - In the log, an item's `aired` leaves out the time from `off_air` to `on_air`, and anything before

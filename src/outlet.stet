@@ -1,5 +1,5 @@
 // Writes the stream to the named pipe. It never waits for the encoder, since the night has to keep
-// to the clock whether or not anyone is reading.
+// to the clock whether or not anyone is reading. One reader gets the stream, and any others wait.
 import exec
 import net
 import tasks
@@ -34,7 +34,15 @@ fn Backlog.mark_sent(edit self, count: Size) {
 
 fn Backlog.drop_whole_frames(edit self) { @bytes.truncate(@bytes.size % frame_bytes) }
 
-type Connection { pipe: net.Conn, backlog: Backlog = Backlog {}, is_stuck: Bool = false }
+// `number` is the one that its pipe is held under, and `has_name` is whether that pipe couldn't be
+// replaced, so that the next reader would open it too.
+type Connection {
+  pipe: net.Conn,
+  number: Int = 0,
+  has_name: Bool = false,
+  backlog: Backlog = Backlog {},
+  is_stuck: Bool = false,
+}
 
 spec fn no_write_was_split() -> Bool {
   every Net.write_some(_, piece) returned answer {
@@ -73,71 +81,129 @@ fn Connection.send(edit self, frames: [Frame], max_backlog_bytes: Int) -> Bool {
   true
 }
 
-// `renewal` is what became of the last pipe that an encoder opened by its name.
-type Outlet { path: Path, folder: Folder, connection: Connection? = none, renewal: Renewal = :held }
+type Outlet {
+  path: Path,
+  folder: Folder,
+  line: List<Connection> = [],  // The first has the stream, and the rest are waiting their turns.
+  next_number: Int = 0,
+  renewal: Renewal = :held,  // What became of the last pipe that was opened by its name.
+  vacancy: Text = nobody,    // Why the line is empty, when it is.
+}
 
-// Looks for an encoder, unless one is reading. Returns why none is connected, if none is.
-fn Outlet.connect(edit self) -> Text? {
-  if @connection is some(connection) {
-    // One that's stuck gives way to the next, which can only be told apart if it has its own pipe.
-    if not connection.is_stuck or @renewal is :failed(_) { return none }
-  } else if @renewal is :held and pipe.open_held(@path, @folder) is some(held) {
-    @connection = Connection { pipe: held }
-    return none
+const nobody = "nothing is reading the pipe"
+
+// Finds the readers that stayed connected while the daemon was down.
+fn Outlet.find_held(edit self) {
+  for number in pipe.list_held(@folder) catch _ { return } {
+    held = pipe.open_held(@path, @folder, number) else continue
+    @line.push(Connection { pipe: held, number })
+    @next_number = number + 1
   }
+}
 
+// If someone has opened the pipe by its name, they join the line.
+fn Outlet.admit(edit self) {
+  // A newcomer can only be told apart if the name leads to a pipe that nobody has.
+  if @line.any(connection => connection.has_name) { return }
+
+  @vacancy = nobody
   match Exec.open_stream(@path, :writes) {
     :ok(opened) => {
-      renewal = pipe.renew(@path, @folder)
+      @drop_leavers()
+      number = if @line.is_empty() { 0 } else { @next_number }
+      @next_number = number + 1
+      renewal = pipe.renew(@path, @folder, number, @line.map(other => other.number))
       if renewal != @renewal and renewal.warning() is some(warning) { Studio.note(warning) }
-      (@connection, @renewal) = (Connection { pipe: opened }, renewal)
-      none
+      @line.push(Connection { pipe: opened, number, has_name: renewal is :failed(_) })
+      @renewal = renewal
     }
-    :failed(_) if @connection is not none => none
-    :failed(:closed) => "nothing is reading the pipe"
+    :failed(:closed) => {}
     :failed(cause) => {
       // Someone may have removed it. If it can't be made again, the next tick tries too.
       if cause is :missing {
         pipe.prepare(@path) catch _ {}
       }
 
-      "the pipe can't be opened: {cause}"
+      @vacancy = "the pipe can't be opened: {cause}"
     }
   }
 }
 
-// Returns why the encoder isn't getting the stream, if it isn't.
+// Readers that gave up waiting would otherwise pile up, for as long as the first one stays.
+fn Outlet.drop_leavers(edit self) {
+  waiting = @line.map(connection => connection.pipe.id())
+  has_left = tasks.map(waiting, pipe => is_closed_within(1ms, pipe))
+  for index in reverse 1..@line.size {
+    if has_left[index] { _ = @line.remove(index) }
+  }
+}
+
+fn is_closed_within(time: Duration, pipe: net.ConnId) -> Bool {
+  tasks.limit_waits(time, () => Net.wait_for_close(pipe)) is :closed
+}
+
+// Gives the frames to the first in line that's reading. Returns why nobody got them, if nobody did.
 fn Outlet.send(edit self, frames: [Frame], rate: Rate) -> Text? {
-  edit connection = @connection else panic("an encoder is connected")
-  if not connection.send(frames, rate.frames(max_backlog) * frame_bytes) {
-    @connection = none
-    return "the encoder closed the pipe"
+  if @line.is_empty() { return @vacancy }
+  for index in 0..@line.size {
+    was_stuck = @line[index].is_stuck
+    if not @line[index].send(frames, rate.frames(max_backlog) * frame_bytes) {
+      _ = @line.remove(index)
+      return "the encoder closed the pipe"
+    }
+
+    if not @line[index].is_stuck {
+      for _ in 0..index { @send_to_back() }
+      return none
+    }
+
+    // It has only just stopped, and the log has to say so before another takes over.
+    if not was_stuck { break }
   }
 
-  if connection.is_stuck { "the encoder has stopped reading, and missed the last 2s" } else { none }
+  "the encoder has stopped reading, and missed the last 2s"
+}
+
+// The first in line stays connected, since one that opened its pipe to write too would never see
+// that end. If the disk fails, a restart only finds it further ahead than it should be.
+fn Outlet.send_to_back(edit self) {
+  var first = @line.remove(0)
+  if pipe.renumber(@folder, first.number, @next_number) { first.number = @next_number }
+  @next_number += 1
+  @line.push(first)
 }
 
 // Linux only empties a pipe once both ends are closed. So this end is closed at once, in case the
 // pipe couldn't be replaced and the next encoder opens the same one.
 fn Outlet.wait_for_tick(edit self) {
-  connection = @connection else {
+  if @line.is_empty() {
     _ = tasks.sleep(tick)
-    return
-  }
-
-  if tasks.limit_waits(tick, () => Net.wait_for_close(connection.pipe)) is :closed {
-    @connection = none
+  } else if is_closed_within(tick, @line[0].pipe.id()) {
+    _ = @line.remove(0)
     Studio.report_encoder("the encoder closed the pipe")
   }
+}
+
+fn Outlet.catch_up(edit self, rate: Rate) {
+  Studio.report_encoder(@send(Studio.advance(Clock.now()), rate))
+  ticked.wake_all()
 }
 
 // Paces the stream by the clock, until the task is canceled.
 pub fn run(path: Path, folder: Folder, rate: Rate) {
   var outlet = Outlet { path, folder }
-  while not tasks.is_canceled() {
-    frames = Studio.advance(Clock.now())
-    Studio.report_encoder(outlet.connect() else outlet.send(frames, rate))
-    ticked.wake_all()
+  outlet.find_held()
+  loop {
+    // Opening the pipe on a disk that had hung would hold up the stream, even inside
+    // `cores.without_blocking`.
+    _ = tasks.race(
+      () => while tasks.sleep(tick) is :woke { outlet.catch_up(rate) },
+      () => pipe.wait_for_disk(path),
+    )
+
+    if tasks.is_canceled() { return }
+    outlet.admit()
+    outlet.catch_up(rate)
     outlet.wait_for_tick()
   }
 }

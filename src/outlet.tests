@@ -23,7 +23,7 @@ fn new_pipe(extra: Int) -> (Connection, net.ConnId) {
 }
 
 fn outlet_of(take connection: Connection) -> Outlet {
-  Outlet { path: "air.pcm", folder: Folder.new("."), connection }
+  Outlet { path: "air.pcm", folder: Folder.new("."), line: [connection] }
 }
 
 fn drain(encoder: net.ConnId, edit got: List<u8>) { _ = Net.read_some(encoder, edit got, 1 << 16) }

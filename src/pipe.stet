@@ -1,9 +1,9 @@
-// Gives each encoder a pipe of its own.
+// Gives each reader a pipe of its own.
 //
-// An encoder may quit in the middle of a frame, and whoever opened that pipe next would read the
-// rest. So before anything is written to a pipe, a new one takes its name. The old one lives on
-// under another name in the station's folder, where a restart can find an encoder that's still
-// connected.
+// Two readers of one pipe would each get part of the stream. And one may quit in the middle of a
+// frame, so that whoever opened that pipe next would read the rest. So as soon as a pipe has been
+// opened, a new one takes its name. The old one lives on under a numbered name in the station's
+// folder, where a restart can find a reader that's still connected.
 import cores
 import error
 import exec
@@ -12,9 +12,9 @@ import io
 import net
 import system
 import tasks
-import ./folder { Folder }
+import ./folder { Folder, held_pipe_number }
 
-// If the disk takes longer than this to replace the pipe, the stream goes on without that.
+// If the disk takes longer than this to replace or rename a pipe, the stream goes on without that.
 const renewal_time = 1s
 
 pub data NotAPipe {}
@@ -41,30 +41,53 @@ pub fn Renewal.warning(self) -> Text? {
   }
 }
 
-// Opens the pipe that was last put aside, if an encoder still has it.
-pub fn open_held(path: Path, folder: Folder) -> net.Conn? {
-  :ok(pipe) = Exec.open_stream(folder.held_pipe(), :writes) else return none
+// Waits until the pipe's disk answers, and holds up no other task meanwhile.
+pub fn wait_for_disk(path: Path) {
+  cores.without_blocking(() => { _ = io.stat(path) }) catch _ {}
+}
+
+// Returns the numbers of the pipes that have been put aside, in order.
+pub fn list_held(folder: Folder) -> List<Int> {
+  io.list_names(folder.top).filter_map(name => held_pipe_number(name)).sorted()
+}
+
+// Opens a pipe that was put aside, if a reader still has it.
+pub fn open_held(path: Path, folder: Folder, number: Int) -> net.Conn? {
+  :ok(pipe) = Exec.open_stream(folder.held_pipe(number), :writes) else return none
 
   // A renewal that stopped halfway leaves one pipe with both names.
-  is_replaced = not (io.is_same_file(path, folder.held_pipe()) catch _ { return none })
+  is_replaced = not (io.is_same_file(path, folder.held_pipe(number)) catch _ { return none })
   if is_replaced { pipe } else { none }
 }
 
-// Puts a new pipe at `path`, with the same permissions.
-pub fn renew(path: Path, folder: Folder) -> Renewal {
-  tasks.uncanceled(
-    renewal_time,
-    () => cores.without_blocking(() => replace_pipe(path, folder)),
-  ) catch e {
+// Returns false if the pipe keeps its old number.
+pub fn renumber(folder: Folder, from: Int, to: Int) -> Bool {
+  tasks.uncanceled(renewal_time, () => cores.without_blocking(() => {
+    io.rename(folder.held_pipe(from), folder.held_pipe(to), durable: false)
+  })) catch _ {
+    return false
+  }
+
+  true
+}
+
+// Puts a new pipe at `path`, with the same permissions, and the old one aside under that number. Of
+// those that were put aside before, it only keeps the ones that are `in_use`.
+pub fn renew(path: Path, folder: Folder, number: Int, in_use: [Int]) -> Renewal {
+  tasks.uncanceled(renewal_time, () => cores.without_blocking(() => {
+    for unused in list_held(folder).filter(other => not in_use.has(other)) {
+      io.remove(folder.held_pipe(unused), durable: false)
+    }
+
+    replace_pipe(path, folder.held_pipe(number), folder.next_pipe())
+  })) catch e {
     :failed("{e}")
   }
 }
 
-fn replace_pipe(name: Path, folder: Folder) -> Renewal {
+fn replace_pipe(name: Path, held: Path, next: Path) -> Renewal {
   path = file_details.resolve_link(name)
   used = io.open(path)
-  (held, next) = (folder.held_pipe(), folder.next_pipe())
-  io.remove(held, durable: false)
   io.remove(next, durable: false)
   make_like(used, next)
   var renewal = Renewal.held

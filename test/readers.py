@@ -85,3 +85,17 @@ def a_paused_encoder_gets_the_stream_back():
     stop(encoder, daemon)
     expect_unbroken("other")
     expect_unbroken("first", since=before)
+
+
+@in_new_folder
+def readers_that_give_up_waiting_leave_nothing_behind():
+    daemon = start_station(20)
+    encoder = start_reader("exec cat station/air.pcm > first")
+    for _ in range(50):
+        pipe = os.open("station/air.pcm", os.O_RDONLY)
+        wait_for("a new pipe", lambda: os.stat("station/air.pcm").st_ino != os.fstat(pipe).st_ino)
+        os.close(pipe)
+    held = [name for name in os.listdir("station") if name.startswith(".held-pipe")]
+    assert len(held) == 2 and len(os.listdir(f"/proc/{daemon.pid}/fd")) < 30, held
+    stop(encoder, daemon)
+    expect_unbroken("first")
