@@ -12,10 +12,12 @@ import ./station { Settings, Station }
 
 pub const tick = 20
 pub const filler_mark = 30_000
+pub const faint = Frame { left: 64, right: 64 }
 
 // An imaginary player's command is its mark, which it writes in the left channel, and then its
 // steps. The right channel counts its frames, in a cycle of 30,000.
 // - `gives:N` writes N frames as fast as they're taken, and `silence:N` writes N silent ones.
+//   `faint:N` writes N that are just above silence.
 // - `slowly:P` writes forever, at P percent of the real speed, and `paced:N` writes N frames
 //   at 100.
 // - `sleeps:N` waits for N ms, and `dies:N` fails in the middle of a frame, and has gone N ms
@@ -127,7 +129,7 @@ fn run_player(edit station: Station, number: Int, edit player: Player) -> Bool {
     if verb == "lingers" and count <= tick { return false }
 
     used = match verb {
-      "gives" | "silence" => min(count, room)
+      "gives" | "silence" | "faint" => min(count, room)
       "paced" => min(min(count, tick), room)
       "sleeps" | "lingers" => min(count, tick)
       else => 0
@@ -136,6 +138,7 @@ fn run_player(edit station: Station, number: Int, edit player: Player) -> Bool {
     bytes = match verb {
       "gives" | "paced" => player.write(used)
       "silence" => player.write(used).map(_ => u8(0))
+      "faint" => audio.encode(audio.decode(player.write(used)).map(_ => faint))
       "slowly" => player.write(min(tick * count / 100, room))
       "dies" => copy [u8(1), 2, 3][..]
       else => List<u8>()

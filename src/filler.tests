@@ -7,6 +7,7 @@ expect Filler.from_bytes(sound(1) + silence(2000), rate).frames.size == 2001
 expect Filler.from_bytes(sound(1) + silence(2001) + sound(1), rate) fails :silent
 expect Filler.from_bytes(silence(1001) + sound(1) + silence(1000), rate) fails :silent
 expect Filler.from_bytes(silence(1), rate) fails :silent
+expect Filler.from_bytes(sound(1) + silence(999), rate) fails :silent
 expect Filler.from_bytes([], rate) fails :silent
 expect Filler.from_bytes([9, 9, 9, 9, 9, 9], rate) fails :partial_frame
 

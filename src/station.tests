@@ -125,6 +125,24 @@ test "filler covers a long silence, until the sound is back" {
   ]
 }
 
+test "filler covers a dead line that clicks, through the clicks" {
+  clicks = "{"faint:1 silence:7999 ".repeat(3)}faint:1 silence:5999"
+  bench = run("22:00:01 35s z 100 {clicks} gives:5000", 37_000)
+  expect bench.log[1..5] == [
+    "1000 play z from 0s",
+    "11000 filler z its player is silent",
+    "31000 play z from 30s",
+    "36000 end z aired 15s of 35s: complete",
+  ]
+  expect every ms in 11_250..31_000 { bench.is_filler_at(ms) }
+}
+
+test "but not one that has a pip of a tenth of a second in place of each" {
+  pips = "{"gives:100 silence:7900 ".repeat(3)}gives:100 silence:5900"
+  bench = run("22:00:01 35s z 100 {pips} gives:5000", 37_000)
+  expect bench.log[1..3] == ["1000 play z from 0s", "36000 end z aired 35s of 35s: complete"]
+}
+
 test "a pause at the start of the news isn't added to a silence from before the filler" {
   bench = run(
     "22:00:01 10s a 100 gives:500 silence:9500\n22:00:20 3s news 500 silence:1000 gives:2000",
