@@ -40,6 +40,8 @@
 - A recording that dies after writing a whole frame isn't restarted. What it wrote airs, then 2 s of
   filler, then the next item, unless a backup takes over.
 - After 10 s of silence (below -60 dB), filler covers until the sound is back. The item runs on.
+  A silence only ends with 20 ms of sound, in all, within one second, on air or under filler. If that
+  much comes within 100 ms, the sound airs from its beginning.
   A shorter silence carries over into the next item, unless filler comes between them.
 - A player that's standing by or paused is held back by its pipe, so a relay that isn't marked `live`
   airs that much late.
@@ -161,7 +163,7 @@
 **Files**
 - A missing or bad schedule at startup means filler until one is loaded. A schedule has at most
   5,000 items and 1 MiB, and its fixed shows can't overlap.
-- A filler file is refused if it has a silence of over 2 s.
+- A filler file is refused if it has a silence of over 2 s. Clicks don't end one there either.
 - The stream comes before the records. While the disk is failing they wait in memory, `status` says
   so, and a skip, an unskip or a load takes effect but reports that it isn't saved. A crash then can
   repeat an item that began, or came back from a stall, after the last save, or forget that a backup

@@ -234,6 +234,12 @@ pub fn Deck.play(edit self, count: Size) -> List<Frame> {
   take_first(edit @frames, count)
 }
 
+// Returns up to `count` of the frames that are next to air.
+pub fn Deck.peek(self, count: Int) -> List<Frame> {
+  next = if @remains.is_empty() { @frames } else { @remains }
+  List.filled_by(min(count, next.size), index => next[index])
+}
+
 fn take_first(edit frames: Deque<Frame>, count: Size) -> List<Frame> {
   claim result.size == count
 

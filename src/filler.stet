@@ -1,6 +1,7 @@
 // Filler is a loop that's held in memory, so it can't stall as a player can.
 import math { tau }
 import ./audio { Frame, Rate }
+import ./silence { Silence }
 
 // Filler with a longer gap would be dead air itself.
 const max_gap = 2s
@@ -17,15 +18,15 @@ pub fn Filler.from_bytes(bytes: [u8], rate: Rate) -> Filler {
   if bytes.size % audio.frame_bytes != 0 { fail Problem.partial_frame }
   frames = audio.decode(bytes)
 
-  // The silence at the start follows the one at the end, when the loop comes round.
-  first_sound = frames.find_where(frame => not frame.is_silent()) else fail Problem.silent
-  var gap = 0, longest = 0
-  for frame in frames {
-    gap = if frame.is_silent() { gap + 1 } else { 0 }
-    longest = max(longest, gap)
+  if frames.is_empty() { fail Problem.silent }
+
+  // A silence can run on as the loop comes round, and a short loop has to come round many times.
+  var silence = Silence.new(rate)
+  for at in 0..frames.size + rate.frames(2 * max_gap) {
+    silence.listen(frames[at % frames.size])
+    if silence.is_longer_than(max_gap) { fail Problem.silent }
   }
 
-  if max(longest, gap + first_sound) > rate.frames(max_gap) { fail Problem.silent }
   Filler { frames }
 }
 

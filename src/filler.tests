@@ -3,9 +3,10 @@ const rate = Rate { hertz: 1000 }
 fn sound(count: Size) -> List<u8> { List.filled(count * 4, u8(9)) }
 fn silence(count: Size) -> List<u8> { List.filled(count * 4, u8(0)) }
 
-expect Filler.from_bytes(sound(1) + silence(2000), rate).frames.size == 2001
-expect Filler.from_bytes(sound(1) + silence(2001) + sound(1), rate) fails :silent
-expect Filler.from_bytes(silence(1001) + sound(1) + silence(1000), rate) fails :silent
+expect Filler.from_bytes(sound(1), rate).frames.size == 1
+expect Filler.from_bytes(sound(20) + silence(2000), rate).frames.size == 2020
+expect Filler.from_bytes(sound(20) + silence(2001) + sound(20), rate) fails :silent
+expect Filler.from_bytes(silence(1001) + sound(20) + silence(1000), rate) fails :silent
 expect Filler.from_bytes(silence(1), rate) fails :silent
 expect Filler.from_bytes(sound(1) + silence(999), rate) fails :silent
 expect Filler.from_bytes([], rate) fails :silent

@@ -1,6 +1,7 @@
 // Joins players' audio and filler without clicks.
 import ./audio { Frame, Rate }
 import ./filler { Filler }
+import ./silence { Silence }
 
 // A new source starts from the last frame of the old one, so that the wave has no step in it.
 const blend = 10ms
@@ -21,11 +22,12 @@ pub type Mixer {
   last: Frame = Frame { left: 0, right: 0 },
   before_switch: Frame = Frame { left: 0, right: 0 },
   since_switch: Size = 0,
-  // How long the players' audio has been silent, whichever items it came from.
-  silence: Size = 0,
+  silence: Silence,  // In the players' audio, whichever items it came from.
 }
 
-pub fn Mixer.new(rate: Rate, take filler: Filler) -> Mixer { Mixer { rate, filler } }
+pub fn Mixer.new(rate: Rate, take filler: Filler) -> Mixer {
+  Mixer { rate, filler, silence: Silence.new(rate) }
+}
 
 // Returns the frame that's `done` steps of `total` along the way from one frame to another.
 fn between(from: Frame, to: Frame, done: Int, total: Int) -> Frame {
@@ -57,7 +59,7 @@ pub fn Mixer.add_filler(edit self, count: Size, edit out: List<Frame>) {
   }
 
   // Listeners have heard a sound. But a silence that's being covered lasts until a player has one.
-  if @since_switch >= fade_frames and @silence <= @rate.frames(max_silence) { @silence = 0 }
+  if @since_switch >= fade_frames and not @silence.is_longer_than(max_silence) { @silence.end() }
 }
 
 // `cut_in` is how soon after the first of these frames the item has to go off air unfinished.
@@ -78,9 +80,18 @@ pub fn Mixer.add_item(edit self, frames: [Frame], cut_in: Int?, edit out: List<F
 
 // Listens to a player's next frames, and returns whether they would be dead air.
 pub fn Mixer.hears_dead_air(edit self, frames: [Frame]) -> Bool {
-  for frame in frames {
-    @silence = if frame.is_silent() { @silence + 1 } else { 0 }
-  }
+  for frame in frames { @silence.listen(frame) }
+  @silence.is_longer_than(max_silence)
+}
 
-  @silence > @rate.frames(max_silence)
+// Given the frames that would have been dead air, and those that are `coming` after them, returns
+// whether they begin a sound that ends the silence. If so it's over already, so that a show that
+// follows a dead line doesn't lose its first moments.
+pub fn Mixer.hears_sound_begin(edit self, frames: [Frame], coming: [Frame]) -> Bool {
+  if frames.all(frame => frame.is_silent()) { return false }
+  var later = copy @silence
+  for frame in coming { later.listen(frame) }
+  if later.is_longer_than(max_silence) { return false }
+  @silence.end()
+  true
 }

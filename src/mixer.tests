@@ -33,5 +33,12 @@ test "ten seconds of silence is the most that airs" {
   var mixer = new_mixer()
   expect not mixer.hears_dead_air(steady(3, 10_000))
   expect mixer.hears_dead_air(steady(0, 1))
-  expect not mixer.hears_dead_air(steady(0, 5) + steady(900, 1))
+  expect not mixer.hears_dead_air(steady(0, 5) + steady(900, 20))
+}
+
+test "a silence ends with 20 ms of sound within one second, and no less" {
+  var mixer = new_mixer()
+  expect mixer.hears_dead_air(steady(0, 11_000) + steady(33, 10))
+  (gap, rest, is_over) = each((980, 10, true), (981, 10, false), (0, 9, false))
+  expect mixer.hears_dead_air(steady(0, gap) + steady(33, rest)) == not is_over
 }

@@ -27,6 +27,9 @@ const bridge = 2s
 // Stalls and silences are judged at least this often.
 const max_step = 20ms
 
+// How far ahead the station listens, to tell a click from the start of a sound.
+const look_ahead = 100ms
+
 // The stream catches up on a delay this long, as when the machine was busy. After a longer one,
 // or if the clock is put back, it carries on from the new time.
 const max_catch_up = 2s
@@ -299,7 +302,12 @@ fn Station.play(edit self, room: Size, airtime: Int, edit out: List<Frame>) {
   slot.position += count
   slot.left -= count
   (slot.keeps_place, slot.has_aired) = (false, true)
-  if @mixer.hears_dead_air(frames) { return @fill(count, :silent, id.name, edit out) }
+  if @mixer.hears_dead_air(frames) {
+    coming = deck.peek(min(@settings.rate.frames(look_ahead), airtime - count))
+    if not @mixer.hears_sound_begin(frames, coming) {
+      return @fill(count, :silent, id.name, edit out)
+    }
+  }
 
   if @source != :item(id, is_backup) or not is_unbroken {
     @mixer.switch()

@@ -143,6 +143,11 @@ test "but not one that has a pip of a tenth of a second in place of each" {
   expect bench.log[1..3] == ["1000 play z from 0s", "36000 end z aired 35s of 35s: complete"]
 }
 
+test "the news is heard from its first frame, though it follows a dead line between two ticks" {
+  bench = run("keep 1m dead 100 silence:60000\n{at(15_013)} 3s news 500 gives:3000", 16_000)
+  expect bench.log.last() == "15013 play news from 0s" and bench.heard_at(15_023) == (500, 10)
+}
+
 test "a pause at the start of the news isn't added to a silence from before the filler" {
   bench = run(
     "22:00:01 10s a 100 gives:500 silence:9500\n22:00:20 3s news 500 silence:1000 gives:2000",
