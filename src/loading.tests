@@ -299,3 +299,48 @@ test "a rejoined show ends on the same frame, though its times were saved in mic
   station.load(lines)
   expect station.slots[0].position == played + restarted_at - saved_at
 }
+
+// The jingles' recordings are much shorter than their lengths.
+const jingles = """
+  expendable 1m song 100 gives:60000
+  keep 15s j1 200 gives:3000
+  keep 15s j2 300 gives:3000
+  22:00:45 2s news 400 gives:2000
+  """
+
+test "an unchanged schedule or a hold-up doesn't cut the song for jingles that need no time" {
+  (upset, ms) = each(("load", 31_000), ("load", 25_000), ("hold-up", 28_000))
+  var bench = run(jingles, ms)
+  if upset == "load" { bench.station.load(schedule_of(jingles)) } else { bench.jump(3000) }
+  bench.run(16_000 + 31_000 - ms)
+  expect bench.log_of("song").contains("\n39000 cut song ")
+  expect bench.log.filter(line => line.contains(" play ") or line.contains(" filler "))[1..5] == [
+    "20 play song from 0s",
+    "39000 play j1 from 0s",
+    "42000 play j2 from 0s",
+    "45000 play news from 0s",
+  ]
+  expect bench.started.size == 4
+}
+
+test "an unchanged schedule or an unskip doesn't restart a ready player behind a short recording" {
+  lines = """
+    keep 12s a 100 gives:12000
+    keep 30s j 200 gives:2000
+    keep 5s b 300 sleeps:7000 gives:5000
+    backup 900 gives:5000
+    keep 2s c 400 gives:2000
+    """
+  var bench = run(lines, 1000)
+  expect bench.station.skip("c") == "c"
+  bench.run(10_500)
+  if each(true, false) {
+    bench.station.load(schedule_of(lines))
+  } else {
+    expect bench.station.unskip("c") is none
+  }
+
+  bench.run(10_000)
+  expect bench.starts_of(300).size == 1
+  expect bench.log_of("b") == "14020 play b from 0s\n19020 end b aired 5s of 5s: complete"
+}
