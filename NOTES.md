@@ -25,6 +25,7 @@
 12. Once putting an item back is confirmed, a crash doesn't undo it.
 13. A second reader never splits the stream, or keeps it from the encoder after leaving, within the
     limits that README.md gives.
+14. Loading an unchanged schedule never cuts a song sooner, or restarts a player that's due soon.
 
 ## Other rules that a user would notice
 **Players**
@@ -116,7 +117,12 @@
   carries on and the schedule is rejoined at the new time.
 
 **Rejoining, at startup or in a new schedule**
-- A fixed show that's already due is joined in progress, or missed if it would be over.
+- An item that's left as it was keeps its player if it's still due soon, and needs no more time than
+  before. That also holds in a hold-up or an unskip. A recording that's shorter than its length counts
+  as due soon if it would be with all its length. If a load changes nothing in the running order, no
+  player is stopped.
+- A fixed show that's already due is joined in progress, or missed if it would be over. So one whose
+  time passes in a hold-up gets a new player.
 - Once the next fixed show is due, the expendable items before it are missed. So are the `keep`
   items, unless the daemon had got to some item since the fixed show above them.
 - After a crash, the item that was on air is joined where the clock says it would be by now. What

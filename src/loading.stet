@@ -205,20 +205,41 @@ fn Station.with_history(self, slot: Slot) -> Slot {
   }
 }
 
-// A player that's standing by is kept if its item is unchanged and still due soon, so that a new
-// schedule just before the news doesn't make it late. The others are stopped.
-fn Station.replace_slots(edit self, take slots: List<Slot>) {
+// An item that's unchanged keeps its player, and what that has shown of its length, so that a new
+// schedule just before the news doesn't make it late. If all are unchanged, none has been put off.
+fn Station.replace_slots(edit self, slots: [Slot]) {
   proved require every slot in slots { may_be_listed(slot, @settings.rate, @progress) }
   proved require running_order.are_distinct(slots)
   claim same_order(slots, @slots) and players_kept(slots, old @decks, @decks)
 
   standing_by = @slots.filter(slot => slot.turn is :waiting and slot.player is not none)
-  @slots = slots
-  for index in @starting_soon() {
-    edit slot = @slots[index]
-    same =
-      standing_by.first_where(other => other.item == slot.item and other.position == slot.position)
-    if slot.turn is :waiting and same is some(cued) { slot = cued }
+  kept = slots.map(slot => {
+    if slot.turn is not :waiting { return slot }
+    standing_by.first_where(other => other.item == slot.item and other.position == slot.position)
+      else slot
+  })
+
+  if kept == @slots { return }
+  @slots = kept
+  @stop_unwanted_players()
+}
+
+// Stops the players of the items that have gone, or are no longer due soon. A short recording gives
+// its time to the songs above it, and so puts its own turn off. It's still wanted if it would be
+// due soon once it and those below it were stopped, since they'd then need all their lengths.
+fn Station.stop_unwanted_players(edit self) {
+  claim same_order(old @slots, @slots) and players_kept(old @slots, old @decks, @decks)
+
+  soon = @starting_soon(@slots)
+  var stopped = copy @slots
+  for index in reverse 0..@slots.size {
+    slot = @slots[index]
+    if slot.turn is not :waiting or slot.player is none { continue }
+    left = @frames(slot.item.length) - slot.position
+    stopped[index] = Slot { ..slot, left, player: none, standby: none }
+    if not soon.has(index) and not @starting_soon(stopped).has(index) {
+      @slots[index] = stopped[index]
+    }
   }
 
   players = Set.of(@slots.filter_map(slot => slot.player) + @slots.filter_map(slot => slot.standby))

@@ -253,6 +253,14 @@ test "a new schedule stops a player that's no longer wanted" {
   expect bench.running() == 0
 }
 
+test "so does a clock that's put back, unless the item is still due soon" {
+  (jump, running) = each((-60_000, 0), (-1000, 1))
+  var bench = run("22:00:05 1m a 100 slowly:100", 1000)
+  bench.jump(jump)
+  bench.run(20)
+  expect bench.running() == running and bench.started.size == 1
+}
+
 test "an item that the news went ahead of isn't missed at the next load" {
   lines = "keep 9s talk 200 gives:9000\n22:00:02 2s news 400 gives:2000"
   var bench = run(lines, 3000)

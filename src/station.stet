@@ -188,6 +188,7 @@ pub fn Station.advance(edit self, time: Moment) -> List<Frame> {
   @now += count
   @note("the clock jumped by {@show(count)}, or the daemon was held up")
   if @schedule is some(schedule) { @load(schedule) }
+  if count < 0 { @stop_unwanted_players() }
   []
 }
 
@@ -256,11 +257,11 @@ fn Station.next_step(self) -> Step { running_order.next_step(@slots, @now, @fram
 fn Station.cue_early(edit self) {
   claim same_but_for_players(old @slots, @slots) and identical(@progress, old @progress)
 
-  for index in @starting_soon() { _ = @cue(index) }
+  for index in @starting_soon(@slots) { _ = @cue(index) }
 }
 
-fn Station.starting_soon(self) -> List<Size> {
-  running_order.starting_soon(@slots, @now, @frames(lead), max_cued)
+fn Station.starting_soon(self, slots: [Slot]) -> List<Size> {
+  running_order.starting_soon(slots, @now, @frames(lead), max_cued)
 }
 
 fn Station.fill(edit self, count: Size, gap: Gap, name: Str, edit out: List<Frame>) {

@@ -107,14 +107,9 @@ fn Station.insert_slot(edit self, at: Size, take added: Slot) {
     airs_on((old self).next_step(), @next_step(), @slots, @now)
   }
 
-  var slots = @slots.map(slot => {
-    if slot.turn is not :waiting { return slot }
-    Slot { ..slot, left: @frames(slot.item.length) - slot.position, player: none, standby: none }
-  })
-
   airtime = @airtime()
-  slots.insert(at, added)
-  @replace_slots(slots)
+  @slots.insert(at, added)
+  @stop_unwanted_players()
   if @airtime() < airtime { @slots[0].promised = @slots[0].position + airtime }
 }
 
