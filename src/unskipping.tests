@@ -422,3 +422,27 @@ test "it keeps that place even if it's missed in between" {
   bench.run(3000)
   expect is_heard(bench, 100, 5000, 6000, from: 1000)
 }
+
+const could_not_skip = "its player couldn't skip to where it had got to, and was stopped"
+
+test "a recording that paces itself is given up, and none of it airs again" {
+  var bench = skipping("{each("keep", "expendable", "22:00")} 20s a 100 paced:20000", "a", 10_000)
+  put_back(edit bench, "a", 10_000)
+  bench.run(25_000)
+  expect bench.log_of("a").ends_with("\n12020 end a aired 0s of 20s: {could_not_skip}")
+  expect bench.running() == 0 and every ms in 10_250..35_000 { bench.is_filler_at(ms) }
+}
+
+test "its backup takes over, and has five seconds to get ready" {
+  (steps, time, event) = each(
+    ("gives:10000", 12_020, "backup a took over 8s in"),
+    ("sleeps:4000 gives:10000", 14_020, "backup a took over 8s in"),
+    ("sleeps:99000", 15_040, "end a aired 0s of 20s"),
+    ("dies:0", 12_020, "end a aired 0s of 20s"),
+  )
+  var bench = skipping("keep 20s a 100 paced:20000\nbackup 900 {steps}", "a", 10_000)
+  put_back(edit bench, "a", 10_000)
+  bench.run(25_000)
+  expect bench.log.has("{time} {event}: {could_not_skip}")
+  expect every ms in 10_250..35_000 { bench.heard_at(ms).0 != 100 }
+}
