@@ -26,6 +26,7 @@
 13. A second reader never splits the stream, or keeps it from the encoder after leaving, within the
     limits that README.md gives.
 14. Loading an unchanged schedule never cuts a song sooner, or restarts a player that's due soon.
+15. Putting a recording back never repeats any of it.
 
 ## Other rules that a user would notice
 **Players**

@@ -377,12 +377,32 @@ fn expect_no_repeats(story: Story) {
   }
 }
 
-// Rules 6 and 10, for the versions of an item's player or of its backup.
+// When the daemon restarted in the middle of the item that has those lines. It wasn't if the item
+// had been skipped, and hadn't aired since.
+fn restarts_during(story: Story, lines: [Line]) -> List<Int> {
+  var times = List<Int>()
+  for index, spell in story.spells {
+    last = lines.last_where(line => line.spell < index and line.event is :play | :skip)
+    if spell.restarts() and last?.event == :play { times.push(spell.start) }
+  }
+
+  times
+}
+
+// Rules 6, 10 and 15, for the versions of an item's player or of its backup. Only a restart can
+// make a slow one start again.
 fn expect_no_frame_twice(story: Story, versions: [Listed], lines: [Line]) {
-  if versions.any(item => item.is_slow() or item.is_relay()) { return }
+  if versions.any(item => item.is_relay()) { return }
   mark = versions[0].mark()
+  fresh_starts = if versions.any(item => item.is_slow()) {
+    restarts_during(story, lines)
+  } else {
+    []
+  }
+
   var latest = -1
   for at in 1..story.bench.heard.size {
+    if fresh_starts.has(at) { latest = -1 }
     (before, frame) = (story.bench.heard[at - 1], story.bench.heard[at])
     if frame.left != mark or before.left != frame.left { continue }
 
@@ -589,6 +609,11 @@ test "they hold on nights when skips are taken back" {
 test "they hold on any such night" (seed: u32) {
   set_time_limit(120s)
   expect_the_rules(stories.dithering(seed))
+}
+
+test "they hold on such nights when the players pace themselves" {
+  set_time_limit(120s)
+  expect_the_rules(stories.dithering(u32(each(0..150)), is_self_paced: true))
 }
 
 test "they hold when a jump of the clock pauses an item for a show that has no audio" {

@@ -348,10 +348,20 @@ pub fn crowded(seed: u32) -> Story {
   tell(night, List.filled_by(12, _ => draw_upset(edit rng)))
 }
 
+// A long item whose player paces itself, as its backup may too.
+fn self_paced(item: Planned) -> Planned {
+  backup: Behavior? = if item.backup is some(:endless) { :live } else { item.backup }
+  Planned { ..item, length: 12, behavior: :live, backup }
+}
+
 // Such a night, on which a volunteer keeps skipping items and taking that back.
-pub fn dithering(seed: u32) -> Story {
+pub fn dithering(seed: u32, is_self_paced: Bool = false) -> Story {
   var rng = random.new(seed)
-  night = List.filled_by(8, _ => draw_item(edit rng))
+  night = List.filled_by(8, _ => {
+    item = draw_item(edit rng)
+    if is_self_paced { self_paced(item) } else { item }
+  })
+
   tell(night, List.filled_by(18, _ => {
     (delay, other) = draw_upset(edit rng)
     place = Index(rng.below(8))
