@@ -91,8 +91,12 @@
 - For that, the daemon had got to a skipped `keep` item if it had begun or been put off, or if the
   fixed show below it has since started on time. Its own skip doesn't count.
 - One that had aired goes on from where it was skipped, and a fixed show from where the clock has
-  taken it if that's later. Its player is joined there, as after a crash, so one that can't skip
-  starts again near its beginning. The log's `aired` counts from when it was put back.
+  taken it if that's later. The log's `aired` counts from when it was put back.
+- Its player is joined there as after a crash, but is never taken from before where it was skipped.
+  One that's under twice the real speed, and still short of there when it's judged 2 s or 4 s into its
+  turn, is stopped. Its backup then takes over, and is waited for until it fails or has had its 5 s.
+  Otherwise the item ends. That goes for a `live` show's backup too, and lasts through a restart until
+  the item has aired again.
 - It's refused if the schedule leaves none of it to air, or if it was on its backup and the schedule
   no longer has one. If a later load does either before its turn, it ends and the log says why.
 - If it would take time from an expendable item on air, that one still airs as much as it was due to,

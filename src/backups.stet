@@ -7,6 +7,12 @@ fn Station.has_backup_ready(self) -> Bool {
   @deck_of(slot.standby) is some(deck) and deck.playable(slot.left_at(@now)) > 0
 }
 
+// Whether it has a backup that isn't ready, but hasn't failed or had its time to be.
+fn Station.is_backup_starting(self) -> Bool {
+  backup = @deck_of(@slots[0].standby) else return false
+  not @has_backup_ready() and backup.trouble(@slots[0].left_at(@now)) is none
+}
+
 // Returns why the backup should take over without waiting for the station's patience to run out.
 fn Station.why_not_wait(self, deck: Deck) -> Text? {
   if deck.ending is some(:died(how)) { return "its player died: {how}" }

@@ -51,6 +51,9 @@ pub type Deck {
   // The time that filler has covered for it and that it hasn't earned back, times `repayment`.
   debt: Size = 0,
   to_discard: Size = 0,
+  already_aired: Size = 0,  // How much of `to_discard` listeners have heard.
+  // Whether it would have been taken to be live, had that not meant a repeat.
+  is_too_slow: Bool = false,
   search: Search? = none,
   was_told_to_skip: Bool = false,
   has_received: Bool = false,
@@ -61,6 +64,9 @@ pub type Deck {
   // Whether it was taken to be live before it got to the place that it was told to skip to.
   pub readonly fell_short: Bool = false,
 }
+  // What has already aired is always among the frames that are still to be thrown away.
+  claim @already_aired <= @to_discard
+
   // Only the end of a try can lead to another.
   claim every pub method except [end] { old @retry is not none or @retry is none }
 
@@ -88,6 +94,7 @@ pub fn Deck.feed(edit self, piece: [u8]) {
   if edit @search is some(search) { search.received += frames.size }
   discarded = min(@to_discard, frames.size)
   @to_discard -= discarded
+  @already_aired -= min(@already_aired, discarded)
   for frame in frames[discarded..] { @frames.push_back(frame) }
   @drop_stale_audio()
 }
@@ -182,6 +189,15 @@ pub fn Deck.skip_ahead(edit self, count: Size) {
   if @search is none { @search = Search {} }
 }
 
+// Like `skip_ahead`, for frames that have aired, so that it's never taken from among them.
+pub fn Deck.skip_aired(edit self, count: Size) {
+  @skip_ahead(count)
+  @already_aired = @to_discard
+}
+
+// Whether it can't be hurried past what has already aired.
+pub fn Deck.cannot_skip(self) -> Bool { @is_too_slow and @already_aired > 0 }
+
 // Whether it's still on its way to the place that it was told to skip to.
 pub fn Deck.is_searching(self) -> Bool { @search is not none }
 
@@ -262,11 +278,12 @@ pub fn Deck.stall(edit self, count: Size) {
 
     if search.received < 2 * search.time {
       // A live source can't run ahead of the clock, so it's taken from wherever it is.
-      if not @is_recording {
+      if not @is_recording and @already_aired == 0 {
         (@search, @fell_short, @to_discard) = (none, @to_discard > 0, 0)
         return
       }
 
+      @is_too_slow = not @is_recording
       @debt += search.time * repayment
     }
 

@@ -179,7 +179,8 @@ fn expect_only_wanted_unskips(story: Story) {
 }
 
 // Rule 4. A reliable player's audio airs in order and to its end, unless it's cut or skipped. The
-// only parts lost are those that the clock passed before it could be joined.
+// only parts lost are those that the clock passed before it could be joined, or that a slow player
+// couldn't skip to.
 fn expect_nothing_lost(story: Story) {
   stretches = story.stretches()
   for name, versions in all_items(story).group_by(item => item.name()) {
@@ -196,6 +197,7 @@ fn expect_nothing_lost(story: Story) {
     var position = 0, passed = first.clock - (story.item_of(first).due else first.clock)
     var on_air: Stretch? = none, is_back = false
     for line in lines {
+      if line.could_not_skip() { break }
       if on_air is some(stretch) and stretch.run != story.spells[line.spell].run {
         passed += time_passed_over(story, stretch, line)
       }
@@ -417,6 +419,20 @@ fn expect_no_frame_twice(story: Story, versions: [Listed], lines: [Line]) {
   }
 }
 
+// A player is only given up for not skipping if it's slow, and its item had aired, was put back and
+// hasn't aired since.
+fn expect_only_repeats_refused(story: Story) {
+  for index, line in story.lines {
+    if not line.could_not_skip() { continue }
+    earlier = story.lines[..index].filter(other => other.name == line.name)
+    played = earlier.last_where(other => other.event is :play) else panic("it had aired")
+    expect earlier.last_where(other => other.event is :play | :unskip)?.event == :unskip
+    item = story.item_of(line)
+    player = if played.plays_backup() { item.backup() else panic("it has a backup") } else { item }
+    expect player.is_slow() and not player.is_relay()
+  }
+}
+
 // Rule 9. A backup takes over once and for good, from its beginning, and never from a sound player.
 fn expect_backups_to_know_their_place(story: Story) {
   for name, versions in all_items(story).group_by(item => item.name()) {
@@ -424,7 +440,7 @@ fn expect_backups_to_know_their_place(story: Story) {
     index = lines.find_where(line => line.event is :backup) else lines.size
     expect not lines[..index].any(line => line.plays_backup() or line.has_lost_backup())
     takeover = lines.get(index) else continue
-    expect not story.item_of(takeover).is_reliable()
+    expect not story.item_of(takeover).is_reliable() or takeover.could_not_skip()
     expect story.bench.starts_of(versions[0].mark()).all(at => at <= takeover.at)
     later = lines[index + 1..]
     expect later.all(
@@ -542,6 +558,7 @@ fn expect_the_rules(story: Story) {
   expect_nothing_forgotten(story)
   expect story.bench.running() == 0  // Rule 5.
   expect_no_repeats(story)
+  expect_only_repeats_refused(story)
   expect_backups_to_know_their_place(story)
   expect_a_true_log(story)
 }

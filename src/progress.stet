@@ -31,6 +31,7 @@ pub data Progress {
   backups: Map<ItemId, Position> = Map(),
   unaired: Set<ItemId> = Set(),  // The items that had a turn, but have aired nothing.
   // How far items had got when they were skipped, if they'd aired or gone over to their backups.
+  // It's forgotten once they air again.
   skipped_at: Map<ItemId, Position> = Map(),
 }
 

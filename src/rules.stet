@@ -98,9 +98,14 @@ spec fn may_retire(station: Station, slot: Slot, event: Event) -> Bool {
       or (live_until(slot.item, station.settings.rate) is some(end) and end <= station.now)
       or (slot.player is some(player)
         and station.decks.get(player) is some(deck)
-        and (deck.has_outlasted(station.settings.patience) or is_past_bridge(station, slot, deck)))
+        and (is_hopeless(station, deck) or is_past_bridge(station, slot, deck)))
     else => false
   }
+}
+
+// Whether the player has run out of patience, or could only go on by repeating what has aired.
+spec fn is_hopeless(station: Station, deck: Deck) -> Bool {
+  deck.has_outlasted(station.settings.patience) or deck.cannot_skip()
 }
 
 // Whether its player has ended with nothing left, and filler has covered for that as it would with
@@ -126,8 +131,7 @@ spec fn Station.may_take_over(self) -> Bool {
   slot = @slots.first() else return false
   own = @deck_of(slot.player) else return false
   backup = @deck_of(slot.standby) else return false
-  is_given_up =
-    own.has_outlasted(@settings.patience) or (own.ending is some(:died(_)) and own.size() == 0)
+  is_given_up = is_hopeless(self, own) or (own.ending is some(:died(_)) and own.size() == 0)
   slot.turn is :on_air
     and backup.playable(slot.left_at(@now)) > 0
     and (is_given_up or (@is_starved() and own.is_overdue() and not slot.has_aired))

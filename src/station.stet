@@ -151,7 +151,7 @@ pub fn Station.advance(edit self, time: Moment) -> List<Frame> {
   }
 
   // An item only leaves by being retired, which logs why. One that's cut is expendable. Any other
-  // has no time left, or a player that has outlasted the station's patience, or the bridge.
+  // has no time left, or a player that's hopeless, or has outlasted the bridge.
   claim if not result.is_empty() { items_kept(old @slots, result.size, @slots) }
   claim before Station.retire(station, slot, event, _) { may_retire(station, slot, event) }
 
@@ -303,6 +303,7 @@ fn Station.play(edit self, room: Size, airtime: Int, edit out: List<Frame>) {
   slot.position += count
   slot.left -= count
   (slot.keeps_place, slot.has_aired) = (false, true)
+  @progress.skipped_at.swap_remove(id)  // From now on, a restart joins it like any other.
   if @mixer.hears_dead_air(frames) {
     coming = deck.peek(min(@settings.rate.frames(look_ahead), airtime - count))
     if not @mixer.hears_sound_begin(frames, coming) {
@@ -377,10 +378,11 @@ fn Station.cover(edit self, count: Size, player: Int, edit out: List<Frame>) {
   }
 
   deck.stall(count)
-  is_hopeless = deck.has_outlasted(@settings.patience)
+  (is_hopeless, cannot_skip) = (deck.has_outlasted(@settings.patience), deck.cannot_skip())
   @fill(count, if deck.has_played { :stalled } else { :not_ready }, slot.item.id.name, edit out)
-  if not is_hopeless { return }
-  reason = "its player didn't recover, and was stopped"
+  if not is_hopeless and (not cannot_skip or @is_backup_starting()) { return }
+  fault = if cannot_skip { "couldn't skip to where it had got to" } else { "didn't recover" }
+  reason = "its player {fault}, and was stopped"
   if @has_backup_ready() { @take_over(reason) } else { @remove(0, :end, reason) }
 }
 
@@ -506,7 +508,12 @@ fn Station.cue(edit self, index: Size) -> Int {
   if slot.player is some(player) { return player }
   is_live = slot.item.is_live and not slot.is_on_backup()
   var deck = Deck.new(@settings.rate, slot.command(), is_live)
-  if not is_live { deck.skip_ahead(slot.place()) }
+  if not is_live {
+    heard = @aired_before_skip(slot)
+    deck.skip_aired(heard)
+    deck.skip_ahead(slot.place() - heard)
+  }
+
   player = @add_deck(deck)
   if slot.item.backup is some(command) and not slot.is_on_backup() {
     @slots[index].standby = @add_deck(Deck.new(@settings.rate, command))

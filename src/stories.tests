@@ -174,6 +174,7 @@ pub fn Line.is_after_outage(self) -> Bool { @detail == "it was on air when the d
 
 pub fn Line.has_lost_backup(self) -> Bool { @detail.ends_with("and can't be joined") }
 pub fn Line.is_stranded(self) -> Bool { @detail.starts_with("it was put back, but ") }
+pub fn Line.could_not_skip(self) -> Bool { @detail.contains(": its player couldn't skip to ") }
 pub fn Line.plays_backup(self) -> Bool { @event is :play and @detail.contains(" of its backup") }
 
 // Whether the line shows that its item has had its turn.

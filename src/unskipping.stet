@@ -21,6 +21,13 @@ fn Station.keep_place(edit self, slot: Slot) {
   @progress.note_airing(slot.item.id, slot.has_aired, backup_start)
 }
 
+// How much of the recording that the slot is on had aired when it was skipped, if it has been put
+// back and hasn't aired since. That's none of a backup that took over afterward.
+fn Station.aired_before_skip(self, slot: Slot) -> Size {
+  position = @progress.skipped_at.get(slot.item.id) else return 0
+  max(min(@frames(1us * position), slot.position) - (slot.backup_start else 0), 0)
+}
+
 // Why an item that was skipped after it had begun can't go on, as the schedule now has it.
 fn Station.why_stranded(self, item: Item, from: Duration) -> Refusal? {
   if not @progress.skipped_at.has(item.id) { return none }

@@ -446,3 +446,38 @@ test "its backup takes over, and has five seconds to get ready" {
   expect bench.log.has("{time} {event}: {could_not_skip}")
   expect every ms in 10_250..35_000 { bench.heard_at(ms).0 != 100 }
 }
+
+test "it's still given up if the daemon restarts before it has aired again" {
+  lines = "{each("keep", "expendable", "22:00")} 20s a 100 paced:20000"
+  var bench = skipping(lines, "a", 10_000)
+  put_back(edit bench, "a", 10_000)
+  bench.run(each(0, 1000))
+  bench.crash(lines, 0)
+  bench.run(5000)
+  expect bench.log_of("a").ends_with(could_not_skip)
+}
+
+test "so is a live show's backup that paces itself" {
+  var bench = skipping("live 22:00 30s a 100 dies:0\nbackup 900 paced:30000", "a", 10_000)
+  put_back(edit bench, "a", 10_000)
+  bench.run(5000)
+  expect bench.log_of("a").ends_with(could_not_skip)
+}
+
+test "one that gets there in time goes on, and after that a restart joins it wherever it is" {
+  lines = "keep 1m relay 100 slowly:100\nkeep 8s b 200 gives:8000"
+  var bench = skipping(lines, "relay", 7000)
+  put_back(edit bench, "relay", 7020)
+  bench.run(9980)
+  expect is_heard(bench, 100, 15_020, 17_000, from: 5000)
+  bench.crash(lines, 0)
+  bench.run(5000)
+  expect bench.log_of("relay").ends_with("by the clock, but its player couldn't skip there")
+}
+
+test "a fixed show that can't catch up with the clock still airs, if it's past what had aired" {
+  var bench = skipping("22:00:03 20s news 100 paced:20000", "news", 4000)
+  put_back(edit bench, "news", 8000)
+  bench.run(6000)
+  expect is_heard(bench, 100, 12_000, 14_000, from: 2000)
+}
