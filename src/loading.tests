@@ -228,6 +228,23 @@ test "a recording that stalls while it's being joined isn't taken for a live sho
   expect bench.heard_at(7000) == (100, 127_000 % 30_000)
 }
 
+test "a show that's joined late, and never gets on air, isn't logged as complete" {
+  (show, line) = each(
+    ("21:59:58 8s news 100 sleeps:60000", "6000 end news aired 0s of 8s"),
+    ("21:59 80s news 100 slowly:300", "20000 end news aired 0s of 1m20s"),
+  )
+  expect run(show, 21_000).log.has("{line}: its time was up, and its player was never ready")
+}
+
+test "nor is one whose recording ended during an outage" {
+  var bench = run("keep 1m a 100 gives:6000", 4000)
+  bench.crash("keep 1m a 100 gives:6000", 5000)
+  bench.run(1000)
+  expect bench.log_of("a").ends_with(
+    "end a aired 0s of 1m0s: its recording ended before the place where it would have been rejoined"
+  )
+}
+
 test "a new schedule lets the show on air finish, and leaves out what has aired" {
   var bench = run(night, 10_000)
   bench.station.load(schedule_of("keep 2s jingle 100 gives:2000\nkeep 3s extra 500 gives:3000"))
