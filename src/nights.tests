@@ -503,6 +503,22 @@ fn expect_a_true_log(story: Story) {
   }
 }
 
+// Rule 7. An item is only complete if its audio was playing up to its end. One whose player has all
+// of its audio, and no more, is complete if it was.
+fn expect_true_endings(story: Story) {
+  for line in story.lines {
+    if line.event is not :end or line.is_after_outage() or line.is_stranded() { continue }
+    run = story.spells[line.spell].run
+    was_playing = story.plays_of(line.name).any(play => play.run == run and play.end == line.at)
+    if line.detail.ends_with(": complete") {
+      expect was_playing
+    } else if was_playing {
+      item = story.item_of(line)
+      expect item.is_relay() or item.planned.behavior is not :good | :short
+    }
+  }
+}
+
 fn expect_heard(story: Story, play: Stretch) {
   (item, offset) = (story.player_of(play.line), play.from() - play.line.at)
   if item.is_relay() { return expect_relayed(story, play, item) }
@@ -561,6 +577,7 @@ fn expect_the_rules(story: Story) {
   expect_only_repeats_refused(story)
   expect_backups_to_know_their_place(story)
   expect_a_true_log(story)
+  expect_true_endings(story)
 }
 
 test "whatever the players do, the rules hold" (night: Night) {
