@@ -47,6 +47,9 @@
   A shorter silence carries over into the next item, unless filler comes between them.
 - A player that's standing by or paused is held back by its pipe, so a relay that isn't marked `live`
   airs that much late.
+- An item's last line only says `complete` if its audio was playing up to its end, whether or not the
+  encoder was reading. So it doesn't if filler was covering for a silence, or for a player that stalled
+  and then exited with 0.
 
 **Trying again**
 - A try fails if its player ends without writing a whole frame, even with exit code 0. A `live` show's

@@ -189,6 +189,13 @@ test "if the clock jumps, it outlasts neither its time nor its length" {
   expect bench.log.has("{end} play talk from 0s")
 }
 
+test "it isn't complete if a jump cuts off the last of what its player left" {
+  var bench = run("live 22:00:05 9s news 100 paced:6000", 7000)
+  bench.jump(60_000)
+  bench.run(20)
+  expect bench.log.has("67000 end news aired 2s of 9s: its time was up")
+}
+
 test "if a new schedule interrupts it, it comes back to the present or not at all" {
   var bench = run(bulletin, 6000)
   is_short = each(true, false)

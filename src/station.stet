@@ -443,15 +443,23 @@ fn why_overtaken(show: Str) -> Text {
 }
 
 fn Station.why_finished(self, slot: Slot) -> Text {
-  deck = @deck_of(slot.player)
+  deck = @deck_of(slot.player) else return "its time was up"
   if slot.position >= @frames(slot.item.length) {
-    if (deck?.size() else 0) > 0 { return "its time was up, though its player had more" }
-  } else if deck?.ending is some(:died(reason)) {
+    if deck.size() > 0 { return "its time was up, though its player had more" }
+  } else if deck.ending is some(:died(reason)) {
     return "its player died: {reason}"
   }
 
-  is_cut_off = deck?.ending is none and (slot.item.is_live or deck?.failure is not none)
-  if is_cut_off { "its time was up" } else { "complete" }
+  is_cut_off = deck.ending is none and (slot.item.is_live or deck.failure is not none)
+  if is_cut_off or deck.size() > 0 { return "its time was up" }
+  if @source == :item(slot.item.id, slot.is_on_backup()) { return "complete" }
+  if not deck.has_played {
+    if deck.ending is none { return "its time was up, and its player was never ready" }
+    return "its recording ended before the place where it would have been rejoined"
+  }
+
+  if @source == :filler(:silent, slot.item.id.name) { return "it ended in silence, under filler" }
+  "its player stalled, and then ended with no more audio"
 }
 
 fn Station.why_cut(self, shortfall: Shortfall) -> Text {

@@ -125,6 +125,23 @@ test "filler covers a long silence, until the sound is back" {
   ]
 }
 
+test "an item that ends while filler covers for it isn't complete" {
+  (start, steps, line) = each(
+    ("", "silence:16000", "19000 end a aired 12s of 18s: it ended in silence, under filler"),
+    (
+      "",
+      "sleeps:7000",
+      "7000 end a aired 2s of 18s: its player stalled, and then ended with no more audio",
+    ),
+    (
+      "live",
+      "sleeps:7000",
+      "7000 end a aired 2s of 18s: its player stalled, and then ended with no more audio",
+    ),
+  )
+  expect run("{start} 22:00:01 18s a 100 gives:2000 {steps}", 20_000).log.has(line)
+}
+
 test "filler covers a dead line that clicks, through the clicks" {
   clicks = "{"faint:1 silence:7999 ".repeat(3)}faint:1 silence:5999"
   bench = run("22:00:01 35s z 100 {clicks} gives:5000", 37_000)
