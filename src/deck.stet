@@ -64,8 +64,8 @@ pub type Deck {
   // Whether it was taken to be live before it got to the place that it was told to skip to.
   pub readonly fell_short: Bool = false,
 }
-  // What has already aired is always among the frames that are still to be thrown away.
-  claim @already_aired <= @to_discard
+  // What has already aired is among the frames to throw away, and none is kept until they've gone.
+  claim @already_aired <= @to_discard and (@to_discard == 0 or @frames.is_empty())
 
   // Only the end of a try can lead to another.
   claim every pub method except [end] { old @retry is not none or @retry is none }

@@ -443,6 +443,8 @@ fn why_overtaken(show: Str) -> Text {
 }
 
 fn Station.why_finished(self, slot: Slot) -> Text {
+  claim if result == "complete" { @source is some(:item(id, _)) and id == slot.item.id }
+
   deck = @deck_of(slot.player) else return "its time was up"
   if slot.position >= @frames(slot.item.length) {
     if deck.size() > 0 { return "its time was up, though its player had more" }
