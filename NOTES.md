@@ -1,14 +1,11 @@
 # Notes
 
 ## Open questions
-- **Should an item that was skipped on air start again from its beginning when it's put back?** For
-  now it goes on from where it was skipped, on its backup if that had taken over, because of rules 6
-  and 9.
-- **May an expendable item on air be cut short to make room for one that's put back?** A load would
-  do that, but rule 11 is taken to forbid it. So a `keep` item that's put back may have to wait until
-  after the next fixed show, where it would have aired before it had it never been skipped.
+None.
 
 ## Rules that must always hold
+README.md's "Known faults and limits" lists the exceptions, to these and to the rules below.
+
 1. Listeners never get dead air. Every moment has a player's audio or filler.
 2. Listeners never get static from a split sample.
 3. The news starts on time.
@@ -73,9 +70,9 @@
   its own player isn't ready, having failed or been started at least 5 s ago. What aired before a
   restart counts. A player that's skipping ahead is waited for, once it has written something. If it
   turns out that it can't skip, it has until its stalls add up to 5 s.
-- It also takes over if the item's own player reaches `--patience`, or has died, won't be retried, and
-  what it wrote has aired. If it isn't ready at `--patience`, or within the 2 s of filler after the
-  death, the item ends.
+- It also takes over if the item's own player reaches `--patience`, can't skip after being put back, or
+  has died, won't be retried, and what it wrote has aired. If it isn't ready at `--patience`, or within
+  the 2 s of filler after the death, the item ends.
 - It airs from its beginning, for what's left of the item's length, and the item's own player is
   stopped for good. Its stalls count from zero, and if it dies or reaches `--patience`, the item ends.
 - The item keeps its kind, for cuts, pauses, skips and a live show's end. Until it's known to be
@@ -103,7 +100,8 @@
 - It's refused if the schedule leaves none of it to air, or if it was on its backup and the schedule
   no longer has one. If a later load does either before its turn, it ends and the log says why.
 - If it would take time from an expendable item on air, that one still airs as much as it was due to,
-  up to a fixed show's turn. This lasts through a stall or a load, but not a restart.
+  up to a fixed show's turn. This lasts through a stall or a load, but not a restart. So a `keep` item
+  that's put back may have to wait until after the next fixed show.
 - A skip from before there was `unskip` was saved as an ordinary end, so it can't be taken back.
 
 **Shows that are marked `live`**
@@ -187,7 +185,7 @@
   says so on standard error, and exits with 1. It waits 10 s for a disk that has hung.
 - If only schedule.txt can't be saved, the log is still kept, and says why.
 - The files in the station's folder can't be links that lead out of it.
-- The daemon only refuses to start if it can't have its lock, its pipe or its filler. If it can't
-  make the socket, it says so and runs without one.
+- The daemon only refuses to start if it can't have its lock, its pipe, its filler or its time zone. If
+  it can't make the socket, it says so and runs without one.
 - SIGTERM, SIGINT and SIGHUP stop the daemon and its players. The log's `stopped` line is missing
   after a crash, and the next run says until when the last one is known to have aired, within 10 s.
