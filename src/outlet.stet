@@ -104,7 +104,7 @@ fn Outlet.find_held(edit self) {
 // If someone has opened the pipe by its name, they join the line.
 fn Outlet.admit(edit self) {
   // A newcomer can only be told apart if the name leads to a pipe that nobody has.
-  if @line.any(connection => connection.has_name) { return }
+  if @line.any(connection => connection.has_name) { return @drop_leavers() }
 
   @vacancy = nobody
   match Exec.open_stream(@path, :writes) {
@@ -131,10 +131,11 @@ fn Outlet.admit(edit self) {
 
 // Readers that gave up waiting would otherwise pile up, for as long as the first one stays.
 fn Outlet.drop_leavers(edit self) {
-  waiting = @line.map(connection => connection.pipe.id())
+  if @line.size < 2 { return }
+  waiting = @line[1..].map(connection => connection.pipe.id())
   has_left = tasks.map(waiting, pipe => is_closed_within(1ms, pipe))
   for index in reverse 1..@line.size {
-    if has_left[index] { _ = @line.remove(index) }
+    if has_left[index - 1] { _ = @line.remove(index) }
   }
 }
 

@@ -1,5 +1,6 @@
 #!/usr/bin/env python3
 """One reader gets all of the stream, and the others wait their turn."""
+import shutil
 import signal
 import subprocess
 import time
@@ -99,3 +100,21 @@ def readers_that_give_up_waiting_leave_nothing_behind():
     assert len(held) == 2 and len(os.listdir(f"/proc/{daemon.pid}/fd")) < 30, held
     stop(encoder, daemon)
     expect_unbroken("first")
+
+
+@in_new_folder
+def readers_are_told_apart_again_once_the_pipe_can_be_replaced():
+    daemon = start_station(20)
+    encoder = start_reader("exec cat station/air.pcm > first")
+    os.makedirs("station/.next-pipe/in the way")
+    unlucky = start_reader("exec cat station/air.pcm > unlucky")
+    wait_for_log("the pipe can't be replaced")
+    stop(unlucky)
+    shutil.rmtree("station/.next-pipe")
+    time.sleep(0.5)
+    x, y = [start_reader(f"exec cat station/air.pcm > {name}") for name in ["x", "y"]]
+    stop(encoder)
+    wait_for_audio("x")
+    assert size("y") == 0, "y got some of x's stream"
+    stop(daemon)
+    expect_unbroken("x")
