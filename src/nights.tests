@@ -503,16 +503,16 @@ fn expect_a_true_log(story: Story) {
   }
 }
 
-// Rule 7. An item is only complete if its audio was playing up to its end. One whose player has all
-// of its audio, and no more, is complete if it was.
+// Rule 7. An item is only complete if its audio was playing up to its end. One whose own player has
+// all of its audio, and no more, is complete if that was.
 fn expect_true_endings(story: Story) {
   for line in story.lines {
     if line.event is not :end or line.is_after_outage() or line.is_stranded() { continue }
     run = story.spells[line.spell].run
-    was_playing = story.plays_of(line.name).any(play => play.run == run and play.end == line.at)
+    playing = story.plays_of(line.name).last_where(play => play.run == run and play.end == line.at)
     if line.detail.ends_with(": complete") {
-      expect was_playing
-    } else if was_playing {
+      expect playing is not none
+    } else if playing is some(play) and not play.line.plays_backup() {
       item = story.item_of(line)
       expect item.is_relay() or item.planned.behavior is not :good | :short
     }
@@ -684,4 +684,9 @@ test "they hold when a stalled live show is made a keep item just before a crash
   night = [Planned { role: :relay(1), length: 12, behavior: :hangs }]
   kept = Planned { role: :keep, length: 12, behavior: :good }
   expect_the_rules(tell(night, [(:to_second(7), :load(:put(0, 0, kept))), (:at_once, :crash(1))]))
+}
+
+test "they hold when an item is on its backup, and a load has since mended its own player" {
+  expect_the_rules(stories.crowded(5152))
+  expect_the_rules(stories.dithering(2504))
 }
