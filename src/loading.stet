@@ -219,7 +219,7 @@ fn Station.replace_slots(edit self, slots: [Slot]) {
       else slot
   })
 
-  if kept == @slots { return }
+  if kept == @slots { return @drop_unused_decks() }
   @slots = kept
   @stop_unwanted_players()
 }
@@ -242,6 +242,10 @@ fn Station.stop_unwanted_players(edit self) {
     }
   }
 
+  @drop_unused_decks()
+}
+
+fn Station.drop_unused_decks(edit self) {
   players = Set.of(@slots.filter_map(slot => slot.player) + @slots.filter_map(slot => slot.standby))
   @decks.retain((player, _) => players.has(player))
 }

@@ -336,6 +336,17 @@ test "it's refused if the schedule leaves it nothing to go on with, and ends if 
   expect bench.starts_of(100) == [20]
 }
 
+test "its players are stopped if that's all that a later load changes" {
+  lines = "keep 8s a 100 gives:8000 | sleeps:1500 gives:1000\nkeep 9s b 200 gives:9000"
+  var bench = skipping(lines, "a", 3020)
+  put_back(edit bench, "a", 4000)
+  bench.run(1000)
+  bench.station.load(schedule_of(lines.replace("8s", "3s")))
+  bench.run(20)
+  expect bench.running() == 1
+  bench.run(9000)
+}
+
 const song = "expendable 8s song 100 gives:8000"
 
 test "an expendable item on air isn't cut for one that's put back, which waits for the news" {
