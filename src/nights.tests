@@ -225,6 +225,8 @@ fn expect_nothing_lost(story: Story) {
         (position, passed) = (stretch.from() + stretch.size(), 0)
       } else if position + passed > 0 and line.detail.starts_with("its player isn't ready") {
         passed += stretch.size()
+      } else if line.detail.starts_with("its player is silent") and stretch.size() < 20 {
+        passed += stretch.size()  // That's too little sound to end another item's silence.
       }
     }
   }
@@ -689,4 +691,8 @@ test "they hold when a stalled live show is made a keep item just before a crash
 test "they hold when an item is on its backup, and a load has since mended its own player" {
   expect_the_rules(stories.crowded(5152))
   expect_the_rules(stories.dithering(2504))
+}
+
+test "they hold when an item's last few milliseconds follow a silence that's being covered" {
+  expect_the_rules(stories.dithering(7542))
 }
