@@ -1,29 +1,25 @@
 # Notes
 
-## Open questions
-None.
-
 ## Rules that must always hold
 README.md's "Known faults and limits" lists the exceptions, to these and to the rules below.
 
 1. Listeners never get dead air. Every moment has a player's audio or filler.
-2. Listeners never get static from a split sample.
-3. The news starts on time.
+2. Listeners never get static from a split sample, even across a retry or a backup.
+3. A fixed show's turn, such as the news's, begins on time, and no retry or backup delays it. A live
+   show's turn never lasts past its time plus its length.
 4. Only expendable items are cut to make up time, and the log says why each was picked.
 5. A player that doesn't recover is stopped, and so is everything that it started.
 6. A finished show is never replayed, whether after a crash or a new schedule. Only a skip can be
-   taken back, and only what hadn't aired then airs.
+   taken back, and only what hadn't aired then airs. Neither that, a retry nor a backup repeats any of
+   a recording.
 7. The log tells what really aired.
-8. A live show's turn begins on time, and never lasts past its time plus its length.
-9. A backup never displaces a player that's ready and keeps up, and an item never goes back from its
+8. A backup never displaces a player that's ready and keeps up, and an item never goes back from its
    backup, even after a restart, a load or being put back.
-10. No retry or backup repeats audio from a recording, splits a sample or delays a fixed show's turn.
-11. Putting an item back never interrupts the one on air, except for a fixed show's turn.
-12. Once putting an item back is confirmed, a crash doesn't undo it.
-13. A second reader never splits the stream, or keeps it from the encoder after leaving, within the
+9. Putting an item back never interrupts the one on air, except for a fixed show's turn.
+10. Once putting an item back is confirmed, a crash doesn't undo it.
+11. A second reader never splits the stream, or keeps it from the encoder after leaving, within the
     limits that README.md gives.
-14. Loading an unchanged schedule never cuts a song sooner, or restarts a player that's due soon.
-15. Putting a recording back never repeats any of it.
+12. Loading an unchanged schedule never cuts a song sooner, or restarts a player that's due soon.
 
 ## Other rules that a user would notice
 **Players**

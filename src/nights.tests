@@ -393,8 +393,8 @@ fn restarts_during(story: Story, lines: [Line]) -> List<Int> {
   times
 }
 
-// Rules 6, 10 and 15, for the versions of an item's player or of its backup. Only a restart can
-// make a slow one start again.
+// Rule 6, for the versions of an item's player or of its backup. Only a restart can make a slow one
+// start again.
 fn expect_no_frame_twice(story: Story, versions: [Listed], lines: [Line]) {
   if versions.any(item => item.is_relay()) { return }
   mark = versions[0].mark()
@@ -435,7 +435,7 @@ fn expect_only_repeats_refused(story: Story) {
   }
 }
 
-// Rule 9. A backup takes over once and for good, from its beginning, and never from a sound player.
+// Rule 8. A backup takes over once and for good, from its beginning, and never from a sound player.
 fn expect_backups_to_know_their_place(story: Story) {
   for name, versions in all_items(story).group_by(item => item.name()) {
     lines = story.lines.filter(line => line.name == name)

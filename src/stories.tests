@@ -218,11 +218,11 @@ fn put_back(edit bench: Bench, name: Str, spell: Spell) {
   order = names_listed(loaded)
   expect order.has(name) and order == names_listed(bench).filter(other => order.has(other))
 
-  // Rule 12.
+  // Rule 10.
   crashed.crash(write_out(spell.listing), 0)
   expect names_listed(crashed).has(name)
 
-  // Rule 11.
+  // Rule 9.
   on_air = names_listed(bench, ", on now")
   untouched.run(20)
   next.run(20)
