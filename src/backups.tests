@@ -1,14 +1,8 @@
 import json
-import ./bench { Bench, schedule_of }
+import ./bench { Bench, run, schedule_of }
 
 // A recording of ten seconds.
 const spare = "backup 900 gives:10000"
-
-fn run(lines: Str, ms: Int) -> Bench {
-  var bench = Bench.new(lines)
-  bench.run(ms)
-  bench
-}
 
 fn status_of(bench: Bench, name: Str) -> Text {
   line = bench.station.status().lines().first_where(line => line.starts_with("  {name}: "))

@@ -14,6 +14,11 @@ pub const tick = 20
 pub const filler_mark = 30_000
 pub const faint = Frame { left: 64, right: 64 }
 
+// Frames that can be told apart, for the tests that need no station.
+pub fn numbered(from: Int, to: Int) -> List<Frame> {
+  List.filled_by(to - from, n => Frame { left: i16(from + n), right: i16(-from - n) })
+}
+
 // An imaginary player's command is its mark, which it writes in the left channel, and then its
 // steps. The right channel counts its frames, in a cycle of 30,000.
 // - `gives:N` writes N frames as fast as they're taken, and `silence:N` writes N silent ones.
@@ -202,6 +207,13 @@ pub fn Bench.run(edit self, ms: Int) {
     @run_players()
     @record()
   }
+}
+
+// Returns a new bench that has run for that long.
+pub fn run(lines: Str, ms: Int) -> Bench {
+  var bench = Bench.new(lines)
+  bench.run(ms)
+  bench
 }
 
 // What was heard at that time, as the mark and the frame's number.

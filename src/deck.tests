@@ -1,11 +1,8 @@
 import ./audio
+import ./bench { numbered }
 
 // At this rate a frame is a millisecond.
 fn new_deck() -> Deck { Deck.new(Rate { hertz: 1000 }, "play") }
-
-fn numbered(from: Int, to: Int) -> List<Frame> {
-  List.filled_by(to - from, n => Frame { left: i16(from + n), right: i16(-from - n) })
-}
 
 fn Deck.feed_numbered(edit self, from: Int, to: Int) { @feed(audio.encode(numbered(from, to))) }
 

@@ -1,5 +1,5 @@
 import zone
-import ./bench { Bench, at, schedule_of }
+import ./bench { Bench, at, run, schedule_of }
 
 const night = """
   22:00:01 2s jingle 100 gives:2000
@@ -7,12 +7,6 @@ const night = """
   keep 2s notice 300 gives:2000
   22:00:25 5s news 400 gives:5000
   """
-
-fn run(lines: Str, ms: Int) -> Bench {
-  var bench = Bench.new(lines)
-  bench.run(ms)
-  bench
-}
 
 test "after a crash, the show on air is joined where it would have been" {
   var bench = run(night, 10_000)

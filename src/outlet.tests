@@ -1,4 +1,5 @@
 import fake_net { Network }
+import ./bench { numbered }
 
 with fake_net
 
@@ -9,10 +10,6 @@ test "audio is only dropped in whole frames, even after part of one was sent" {
   backlog.drop_whole_frames()
   backlog.add([Frame { left: 7, right: 8 }])
   expect backlog.bytes == [2, 3, 4, 7, 0, 8, 0]
-}
-
-fn numbered(from: Int, to: Int) -> List<Frame> {
-  List.filled_by(to - from, n => Frame { left: i16(from + n), right: i16(-from - n) })
 }
 
 // Returns both ends of a pipe that holds 3,000 frames, and `extra` bytes of another.

@@ -1,10 +1,4 @@
-import ./bench { Bench, schedule_of }
-
-fn run(lines: Str, ms: Int) -> Bench {
-  var bench = Bench.new(lines)
-  bench.run(ms)
-  bench
-}
+import ./bench { Bench, run, schedule_of }
 
 test "a player that ends with no audio is tried each second, and its show airs whole and on time" {
   (fault, reason) = each(("dies:0", "it crashed"), ("gives:0", "it wrote no audio: exit code 0"))

@@ -1,10 +1,4 @@
-import ./bench { Bench, at }
-
-fn run(lines: Str, ms: Int) -> Bench {
-  var bench = Bench.new(lines)
-  bench.run(ms)
-  bench
-}
+import ./bench { Bench, at, run }
 
 test "players start ten seconds early, and items join with no gap" {
   bench = run("22:00:15 20s a 100 gives:20000\nkeep 3s b 200 gives:3000", 40_000)

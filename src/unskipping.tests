@@ -1,11 +1,5 @@
 import json
-import ./bench { Bench, at, schedule_of }
-
-fn run(lines: Str, ms: Int) -> Bench {
-  var bench = Bench.new(lines)
-  bench.run(ms)
-  bench
-}
+import ./bench { Bench, at, run, schedule_of }
 
 // Runs the night until `ms`, and then skips that item.
 fn skipping(lines: Str, name: Str, ms: Int) -> Bench {

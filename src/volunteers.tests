@@ -1,4 +1,4 @@
-import ./bench { Bench, schedule_of }
+import ./bench { Bench, run, schedule_of }
 
 const night = """
   22:00:01 20s talk 100 gives:20000
@@ -7,14 +7,8 @@ const night = """
   22:01 5s news 400 gives:5000
   """
 
-fn run(ms: Int) -> Bench {
-  var bench = Bench.new(night)
-  bench.run(ms)
-  bench
-}
-
 test "skipping the item on air stops its player, and the next one follows" {
-  var bench = run(5000)
+  var bench = run(night, 5000)
   expect bench.station.skip(none) == "talk"
   bench.run(1000)
   expect bench.log.has("5000 skip talk aired 4s of 20s: a volunteer skipped it")
@@ -22,7 +16,7 @@ test "skipping the item on air stops its player, and the next one follows" {
 }
 
 test "a later item can be skipped by name, and stays skipped" {
-  var bench = run(5000)
+  var bench = run(night, 5000)
   expect bench.station.skip("notice") == "notice" and bench.station.skip("notice") is none
   bench.run(20)
   bench.crash(night, 1000)
@@ -31,12 +25,12 @@ test "a later item can be skipped by name, and stays skipped" {
 }
 
 test "skipping while waiting for the news doesn't skip the news" {
-  var bench = run(30_000)
+  var bench = run(night, 30_000)
   expect bench.station.skip(none) is none
 }
 
 test "a load says what it left out" {
-  var bench = run(22_000)
+  var bench = run(night, 22_000)
   expect bench.station.load(
     schedule_of(
       "{night}\n22:02 1s late x\n22:03 1s later x".replace("22:00:01", "21:00 1s early x\n22:00:01")
@@ -44,7 +38,7 @@ test "a load says what it left out" {
   ) == "loaded the night of 2027-03-01: 4 to come, 1 under way, 1 already finished, 1 missed"
 }
 
-expect run(5000).station.status() == """
+expect run(night, 5000).station.status() == """
   playing: talk
   encoder: reading
     talk: 16s, on now
@@ -55,9 +49,7 @@ expect run(5000).station.status() == """
 
 // The last line of the status, at that time.
 fn last_status(lines: Str, ms: Int) -> Text {
-  var bench = Bench.new(lines)
-  bench.run(ms)
-  bench.station.status().lines().last()?.trim() else panic("a status has lines")
+  run(lines, ms).station.status().lines().last()?.trim() else panic("a status has lines")
 }
 
 test "the status warns of a player that has failed, until it's ready" {
