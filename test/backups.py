@@ -1,6 +1,5 @@
 #!/usr/bin/env python3
 """Real backups that take over, stand by, and are joined after a crash."""
-import subprocess
 import time
 from harness import *
 
@@ -9,9 +8,7 @@ def backup(pid_file="backup.pid"):
     return f"backup echo $$ > {pid_file}; exec cat spare"
 
 
-def heard_by(encoder):
-    """Returns each stretch's mark, and its size in tenths of a second, apart from filler at the ends."""
-    heard = [(mark, round(size * 10 / RATE)) for mark, _, size in stretches(encoder.finish())]
+def without_filler_at_the_ends(heard):
     audio = [at for at, (mark, _) in enumerate(heard) if mark != FILLER[0]]
     return heard[audio[0]:audio[-1] + 1]
 
@@ -28,7 +25,7 @@ def players_that_hang_start_slowly_or_are_skipped():
     )
     daemon, encoder = start_daemon(), Encoder()
     wait_for("the third backup", lambda: "backup ready, NOT READY: exit code 1" in status())
-    assert subprocess.run([PROGRAM, "skip", "station", "weather"], capture_output=True).returncode == 0
+    assert playout("skip", "weather").code == 0
     wait_for("it to stop", lambda: not is_running("skipped.pid"))
     runs = count_lines("runs")
 
@@ -37,8 +34,8 @@ def players_that_hang_start_slowly_or_are_skipped():
     wait_for("the hung player to stop", lambda: not is_running("news.pid"))
     wait_for_log("end     sport aired 2s of 2s: complete")
     wait_for("the backups to stop", lambda: not is_running("backup.pid") and not is_running("unused.pid"))
-    daemon.terminate()
-    assert heard_by(encoder) == [(9000, 30), (1000, 20)] and count_lines("runs") == runs
+    heard = without_filler_at_the_ends(heard_until("sport", daemon, encoder))
+    assert heard == [(9000, 3), (1000, 2)] and count_lines("runs") == runs
 
 
 @in_new_folder
@@ -52,10 +49,10 @@ def players_that_die_or_stall():
     daemon, encoder = start_daemon("--patience", "3s"), Encoder()
     wait_for_log("end     dies aired 6s of 6s, of which 4s was the backup")
     wait_for_log("end     hangs aired 6s of 6s, of which 4s was the backup")
-    daemon.terminate()
+    heard = without_filler_at_the_ends(heard_until("hangs", daemon, encoder))
 
     # The filler's first 250 ms is its fade.
-    assert heard_by(encoder) == [(1000, 20), (9000, 40), (1000, 20), (FILLER[0], 28), (9000, 40)]
+    assert heard == [(1000, 2), (9000, 4), (1000, 2), (FILLER[0], 2.8), (9000, 4)]
     assert count_lines("runs") == 1
 
 
@@ -73,7 +70,7 @@ def a_crash_on_the_backup():
 
     daemon, encoder = start_daemon(), Encoder()
     wait_for_log("of its backup", 2)
-    assert subprocess.run([PROGRAM, "load", "station", "station/schedule.txt"], capture_output=True).returncode == 0
+    assert playout("load", "station/schedule.txt").code == 0
     wait_for_log("end     talk")
     daemon.terminate()
     frames = encoder.finish()

@@ -2,7 +2,6 @@
 """Each encoder begins on a whole frame, however soon it follows one that quit in the middle of one."""
 import errno
 import os
-import select
 import shutil
 import struct
 import subprocess
@@ -27,16 +26,6 @@ def start(*options):
     return daemon
 
 
-def read(pipe, size):
-    data = b""
-    while len(data) < size:
-        assert select.select([pipe], [], [], 20)[0], "the encoder gets nothing"
-        piece = os.read(pipe, size - len(data))
-        assert piece, "the pipe ended"
-        data += piece
-    return data
-
-
 def permissions(path):
     stat = os.stat(path)
     return stat.st_mode, stat.st_uid, stat.st_gid, [os.getxattr(path, name) for name in os.listxattr(path)]
@@ -59,7 +48,7 @@ def check_swaps(path):
     for mode in [os.O_RDONLY, os.O_RDWR, os.O_RDWR, os.O_RDONLY]:
         for size in [1, 0, 2, 3, 4, 4097, 1001]:
             pipe = os.open(path, mode)
-            assert read(pipe, size) == filler(size), f"static from {path}"
+            assert read_exactly(pipe, size) == filler(size), f"static from {path}"
             os.close(pipe)
     assert permissions(path) == before
 
@@ -68,11 +57,11 @@ def check_restarts(daemon, path, *options):
     """An encoder that opens the pipe for writing too stays connected, even in the middle of a frame."""
     pipe = os.open(path, os.O_RDWR)
     for stop in [subprocess.Popen.kill, subprocess.Popen.terminate]:
-        data = read(pipe, 1001)
+        data = read_exactly(pipe, 1001)
         stop(daemon)
         daemon.wait(30)
         daemon = start(*options)
-        data += read(pipe, 4 * RATE - 1001)
+        data += read_exactly(pipe, 4 * RATE - 1001)
         assert data.endswith(filler(4000))
     os.close(pipe)
     return daemon
@@ -89,9 +78,9 @@ check_swaps("station/air.pcm")
 
 # An encoder that hangs in the middle of a frame, and never exits, doesn't spoil the next one.
 hung = os.open("station/air.pcm", os.O_RDONLY)
-read(hung, 1001)
+read_exactly(hung, 1001)
 pipe = os.open("station/air.pcm", os.O_RDONLY)
-assert read(pipe, 4 * RATE) == filler(4 * RATE)
+assert read_exactly(pipe, 4 * RATE) == filler(4 * RATE)
 os.close(pipe)
 os.close(hung)
 daemon.terminate()

@@ -31,7 +31,5 @@ data += os.read(pipe, unread(pipe))
 assert len(data) % 4 == 0, "the kill left part of a frame"
 
 daemon = start_daemon(*options)
-end = len(data) + 4 * 96000
-while len(data) < end:
-    data += os.read(pipe, end - len(data))
+data += read_exactly(pipe, 4 * 96000)
 assert set(to_frames(data)[-1000:]) == {FILLER}

@@ -1,7 +1,9 @@
 """Helpers for the scripts here, which run the built program in real time."""
 import atexit
+import collections
 import datetime
 import os
+import select
 import struct
 import subprocess
 import threading
@@ -24,8 +26,8 @@ def log():
     return open("station/aired.log").read() if os.path.exists("station/aired.log") else ""
 
 
-def wait_for_log(text, count=1):
-    wait_for(repr(text), lambda: log().count(text) >= count)
+def wait_for_log(text, count=1, seconds=30):
+    wait_for(repr(text), lambda: log().count(text) >= count, seconds)
 
 
 def stamp(seconds):
@@ -84,6 +86,16 @@ def to_frames(data):
     return list(struct.iter_unpack("<hh", data))
 
 
+def read_exactly(pipe, size):
+    data = b""
+    while len(data) < size:
+        assert select.select([pipe], [], [], 20)[0], "the encoder gets nothing"
+        piece = os.read(pipe, size - len(data))
+        assert piece, "the pipe ended"
+        data += piece
+    return data
+
+
 class Encoder:
     """Reads the pipe until it ends, and notes when each piece came."""
 
@@ -108,8 +120,28 @@ class Encoder:
         return min(at - frames / RATE for at, frames in self.arrivals)
 
 
+def heard_until(last, daemon, encoder, decimals=1, seconds=30):
+    """Stops the daemon once that item has ended. Returns each stretch's mark, and its size in seconds."""
+    wait_for_log(f"end     {last} ", seconds=seconds)
+    daemon.terminate()
+    return [(mark, round(size / RATE, decimals)) for mark, _, size in stretches(encoder.finish())]
+
+
+def without_filler(heard):
+    return [(mark, size) for mark, size in heard if mark != FILLER[0]]
+
+
+Answer = collections.namedtuple("Answer", "code out err")
+
+
+def playout(command, *args):
+    """Runs a command on the station's folder."""
+    done = subprocess.run([PROGRAM, command, "station", *args], capture_output=True, text=True)
+    return Answer(done.returncode, done.stdout, done.stderr)
+
+
 def status():
-    return subprocess.run([PROGRAM, "status", "station"], capture_output=True, text=True).stdout
+    return playout("status").out
 
 
 def count_lines(name):

@@ -2,24 +2,13 @@
 """The stream keeps to the clock, and stays in whole frames however the encoder behaves."""
 import os
 import statistics
-import subprocess
 import time
 from harness import *
 
-
-def read_exactly(pipe, size):
-    data = b""
-    while len(data) < size:
-        piece = os.read(pipe, size - len(data))
-        assert piece, "the pipe ended"
-        data += piece
-    return data
-
-
 daemon = start_daemon()
 wait_for_log("nothing is reading the pipe")
-second = subprocess.run([PROGRAM, "run", "station"], capture_output=True, text=True)
-assert second.returncode == 1 and "another playout" in second.stderr, second
+second = playout("run")
+assert second.code == 1 and "another playout" in second.err, second
 time.sleep(0.5)  # The filler fades in.
 
 # This encoder stops reading in the middle of a sample, comes back, and quits in another.
@@ -47,5 +36,5 @@ assert delay < 0.02, f"the stream drifts or comes in bursts: {delay}"
 assert log().endswith("daemon  - stopped\n"), log()
 
 open("plain", "w").close()
-refused = subprocess.run([PROGRAM, "run", "station", "--pipe", "plain"], capture_output=True, text=True)
-assert refused.returncode == 1 and "isn't a named pipe" in refused.stderr, refused
+refused = playout("run", "--pipe", "plain")
+assert refused.code == 1 and "isn't a named pipe" in refused.err, refused

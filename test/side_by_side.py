@@ -2,7 +2,6 @@
 """Clicks, reloads, a recording that paces itself and true last lines, side by side in real time."""
 import multiprocessing
 import signal
-import subprocess
 import sys
 import time
 from harness import *
@@ -18,19 +17,8 @@ while piece := recording.read(3840):
 """
 
 
-def playout(command, *args):
-    subprocess.run([PROGRAM, command, "station", *args], check=True, capture_output=True)
-
-
 def sleep_until(moment):
     time.sleep(max(moment - time.time(), 0))
-
-
-def heard_until(line, daemon, encoder):
-    """Returns each recording's mark or the filler's, and its size in seconds."""
-    wait_for(repr(line), lambda: line in log(), seconds=60)
-    daemon.terminate()
-    return [(mark, size / RATE) for mark, _, size in stretches(encoder.finish())]
 
 
 def last_line(name):
@@ -45,10 +33,10 @@ def a_dead_line(click_frames):
     open("station/line", "wb").write(line)
     write_schedule("keep 35s z cat line tone")
     daemon, encoder = start_daemon(), Encoder()
-    heard = heard_until("end     z ", daemon, encoder)
-    covers = [round(size) for mark, size in heard if mark == FILLER[0] and size > 5]
+    heard = heard_until("z", daemon, encoder, decimals=0, seconds=60)
+    covers = [size for mark, size in heard if mark == FILLER[0] and size >= 5]
     assert covers == ([20] if click_frames == 1 else []) and log().count("is silent") == len(covers), log()
-    assert [round(size) for mark, size in heard if mark == 1000] == [5], heard
+    assert [size for mark, size in heard if mark == 1000] == [5], heard
 
 
 def short_jingles(upset):
@@ -61,13 +49,13 @@ def short_jingles(upset):
     daemon, encoder = start_daemon(), Encoder()
     if upset == "load":
         sleep_until(news - 14)
-        playout("load", "station/schedule.txt")
+        assert playout("load", "station/schedule.txt").code == 0
     else:
         sleep_until(news - 17)
         daemon.send_signal(signal.SIGSTOP)
         time.sleep(3)
         daemon.send_signal(signal.SIGCONT)
-    heard = [mark for mark, _ in heard_until("end     news ", daemon, encoder)]
+    heard = [mark for mark, _ in heard_until("news", daemon, encoder)]
     assert heard[heard.index(1000):][:4] == [1000, 2000, 3000, 4000], heard
     assert f"{stamp(news - 6)[:19]}.000+00:00 cut     song " in log(), log()
 
@@ -82,10 +70,10 @@ def a_slow_starter(upset):
     )
     daemon, encoder = start_daemon(), Encoder()
     start = time.time()
-    playout("skip", "c")
+    assert playout("skip", "c").code == 0
     sleep_until(start + 11.5)
-    playout(*upset)
-    heard = [(mark, round(size)) for mark, size in heard_until("end     b ", daemon, encoder)]
+    assert playout(*upset).code == 0
+    heard = heard_until("b", daemon, encoder, decimals=0)
     assert heard[heard.index((2000, 2)) + 1] == (3000, 5) and count_lines("runs") == 1, log()
 
 
@@ -97,16 +85,16 @@ def a_recording_that_paces_itself(has_backup):
     daemon, encoder = start_daemon(), Encoder()
     wait_for_log("play    a ")
     time.sleep(8)
-    playout("skip")
-    playout("unskip", "a")
-    heard = [mark for mark, _ in heard_until("end     a ", daemon, encoder) if mark != FILLER[0]]
+    assert playout("skip").code == 0
+    assert playout("unskip", "a").code == 0
+    heard = [mark for mark, _ in without_filler(heard_until("a", daemon, encoder))]
     assert heard == ([1000, 9000] if has_backup else [1000]), log()
     assert "its player couldn't skip" in (log() if has_backup else last_line("a")), log()
 
 
 def a_show_that_is_never_ready():
     write_schedule(f"{stamp(int(time.time()) - 2)} 8s news sleep 60")
-    heard_until("end     news ", start_daemon(), Encoder())
+    heard_until("news", start_daemon(), Encoder())
     assert last_line("news").endswith("its player was never ready"), log()
 
 
@@ -118,7 +106,7 @@ def a_recording_that_ends_in_an_outage():
     time.sleep(4)
     daemon.kill()
     time.sleep(5)
-    heard_until("end     a ", start_daemon(), Encoder())
+    heard_until("a", start_daemon(), Encoder())
     assert last_line("a").endswith("its recording ended before the place where it would have been rejoined"), log()
 
 

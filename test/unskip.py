@@ -2,15 +2,9 @@
 """Skips that are taken back, with real players, crashes and the largest schedule."""
 import json
 import socket
-import subprocess
 import time
 from concurrent.futures import ThreadPoolExecutor
 from harness import *
-
-
-def playout(command, *args):
-    done = subprocess.run([PROGRAM, command, "station", *args], capture_output=True, text=True)
-    return done.returncode, done.stdout, done.stderr
 
 
 def skip(name):
@@ -44,14 +38,6 @@ def restart(daemon):
     return start_daemon()
 
 
-def heard_until(last, daemon, encoder):
-    """Returns each recording's mark, and its size in tenths of a second."""
-    wait_for_log(f"end     {last} ")
-    daemon.terminate()
-    heard = stretches(encoder.finish())
-    return [(mark, round(size * 10 / RATE)) for mark, _, size in heard if mark != FILLER[0]]
-
-
 @in_new_folder
 def the_news_is_put_back_in_time():
     start = int(time.time()) + 6
@@ -60,7 +46,7 @@ def the_news_is_put_back_in_time():
     skip("news")
     put_back("news")
     assert listed() == ["a", "news", "b"]
-    assert heard_until("b", daemon, encoder) == [(1000, 30), (2000, 20), (3000, 20)]
+    assert without_filler(heard_until("b", daemon, encoder)) == [(1000, 3), (2000, 2), (3000, 2)]
     assert events("news") == ["skip", "unskip", "filler", "play", "end"], log()
     assert f"{stamp(start)[:19]}.000+00:00 play    news from 0s\n" in log()
     assert "end     news aired 2s of 2s: complete" in log()
@@ -76,7 +62,7 @@ def its_place_has_gone_by():
         caller.connect("station/control.sock")
         caller.sendall(b'{"unskip":"b"}\n')
         assert json.loads(caller.makefile().readline()) == {"ok": True, "message": "put back b"}
-    assert heard_until("b", daemon, encoder) == [(1000, 30), (3000, 30), (2000, 30)]
+    assert without_filler(heard_until("b", daemon, encoder)) == [(1000, 3), (3000, 3), (2000, 3)]
 
 
 @in_new_folder
@@ -85,11 +71,11 @@ def crashes_before_and_after():
     daemon = start_daemon()
     skip("b")
     daemon = restart(daemon)
-    assert playout("load", "station/schedule.txt")[0] == 0 and listed() == ["a"]
+    assert playout("load", "station/schedule.txt").code == 0 and listed() == ["a"]
     put_back("b")
     daemon, encoder = restart(daemon), Encoder()
-    [(first, _), second] = heard_until("b", daemon, encoder)
-    assert first == 1000 and second == (2000, 20)
+    [(first, _), second] = without_filler(heard_until("b", daemon, encoder))
+    assert first == 1000 and second == (2000, 2)
 
 
 @in_new_folder
@@ -102,8 +88,8 @@ def a_fixed_show_is_joined_in_progress_unless_it_is_over():
     time.sleep(start + 2 - time.time())
     put_back("news")
     expect_refusal("pips", "its time has passed")
-    [(mark, size)] = heard_until("news", daemon, encoder)
-    assert mark == 2000 and 25 <= size <= 30, size
+    [(mark, size)] = without_filler(heard_until("news", daemon, encoder))
+    assert mark == 2000 and 2.5 <= size <= 3, size
     assert f"{stamp(start + 5)[:19]}.000+00:00 end     news " in log(), log()
 
 
@@ -120,7 +106,7 @@ def refusals():
     expect_refusal("song", "its time has passed")
     expect_refusal("b", "it's still to come")
     expect_refusal("nosuch", "it isn't in the schedule")
-    assert heard_until("b", daemon, encoder) == [(1000, 30), (3000, 30), (4000, 20)]
+    assert without_filler(heard_until("b", daemon, encoder)) == [(1000, 3), (3000, 3), (4000, 2)]
     assert " unskip " not in log()
 
 
@@ -138,7 +124,7 @@ def backups_come_back_unless_skipped_again():
         put_back(name)
     wait_for("both backups", lambda: status().count("backup ready") == 2)
     skip("again")
-    assert heard_until("b", daemon, encoder) == [(1000, 40), (9000, 20)]
+    assert without_filler(heard_until("b", daemon, encoder)) == [(1000, 4), (9000, 2)]
 
 
 @in_new_folder
@@ -152,4 +138,4 @@ def several_volunteers_at_once_in_the_largest_schedule():
     assert sorted(said for code, said, _ in answers if code == 0) == [f"put back {name}\n" for name in names]
     assert log().count(" unskip ") == 4
     assert listed()[:3] == ["a", *names[:2]] and listed()[-1] == "and 4990 more"
-    assert heard_until("a", daemon, encoder) == [(1000, 50)]
+    assert without_filler(heard_until("a", daemon, encoder)) == [(1000, 5)]
