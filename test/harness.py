@@ -2,6 +2,7 @@
 import atexit
 import collections
 import datetime
+import multiprocessing
 import os
 import select
 import struct
@@ -22,12 +23,20 @@ def wait_for(what, test, seconds=30):
         time.sleep(0.02)
 
 
+def sleep_until(moment):
+    time.sleep(max(moment - time.time(), 0))
+
+
 def log():
     return open("station/aired.log").read() if os.path.exists("station/aired.log") else ""
 
 
 def wait_for_log(text, count=1, seconds=30):
     wait_for(repr(text), lambda: log().count(text) >= count, seconds)
+
+
+def last_line(name):
+    return [line for line in log().splitlines() if line.split()[2] == name][-1]
 
 
 def stamp(seconds):
@@ -154,3 +163,22 @@ def in_new_folder(case):
     os.chdir(case.__name__)
     case()
     os.chdir("..")
+
+
+def side_by_side(*cases):
+    """Runs the cases at the same time, each in a folder of its own. A case is a function and its arguments."""
+    def run(folder, case, *args):
+        os.mkdir(folder)
+        os.chdir(folder)
+        try:
+            case(*args)
+        finally:
+            atexit._run_exitfuncs()  # A forked process doesn't, and they stop its daemon.
+
+    fork = multiprocessing.get_context("fork")
+    runs = [fork.Process(target=run, args=(str(number), *case)) for number, case in enumerate(cases)]
+    for process in runs:
+        process.start()
+    for process in runs:
+        process.join()
+    assert all(process.exitcode == 0 for process in runs)

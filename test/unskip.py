@@ -85,7 +85,7 @@ def a_fixed_show_is_joined_in_progress_unless_it_is_over():
     daemon, encoder = start_daemon(), Encoder()
     skip("pips")
     skip("news")
-    time.sleep(start + 2 - time.time())
+    sleep_until(start + 2)
     put_back("news")
     expect_refusal("pips", "its time has passed")
     [(mark, size)] = without_filler(heard_until("news", daemon, encoder))
