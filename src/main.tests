@@ -65,6 +65,45 @@ test "a rehearsal player writes its tone, and dies if it's told to" {
   })
 }
 
+test "a rehearsal player writes at the rate in PLAYOUT_RATE, and refuses a bad one" {
+  (rate, exit_code, size, stderr) = each(
+    ("8000", 0, 32_000, ""),
+    ("abc", 2, 0, "playout: PLAYOUT_RATE isn't a number\n"),
+    ("7999", 2, 0, "playout: PLAYOUT_RATE is out of range\n"),
+  )
+  scenarios.run(main, autostart: false, settings: ["PLAYOUT_RATE={rate}"], () => {
+    player = start_command("tone 1s")
+    expect player.wait_for_exit(1s) == exit_code
+    expect player.stdout_bytes().size == size and player.stderr() == stderr
+  })
+}
+
+fn has_folder(name: Str) -> Bool { main_host().edit_disk(disk => disk.is_folder(name)) }
+
+test "run refuses a bad filler, before it makes the station's folder" {
+  (name, size, reason) = each(
+    ("odd", 5, "it isn't a whole number of 16-bit stereo frames"),
+    ("zeros", 400, "it's silent, or has a silence of over two seconds"),
+  )
+  scenarios.run(main, autostart: false, () => {
+    write_file(name, List.filled(size, u8(0)))
+    expect run_command("run st --filler {name}")
+      == CommandResult { exit_code: 1, stderr: "playout: {name} can't be the filler: {reason}\n" }
+    expect not has_folder("st")
+  })
+}
+
+test "it refuses a rate or a patience that's too low, and only makes the folder once it starts" {
+  scenarios.run(main, autostart: false, () => {
+    for option in ["--rate 7999", "--patience 2s"] {
+      expect run_command("run st {option}").exit_code == 2 and not has_folder("st")
+    }
+
+    daemon = start_command("run st --rate 8000 --patience 3s")
+    expect daemon.wait_for_exit(100ms) is none and has_folder("st")
+  })
+}
+
 const night = "night 2027-03-01\nkeep 1s a play-a\nkeep 8s b play-b\nkeep 1s c play-c\n"
 
 fn with_station(story: fn()) {
@@ -276,6 +315,24 @@ test "unskip puts a skipped item back, or says why it can't" {
     expect log().contains("play    c from 0s") and log().contains("end     c ")
     expect run_command("unskip st").exit_code == 2
       and run_command("--help").stdout.contains("unskip")
+  })
+}
+
+test "status lists a paused item and a missing encoder, and a missed show can't be put back" {
+  with_station(() => {
+    lines = "2027-03-01T08:59Z 5s pips x\nkeep 10s a x\n2027-03-01T09:00:05Z 5s news x"
+    write_file("st/schedule.txt", "night 2027-03-01\n{lines}\n")
+    Exec.register("/bin/sh", Script { steps: [:stdout("AABB".repeat(80_000))] })
+    _ = start_daemon()
+    wait(7s)
+    status = run_command("status st").stdout.lines().map(line => Text(line))
+    expect status.size == 4 and status[..2] == ["playing: news", "encoder: NOT READING"]
+    expect status[2].starts_with("  news: ") and status[2].ends_with(", on now")
+    expect status[3].starts_with("  a: ") and status[3].ends_with(", paused")
+    expect run_command("unskip st pips") == CommandResult {
+      exit_code: 1,
+      stderr: "playout: pips can't be put back: it was missed, and not skipped\n",
+    }
   })
 }
 

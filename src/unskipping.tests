@@ -159,6 +159,29 @@ test "a skip that the older program saved stays finished" {
   expect_refusal(edit bench, "b", :finished)
 }
 
+test "a save that has every kind of record is gone on from" {
+  saved = json.decode_saved<Progress>(
+    `{"marks":[[{"night":"2027-03-01","name":"a"},{"skipped":true}],`
+      + `[{"night":"2027-03-01","name":"b"},{"stalled":[0,"2027-01-01T00:00:00Z"]}],`
+      + `[{"night":"2027-03-01","name":"c"},{"skipped":false}]],"as_of":"2027-01-01T00:00:00Z",`
+      + `"backups":[[{"night":"2027-03-01","name":"a"},2000000]],`
+      + `"unaired":[{"night":"2027-03-01","name":"b"}],`
+      + `"skipped_at":[[{"night":"2027-03-01","name":"a"},5000000]]}`
+  )
+  lines = """
+    keep 10s a 100 gives:10000
+    backup 900 gives:20000
+    keep 3s b 200 gives:3000
+    keep 2s c 300 gives:2000
+    """
+  var bench = Bench.from_save(lines, saved, 0)
+  put_back(edit bench, "a", 1000)
+  put_back(edit bench, "c", 1000)
+  bench.run(10_000)
+  expect is_heard(bench, 200, 20, 3020) and is_heard(bench, 900, 3020, 8020, from: 3000)
+  expect is_heard(bench, 300, 8020, 10_020) and bench.starts_of(100).is_empty()
+}
+
 test "its backup starts with it, and it can be skipped again" {
   lines = "keep 4s a 100 gives:4000\nkeep 2s b 200 dies:0\nbackup 900 gives:2000"
   var bench = skipping(lines, "b", 1000)
