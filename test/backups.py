@@ -8,11 +8,6 @@ def backup(pid_file="backup.pid"):
     return f"backup echo $$ > {pid_file}; exec cat spare"
 
 
-def without_filler_at_the_ends(heard):
-    audio = [at for at, (mark, _) in enumerate(heard) if mark != FILLER[0]]
-    return heard[audio[0]:audio[-1] + 1]
-
-
 @in_new_folder
 def players_that_hang_start_slowly_or_are_skipped():
     record("spare", 9000, 10)

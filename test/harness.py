@@ -5,8 +5,10 @@ import datetime
 import multiprocessing
 import os
 import select
+import shutil
 import struct
 import subprocess
+import sys
 import threading
 import time
 
@@ -140,6 +142,11 @@ def without_filler(heard):
     return [(mark, size) for mark, size in heard if mark != FILLER[0]]
 
 
+def without_filler_at_the_ends(heard):
+    audio = [at for at, (mark, _) in enumerate(heard) if mark != FILLER[0]]
+    return heard[audio[0]:audio[-1] + 1]
+
+
 Answer = collections.namedtuple("Answer", "code out err")
 
 
@@ -151,6 +158,21 @@ def playout(command, *args):
 
 def status():
     return playout("status").out
+
+
+def hang_calls(calls, path, *targets, messages="strace.log"):
+    """Holds up the system calls that name `path`, until the strace that's returned is killed."""
+    if not shutil.which("strace"):
+        print("skipped: this needs strace")
+        sys.exit()
+    with open(messages, "w") as file:
+        hang = subprocess.Popen(["strace", *targets, "-P", path, "-e", f"inject={calls}:delay_enter=60s"], stderr=file)
+    atexit.register(hang.kill)
+    wait_for("strace", lambda: hang.poll() is not None or "attached" in open(messages).read())
+    if hang.poll() is not None:
+        print("skipped: strace can't attach here")
+        sys.exit()
+    return hang
 
 
 def count_lines(name):

@@ -1,15 +1,8 @@
 #!/usr/bin/env python3
 """The stream goes on while the station's folder hangs, even when a player has to be started."""
-import shutil
 import subprocess
-import sys
 import time
 from harness import *
-
-# The simulated disk has no part in starting a player, so strace holds up the real calls.
-if not shutil.which("strace"):
-    print("skipped: this needs strace")
-    sys.exit()
 
 write_schedule()
 record("news", 1000, 1)
@@ -17,14 +10,8 @@ daemon = start_daemon()
 encoder = Encoder()
 wait_for_log("the encoder is reading")
 
-with open("strace.log", "w") as messages:
-    delay = "inject=openat2:delay_enter=60s"
-    hang = subprocess.Popen(["strace", "-f", "-p", str(daemon.pid), "-P", "station", "-e", delay], stderr=messages)
-atexit.register(hang.kill)
-wait_for("strace", lambda: hang.poll() is not None or "attached" in open("strace.log").read())
-if hang.poll() is not None:
-    print("skipped: strace can't attach here")
-    sys.exit()
+# The simulated disk has no part in starting a player, so strace holds up the real calls.
+hang = hang_calls("openat2", "station", "-f", "-p", str(daemon.pid))
 
 # The news is so soon that its player is started at once.
 start = int(time.time()) + 9
