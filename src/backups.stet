@@ -17,7 +17,7 @@ fn Station.is_backup_starting(self) -> Bool {
 fn Station.why_not_wait(self, deck: Deck) -> Text? {
   if deck.ending is some(:died(how)) { return "its player died: {how}" }
   slot = @slots[0]
-  if slot.has_aired or deck.is_skipping() { return none }
+  if slot.has_aired or deck.is_delayed_by_seek() { return none }
   "its player wasn't ready: {try deck.trouble(slot.left_at(@now))}"
 }
 

@@ -100,7 +100,7 @@ test "nor is one that has aired and comes back from a stall, or one that's silen
   expect not run("keep 20s a 100 {steps}\n{spare}", 30_000).log_of("a").contains("backup")
 }
 
-test "a player that's skipping ahead is waited for, but not one that never starts to" {
+test "a player that's seeking is waited for, but not one that never starts to" {
   (steps, line) = each(
     ("slowly:300", "11000 play talk from 31s"),
     ("sleeps:99000", "5020 play talk from 0s of its backup"),

@@ -1,5 +1,6 @@
 // A deck holds one player's audio until it airs, and judges whether the player is keeping up.
 import ./audio { Decoder, Frame, Rate, frame_bytes }
+import ./seek { Seek }
 
 // How much audio is held ready. After that the player waits for its pipe.
 const held = 5s
@@ -9,12 +10,6 @@ const cushion = 2s
 
 // A player earns back a second of stalling for this many seconds of playing.
 const repayment = 10
-
-// A player that's skipping ahead is judged this often.
-const search_window = 2s
-
-// A live source may start with a burst, but it never gets this far ahead of the clock.
-const max_live_lead = 1m
 
 // A command is run again this long after a try fails.
 const retry_delay = 1s
@@ -27,74 +22,63 @@ pub type Ending = finished(how: Text) | died(how: Text)
 // The wait between two tries, and whether all that the first one started has gone.
 data Retry { waited: Size = 0, is_gone: Bool = false }
 
-// How much audio has come in the current `search_window`, and how long that has taken.
-data Search { received: Size = 0, time: Size = 0 }
-
 pub type Deck {
   rate: Rate,
   pub readonly command: Text,
   // Whether its show is marked live, so that only the newest audio is kept while it's off air.
   is_live: Bool,
+
+  // Its audio.
   decoder: Decoder = Decoder.new(),
   frames: Deque<Frame> = Deque(),
   // What a relay had in hand when it failed on air. It airs first, and isn't joined to `frames`.
   remains: Deque<Frame> = Deque(),
-  // How the player ended, once there will be no more tries.
-  pub readonly ending: Ending? = none,
+  seek: Seek,
+
+  // Its tries.
+  age: Size = 0,               // How long ago the latest try was started.
+  has_received: Bool = false,  // Whether that has written a whole frame.
   // Why the last try to fail did, until a later one has gone on air.
   pub readonly failure: Text? = none,
   retry: Retry? = none,
-  // How long ago the latest try was started.
-  age: Size = 0,
-  // Whether it has been on air since it last ran dry.
-  is_flowing: Bool = false,
+  // How the player ended, once there will be no more tries.
+  pub readonly ending: Ending? = none,
+
+  // Its stalls.
+  pub readonly has_played: Bool = false,
+  is_flowing: Bool = false,  // Whether it has been on air since it last ran dry.
   // The time that filler has covered for it and that it hasn't earned back, times `repayment`.
   debt: Size = 0,
-  to_discard: Size = 0,
-  already_aired: Size = 0,  // How much of `to_discard` listeners have heard.
-  // Whether it would have been taken to be live, had that not meant a repeat.
-  is_too_slow: Bool = false,
-  search: Search? = none,
-  was_told_to_skip: Bool = false,
-  has_received: Bool = false,
-  // How far the player is ahead of the clock, and whether that has ever shown that it isn't live.
-  lead: Int = 0,
-  is_recording: Bool = false,
-  pub readonly has_played: Bool = false,
-  // Whether it was taken to be live before it got to the place that it was told to skip to.
-  pub readonly fell_short: Bool = false,
 }
-  // What has already aired is among the frames to throw away, and none is kept until they've gone.
-  claim @already_aired <= @to_discard and (@to_discard == 0 or @frames.is_empty())
+  // No frame is kept until those that a seek has to throw away have gone.
+  claim @seek.to_discard == 0 or @frames.is_empty()
 
   // Only the end of a try can lead to another.
   claim every pub method except [end] { old @retry is not none or @retry is none }
 
 pub fn Deck.new(rate: Rate, command: Str, is_live: Bool = false) -> Deck {
-  Deck { rate, command, is_live }
+  Deck { rate, command, is_live, seek: Seek.new(rate) }
 }
 
 // Its command is being run now.
-pub fn Deck.start(edit self) { (@age, @lead) = (0, 0) }
+pub fn Deck.start(edit self) {
+  @age = 0
+  @seek.reset_lead()
+}
 
 pub fn Deck.size(self) -> Size { @remains.size + @frames.size }
 
 // How many more bytes the deck has room for, or none if it has no more use for its player.
 pub fn Deck.room(self) -> Int? {
   if @ending is not none { return none }
-  max(@rate.frames(held) + @to_discard - @frames.size, 0) * frame_bytes
+  max(@rate.frames(held) + @seek.to_discard - @frames.size, 0) * frame_bytes
 }
 
 pub fn Deck.feed(edit self, piece: [u8]) {
   if @ending is not none { return }
   frames = @decoder.push(piece)
   if not frames.is_empty() { @has_received = true }
-  @lead += frames.size
-  if @lead > @rate.frames(max_live_lead) { @is_recording = true }
-  if edit @search is some(search) { search.received += frames.size }
-  discarded = min(@to_discard, frames.size)
-  @to_discard -= discarded
-  @already_aired -= min(@already_aired, discarded)
+  discarded = @seek.receive(frames.size)
   for frame in frames[discarded..] { @frames.push_back(frame) }
   @drop_stale_audio()
 }
@@ -115,7 +99,7 @@ pub fn Deck.pause(edit self) {
 // The stream has moved on by `count` frames, whatever was on air.
 pub fn Deck.pass_time(edit self, count: Size) {
   @age += count
-  @lead -= count
+  @seek.pass_time(count)
   if edit @retry is some(retry) { retry.waited += count }
 }
 
@@ -180,32 +164,32 @@ pub fn Deck.stop_trying(edit self) {
 }
 
 // Throws away the next `count` frames, including any that haven't come yet.
-pub fn Deck.skip_ahead(edit self, count: Size) {
+pub fn Deck.seek_ahead(edit self, count: Size) {
   if count == 0 { return }
   in_hand = min(count, @frames.size)
   for _ in 0..in_hand { @frames.pop_front() }
-  @to_discard += count - in_hand
-  @was_told_to_skip = true
-  if @search is none { @search = Search {} }
+  @seek.extend(count - in_hand)
 }
 
-// Like `skip_ahead`, for frames that have aired, so that it's never taken from among them.
-pub fn Deck.skip_aired(edit self, count: Size) {
-  @skip_ahead(count)
-  @already_aired = @to_discard
+// Like `seek_ahead`, for frames that have aired, so that it never goes on air from among them.
+pub fn Deck.seek_past_aired(edit self, count: Size) {
+  @seek_ahead(count)
+  @seek.mark_as_aired()
 }
 
-// Whether it can't be hurried past what has already aired.
-pub fn Deck.cannot_skip(self) -> Bool { @is_too_slow and @already_aired > 0 }
+pub fn Deck.is_seeking(self) -> Bool { @seek.is_under_way() }
 
-// Whether it's still on its way to the place that it was told to skip to.
-pub fn Deck.is_searching(self) -> Bool { @search is not none }
+// Whether it could only go on air by repeating what has already aired.
+pub fn Deck.cannot_seek(self) -> Bool { @seek.has_failed() }
 
-// Whether it's on that way and has written something, so that it isn't just slow to start. One that
-// couldn't get ahead has thrown that away, so it still has `start_time` of stalls to get ready in.
-pub fn Deck.is_skipping(self) -> Bool {
-  is_refilling = @was_told_to_skip and not @has_played and not @has_outlasted(start_time)
-  @has_received and (@is_searching() or is_refilling)
+// Whether it paces itself, and so airs from before the place that it was told to seek to.
+pub fn Deck.fell_short(self) -> Bool { @seek.fell_short }
+
+// Whether a seek is what it's waiting for, so that it isn't just slow to start. One that paces
+// itself has thrown its first audio away, so it still has `start_time` of stalls to get ready in.
+pub fn Deck.is_delayed_by_seek(self) -> Bool {
+  is_refilling = @seek.was_needed and not @has_played and not @has_outlasted(start_time)
+  @has_received and (@is_seeking() or is_refilling)
 }
 
 // Whether the latest try has enough in hand to air, for an item that still has `left`.
@@ -223,7 +207,7 @@ pub fn Deck.trouble(self, left: Size) -> Text? {
 
   if @is_ready(left) or (@failure is none and @age < @rate.frames(start_time)) { return none }
   if @ending is some(:died(how)) { return how }
-  if @is_skipping() { return "it's still skipping ahead" }
+  if @is_delayed_by_seek() { return "it's still skipping ahead" }
   if @failure is some(reason) { return reason }
   if @has_played { return "it has stalled" }
   if @has_received { "it has written too little" } else { "it has written no audio" }
@@ -246,7 +230,8 @@ pub fn Deck.play(edit self, count: Size) -> List<Frame> {
 
   @debt = max(@debt - count, 0)
   if not @remains.is_empty() { return take_first(edit @remains, count) }
-  (@has_played, @is_flowing, @search, @failure) = (true, true, none, none)
+  (@has_played, @is_flowing, @failure) = (true, true, none)
+  @seek.finish()
   take_first(edit @frames, count)
 }
 
@@ -269,28 +254,12 @@ fn take_first(edit frames: Deque<Frame>, count: Size) -> List<Frame> {
   played
 }
 
-// Filler has covered for the player for `count` frames.
+// Filler has covered for the player for `count` frames. Once a player that's seeking has written
+// something, only the time in which it was too slow counts against it.
 pub fn Deck.stall(edit self, count: Size) {
   @is_flowing = false
-  if @has_received and edit @search is some(search) {
-    search.time += count
-    if search.time < @rate.frames(search_window) { return }
-
-    if search.received < 2 * search.time {
-      // A live source can't run ahead of the clock, so it's taken from wherever it is.
-      if not @is_recording and @already_aired == 0 {
-        (@search, @fell_short, @to_discard) = (none, @to_discard > 0, 0)
-        return
-      }
-
-      @is_too_slow = not @is_recording
-      @debt += search.time * repayment
-    }
-
-    @search = Search {}
-  } else {
-    @debt += count * repayment
-  }
+  lost = if @has_received and @is_seeking() { @seek.judge(count) } else { count }
+  @debt += lost * repayment
 }
 
 // Stalls add up, so a player that trickles runs out of patience as well as one that hangs.

@@ -49,17 +49,17 @@ test "stalls add up, and are slowly earned back" {
   expect deck.has_outlasted(10s)
 }
 
-test "skipping ahead lands on the right frame, and isn't held against a quick player" {
+test "seeking lands on the right frame, and isn't held against a quick player" {
   var deck = new_deck()
   deck.feed_numbered(0, 10)
-  deck.skip_ahead(28_000)
+  deck.seek_ahead(28_000)
   for window in 0..6 {
     deck.feed_numbered(max(window * 5000, 10), (window + 1) * 5000)
     deck.stall(2000)
   }
 
-  expect deck.is_searching() and not deck.has_outlasted(3s)
-  expect deck.play(5) == numbered(28_000, 28_005) and not deck.is_searching()
+  expect deck.is_seeking() and not deck.has_outlasted(3s)
+  expect deck.play(5) == numbered(28_000, 28_005) and not deck.is_seeking()
 }
 
 // How much a player gives in each second, in tenths of the real speed.
@@ -69,7 +69,7 @@ test "a player that has run a minute ahead only ever airs from the right place" 
   paces: List<Pace>,
 ) {
   var deck = new_deck(), given = 0, wanted = 100_000
-  deck.skip_ahead(wanted)
+  deck.seek_ahead(wanted)
   for pace in [650] + paces.map(pace => Int(pace)) + List.filled(20, each(0, 10, 15, 100)) {
     count = min(pace * 100, deck.room_in_frames())
     deck.feed(audio.encode(List.filled_by(count, n => counted(given + n))))
@@ -79,7 +79,7 @@ test "a player that has run a minute ahead only ever airs from the right place" 
       return
     }
 
-    if deck.is_searching() { deck.skip_ahead(1000) }
+    if deck.is_seeking() { deck.seek_ahead(1000) }
     wanted += 1000
     deck.stall(1000)
     deck.pass_time(1000)
@@ -91,18 +91,18 @@ test "a player that has run a minute ahead only ever airs from the right place" 
 
 fn counted(n: Int) -> Frame { Frame { left: i16(n / 30_000), right: i16(n % 30_000) } }
 
-test "a live player is taken from wherever it is" {
+test "a player that paces itself is taken from wherever it is" {
   var deck = new_deck()
-  deck.skip_ahead(600_000)
+  deck.seek_ahead(600_000)
   deck.feed_numbered(0, 2000)
   deck.stall(2000)
   deck.feed_numbered(2000, 4000)
-  expect not deck.is_searching() and deck.play(1) == numbered(2000, 2001)
+  expect not deck.is_seeking() and deck.play(1) == numbered(2000, 2001)
 }
 
-test "a player that never starts isn't excused by having to skip ahead" {
+test "a player that never starts isn't excused by having to seek" {
   var deck = new_deck()
-  deck.skip_ahead(600_000)
+  deck.seek_ahead(600_000)
   deck.stall(3000)
   expect deck.has_outlasted(3s)
 }

@@ -171,7 +171,7 @@ test "a show that's marked live is back two seconds after a crash, and ends on t
     """
 }
 
-test "one that's found already due isn't skipped ahead either" {
+test "one that's found already due doesn't seek either" {
   expect run("live 21:30 1h news 100 slowly:100", 3000).log.last() == "2000 play news from 30m2s"
 }
 
@@ -204,19 +204,19 @@ test "if a new schedule interrupts it, it comes back to the present or not at al
   }
 }
 
-test "a live show is rejoined after a few seconds" {
+test "a player that paces itself is rejoined after a few seconds" {
   lines = "21:30 1h relay 100 slowly:100"
   expect run(lines, 6000).heard_at(5000).0 == 100
 }
 
-test "the log says when a player couldn't skip to the place that it gives" {
+test "the log says when a player couldn't seek to the place that it gives" {
   bench = run("21:30 1h talk 100 slowly:100", 6000)
   expect bench.heard_at(5000) == (100, 3000)
   expect bench.log.last()
     == "4000 play talk from 30m2.02s by the clock, but its player couldn't skip there"
 }
 
-test "a live show is still taken for one if the news interrupts joining it" {
+test "it's still judged to pace itself if the news interrupts joining it" {
   lines = "keep 1h relay 100 slowly:100\n22:03:22 90s news 400 gives:90000"
   var bench = run(lines, 200_000)
   bench.crash(lines, 500)
@@ -224,7 +224,7 @@ test "a live show is still taken for one if the news interrupts joining it" {
   expect bench.heard_at(305_000).0 == 100
 }
 
-test "a recording that stalls while it's being joined isn't taken for a live show" {
+test "a recording that stalls while it's being joined isn't judged to pace itself" {
   bench = run("21:58 1h talk 100 gives:90000 sleeps:5000 gives:999000", 8000)
   expect bench.heard_at(7000) == (100, 127_000 % 30_000)
 }

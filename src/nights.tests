@@ -83,7 +83,9 @@ fn expect_relays_to_keep_time(story: Story) {
     if line.event is not :end or story.spells.any(spell => spell.skew != 0) { continue }
     versions = all_items(story).filter(item => item.name() == line.name)
     item = versions[0]
-    if item.is_relay() and item.planned.behavior is :live and versions.all(other => other == item) {
+    if item.is_relay()
+        and item.planned.behavior is :paces_itself
+        and versions.all(other => other == item) {
       expect line.clock >= (item.due else panic("it's fixed")) + item.length()
     }
   }
@@ -180,7 +182,7 @@ fn expect_only_wanted_unskips(story: Story) {
 
 // Rule 4. A reliable player's audio airs in order and to its end, unless it's cut or skipped. The
 // only parts lost are those that the clock passed before it could be joined, or that a slow player
-// couldn't skip to.
+// couldn't seek to.
 fn expect_nothing_lost(story: Story) {
   stretches = story.stretches()
   for name, versions in all_items(story).group_by(item => item.name()) {
@@ -197,7 +199,7 @@ fn expect_nothing_lost(story: Story) {
     var position = 0, passed = first.clock - (story.item_of(first).due else first.clock)
     var on_air: Stretch? = none, is_back = false
     for line in lines {
-      if line.could_not_skip() { break }
+      if line.could_not_seek() { break }
       if on_air is some(stretch) and stretch.run != story.spells[line.spell].run {
         passed += time_passed_over(story, stretch, line)
       }
@@ -421,11 +423,11 @@ fn expect_no_frame_twice(story: Story, versions: [Listed], lines: [Line]) {
   }
 }
 
-// A player is only given up for not skipping if it's slow, and its item had aired, was put back and
+// A player is only given up for not seeking if it's slow, and its item had aired, was put back and
 // hasn't aired since.
 fn expect_only_repeats_refused(story: Story) {
   for index, line in story.lines {
-    if not line.could_not_skip() { continue }
+    if not line.could_not_seek() { continue }
     earlier = story.lines[..index].filter(other => other.name == line.name)
     played = earlier.last_where(other => other.event is :play) else panic("it had aired")
     expect earlier.last_where(other => other.event is :play | :unskip)?.event == :unskip
@@ -442,7 +444,7 @@ fn expect_backups_to_know_their_place(story: Story) {
     index = lines.find_where(line => line.event is :backup) else lines.size
     expect not lines[..index].any(line => line.plays_backup() or line.has_lost_backup())
     takeover = lines.get(index) else continue
-    expect not story.item_of(takeover).is_reliable() or takeover.could_not_skip()
+    expect not story.item_of(takeover).is_reliable() or takeover.could_not_seek()
     expect story.bench.starts_of(versions[0].mark()).all(at => at <= takeover.at)
     later = lines[index + 1..]
     expect later.all(

@@ -100,7 +100,7 @@ fn read_audio(player: Int, output: net.ConnId) {
     if Net.read(output, edit piece, min(room, read_bytes)) is not :ok(_) { return }
     Studio.feed(player, piece)
 
-    // A quick player that's skipping ahead may never have to be waited for.
+    // A quick player that's seeking may never have to be waited for.
     if not tasks.yield_now() { return }
   }
 }

@@ -105,7 +105,7 @@ spec fn may_retire(station: Station, slot: Slot, event: Event) -> Bool {
 
 // Whether the player has run out of patience, or could only go on by repeating what has aired.
 spec fn is_hopeless(station: Station, deck: Deck) -> Bool {
-  deck.has_outlasted(station.settings.patience) or deck.cannot_skip()
+  deck.has_outlasted(station.settings.patience) or deck.cannot_seek()
 }
 
 // Whether its player has ended with nothing left, and filler has covered for that as it would with

@@ -297,7 +297,7 @@ fn Station.play(edit self, room: Size, airtime: Int, edit out: List<Frame>) {
 
   is_unbroken = deck.is_unbroken()
   frames = deck.play(count)
-  (id, place, fell_short) = (slot.item.id, slot.place(), deck.fell_short)
+  (id, place, fell_short) = (slot.item.id, slot.place(), deck.fell_short())
   is_backup = slot.is_on_backup()
   cut_in: Int? = if airtime < left { airtime } else { none }
   slot.position += count
@@ -367,8 +367,8 @@ fn Station.cover(edit self, count: Size, player: Int, edit out: List<Frame>) {
   }
 
   // A live show and an item that's being joined keep to the clock, so that they still end on time.
-  is_chasing = deck.is_searching() and not slot.keeps_place
-  if is_chasing { deck.skip_ahead(count) }
+  is_chasing = deck.is_seeking() and not slot.keeps_place
+  if is_chasing { deck.seek_ahead(count) }
   if is_chasing or slot.item.is_live {
     slot.position += count
     slot.left -= count
@@ -378,10 +378,10 @@ fn Station.cover(edit self, count: Size, player: Int, edit out: List<Frame>) {
   }
 
   deck.stall(count)
-  (is_hopeless, cannot_skip) = (deck.has_outlasted(@settings.patience), deck.cannot_skip())
+  (is_hopeless, cannot_seek) = (deck.has_outlasted(@settings.patience), deck.cannot_seek())
   @fill(count, if deck.has_played { :stalled } else { :not_ready }, slot.item.id.name, edit out)
-  if not is_hopeless and (not cannot_skip or @is_backup_starting()) { return }
-  fault = if cannot_skip { "couldn't skip to where it had got to" } else { "didn't recover" }
+  if not is_hopeless and (not cannot_seek or @is_backup_starting()) { return }
+  fault = if cannot_seek { "couldn't skip to where it had got to" } else { "didn't recover" }
   reason = "its player {fault}, and was stopped"
   if @has_backup_ready() { @take_over(reason) } else { @remove(0, :end, reason) }
 }
@@ -520,8 +520,8 @@ fn Station.cue(edit self, index: Size) -> Int {
   var deck = Deck.new(@settings.rate, slot.command(), is_live)
   if not is_live {
     heard = @aired_before_skip(slot)
-    deck.skip_aired(heard)
-    deck.skip_ahead(slot.place() - heard)
+    deck.seek_past_aired(heard)
+    deck.seek_ahead(slot.place() - heard)
   }
 
   player = @add_deck(deck)

@@ -57,7 +57,7 @@ test "a player that trickles is stopped, and doesn't stutter meanwhile" {
   expect bench.log.count(line => line.contains(" play ")) <= 5
 }
 
-test "a live player keeps up" {
+test "a player that paces itself keeps up" {
   expect run("22:00:10 1m a 100 slowly:100", 71_000).log_of("a").lines().size == 3
 }
 

@@ -14,7 +14,7 @@ pub type Behavior =
   | short
   | empty
   | endless
-  | live
+  | paces_itself
   | stalls(Seconds)
   | hangs
   | trickles
@@ -66,12 +66,12 @@ pub fn Listed.is_relay(self) -> Bool { @planned.role is :relay(_) }
 
 // Whether its player has sound for the whole length and keeps up, and all of that is meant to air.
 pub fn Listed.is_reliable(self) -> Bool {
-  @planned.behavior is :good | :endless | :live and not @is_relay()
+  @planned.behavior is :good | :endless | :paces_itself and not @is_relay()
 }
 
-// A slow player that's started again can't skip ahead, and is taken for a live one.
+// A slow player that's started again can't seek, and is judged to pace itself.
 pub fn Listed.is_slow(self) -> Bool {
-  @planned.behavior is :live | :stalls(_) | :hangs | :trickles | :drops
+  @planned.behavior is :paces_itself | :stalls(_) | :hangs | :trickles | :drops
 }
 
 pub fn Listed.is_silent_at(self, position: Int) -> Bool {
@@ -90,7 +90,7 @@ fn Listed.command(self) -> Text {
     :short => "gives:{half}"
     :empty => "gives:0"
     :endless => "gives:999000"
-    :live => "slowly:100"
+    :paces_itself => "slowly:100"
     :stalls(seconds) => "gives:{half} sleeps:{seconds * 1000} gives:{half}"
     :hangs => "gives:{half} sleeps:999000"
     :trickles => "slowly:30"
@@ -174,7 +174,7 @@ pub fn Line.is_after_outage(self) -> Bool { @detail == "it was on air when the d
 
 pub fn Line.has_lost_backup(self) -> Bool { @detail.ends_with("and can't be joined") }
 pub fn Line.is_stranded(self) -> Bool { @detail.starts_with("it was put back, but ") }
-pub fn Line.could_not_skip(self) -> Bool { @detail.contains(": its player couldn't skip to ") }
+pub fn Line.could_not_seek(self) -> Bool { @detail.contains(": its player couldn't skip to ") }
 pub fn Line.plays_backup(self) -> Bool { @event is :play and @detail.contains(" of its backup") }
 
 // Whether the line shows that its item has had its turn.
@@ -326,7 +326,7 @@ fn draw_item(edit rng: random.Rng) -> Planned {
   Planned {
     role: pick(edit rng, [show, :keep, :expendable]),
     length: Seconds(1 + rng.below(12)),
-    behavior: pick(edit rng, [Behavior.good, :endless, :live, fault, fault, fault]),
+    behavior: pick(edit rng, [Behavior.good, :endless, :paces_itself, fault, fault, fault]),
     backup: if rng.below(2) == 0 { backup } else { none },
   }
 }
@@ -351,8 +351,8 @@ pub fn crowded(seed: u32) -> Story {
 
 // A long item whose player paces itself, as its backup may too.
 fn self_paced(item: Planned) -> Planned {
-  backup: Behavior? = if item.backup is some(:endless) { :live } else { item.backup }
-  Planned { ..item, length: 12, behavior: :live, backup }
+  backup: Behavior? = if item.backup is some(:endless) { :paces_itself } else { item.backup }
+  Planned { ..item, length: 12, behavior: :paces_itself, backup }
 }
 
 // Such a night, on which a volunteer keeps skipping items and taking that back.

@@ -451,13 +451,13 @@ test "it keeps that place even if it's missed in between" {
   expect is_heard(bench, 100, 5000, 6000, from: 1000)
 }
 
-const could_not_skip = "its player couldn't skip to where it had got to, and was stopped"
+const could_not_seek = "its player couldn't skip to where it had got to, and was stopped"
 
 test "a recording that paces itself is given up, and none of it airs again" {
   var bench = skipping("{each("keep", "expendable", "22:00")} 20s a 100 paced:20000", "a", 10_000)
   put_back(edit bench, "a", 10_000)
   bench.run(25_000)
-  expect bench.log_of("a").ends_with("\n12020 end a aired 0s of 20s: {could_not_skip}")
+  expect bench.log_of("a").ends_with("\n12020 end a aired 0s of 20s: {could_not_seek}")
   expect bench.running() == 0 and every ms in 10_250..35_000 { bench.is_filler_at(ms) }
 }
 
@@ -471,7 +471,7 @@ test "its backup takes over, and has five seconds to get ready" {
   var bench = skipping("keep 20s a 100 paced:20000\nbackup 900 {steps}", "a", 10_000)
   put_back(edit bench, "a", 10_000)
   bench.run(25_000)
-  expect bench.log.has("{time} {event}: {could_not_skip}")
+  expect bench.log.has("{time} {event}: {could_not_seek}")
   expect every ms in 10_250..35_000 { bench.heard_at(ms).0 != 100 }
 }
 
@@ -482,14 +482,14 @@ test "it's still given up if the daemon restarts before it has aired again" {
   bench.run(each(0, 1000))
   bench.crash(lines, 0)
   bench.run(5000)
-  expect bench.log_of("a").ends_with(could_not_skip)
+  expect bench.log_of("a").ends_with(could_not_seek)
 }
 
 test "so is a live show's backup that paces itself" {
   var bench = skipping("live 22:00 30s a 100 dies:0\nbackup 900 paced:30000", "a", 10_000)
   put_back(edit bench, "a", 10_000)
   bench.run(5000)
-  expect bench.log_of("a").ends_with(could_not_skip)
+  expect bench.log_of("a").ends_with(could_not_seek)
 }
 
 test "one that gets there in time goes on, and after that a restart joins it wherever it is" {
