@@ -223,29 +223,3 @@ fn Station.replace_slots(edit self, slots: [Slot]) {
   @slots = kept
   @stop_unwanted_players()
 }
-
-// Stops the players of the items that have gone, or are no longer due soon. A short recording gives
-// its time to the songs above it, and so puts its own turn off. It's still wanted if it would be
-// due soon once it and those below it were stopped, since they'd then need all their lengths.
-fn Station.stop_unwanted_players(edit self) {
-  claim same_order(old @slots, @slots) and players_kept(old @slots, old @decks, @decks)
-
-  soon = @starting_soon(@slots)
-  var stopped = copy @slots
-  for index in reverse 0..@slots.size {
-    slot = @slots[index]
-    if slot.turn is not :waiting or slot.player is none { continue }
-    left = @frames(slot.item.length) - slot.position
-    stopped[index] = Slot { ..slot, left, player: none, standby: none }
-    if not soon.has(index) and not @starting_soon(stopped).has(index) {
-      @slots[index] = stopped[index]
-    }
-  }
-
-  @drop_unused_decks()
-}
-
-fn Station.drop_unused_decks(edit self) {
-  players = Set.of(@slots.filter_map(slot => slot.player) + @slots.filter_map(slot => slot.standby))
-  @decks.retain((player, _) => players.has(player))
-}

@@ -1,7 +1,8 @@
 // The station makes the stream, a frame for every moment, out of its running order and its decks.
 // It does no input or output. Callers start the players that it cues, feed it their audio, and
-// take its log entries.
-part backups, loading, rules, unskipping, volunteers
+// take its log entries. This file keeps the stream to the clock, and starts the fixed shows. Each
+// of the station's other jobs has a part of its own.
+part airing, backups, cueing, endings, loading, rules, shortening, unskipping, volunteers
 
 import printf
 import time { Date }
@@ -14,21 +15,11 @@ import ./progress { Mark, Position, Progress }
 import ./running_order { Shortfall, Slot, Step }
 import ./schedule { Item, ItemId, Schedule }
 
-// Players start this long before they're expected on air, and at most this many items ahead.
-const lead = 10s
-const max_cued = 8
-
 // No item is put on air for less than this, unless that's all of it.
 const scrap = 3s
 
-// Filler covers a player's death for this long, so that the next item doesn't seem part of it.
-const bridge = 2s
-
 // Stalls and silences are judged at least this often.
 const max_step = 20ms
-
-// How far ahead the station listens, to tell a click from the start of a sound.
-const look_ahead = 100ms
 
 // The stream catches up on a delay this long, as when the machine was busy. After a longer one,
 // or if the clock is put back, it carries on from the new time.
@@ -254,16 +245,6 @@ fn Station.take_step(edit self, room: Size, edit out: List<Frame>) {
 
 fn Station.next_step(self) -> Step { running_order.next_step(@slots, @now, @frames(scrap)) }
 
-fn Station.cue_early(edit self) {
-  claim same_but_for_players(old @slots, @slots) and identical(@progress, old @progress)
-
-  for index in @starting_soon(@slots) { _ = @cue(index) }
-}
-
-fn Station.starting_soon(self, slots: [Slot]) -> List<Size> {
-  running_order.starting_soon(slots, @now, @frames(lead), max_cued)
-}
-
 fn Station.fill(edit self, count: Size, gap: Gap, name: Str, edit out: List<Frame>) {
   claim out.size == old out.size + count and @now == old @now + count
 
@@ -276,114 +257,6 @@ fn Station.fill(edit self, count: Size, gap: Gap, name: Str, edit out: List<Fram
 
   @mixer.add_filler(count, edit out)
   @now += count
-}
-
-// Gives the first slot up to `room` frames, of the `airtime` that it may have in all.
-fn Station.play(edit self, room: Size, airtime: Int, edit out: List<Frame>) {
-  proved require @slots.size > 0 and @slots[0].due is none
-  proved require room > 0 and @slots[0].left_at(@now) > 0
-  claim old @now <= @now <= old @now + room and out.size == old out.size + @now - old @now
-  claim only_first_moved(old @slots, @slots) and backups_kept(old @slots, @slots)
-  claim items_kept(old @slots, @now - old @now, @slots)
-  claim finished_kept(old @progress, @progress, none)
-
-  player = @cue(0)
-  edit slot = @slots[0]
-  slot.turn = :on_air
-  edit deck = @decks.get(player) else panic("a cued slot has a deck")
-  left = slot.left_at(@now)
-  count = min(deck.playable(left), room)
-  if count == 0 { return @do_without(room, player, edit out) }
-
-  is_unbroken = deck.is_unbroken()
-  frames = deck.play(count)
-  (id, place, fell_short) = (slot.item.id, slot.place(), deck.fell_short())
-  is_backup = slot.is_on_backup()
-  cut_in: Int? = if airtime < left { airtime } else { none }
-  slot.position += count
-  slot.left -= count
-  (slot.keeps_place, slot.has_aired) = (false, true)
-  @progress.skipped_at.swap_remove(id)  // From now on, a restart joins it like any other.
-  if @mixer.hears_dead_air(frames) {
-    coming = deck.peek(min(@settings.rate.frames(look_ahead), airtime - count))
-    if not @mixer.hears_sound_begin(frames, coming) {
-      return @fill(count, :silent, id.name, edit out)
-    }
-  }
-
-  if @source != :item(id, is_backup) or not is_unbroken {
-    @mixer.switch()
-    @source = :item(id, is_backup)
-    whose = if is_backup { " of its backup" } else { "" }
-    doubt = if fell_short { " by the clock, but its player couldn't skip there" } else { "" }
-    @log(:play, id.name, "from {@show(place)}{whose}{doubt}")
-  }
-
-  @mixer.add_item(frames, cut_in, edit out)
-  if @is_heard { @slots[0].aired += count }
-  if @is_heard and is_backup { @slots[0].backup_aired += count }
-  @now += count
-}
-
-// The first slot's player has nothing to air, so it's replaced, given up or covered for.
-fn Station.do_without(edit self, room: Size, player: Int, edit out: List<Frame>) {
-  proved require @is_starved() and @slots[0].player == player
-  claim old @now <= @now <= old @now + room and out.size == old out.size + @now - old @now
-  claim only_first_moved(old @slots, @slots) and backups_kept(old @slots, @slots)
-  claim items_kept(old @slots, @now - old @now, @slots)
-  claim finished_kept(old @progress, @progress, none)
-
-  deck = @decks.get(player) else panic("a cued slot has a deck")
-  if @slots[0].standby is not none {
-    if @has_backup_ready() and @why_not_wait(deck) is some(reason) { return @take_over(reason) }
-    if deck.ending is not none { return @await_backup(room, edit out) }
-  } else if @slots[0].is_expendable() and deck.failure is not none and deck.ending is none {
-    return @give_up(player)
-  }
-
-  @cover(room, player, edit out)
-}
-
-// The first slot isn't worth waiting for, so all that it has left is the bridge.
-fn Station.give_up(edit self, player: Int) {
-  edit deck = @decks.get(player) else panic("a cued slot has a deck")
-  deck.stop_trying()
-  @shorten(0)
-}
-
-// Covers for the first slot's player, which has nothing to air.
-fn Station.cover(edit self, count: Size, player: Int, edit out: List<Frame>) {
-  proved require @slots.size > 0 and @slots[0].turn is :on_air and @slots[0].player == player
-  claim out.size == old out.size + count and @now == old @now + count
-  claim only_first_moved(old @slots, @slots) and backups_kept(old @slots, @slots)
-  claim items_kept(old @slots, @now - old @now, @slots)
-  claim finished_kept(old @progress, @progress, none)
-
-  edit slot = @slots[0]
-  edit deck = @decks.get(player) else panic("a cued slot has a deck")
-  if deck.ending is not none {
-    slot.left -= count  // All that's left is the bridge.
-    return @fill(count, :died, slot.item.id.name, edit out)
-  }
-
-  // A live show and an item that's being joined keep to the clock, so that they still end on time.
-  is_chasing = deck.is_seeking() and not slot.keeps_place
-  if is_chasing { deck.seek_ahead(count) }
-  if is_chasing or slot.item.is_live {
-    slot.position += count
-    slot.left -= count
-
-    // A live show's backup is a recording, so it goes on from where it stopped.
-    if not is_chasing and edit slot.backup_start is some(start) { start += count }
-  }
-
-  deck.stall(count)
-  (is_hopeless, cannot_seek) = (deck.has_outlasted(@settings.patience), deck.cannot_seek())
-  @fill(count, if deck.has_played { :stalled } else { :not_ready }, slot.item.id.name, edit out)
-  if not is_hopeless and (not cannot_seek or @is_backup_starting()) { return }
-  fault = if cannot_seek { "couldn't skip to where it had got to" } else { "didn't recover" }
-  reason = "its player {fault}, and was stopped"
-  if @has_backup_ready() { @take_over(reason) } else { @remove(0, :end, reason) }
 }
 
 fn Station.start_fixed(edit self, index: Size) {
@@ -426,186 +299,4 @@ fn Station.pause(edit self, slot: Slot, show: Str) {
   }
 
   @log(:pause, slot.item.id.name, detail)
-}
-
-fn Station.cut_for_show(edit self, cut: [Slot], name: Str) {
-  proved require running_order.are_apart(cut, @slots)
-  proved require every slot in cut { not @progress.is_finished(slot.item.id) }
-  claim @slots == old @slots and @now == old @now
-  claim every slot in cut { was_retired(slot.item) }
-  claim finished_kept(old @progress, @progress, none)
-
-  for slot in cut { @retire(slot, :cut, why_overtaken(name)) }
-}
-
-fn why_overtaken(show: Str) -> Text {
-  "it's expendable, and was still ahead of {show} when that was due"
-}
-
-fn Station.why_finished(self, slot: Slot) -> Text {
-  claim if result == "complete" { @source is some(:item(id, _)) and id == slot.item.id }
-
-  deck = @deck_of(slot.player) else return "its time was up"
-  if slot.position >= @frames(slot.item.length) {
-    if deck.size() > 0 { return "its time was up, though its player had more" }
-  } else if deck.ending is some(:died(reason)) {
-    return "its player died: {reason}"
-  }
-
-  is_cut_off = deck.ending is none and (slot.item.is_live or deck.failure is not none)
-  if is_cut_off or deck.size() > 0 { return "its time was up" }
-  if @source == :item(slot.item.id, slot.is_on_backup()) { return "complete" }
-  if not deck.has_played {
-    if deck.ending is none { return "its time was up, and its player was never ready" }
-    return "its recording ended before the place where it would have been rejoined"
-  }
-
-  if @source == :filler(:silent, slot.item.id.name) { return "it ended in silence, under filler" }
-  "its player stalled, and then ended with no more audio"
-}
-
-fn Station.why_cut(self, shortfall: Shortfall) -> Text {
-  Shortfall { fixed, available, needed } = shortfall
-  name = @slots[fixed].item.id.name
-  "it's expendable, and the nearest to a fixed show give way first: {name} is due in "
-    + "{@show(available)}, items that can't be cut need {@show(needed)} before then, and this "
-    + "one had {@show(@slots[0].left)} to go"
-}
-
-fn Station.remove(edit self, index: Size, event: Event, reason: Str) {
-  @retire(@slots.remove(index), event, reason)
-}
-
-fn Station.retire(edit self, slot: Slot, event: Event, reason: Str) {
-  proved require every other in @slots { other.item.id != slot.item.id }
-  claim @progress.is_finished(slot.item.id)
-  claim @progress.is_skipped(slot.item.id) == (event is :skip)
-  claim if slot.player is some(player) { not @decks.has(player) }
-  claim if slot.standby is some(player) { not @decks.has(player) }
-  claim @entries.last() is some(entry)
-    and @entries == old @entries + [entry]
-    and entry.event == event
-    and entry.item == slot.item.id.name
-  claim @slots == old @slots and @now == old @now
-
-  if slot.player is some(player) { @decks.swap_remove(player) }
-  if slot.standby is some(player) { @decks.swap_remove(player) }
-  was_reached = slot.turn is not :waiting or @progress.marks.get(slot.item.id) is some(:postponed)
-  @progress.marks[slot.item.id] = if event is :skip { :skipped(was_reached) } else { :finished }
-  var lengths = "aired {@show(slot.aired)} of {aired.show(slot.item.length)}"
-  if slot.is_on_backup() {
-    lengths.add(", of which {@show(slot.backup_aired)} was the backup")
-  }
-
-  @log(event, slot.item.id.name, "{lengths}: {reason}")
-}
-
-// Returns the slot's player. If it has none, this asks for one, and for its backup's.
-fn Station.cue(edit self, index: Size) -> Int {
-  claim @slots == (old @slots).with_item_at(index, Slot {
-    ..(old @slots)[index],
-    player: result,
-    standby: @slots[index].standby,
-  })
-
-  // No player that's started for an item on its backup has the item's own command.
-  claim before Station.add_deck(_, deck) {
-    slot = (old @slots)[index]
-    slot.backup_start is none or slot.item.backup == deck.command
-  }
-
-  slot = @slots[index]
-  if slot.player is some(player) { return player }
-  is_live = slot.item.is_live and not slot.is_on_backup()
-  var deck = Deck.new(@settings.rate, slot.command(), is_live)
-  if not is_live {
-    heard = @aired_before_skip(slot)
-    deck.seek_past_aired(heard)
-    deck.seek_ahead(slot.place() - heard)
-  }
-
-  player = @add_deck(deck)
-  if slot.item.backup is some(command) and not slot.is_on_backup() {
-    @slots[index].standby = @add_deck(Deck.new(@settings.rate, command))
-  }
-
-  @slots[index].player = player
-  player
-}
-
-// Asks for the deck's player to be started, and returns its number.
-fn Station.add_deck(edit self, take deck: Deck) -> Int {
-  player = @next_player
-  @next_player += 1
-  @cues.push_back(Cue { player, command: deck.command })
-  @decks[player] = deck
-  player
-}
-
-// Returns a player to start, if there is one.
-pub fn Station.next_cue(edit self) -> Cue? {
-  @cues.retain(cue => @decks.get(cue.player)?.room() is not none)
-  cue = try @cues.pop_front()
-  edit deck = @decks.get(cue.player) else panic("the other cues were dropped")
-  deck.start()
-  cue
-}
-
-// Returns how many bytes to read from a player, or none if it should be stopped.
-pub fn Station.room(self, player: Int) -> Int? { @decks.get(player)?.room() }
-
-pub fn Station.feed(edit self, player: Int, piece: [u8]) {
-  if edit @decks.get(player) is some(deck) { deck.feed(piece) }
-}
-
-pub fn Station.player_ended(edit self, player: Int, ending: Ending) {
-  edit deck = @decks.get(player) else return
-  index = @slots.find_where(slot => slot.player == player or slot.standby == player)
-    else panic("a deck has a slot")
-  slot = @slots[index]
-  if deck.end(ending, slot.turn is :waiting) is some(reason) {
-    whose = if slot.standby == player or slot.is_on_backup() { "backup" } else { "player" }
-    @log(:retry, slot.item.id.name, "its {whose} failed: {reason}")
-  }
-
-  @shorten(index)
-}
-
-// The player that ended has gone, and so has everything that it started.
-pub fn Station.player_gone(edit self, player: Int) {
-  if edit @decks.get(player) is some(deck) { deck.note_gone() }
-}
-
-// The slot shrinks to what its players really gave, which may save another from being cut.
-fn Station.shorten(edit self, index: Size) {
-  claim @slots
-    == (old @slots).with_item_at(index, Slot { ..(old @slots)[index], left: @slots[index].left })
-
-  // It keeps the time for all that's in hand, and all its time while there may be more to come.
-  claim if @deck_of(@slots[index].player) is some(deck) {
-    (before, left) = ((old @slots)[index].left, @slots[index].left)
-    may_go_on = deck.ending is none
-      or (deck.ending is some(:died(_))
-        and @deck_of(@slots[index].standby) is some(backup)
-        and backup.ending is none)
-    if may_go_on { left == before } else { min(before, deck.size()) <= left <= before }
-  }
-
-  slot = @slots[index]
-  if @time_held(slot) is some(time) { @slots[index].left = min(slot.left, time) }
-}
-
-// How long the slot's players can still fill, if that's known yet.
-fn Station.time_held(self, slot: Slot) -> Size? {
-  deck = try @deck_of(slot.player)
-  if deck.ending is some(:died(_)) and @deck_of(slot.standby) is some(backup) {
-    return deck.size() + try @time_to_end(backup)
-  }
-
-  @time_to_end(deck)
-}
-
-// What a player that has ended still holds, with the bridge if it died.
-fn Station.time_to_end(self, deck: Deck) -> Size? {
-  deck.size() + if (try deck.ending) is :died(_) { @frames(bridge) } else { 0 }
 }
