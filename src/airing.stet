@@ -14,41 +14,66 @@ fn Station.play(edit self, room: Size, airtime: Int, edit out: List<Frame>) {
   claim finished_kept(old @progress, @progress, none)
 
   player = @cue(0)
-  edit slot = @slots[0]
-  slot.turn = :on_air
+  @slots[0].turn = :on_air
   edit deck = @decks.get(player) else panic("a cued slot has a deck")
-  left = slot.left_at(@now)
+  left = @slots[0].left_at(@now)
   count = min(deck.playable(left), room)
   if count == 0 { return @do_without(room, player, edit out) }
 
-  is_unbroken = deck.is_unbroken()
+  (is_unbroken, fell_short) = (deck.is_unbroken(), deck.fell_short())
   frames = deck.play(count)
-  (id, place, fell_short) = (slot.item.id, slot.place(), deck.fell_short())
-  is_backup = slot.is_on_backup()
-  cut_in: Int? = if airtime < left { airtime } else { none }
+  @listen(frames, player, airtime - count)
+  if @mixer.is_dead_air() {
+    @fill(count, :silent, @slots[0].item.id.name, edit out)
+  } else {
+    @announce_item(is_unbroken, fell_short)
+    @air(frames, if airtime < left { airtime } else { none }, edit out)
+  }
+
+  @note_played(count)
+}
+
+// Has the mixer listen to the player's frames. If they would be dead air, it also listens ahead, as
+// far as the `time_after` them that the item may air for.
+fn Station.listen(edit self, frames: [Frame], player: Int, time_after: Int) {
+  @mixer.listen(frames)
+  if not @mixer.is_dead_air() { return }
+  deck = @decks.get(player) else panic("a cued slot has a deck")
+  @mixer.listen_ahead(frames, deck.peek(min(@frames(look_ahead), time_after)))
+}
+
+// Logs that the first slot is on air and blends it in, unless its audio just follows on.
+fn Station.announce_item(edit self, is_unbroken: Bool, fell_short: Bool) {
+  slot = @slots[0]
+  source: Source = :item(slot.item.id, slot.is_on_backup())
+  if @source == source and is_unbroken { return }
+  whose = if slot.is_on_backup() { " of its backup" } else { "" }
+  doubt = if fell_short { " by the clock, but its player couldn't skip there" } else { "" }
+  (name, detail) = (slot.item.id.name, "from {@show(slot.place())}{whose}{doubt}")
+  @mixer.switch()
+  @source = source
+  @log(:play, name, detail)
+}
+
+// Adds the first slot's frames to the stream. `cut_in` is how soon it has to go off air unfinished.
+fn Station.air(edit self, frames: [Frame], cut_in: Int?, edit out: List<Frame>) {
+  @mixer.add_item(frames, cut_in, edit out)
+  @now += frames.size
+  if not @is_heard { return }
+  edit slot = @slots[0]
+  slot.aired += frames.size
+  if slot.is_on_backup() { slot.backup_aired += frames.size }
+}
+
+// The first slot has moved on by `count` frames of its player's audio, heard or under filler.
+fn Station.note_played(edit self, count: Size) {
+  edit slot = @slots[0]
   slot.position += count
   slot.left -= count
   (slot.keeps_place, slot.has_aired) = (false, true)
-  @progress.skipped_at.swap_remove(id)  // From now on, a restart joins it like any other.
-  if @mixer.hears_dead_air(frames) {
-    coming = deck.peek(min(@settings.rate.frames(look_ahead), airtime - count))
-    if not @mixer.hears_sound_begin(frames, coming) {
-      return @fill(count, :silent, id.name, edit out)
-    }
-  }
 
-  if @source != :item(id, is_backup) or not is_unbroken {
-    @mixer.switch()
-    @source = :item(id, is_backup)
-    whose = if is_backup { " of its backup" } else { "" }
-    doubt = if fell_short { " by the clock, but its player couldn't skip there" } else { "" }
-    @log(:play, id.name, "from {@show(place)}{whose}{doubt}")
-  }
-
-  @mixer.add_item(frames, cut_in, edit out)
-  if @is_heard { @slots[0].aired += count }
-  if @is_heard and is_backup { @slots[0].backup_aired += count }
-  @now += count
+  // If it had been put back, a restart now joins it like any other.
+  @progress.skipped_at.swap_remove(slot.item.id)
 }
 
 // The first slot's player has nothing to air, so it's replaced, given up or covered for.

@@ -59,7 +59,7 @@ pub fn Mixer.add_filler(edit self, count: Size, edit out: List<Frame>) {
   }
 
   // Listeners have heard a sound. But a silence that's being covered lasts until a player has one.
-  if @since_switch >= fade_frames and not @silence.is_longer_than(max_silence) { @silence.end() }
+  if @since_switch >= fade_frames and not @is_dead_air() { @silence.end() }
 }
 
 // `cut_in` is how soon after the first of these frames the item has to go off air unfinished.
@@ -78,20 +78,19 @@ pub fn Mixer.add_item(edit self, frames: [Frame], cut_in: Int?, edit out: List<F
   }
 }
 
-// Listens to a player's next frames, and returns whether they would be dead air.
-pub fn Mixer.hears_dead_air(edit self, frames: [Frame]) -> Bool {
+// Listens to a player's next frames.
+pub fn Mixer.listen(edit self, frames: [Frame]) {
   for frame in frames { @silence.listen(frame) }
-  @silence.is_longer_than(max_silence)
 }
 
-// Given the frames that would have been dead air, and those that are `coming` after them, returns
-// whether they begin a sound that ends the silence. If so it's over already, so that a show that
-// follows a dead line doesn't lose its first moments.
-pub fn Mixer.hears_sound_begin(edit self, frames: [Frame], coming: [Frame]) -> Bool {
-  if frames.all(frame => frame.is_silent()) { return false }
+// Ends the silence at once if the `frames` just listened to begin a sound that those `coming` after
+// them complete. That way a show that follows a dead line doesn't lose its first moments.
+pub fn Mixer.listen_ahead(edit self, frames: [Frame], coming: [Frame]) {
+  if frames.all(frame => frame.is_silent()) { return }
   var later = copy @silence
   for frame in coming { later.listen(frame) }
-  if later.is_longer_than(max_silence) { return false }
-  @silence.end()
-  true
+  if not later.is_longer_than(max_silence) { @silence.end() }
 }
+
+// Whether the frames that it last listened to would be dead air.
+pub fn Mixer.is_dead_air(self) -> Bool { @silence.is_longer_than(max_silence) }

@@ -31,14 +31,19 @@ test "filler fades in, and loops" {
 
 test "ten seconds of silence is the most that airs" {
   var mixer = new_mixer()
-  expect not mixer.hears_dead_air(steady(3, 10_000))
-  expect mixer.hears_dead_air(steady(0, 1))
-  expect not mixer.hears_dead_air(steady(0, 5) + steady(900, 20))
+  mixer.listen(steady(3, 10_000))
+  expect not mixer.is_dead_air()
+  mixer.listen(steady(0, 1))
+  expect mixer.is_dead_air()
+  mixer.listen(steady(0, 5) + steady(900, 20))
+  expect not mixer.is_dead_air()
 }
 
 test "a silence ends with 20 ms of sound within one second, and no less" {
   var mixer = new_mixer()
-  expect mixer.hears_dead_air(steady(0, 11_000) + steady(33, 10))
+  mixer.listen(steady(0, 11_000) + steady(33, 10))
+  expect mixer.is_dead_air()
   (gap, rest, is_over) = each((980, 10, true), (981, 10, false), (0, 9, false))
-  expect mixer.hears_dead_air(steady(0, gap) + steady(33, rest)) == not is_over
+  mixer.listen(steady(0, gap) + steady(33, rest))
+  expect mixer.is_dead_air() == not is_over
 }
