@@ -122,10 +122,17 @@ fn Station.cover(edit self, count: Size, player: Int, edit out: List<Frame>) {
   }
 
   deck.stall(count)
-  (is_hopeless, cannot_seek) = (deck.has_outlasted(@settings.patience), deck.cannot_seek())
+  (is_out_of_patience, cannot_seek) = (deck.has_outlasted(@settings.patience), deck.cannot_seek())
   @fill(count, if deck.has_played { :stalled } else { :not_ready }, slot.item.id.name, edit out)
-  if not is_hopeless and (not cannot_seek or @is_backup_starting()) { return }
-  fault = if cannot_seek { "couldn't skip to where it had got to" } else { "didn't recover" }
-  reason = "its player {fault}, and was stopped"
+  reason = why_stop(cannot_seek, is_out_of_patience, @is_backup_starting()) else return
   if @has_backup_ready() { @take_over(reason) } else { @remove(0, :end, reason) }
+}
+
+// Why a player that's being covered for has to be stopped now, if it has. One that can't seek is
+// no more use, but its item is kept going while a backup gets ready, for as long as patience lasts.
+table why_stop(cannot_seek: Bool, is_out_of_patience: Bool, is_backup_starting: Bool) -> Str? {
+  true  | false | true => none
+  true  | _     | _    => "its player couldn't skip to where it had got to, and was stopped"
+  false | true  | _    => "its player didn't recover, and was stopped"
+  false | false | _    => none
 }
