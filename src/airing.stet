@@ -8,10 +8,7 @@ const look_ahead = 100ms
 fn Station.play(edit self, room: Size, airtime: Int, edit out: List<Frame>) {
   proved require @slots.size > 0 and @slots[0].due is none
   proved require room > 0 and @slots[0].left_at(@now) > 0
-  claim old @now <= @now <= old @now + room and out.size == old out.size + @now - old @now
-  claim only_first_moved(old @slots, @slots) and backups_kept(old @slots, @slots)
-  claim items_kept(old @slots, @now - old @now, @slots)
-  claim finished_kept(old @progress, @progress, none)
+  claim first_had_turn(old self, out.size - old out.size, room, self)
 
   player = @cue(0)
   @slots[0].turn = :on_air
@@ -79,10 +76,7 @@ fn Station.note_played(edit self, count: Size) {
 // The first slot's player has nothing to air, so it's replaced, given up or covered for.
 fn Station.do_without(edit self, room: Size, player: Int, edit out: List<Frame>) {
   proved require @is_starved() and @slots[0].player == player
-  claim old @now <= @now <= old @now + room and out.size == old out.size + @now - old @now
-  claim only_first_moved(old @slots, @slots) and backups_kept(old @slots, @slots)
-  claim items_kept(old @slots, @now - old @now, @slots)
-  claim finished_kept(old @progress, @progress, none)
+  claim first_had_turn(old self, out.size - old out.size, room, self)
 
   deck = @decks.get(player) else panic("a cued slot has a deck")
   if @slots[0].standby is not none {
@@ -98,10 +92,8 @@ fn Station.do_without(edit self, room: Size, player: Int, edit out: List<Frame>)
 // Covers for the first slot's player, which has nothing to air.
 fn Station.cover(edit self, count: Size, player: Int, edit out: List<Frame>) {
   proved require @slots.size > 0 and @slots[0].turn is :on_air and @slots[0].player == player
-  claim out.size == old out.size + count and @now == old @now + count
-  claim only_first_moved(old @slots, @slots) and backups_kept(old @slots, @slots)
-  claim items_kept(old @slots, @now - old @now, @slots)
-  claim finished_kept(old @progress, @progress, none)
+  claim first_had_turn(old self, out.size - old out.size, count, self)
+  claim @now == old @now + count
 
   edit slot = @slots[0]
   edit deck = @decks.get(player) else panic("a cued slot has a deck")

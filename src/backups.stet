@@ -39,10 +39,7 @@ fn Station.take_over(edit self, reason: Str) {
 // apart from the item's own time, all of which the backup would have.
 fn Station.await_backup(edit self, room: Size, edit out: List<Frame>) {
   proved require @is_starved() and @deck_of(@slots[0].player)?.ending is not none
-  claim old @now <= @now <= old @now + room and out.size == old out.size + @now - old @now
-  claim only_first_moved(old @slots, @slots) and backups_kept(old @slots, @slots)
-  claim items_kept(old @slots, @now - old @now, @slots)
-  claim finished_kept(old @progress, @progress, none)
+  claim first_had_turn(old self, out.size - old out.size, room, self)
 
   to_go = min(@frames(bridge), @slots[0].left) - @slots[0].bridged
   count = min(room, to_go)

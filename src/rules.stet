@@ -41,6 +41,17 @@ spec fn only_first_moved(before: [Slot], after: [Slot]) -> Bool {
         and after[0].due == before[0].due))
 }
 
+// Whether the stream has moved on by just the frames that were `added`, and by at most `room`. Only
+// the first slot has changed, and the station has kept its items, their backups and their ends.
+spec fn first_had_turn(before: Station, added: Int, room: Int, after: Station) -> Bool {
+  0 <= added <= room
+    and after.now == before.now + added
+    and only_first_moved(before.slots, after.slots)
+    and backups_kept(before.slots, after.slots)
+    and items_kept(before.slots, added, after.slots)
+    and finished_kept(before.progress, after.progress, none)
+}
+
 spec fn same_but_for_players(before: [Slot], after: [Slot]) -> Bool {
   after.size == before.size and every index, slot in before {
     after[index] == Slot { ..slot, player: after[index].player, standby: after[index].standby }
