@@ -43,13 +43,12 @@ fn Station.listen(edit self, frames: [Frame], player: Int, time_after: Int) {
 fn Station.announce_item(edit self, is_unbroken: Bool, fell_short: Bool) {
   slot = @slots[0]
   source: Source = :item(slot.item.id, slot.is_on_backup())
-  if @source == source and is_unbroken { return }
+  if @announced() == source and is_unbroken { return }
   whose = if slot.is_on_backup() { " of its backup" } else { "" }
   doubt = if fell_short { " by the clock, but its player couldn't skip there" } else { "" }
   (name, detail) = (slot.item.id.name, "from {@show(slot.place())}{whose}{doubt}")
   @mixer.switch()
-  @source = source
-  @log(:play, name, detail)
+  @announce(source, :play, name, detail)
 }
 
 // Adds the first slot's frames to the stream. `cut_in` is how soon it has to go off air unfinished.

@@ -43,26 +43,42 @@ fn why_overtaken(show: Str) -> Text {
   "it's expendable, and was still ahead of {show} when that was due"
 }
 
+// Why a slot that has no time left has ended. It's only complete if it had all that its player had
+// to give, and that was on air to the end.
 fn Station.why_finished(self, slot: Slot) -> Text {
   claim if result == "complete" { @source is some(:item(id, _)) and id == slot.item.id }
 
+  // A live show's time can pass before it has a player.
   deck = @deck_of(slot.player) else return "its time was up"
-  if slot.position >= @frames(slot.item.length) {
-    if deck.size() > 0 { return "its time was up, though its player had more" }
-  } else if deck.ending is some(:died(reason)) {
-    return "its player died: {reason}"
-  }
-
-  is_cut_off = deck.ending is none and (slot.item.is_live or deck.failure is not none)
-  if is_cut_off or deck.size() > 0 { return "its time was up" }
+  if @why_incomplete(slot, deck) is some(reason) { return reason }
   if @source == :item(slot.item.id, slot.is_on_backup()) { return "complete" }
-  if not deck.has_played {
-    if deck.ending is none { return "its time was up, and its player was never ready" }
-    return "its recording ended before the place where it would have been rejoined"
+  @why_off_air(slot, deck)
+}
+
+// Returns why the slot didn't get to the end of its player's audio, if it didn't.
+fn Station.why_incomplete(self, slot: Slot, deck: Deck) -> Text? {
+  // A death only matters if it left the item short of its length.
+  is_full_length = slot.position >= @frames(slot.item.length)
+  if not is_full_length and deck.ending is some(:died(how)) { return "its player died: {how}" }
+
+  has_more = deck.size() > 0
+  if is_full_length and has_more { return "its time was up, though its player had more" }
+
+  // With nothing in hand, a relay that's still running would have gone on, and so might a retry.
+  may_have_more = deck.ending is none and (slot.item.is_live or deck.failure is not none)
+  if has_more or may_have_more { "its time was up" } else { none }
+}
+
+// Why the slot's own audio wasn't the last thing on air, though none of that was left over.
+fn Station.why_off_air(self, slot: Slot, deck: Deck) -> Text {
+  if deck.has_played {
+    if @source == :filler(:silent, slot.item.id.name) { return "it ended in silence, under filler" }
+    return "its player stalled, and then ended with no more audio"
   }
 
-  if @source == :filler(:silent, slot.item.id.name) { return "it ended in silence, under filler" }
-  "its player stalled, and then ended with no more audio"
+  // It was being joined, so its time ran on while its player was seeking.
+  if deck.ending is none { return "its time was up, and its player was never ready" }
+  "its recording ended before the place where it would have been rejoined"
 }
 
 fn Station.why_cut(self, shortfall: Shortfall) -> Text {

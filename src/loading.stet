@@ -11,7 +11,7 @@ pub fn Station.current_progress(self) -> Progress {
     result.has_begun(slot.item.id) == (slot.turn is not :waiting)
   }
 
-  is_stalled = @source is some(:filler(:stalled | :not_ready, _))
+  is_stalled = @announced() is some(:filler(:stalled | :not_ready, _))
   var progress = Progress { ..@progress, as_of: @time() }
   for done, slot in @slots {
     invariant every id: ItemId { progress.is_finished(id) == @progress.is_finished(id) }

@@ -51,7 +51,10 @@ pub type Station {
   slots: List<Slot> = [],
   decks: Map<Int, Deck> = Map(),  // By player. A player that has no deck here has to stop.
   next_player: Int = 0,
-  source: Source? = none,
+  source: Source? = none,  // What the last frame came from.
+  // Whether the log's line about that still stands. Once it doesn't, the next frame is logged and
+  // blended in afresh, even if it's from the same source.
+  is_announced: Bool = false,
   is_heard: Bool = true,  // Whether the encoder is getting the stream.
   cues: Deque<Cue> = Deque(),
   entries: List<Entry> = [],
@@ -245,14 +248,23 @@ fn Station.take_step(edit self, room: Size, edit out: List<Frame>) {
 
 fn Station.next_step(self) -> Step { running_order.next_step(@slots, @now, @frames(scrap)) }
 
+// What the log and the status say is on air.
+fn Station.announced(self) -> read Source? {
+  if @is_announced { @source } else { none }
+}
+
+fn Station.announce(edit self, take source: Source, event: Event, name: Str, detail: Str) {
+  (@source, @is_announced) = (source, true)
+  @log(event, name, detail)
+}
+
 fn Station.fill(edit self, count: Size, gap: Gap, name: Str, edit out: List<Frame>) {
   claim out.size == old out.size + count and @now == old @now + count
 
   source: Source = :filler(gap, name)
-  if @source != source {
-    if @source is not some(:filler(_, _)) { @mixer.switch() }
-    @source = source
-    @log(:filler, name, gap.reason)
+  if @announced() != source {
+    if @announced() is not some(:filler(_, _)) { @mixer.switch() }
+    @announce(source, :filler, name, gap.reason)
   }
 
   @mixer.add_filler(count, edit out)
@@ -283,7 +295,7 @@ fn Station.start_fixed(edit self, index: Size) {
     @slots[1].turn = :paused
 
     // It's logged and blended when it goes on, even if the show turns out to have no audio.
-    if @source is some(:item(_, _)) { @source = none }
+    if @source is some(:item(_, _)) { @is_announced = false }
     @pause(@slots[1], name)
   }
 }

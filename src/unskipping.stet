@@ -97,7 +97,7 @@ pub fn Station.unskip(edit self, name: Str) -> Refusal? {
   @log(:unskip, name, "a volunteer put it back")
 
   // Its new turn is logged, even if the stream hasn't moved on from the filler for its last.
-  if @source is some(:filler(_, covered)) and covered == name { @source = none }
+  if @source is some(:filler(_, covered)) and covered == name { @is_announced = false }
   none
 }
 

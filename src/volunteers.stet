@@ -28,7 +28,7 @@ pub fn Station.skip(edit self, name: Text?) -> Text? {
 }
 
 pub fn Station.status(self) -> Text {
-  playing: Text = match @source {
+  playing: Text = match @announced() {
     none => "nothing yet"
     some(:item(id, is_backup)) => if is_backup { "{id.name} (backup)" } else { id.name }
     some(:filler(:idle, _)) => "filler ({Gap.idle.reason})"
