@@ -66,7 +66,7 @@ fn Station.note_played(edit self, count: Size) {
   edit slot = @slots[0]
   slot.position += count
   slot.left -= count
-  (slot.keeps_place, slot.has_aired) = (false, true)
+  (slot.waits_for_player, slot.has_aired) = (false, true)
 
   // If it had been put back, a restart now joins it like any other.
   @progress.skipped_at.swap_remove(slot.item.id)
@@ -102,7 +102,7 @@ fn Station.cover(edit self, count: Size, player: Int, edit out: List<Frame>) {
   }
 
   // A live show and an item that's being joined keep to the clock, so that they still end on time.
-  is_chasing = deck.is_seeking() and not slot.keeps_place
+  is_chasing = deck.is_seeking() and not slot.waits_for_player
   if is_chasing { deck.seek_ahead(count) }
   if is_chasing or slot.item.is_live {
     slot.position += count

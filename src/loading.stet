@@ -34,7 +34,7 @@ pub fn Station.current_progress(self) -> Progress {
       } else {
         :on_air(position, @time())
       }
-      :paused if slot.keeps_place => progress.marks[slot.item.id] = :stalled(position, @time())
+      :paused if slot.waits_for_player => progress.marks[slot.item.id] = :stalled(position, @time())
       // An expendable item is never paused for a show, so it's only waiting to be joined.
       :paused if slot.is_expendable() => progress.marks[slot.item.id] = :on_air(position, @time())
       :paused => progress.marks[slot.item.id] = :paused(position)
@@ -69,13 +69,13 @@ pub fn Station.load(edit self, take schedule: Schedule) -> ignorable Text {
 
   var begun = @slots.filter(slot => slot.turn is not :waiting), to_come = List<Slot>()
   begun_ids = Set.of(begun.map(slot => slot.item.id))
-  places = @progress.places(schedule.items, @time())
-  var finished = places.count(place => place is :done | :ran_out | :gave_way(_))
+  standings = @progress.standings(schedule.items, @time())
+  var finished = standings.count(standing => standing is :done | :ran_out | :gave_way(_))
   spec record = @progress
   prove finished_kept(old @progress, record, schedule.night)
   prove every id, _ in record.skipped_at { (old @progress).skipped_at.has(id) }
   prove every slot in begun { begun_ids.has(slot.item.id) }
-  for index, place in places {
+  for index, standing in standings {
     // The slots so far would keep the Station's claims.
     invariant every slot in begun { may_be_listed(slot, @settings.rate, @progress) }
     invariant every slot in to_come { may_be_listed(slot, @settings.rate, @progress) }
@@ -100,8 +100,8 @@ pub fn Station.load(edit self, take schedule: Schedule) -> ignorable Text {
         or has_slot(to_come, schedule.items[earlier])
     }
 
-    // The later items are untouched, so their places still apply.
-    invariant every later in index..places.size {
+    // The later items are untouched, so their standings still apply.
+    invariant every later in index..standings.size {
       id = schedule.items[later].id
       @progress.marks.get(id) == record.marks.get(id)
         and (begun_ids.has(id) or not (is_listed(begun, id) or is_listed(to_come, id)))
@@ -109,8 +109,8 @@ pub fn Station.load(edit self, take schedule: Schedule) -> ignorable Text {
 
     item = schedule.items[index]
     if begun_ids.has(item.id) { continue }
-    prove place is :missed | :start(_) or record.has_begun(item.id)
-    match place {
+    prove standing is :missed | :start(_) or record.has_begun(item.id)
+    match standing {
       :done => {}
       :ran_out => @write_off(item, :finished, :end, "it was on air when the daemon went down")
       :gave_way(show) => @write_off(
@@ -133,14 +133,14 @@ pub fn Station.load(edit self, take schedule: Schedule) -> ignorable Text {
       }
       :resume(from) => {
         mark = @progress.marks.get(item.id)
-        keeps_place = mark is some(:stalled(_, _)) and item.kind is :keep
-        was_on_air = mark is some(:on_air(_, _) | :stalled(_, _)) and not keeps_place
+        waits_for_player = mark is some(:stalled(_, _)) and item.kind is :keep
+        was_on_air = mark is some(:on_air(_, _) | :stalled(_, _)) and not waits_for_player
         at = if was_on_air and @slots.is_empty() { 0 } else { begun.size }
         slot = Slot {
           ..@with_history(@slot_for(item, from)),
           due: none,
           turn: :paused,
-          keeps_place,
+          waits_for_player,
         }
 
         spec before = begun
@@ -151,7 +151,7 @@ pub fn Station.load(edit self, take schedule: Schedule) -> ignorable Text {
   }
 
   summary = "loaded the night of {schedule.night}: {to_come.size} to come, {begun.size} under way, "
-    + "{finished} already finished, {places.count(place => place is :missed)} missed"
+    + "{finished} already finished, {standings.count(standing => standing is :missed)} missed"
   @note(summary)
   spec parts = (begun, to_come)
   @replace_slots(begun + to_come)
@@ -193,7 +193,7 @@ fn Station.slot_for(self, item: Item, from: Duration) -> Slot {
   }
 
   if not @progress.skipped_at.has(item.id) { return slot }
-  Slot { ..@with_history(slot), keeps_place: due is none }
+  Slot { ..@with_history(slot), waits_for_player: due is none }
 }
 
 // Adds what's recorded of an item that has had a turn.

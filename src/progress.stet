@@ -48,7 +48,7 @@ pub spec fn Progress.has_begun(self, id: ItemId) -> Bool {
 }
 
 // Where an item stands.
-pub type Place =
+pub type Standing =
   | done
   | ran_out               // It was on air when the daemon went down, and would be over by now.
   | gave_way(show: Text)  // It was on air then, and that fixed show would have cut it.
@@ -77,7 +77,7 @@ spec fn furthest(position: Position, since: Moment, shows: Shows, now: Moment) -
   position + now.micros() - since.micros() - shows.time.micros()
 }
 
-fn place(item: Item, mark: Mark?, block: Block, shows: Shows, now: Moment) -> Place {
+fn standing(item: Item, mark: Mark?, block: Block, shows: Shows, now: Moment) -> Standing {
   // A show that has finished never airs again. Nor does one that may have, without the record of
   // that having been saved.
   claim if mark is some(:finished | :skipped(_)) { result is :done }
@@ -139,7 +139,7 @@ fn place(item: Item, mark: Mark?, block: Block, shows: Shows, now: Moment) -> Pl
   }
 }
 
-fn resume_at(item: Item, position: Position) -> Place {
+fn resume_at(item: Item, position: Position) -> Standing {
   if 1us * position < item.length { :resume(1us * position) } else { :ran_out }
 }
 
@@ -151,8 +151,8 @@ pub spec fn is_too_late(items: [Item], index: Int, now: Moment) -> Bool {
   any later in index + 1..items.size { items[later].kind is :fixed(start) and start <= now }
 }
 
-// Returns the place of each of a schedule's items.
-pub fn Progress.places(self, items: [Item], now: Moment) -> List<Place> {
+// Returns the standing of each of a schedule's items.
+pub fn Progress.standings(self, items: [Item], now: Moment) -> List<Standing> {
   claim result.size == items.size
   claim every index, item in items { @is_finished(item.id) == (result[index] is :done) }
 
@@ -164,7 +164,7 @@ pub fn Progress.places(self, items: [Item], now: Moment) -> List<Place> {
     if found is :missed { is_too_late(items, index, now) }
   }
 
-  var block = Block { is_over: false, was_begun: false }, places = List<Place>()
+  var block = Block { is_over: false, was_begun: false }, standings = List<Standing>()
   for index, item in items {
     invariant if block.is_over {
       any later in index..items.size { items[later].kind is :fixed(start) and start <= now }
@@ -178,8 +178,8 @@ pub fn Progress.places(self, items: [Item], now: Moment) -> List<Place> {
       Shows {}
     }
 
-    found = place(item, mark, block, shows, now)
-    places.push(
+    found = standing(item, mark, block, shows, now)
+    standings.push(
       if found is :start(from) and @skipped_at.get(item.id) is some(position) {
         :start(max(from, 1us * position))
       } else {
@@ -188,7 +188,7 @@ pub fn Progress.places(self, items: [Item], now: Moment) -> List<Place> {
     )
   }
 
-  places
+  standings
 }
 
 fn Progress.shows_between(self, items: [Item], since: Moment, now: Moment) -> Shows {

@@ -16,37 +16,37 @@ fn progress_of(marks: [(Str, Mark)]) -> Progress {
   Progress { marks: Map.of(marks, ((name, mark)) => (ItemId { night: date, name }, mark)) }
 }
 
-fn places_at(minutes: Int, marks: [(Str, Mark)]) -> List<Place> {
-  progress_of(marks).places(schedule_of(night).items, at(minutes * 60_000))
+fn standings_at(minutes: Int, marks: [(Str, Mark)]) -> List<Standing> {
+  progress_of(marks).standings(schedule_of(night).items, at(minutes * 60_000))
 }
 
-const whole = Place.start(0s)
+const whole = Standing.start(0s)
 
-expect places_at(-60, []).all(place => place == whole)
+expect standings_at(-60, []).all(standing => standing == whole)
 
 test "a late start joins the block that's due" {
-  expect places_at(62, []) == [:missed, :missed, :missed, :start(2m), whole, whole, whole, whole]
-  expect places_at(65, [])[3..5] == [:missed, whole]
+  expect standings_at(62, []) == [:missed, :missed, :missed, :start(2m), whole, whole, whole, whole]
+  expect standings_at(65, [])[3..5] == [:missed, whole]
 }
 
 test "a long outage misses whole blocks, but not the protected items of the one under way" {
-  places = places_at(130, [("news1", :on_air(0, at(0)))])
-  expect places == [:ran_out, whole, :missed, :missed, :missed, :missed, whole, whole]
+  standings = standings_at(130, [("news1", :on_air(0, at(0)))])
+  expect standings == [:ran_out, whole, :missed, :missed, :missed, :missed, whole, whole]
 }
 
 test "the item on air moves on with the clock, and a paused one doesn't" {
-  places =
-    places_at(62, [("talk1", :paused(60_000_000)), ("news2", :on_air(1_000_000, at(3_660_000)))])
-  expect places[1] == :resume(1m) and places[3] == :resume(61s)
+  standings =
+    standings_at(62, [("talk1", :paused(60_000_000)), ("news2", :on_air(1_000_000, at(3_660_000)))])
+  expect standings[1] == :resume(1m) and standings[3] == :resume(61s)
 }
 
 test "an item isn't repeated when the clock has gone back" {
-  expect places_at(-5, [("news1", :on_air(0, at(0)))])[0] == :resume(10s)
-  expect places_at(-5, [("news1", :on_air(290_000_000, at(0)))])[0] is :ran_out
+  expect standings_at(-5, [("news1", :on_air(0, at(0)))])[0] == :resume(10s)
+  expect standings_at(-5, [("news1", :on_air(290_000_000, at(0)))])[0] is :ran_out
 }
 
 test "a missed item gets another chance, and a finished one doesn't" {
-  expect places_at(-5, [("news1", :missed), ("talk1", :finished)])[..2] == [whole, :done]
+  expect standings_at(-5, [("news1", :missed), ("talk1", :finished)])[..2] == [whole, :done]
 }
 
 test "a night is forgotten after a week, unless it's the current one" {

@@ -22,7 +22,7 @@ pub data Slot {
   bridged: Size = 0,       // How long filler has waited for the backup since its player died.
   // Whether it's a `keep` item that a restart found stalled, or follows on and was put back, and
   // hasn't aired since. Its `position` stays put while the new player gets there.
-  keeps_place: Bool = false,
+  waits_for_player: Bool = false,
   // The `position` that it was due to reach before an item was put back. Up to there, it only gives
   // way to a fixed show's turn.
   promised: Size = 0,

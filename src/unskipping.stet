@@ -14,7 +14,7 @@ pub table Refusal | reason: Str {
 }
 
 // Records how far an item that's being skipped has got, so that it never goes back before that.
-fn Station.keep_place(edit self, slot: Slot) {
+fn Station.record_skip(edit self, slot: Slot) {
   if slot.turn is :waiting or not (slot.has_aired or slot.is_on_backup()) { return }
   @progress.skipped_at[slot.item.id] = @to_position(slot.position)
   backup_start = slot.backup_start.map(start => @to_position(start))
@@ -88,7 +88,7 @@ pub fn Station.unskip(edit self, name: Str) -> Refusal? {
     return if record.marks.get(item.id) is some(:finished) { :finished } else { :missed }
   }
 
-  :start(from) = record.places(items, @time())[index] else return :too_late
+  :start(from) = record.standings(items, @time())[index] else return :too_late
   if @why_stranded(item, from) is some(refusal) { return refusal }
   above = Set.of(items[..index].map(other => other.id))
   ahead = @slots.find_last_where(slot => slot.turn is not :waiting or above.has(slot.item.id))

@@ -22,7 +22,7 @@ pub fn Station.skip(edit self, name: Text?) -> Text? {
   })
 
   skipped = @slots[index].item.id.name
-  @keep_place(@slots[index])
+  @record_skip(@slots[index])
   @remove(index, :skip, "a volunteer skipped it")
   skipped
 }
