@@ -67,9 +67,7 @@ fn Station.note_played(edit self, count: Size) {
   slot.position += count
   slot.left -= count
   (slot.waits_for_player, slot.has_aired) = (false, true)
-
-  // If it had been put back, a restart now joins it like any other.
-  @progress.skipped_at.swap_remove(slot.item.id)
+  @progress.note_played(slot.item.id)
 }
 
 // The first slot's player has nothing to air, so it's replaced, given up or covered for.

@@ -2,55 +2,6 @@
 // startup, when a volunteer loads a schedule, and when the clock jumps.
 part of station
 
-// Returns what has to be saved, for a later run to rejoin from.
-pub fn Station.current_progress(self) -> Progress {
-  claim every id: ItemId { result.is_finished(id) == @progress.is_finished(id) }
-  claim every id: ItemId { result.is_skipped(id) == @progress.is_skipped(id) }
-  claim identical(result.skipped_at, @progress.skipped_at)
-  claim every slot in @slots {
-    result.has_begun(slot.item.id) == (slot.turn is not :waiting)
-  }
-
-  is_stalled = @announced() is some(:filler(:stalled | :not_ready, _))
-  var progress = Progress { ..@progress, as_of: @time() }
-  for done, slot in @slots {
-    invariant every id: ItemId { progress.is_finished(id) == @progress.is_finished(id) }
-    invariant every id: ItemId { progress.is_skipped(id) == @progress.is_skipped(id) }
-    invariant identical(progress.skipped_at, @progress.skipped_at)
-    invariant every index, other in @slots {
-      progress.has_begun(other.item.id)
-        == if index < done {
-          other.turn is not :waiting
-        } else {
-          @progress.has_begun(other.item.id)
-        }
-    }
-
-    position = @to_position(slot.position)
-    match slot.turn {
-      :waiting => continue
-      :on_air => progress.marks[slot.item.id] = if is_stalled {
-        :stalled(position, @time())
-      } else {
-        :on_air(position, @time())
-      }
-      :paused if slot.waits_for_player => progress.marks[slot.item.id] = :stalled(position, @time())
-      // An expendable item is never paused for a show, so it's only waiting to be joined.
-      :paused if slot.is_expendable() => progress.marks[slot.item.id] = :on_air(position, @time())
-      :paused => progress.marks[slot.item.id] = :paused(position)
-    }
-
-    backup_start = slot.backup_start.map(start => @to_position(start))
-    progress.note_airing(slot.item.id, slot.has_aired, backup_start)
-  }
-
-  progress
-}
-
-fn Station.to_position(self, frames: Size) -> Position {
-  Position(@settings.rate.duration(frames).micros())
-}
-
 // Items that have begun carry on, whatever the new schedule says. The others are replaced. Returns
 // a summary, which is also logged.
 pub fn Station.load(edit self, take schedule: Schedule) -> ignorable Text {
@@ -132,17 +83,8 @@ pub fn Station.load(edit self, take schedule: Schedule) -> ignorable Text {
         finished += 1
       }
       :resume(from) => {
-        mark = @progress.marks.get(item.id)
-        waits_for_player = mark is some(:stalled(_, _)) and item.kind is :keep
-        was_on_air = mark is some(:on_air(_, _) | :stalled(_, _)) and not waits_for_player
-        at = if was_on_air and @slots.is_empty() { 0 } else { begun.size }
-        slot = Slot {
-          ..@with_history(@slot_for(item, from)),
-          due: none,
-          turn: :paused,
-          waits_for_player,
-        }
-
+        at = if @progress.was_on_air(item) and @slots.is_empty() { 0 } else { begun.size }
+        slot = Slot { ..@slot_for(item, from), due: none, turn: :paused }
         spec before = begun
         begun.insert(at, slot)
         proof insert_keeps_items(before, at, begun[at], begun)
@@ -174,35 +116,6 @@ fn Station.write_off(edit self, item: Item, mark: Mark, event: Event, reason: St
 
   if @progress.marks.get(item.id) != mark { @log(event, item.id.name, reason) }
   @progress.marks[item.id] = mark
-}
-
-fn Station.slot_for(self, item: Item, from: Duration) -> Slot {
-  claim result.item == item and result.turn is :waiting and is_timed(result, @settings.rate)
-
-  // Saved times are rounded, so `from` can be just short of its frame. That one frame would then
-  // overrun the next fixed show, and be kept until after it.
-  position = @frames(from + 1us)
-  length = @frames(item.length)
-  due: Int? = if item.kind is :fixed(start) { @settings.rate.frame_at(start) } else { none }
-  slot = Slot {
-    item,
-    due,
-    deadline: if item.is_live and due is some(frame) { frame + length } else { none },
-    position,
-    left: length - position,
-  }
-
-  if not @progress.skipped_at.has(item.id) { return slot }
-  Slot { ..@with_history(slot), waits_for_player: due is none }
-}
-
-// Adds what's recorded of an item that has had a turn.
-fn Station.with_history(self, slot: Slot) -> Slot {
-  Slot {
-    ..slot,
-    has_aired: not @progress.unaired.has(slot.item.id),
-    backup_start: @progress.backups.get(slot.item.id).map(start => @frames(1us * start)),
-  }
 }
 
 // An item that's unchanged keeps its player, and what that has shown of its length, so that a new

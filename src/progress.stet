@@ -24,6 +24,14 @@ pub type Mark =
   | skipped(was_reached: Bool)
   | missed  // It never had a turn. That isn't final, since its time or the clock may be put right.
 
+// How far an item has got, as it's handed to the record and back.
+pub data Headway {
+  position: Position,
+  has_aired: Bool = false,
+  backup_start: Position? = none,  // Once its backup has taken over, where that recording begins.
+  waits_for_player: Bool = false,  // Whether `position` stays put while a new player gets there.
+}
+
 pub data Progress {
   marks: Map<ItemId, Mark> = Map(),
   as_of: Moment? = none,  // How far the stream had got when this was saved.
@@ -217,10 +225,51 @@ fn Progress.first_block(self, items: [Item], now: Moment) -> Block {
   }
 }
 
-pub fn Progress.note_airing(edit self, id: ItemId, has_aired: Bool, backup_start: Position?) {
-  if backup_start is some(start) { @backups[id] = start }
-  if has_aired { @unaired.swap_remove(id) } else { @unaired.add(id) }
+// What's known of an item that goes on from `from`. If it has neither begun nor been skipped
+// partway through, that's all.
+pub fn Progress.headway(self, item: Item, from: Duration) -> Headway {
+  position = Position(from.micros())
+  waits_for_player = match @marks.get(item.id) {
+    some(:stalled(_, _)) => item.kind is :keep
+    some(:on_air(_, _) | :paused(_)) => false
+    _ if @skipped_at.has(item.id) => item.kind is not :fixed(_)
+    else => return Headway { position }
+  }
+
+  Headway {
+    position,
+    has_aired: not @unaired.has(item.id),
+    backup_start: @backups.get(item.id),
+    waits_for_player,
+  }
 }
+
+// Whether the item was moving on with the clock when it was last marked.
+pub fn Progress.was_on_air(self, item: Item) -> Bool {
+  mark = @marks.get(item.id)
+  mark is some(:on_air(_, _)) or (mark is some(:stalled(_, _)) and item.kind is not :keep)
+}
+
+// Records an item that has begun.
+pub fn Progress.note_turn(edit self, id: ItemId, mark: Mark, headway: Headway) {
+  @marks[id] = mark
+  @note_airing(id, headway)
+}
+
+// Records how far an item that's being skipped has got, so that it never goes back before that.
+pub fn Progress.note_skip(edit self, id: ItemId, headway: Headway) {
+  if not headway.has_aired and headway.backup_start is none { return }
+  @skipped_at[id] = headway.position
+  @note_airing(id, headway)
+}
+
+fn Progress.note_airing(edit self, id: ItemId, headway: Headway) {
+  if headway.backup_start is some(start) { @backups[id] = start }
+  if headway.has_aired { @unaired.swap_remove(id) } else { @unaired.add(id) }
+}
+
+// Once an item that was put back has played again, a restart joins it like any other.
+pub fn Progress.note_played(edit self, id: ItemId) { @skipped_at.swap_remove(id) }
 
 // That fixed show is starting on time, so it would have postponed the skipped items in the block
 // above it.

@@ -2,7 +2,7 @@
 // It does no input or output. Callers start the players that it cues, feed it their audio, and
 // take its log entries. This file keeps the stream to the clock, and starts the fixed shows. Each
 // of the station's other jobs has a part of its own.
-part airing, backups, cueing, endings, loading, rules, shortening, unskipping, volunteers
+part airing, backups, cueing, endings, headway, loading, rules, shortening, unskipping, volunteers
 
 import printf
 import time { Date }
@@ -11,7 +11,7 @@ import ./audio { Frame, Rate }
 import ./deck { Deck, Ending }
 import ./filler { Filler }
 import ./mixer { Mixer }
-import ./progress { Mark, Position, Progress }
+import ./progress { Headway, Mark, Position, Progress }
 import ./running_order { Shortfall, Slot, Step }
 import ./schedule { Item, ItemId, Schedule }
 

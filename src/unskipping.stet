@@ -13,14 +13,6 @@ pub table Refusal | reason: Str {
   lost_backup     | "its backup had taken over, and the schedule no longer has one"
 }
 
-// Records how far an item that's being skipped has got, so that it never goes back before that.
-fn Station.record_skip(edit self, slot: Slot) {
-  if slot.turn is :waiting or not (slot.has_aired or slot.is_on_backup()) { return }
-  @progress.skipped_at[slot.item.id] = @to_position(slot.position)
-  backup_start = slot.backup_start.map(start => @to_position(start))
-  @progress.note_airing(slot.item.id, slot.has_aired, backup_start)
-}
-
 // How much of the recording that the slot is on had aired when it was skipped, if it has been put
 // back and hasn't aired since. That's none of a backup that took over afterward.
 fn Station.aired_before_skip(self, slot: Slot) -> Size {

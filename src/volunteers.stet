@@ -21,8 +21,9 @@ pub fn Station.skip(edit self, name: Text?) -> Text? {
     if name is some(wanted) { slot.item.id.name == wanted } else { slot.turn is :on_air }
   })
 
-  skipped = @slots[index].item.id.name
-  @record_skip(@slots[index])
+  slot = @slots[index]
+  skipped = slot.item.id.name
+  if slot.turn is not :waiting { @progress.note_skip(slot.item.id, @headway_of(slot)) }
   @remove(index, :skip, "a volunteer skipped it")
   skipped
 }
