@@ -1,5 +1,5 @@
 import json
-import ./bench { Bench, run, schedule_of }
+import ./bench { Bench, item_id, run, schedule_of }
 
 // A recording of ten seconds.
 const spare = "backup 900 gives:10000"
@@ -321,5 +321,3 @@ test "a save that has a backup begin in the future doesn't stop the daemon" {
   bench.run(1000)
   expect bench.log_of("a").ends_with("can't be joined") and bench.started.is_empty()
 }
-
-fn item_id(name: Str) -> ItemId { ItemId { night: schedule_of("").night, name } }

@@ -7,7 +7,7 @@ import ./aired { Entry }
 import ./audio { Frame, Rate }
 import ./filler { Filler }
 import ./progress { Mark, Progress }
-import ./schedule
+import ./schedule { ItemId }
 import ./station { Settings, Station }
 
 pub const tick = 20
@@ -72,6 +72,8 @@ pub fn schedule_of(lines: Str) -> schedule.Schedule {
   schedule.parse("night 2027-03-01\n{lines}", zone.Zone.new_utc()) catch e { panic("{e}") }
 }
 
+pub fn item_id(name: Str) -> ItemId { ItemId { night: schedule_of("").night, name } }
+
 fn new_station(lines: Str, progress: Progress, now: Moment) -> Station {
   rate = Rate { hertz: 1000 }
   hum = audio.encode([Frame { left: filler_mark, right: filler_mark }])
@@ -85,8 +87,7 @@ pub fn Bench.new(lines: Str) -> Bench { Bench { station: new_station(lines, Prog
 
 // Starts at `clock`, from a save that has that mark for the item of that name.
 pub fn Bench.restarted(lines: Str, name: Str, mark: Mark, clock: Int) -> Bench {
-  id = schedule.ItemId { night: schedule_of("").night, name }
-  Bench.from_save(lines, Progress { marks: Map.of_pairs([(id, mark)]) }, clock)
+  Bench.from_save(lines, Progress { marks: Map.of_pairs([(item_id(name), mark)]) }, clock)
 }
 
 pub fn Bench.from_save(lines: Str, saved: Progress, clock: Int) -> Bench {

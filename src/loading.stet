@@ -2,6 +2,16 @@
 // startup, when a volunteer loads a schedule, and when the clock jumps.
 part of station
 
+// What a load does with one of its schedule's items.
+type Fate =
+  | carries_on               // It's under way, and is left as it is.
+  | overruns                 // So is this, though the schedule now gives it no more than has aired.
+  | resumes(from: Duration)  // It had begun in an earlier run, and goes on.
+  | comes(from: Duration)
+  | done
+  | missed
+  | ends(event: Event, reason: Text)  // It had begun, and can't go on.
+
 // Items that have begun carry on, whatever the new schedule says. The others are replaced. Returns
 // a summary, which is also logged.
 pub fn Station.load(edit self, take schedule: Schedule) -> ignorable Text {
@@ -17,83 +27,14 @@ pub fn Station.load(edit self, take schedule: Schedule) -> ignorable Text {
 
   @progress = @current_progress()
   @progress.forget_old_nights(schedule.night, @time())
+  items = schedule.items
+  fates = @fates(items)
+  (begun, to_come) = (@slots_begun(items, fates), @slots_to_come(items, fates))
+  @write_off_all(items, fates)
 
-  var begun = @slots.filter(slot => slot.turn is not :waiting), to_come = List<Slot>()
-  begun_ids = Set.of(begun.map(slot => slot.item.id))
-  standings = @progress.standings(schedule.items, @time())
-  var finished = standings.count(standing => standing is :done | :ran_out | :gave_way(_))
-  spec record = @progress
-  prove finished_kept(old @progress, record, schedule.night)
-  prove every id, _ in record.skipped_at { (old @progress).skipped_at.has(id) }
-  prove every slot in begun { begun_ids.has(slot.item.id) }
-  for index, standing in standings {
-    // The slots so far would keep the Station's claims.
-    invariant every slot in begun { may_be_listed(slot, @settings.rate, @progress) }
-    invariant every slot in to_come { may_be_listed(slot, @settings.rate, @progress) }
-    invariant running_order.are_distinct(begun) and running_order.are_distinct(to_come)
-    invariant running_order.are_apart(begun, to_come)
-    invariant finished_kept(record, @progress, none)
-    invariant every slot in @slots { slot.turn is :waiting or begun_ids.has(slot.item.id) }
-
-    // Nothing has been left out.
-    invariant begun_kept(old @slots, begun)
-    invariant identical(@progress.skipped_at, record.skipped_at)
-    invariant every id: ItemId {
-      if @progress.is_finished(id) { record.has_begun(id) or record.skipped_at.has(id) }
-    }
-
-    invariant every other: Item {
-      if begun_ids.has(other.id) { has_slot(begun, other) }
-    }
-
-    invariant every earlier in 0..index {
-      is_placed(schedule.items, earlier, begun, @progress, @time())
-        or has_slot(to_come, schedule.items[earlier])
-    }
-
-    // The later items are untouched, so their standings still apply.
-    invariant every later in index..standings.size {
-      id = schedule.items[later].id
-      @progress.marks.get(id) == record.marks.get(id)
-        and (begun_ids.has(id) or not (is_listed(begun, id) or is_listed(to_come, id)))
-    }
-
-    item = schedule.items[index]
-    if begun_ids.has(item.id) { continue }
-    prove standing is :missed | :start(_) or record.has_begun(item.id)
-    match standing {
-      :done => {}
-      :ran_out => @write_off(item, :finished, :end, "it was on air when the daemon went down")
-      :gave_way(show) => @write_off(
-        item,
-        :finished,
-        :cut,
-        "aired 0s of {aired.show(item.length)}: {why_overtaken(show)}",
-      )
-      :missed => @write_off(item, :missed, :missed, "its time has passed")
-      :start(from) if @why_stranded(item, from) is some(refusal) => {
-        @slots.retain(slot => slot.item.id != item.id)  // A finished item is never listed.
-        @write_off(item, :finished, :end, "it was put back, but {refusal.reason}")
-        finished += 1
-      }
-      :start(from) => to_come.push(@slot_for(item, from))
-      :resume(from) if @has_lost_backup(item, from) => {
-        reason = "its backup had taken over when the daemon went down, and can't be joined"
-        @write_off(item, :finished, :end, reason)
-        finished += 1
-      }
-      :resume(from) => {
-        at = if @progress.was_on_air(item) and @slots.is_empty() { 0 } else { begun.size }
-        slot = Slot { ..@slot_for(item, from), due: none, turn: :paused }
-        spec before = begun
-        begun.insert(at, slot)
-        proof insert_keeps_items(before, at, begun[at], begun)
-      }
-    }
-  }
-
+  finished = fates.count(fate => fate is :done | :ends(_, _) | :overruns)
   summary = "loaded the night of {schedule.night}: {to_come.size} to come, {begun.size} under way, "
-    + "{finished} already finished, {standings.count(standing => standing is :missed)} missed"
+    + "{finished} already finished, {fates.count(fate => fate is :missed)} missed"
   @note(summary)
   spec parts = (begun, to_come)
   @replace_slots(begun + to_come)
@@ -102,11 +43,129 @@ pub fn Station.load(edit self, take schedule: Schedule) -> ignorable Text {
   summary
 }
 
+fn Station.fates(self, items: [Item]) -> List<Fate> {
+  claim @may_have_fates(items, result)
+
+  under_way = Set.of(@slots.filter(slot => slot.turn is not :waiting).map(slot => slot.item.id))
+  standings = @progress.standings(items, @time())
+  List.filled_by(items.size, index => {
+    @fate(items[index], standings[index], under_way.has(items[index].id))
+  })
+}
+
+fn Station.fate(self, item: Item, standing: Standing, is_under_way: Bool) -> Fate {
+  if is_under_way {
+    return if standing is :ran_out { :overruns } else { :carries_on }
+  }
+
+  match standing {
+    :done => :done
+    :missed => :missed
+    :ran_out => :ends(:end, "it was on air when the daemon went down")
+    :gave_way(show) => :ends(:cut, "aired 0s of {aired.show(item.length)}: {why_overtaken(show)}")
+    :resume(from) if @has_lost_backup(item, from) =>
+      :ends(:end, "its backup had taken over when the daemon went down, and can't be joined")
+    :resume(from) => :resumes(from)
+    :start(from) if @why_stranded(item, from) is some(refusal) =>
+      :ends(:end, "it was put back, but {refusal.reason}")
+    :start(from) => :comes(from)
+  }
+}
+
 // Whether the item was on its backup, and the schedule no longer has one, or the record is unsound.
 fn Station.has_lost_backup(self, item: Item, from: Duration) -> Bool {
   @progress.backups.get(item.id) is some(start) and (item.backup is none or 1us * start > from)
 }
 
+// Returns the slots that are under way, and those for the items that resume.
+fn Station.slots_begun(self, items: [Item], fates: [Fate]) -> List<Slot> {
+  proved require @may_have_fates(items, fates) and items.all_distinct(item => item.id)
+  claim begun_kept(@slots, result) and running_order.are_distinct(result)
+  claim every slot in result { @may_have_begun(slot, items, fates) }
+  claim every index, item in items {
+    if fates[index] is :resumes(_) { has_slot(result, item) }
+  }
+
+  var begun = @slots.filter(slot => slot.turn is not :waiting)
+  for index, item in items {
+    invariant begun_kept(@slots, begun) and running_order.are_distinct(begun)
+    invariant every slot in begun { @may_have_begun(slot, items, fates) }
+    invariant every other in 0..items.size {
+      if fates[other] is :resumes(_) {
+        if other < index {
+          has_slot(begun, items[other])
+        } else {
+          not is_listed(begun, items[other].id)
+        }
+      }
+    }
+
+    :resumes(from) = fates[index] else continue
+    at = if @goes_first(item, items[..index], fates) { 0 } else { begun.size }
+    spec before = begun
+    begun.insert(at, Slot { ..@slot_for(item, from), due: none, turn: :paused })
+    proof insert_keeps_items(before, at, begun[at], begun)
+  }
+
+  begun
+}
+
+// At startup, the item that was on air goes back ahead of any that it had paused. A later load can
+// bring one back too, but that mustn't displace what has the air by then. So it only goes first if
+// the running order is empty, or has just items `above` it that this load ends.
+fn Station.goes_first(self, item: Item, above: [Item], fates: [Fate]) -> Bool {
+  if not @progress.was_on_air(item) { return false }
+  ended = ids_that_end(above, fates)
+  @slots.all(slot => ended.has(slot.item.id))
+}
+
+fn Station.slots_to_come(self, items: [Item], fates: [Fate]) -> List<Slot> {
+  proved require fates.size == items.size and items.all_distinct(item => item.id)
+  claim running_order.are_distinct(result)
+  claim @are_slots_to_come(result, items, fates)
+
+  var to_come = List<Slot>()
+  for index, item in items {
+    invariant running_order.are_distinct(to_come)
+    invariant @are_slots_to_come(to_come, items[..index], fates)
+
+    if fates[index] is :comes(from) { to_come.push(@slot_for(item, from)) }
+  }
+
+  to_come
+}
+
+fn ids_that_end(items: [Item], fates: [Fate]) -> Set<ItemId> {
+  claim every id: ItemId { result.has(id) == will_end(id, items, fates) }
+
+  var ids = Set<ItemId>()
+  for index, item in items {
+    invariant every id: ItemId { ids.has(id) == will_end(id, items[..index], fates) }
+
+    if fates[index] is :ends(_, _) { ids.add(item.id) }
+  }
+
+  ids
+}
+
+// Records and logs the items that end or are missed.
+fn Station.write_off_all(edit self, items: [Item], fates: [Fate]) {
+  proved require @may_have_fates(items, fates) and items.all_distinct(item => item.id)
+  claim are_written_off(old @progress, items, fates, @progress)
+
+  // One that was put back is still listed, which a finished item never is.
+  ended = ids_that_end(items, fates)
+  @slots.retain(slot => not ended.has(slot.item.id))
+  for index, item in items {
+    invariant every slot in @slots { not ended.has(slot.item.id) }
+    invariant are_written_off(old @progress, items[..index], fates, @progress)
+
+    if fates[index] is :missed { @write_off(item, :missed, :missed, "its time has passed") }
+    if fates[index] is :ends(event, reason) { @write_off(item, :finished, event, reason) }
+  }
+}
+
+// Each load finds a missed item again, so only a new mark is logged.
 fn Station.write_off(edit self, item: Item, mark: Mark, event: Event, reason: Str) {
   proved require mark is :missed or (mark is :finished and not is_listed(@slots, item.id))
   claim identical(@progress.skipped_at, (old @progress).skipped_at)
@@ -114,23 +173,26 @@ fn Station.write_off(edit self, item: Item, mark: Mark, event: Event, reason: St
     id == item.id or @progress.marks.get(id) == (old @progress).marks.get(id)
   }
 
-  if @progress.marks.get(item.id) != mark { @log(event, item.id.name, reason) }
+  if @progress.marks.get(item.id) == mark { return }
+  @log(event, item.id.name, reason)
   @progress.marks[item.id] = mark
 }
 
 // An item that's unchanged keeps its player, and what that has shown of its length, so that a new
 // schedule just before the news doesn't make it late. If all are unchanged, none has been put off.
-fn Station.replace_slots(edit self, slots: [Slot]) {
+fn Station.replace_slots(edit self, take slots: List<Slot>) {
   proved require every slot in slots { may_be_listed(slot, @settings.rate, @progress) }
   proved require running_order.are_distinct(slots)
-  claim same_order(slots, @slots) and players_kept(slots, old @decks, @decks)
+  claim same_order(old slots, @slots) and players_kept(old slots, old @decks, @decks)
 
   standing_by = @slots.filter(slot => slot.turn is :waiting and slot.player is not none)
-  kept = slots.map(slot => {
-    if slot.turn is not :waiting { return slot }
-    standing_by.first_where(other => other.item == slot.item and other.position == slot.position)
-      else slot
-  })
+  var kept = slots
+  for edit slot in kept {
+    if slot.turn is not :waiting { continue }
+    slot = standing_by.first_where(
+      other => other.item == slot.item and other.position == slot.position
+    ) else continue
+  }
 
   if kept == @slots { return @drop_unused_decks() }
   @slots = kept

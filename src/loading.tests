@@ -1,5 +1,5 @@
 import zone
-import ./bench { Bench, at, run, schedule_of }
+import ./bench { Bench, at, item_id, run, schedule_of }
 
 const night = """
   22:00:01 2s jingle 100 gives:2000
@@ -253,6 +253,38 @@ test "a new schedule lets the show on air finish, and leaves out what has aired"
   expect bench.started.map(((_, mark)) => mark) == [100, 200, 500]
   expect bench.log.has("23000 end talk aired 20s of 20s: complete")
     and bench.log.has("23000 play extra from 0s")
+}
+
+test "an item that's only brought back by a later load doesn't displace the one on air" {
+  var bench = run("keep 20s talk 200 gives:20000", 2000)
+  bench.crash("keep 3s extra 500 gives:3000", 0)
+  bench.run(1000)
+  bench.station.load(schedule_of("keep 20s talk 200 gives:20000\nkeep 3s extra 500 gives:3000"))
+  expect bench.station.slots.map(slot => slot.item.id.name) == ["extra", "talk"]
+}
+
+test "it does go back ahead of a paused item, if that load has already ended all that was listed" {
+  (paused, talk, late) = (item_id("paused"), item_id("talk"), item_id("late"))
+  saved = Progress {
+    marks: Map.of_pairs([(paused, :paused(0)), (talk, :on_air(0, at(0))), (late, :postponed)]),
+    skipped_at: Map.of_pairs([(late, 2_000_000)]),
+  }
+
+  (lines, order) = each(
+    ("keep 1s late x\nkeep 9s paused x\nkeep 9s talk x", "talk paused"),
+    ("keep 9s paused x\nkeep 9s talk x\nkeep 1s late x", "paused talk"),
+  )
+  var bench = Bench.from_save("keep 9s late x", saved, 0)
+  bench.station.load(schedule_of(lines))
+  expect bench.station.slots.map(slot => slot.item.id.name).join(" ") == order
+}
+
+test "one that's under way and past its new length carries on, and also counts as finished" {
+  var bench = run("keep 20s talk 200 gives:20000", 5000)
+  expect bench.station.load(schedule_of("keep 2s talk 200 gives:20000"))
+    == "loaded the night of 2027-03-01: 0 to come, 1 under way, 1 already finished, 0 missed"
+  bench.run(16_000)
+  expect bench.log.has("20020 end talk aired 20s of 20s: complete")
 }
 
 test "a new schedule keeps the players that are standing by, unless their items changed" {

@@ -204,6 +204,59 @@ spec fn Station.follows_schedule(self) -> Bool {
   }
 }
 
+spec fn is_under_way(slots: [Slot], id: ItemId) -> Bool {
+  any slot in slots { slot.item.id == id and slot.turn is not :waiting }
+}
+
+// Whether each of a schedule's items has a fate that agrees with the running order and the record.
+spec fn Station.may_have_fates(self, items: [Item], fates: [Fate]) -> Bool {
+  fates.size == items.size and every index, item in items {
+    is_open = not is_under_way(@slots, item.id) and not @progress.is_finished(item.id)
+    match fates[index] {
+      :carries_on | :overruns => is_under_way(@slots, item.id)
+      :resumes(_) => is_open
+      :comes(_) => is_open and not @progress.has_begun(item.id)
+      :done => @progress.is_finished(item.id)
+      :missed => is_open and progress.is_too_late(items, index, @time())
+      :ends(_, _) => is_open and (@progress.has_begun(item.id) or @progress.skipped_at.has(item.id))
+    }
+  }
+}
+
+// Whether the slot has begun, and either is under way or is for an item that resumes.
+spec fn Station.may_have_begun(self, slot: Slot, items: [Item], fates: [Fate]) -> Bool {
+  slot.turn is not :waiting
+    and is_timed(slot, @settings.rate)
+    and (@slots.has(slot)
+      or any index, item in items { item == slot.item and fates.get(index) is some(:resumes(_)) })
+}
+
+// Whether those are waiting slots for just the items that are to come.
+spec fn Station.are_slots_to_come(self, slots: [Slot], items: [Item], fates: [Fate]) -> Bool {
+  are_wanted = every slot in slots {
+    slot.turn is :waiting
+      and is_timed(slot, @settings.rate)
+      and any index, item in items { item == slot.item and fates.get(index) is some(:comes(_)) }
+  }
+
+  are_wanted and every index, item in items {
+    if fates.get(index) is some(:comes(_)) { has_slot(slots, item) }
+  }
+}
+
+spec fn will_end(id: ItemId, items: [Item], fates: [Fate]) -> Bool {
+  any index, item in items { item.id == id and fates.get(index) is some(:ends(_, _)) }
+}
+
+// Whether just the items that end have become finished, and no other has begun or been skipped.
+spec fn are_written_off(before: Progress, items: [Item], fates: [Fate], after: Progress) -> Bool {
+  every id: ItemId {
+    after.is_finished(id) == (before.is_finished(id) or will_end(id, items, fates))
+      and after.is_skipped(id) == before.is_skipped(id)
+      and (before.has_begun(id) or after.is_finished(id) or not after.has_begun(id))
+  }
+}
+
 spec fn begun_kept(before: [Slot], after: [Slot]) -> Bool {
   every slot in before { slot.turn is :waiting or after.has(slot) }
 }

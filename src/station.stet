@@ -11,7 +11,7 @@ import ./audio { Frame, Rate }
 import ./deck { Deck, Ending }
 import ./filler { Filler }
 import ./mixer { Mixer }
-import ./progress { Headway, Mark, Position, Progress }
+import ./progress { Headway, Mark, Position, Progress, Standing }
 import ./running_order { Shortfall, Slot, Step }
 import ./schedule { Item, ItemId, Schedule }
 
