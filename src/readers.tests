@@ -19,23 +19,23 @@ fn new_pipe(extra: Int) -> (Connection, net.ConnId) {
   (Connection { pipe: near.into_owner() }, far)
 }
 
-fn outlet_of(take connection: Connection) -> Outlet {
-  Outlet { path: "air.pcm", folder: Folder.new("."), line: [connection] }
+fn line_of(take connection: Connection) -> Line {
+  Line { folder: Folder.new("."), connections: [connection] }
 }
 
 fn drain(encoder: net.ConnId, edit got: List<u8>) { _ = Net.read_some(encoder, edit got, 1 << 16) }
 
 // At this rate a frame is a millisecond.
-fn Outlet.send_numbered(edit self, from: Int, to: Int) -> Text? {
+fn Line.send_numbered(edit self, from: Int, to: Int) -> Text? {
   @send(numbered(from, to), Rate { hertz: 1000 })
 }
 
 test "an encoder that falls two seconds behind its pipe loses nothing" {
   (connection, encoder) = new_pipe(each(0..4))
-  var outlet = outlet_of(connection), got = List<u8>()
-  expect outlet.send_numbered(0, 5000) is none
+  var line = line_of(connection), got = List<u8>()
+  expect line.send_numbered(0, 5000) is none
   drain(encoder, edit got)
-  expect outlet.send_numbered(5000, 5020) is none
+  expect line.send_numbered(5000, 5020) is none
   drain(encoder, edit got)
   expect got == audio.encode(numbered(0, 5020))
 }
@@ -43,11 +43,11 @@ test "an encoder that falls two seconds behind its pipe loses nothing" {
 test "one that falls further behind is off air, and comes back to the present in whole frames" {
   extra = each(0..4)
   (connection, encoder) = new_pipe(extra)
-  var outlet = outlet_of(connection), got = List<u8>()
+  var line = line_of(connection), got = List<u8>()
   stopped = "the encoder has stopped reading, and missed the last 2s"
-  expect outlet.send_numbered(0, 5001) == stopped and outlet.send_numbered(5001, 5020) == stopped
+  expect line.send_numbered(0, 5001) == stopped and line.send_numbered(5001, 5020) == stopped
   drain(encoder, edit got)
-  expect outlet.send_numbered(5020, 5040) is none
+  expect line.send_numbered(5020, 5040) is none
   drain(encoder, edit got)
   expect got == audio.encode(numbered(0, 3000 + min(extra, 1)) + numbered(5020, 5040))
 }
