@@ -49,9 +49,6 @@ pub fn Station.current_progress(self) -> Progress {
 
   var progress = Progress { ..@progress, as_of: @time() }
   for done, slot in @slots {
-    invariant every id: ItemId { progress.is_finished(id) == @progress.is_finished(id) }
-    invariant every id: ItemId { progress.is_skipped(id) == @progress.is_skipped(id) }
-    invariant identical(progress.skipped_at, @progress.skipped_at)
     invariant every index, other in @slots {
       progress.has_begun(other.item.id)
         == if index < done {

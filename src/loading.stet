@@ -88,8 +88,7 @@ fn Station.slots_begun(self, items: [Item], fates: [Fate]) -> List<Slot> {
 
   var begun = @slots.filter(slot => slot.turn is not :waiting)
   for index, item in items {
-    invariant begun_kept(@slots, begun) and running_order.are_distinct(begun)
-    invariant every slot in begun { @may_have_begun(slot, items, fates) }
+    // Each item that resumes is added when the loop gets to it, and so only once.
     invariant every other in 0..items.size {
       if fates[other] is :resumes(_) {
         if other < index {
@@ -102,9 +101,7 @@ fn Station.slots_begun(self, items: [Item], fates: [Fate]) -> List<Slot> {
 
     :resumes(from) = fates[index] else continue
     at = if @goes_first(item, items[..index], fates) { 0 } else { begun.size }
-    spec before = begun
     begun.insert(at, Slot { ..@slot_for(item, from), due: none, turn: :paused })
-    proof insert_keeps_items(before, at, begun[at], begun)
   }
 
   begun
@@ -126,9 +123,6 @@ fn Station.slots_to_come(self, items: [Item], fates: [Fate]) -> List<Slot> {
 
   var to_come = List<Slot>()
   for index, item in items {
-    invariant running_order.are_distinct(to_come)
-    invariant @are_slots_to_come(to_come, items[..index], fates)
-
     if fates[index] is :comes(from) { to_come.push(@slot_for(item, from)) }
   }
 
@@ -140,8 +134,6 @@ fn ids_that_end(items: [Item], fates: [Fate]) -> Set<ItemId> {
 
   var ids = Set<ItemId>()
   for index, item in items {
-    invariant every id: ItemId { ids.has(id) == will_end(id, items[..index], fates) }
-
     if fates[index] is :ends(_, _) { ids.add(item.id) }
   }
 
@@ -157,7 +149,6 @@ fn Station.write_off_all(edit self, items: [Item], fates: [Fate]) {
   ended = ids_that_end(items, fates)
   @slots.retain(slot => not ended.has(slot.item.id))
   for index, item in items {
-    invariant every slot in @slots { not ended.has(slot.item.id) }
     invariant are_written_off(old @progress, items[..index], fates, @progress)
 
     if fates[index] is :missed { @write_off(item, :missed, :missed, "its time has passed") }

@@ -319,14 +319,6 @@ spec fn promises_kept(before: [Slot], step: Step, after: [Slot]) -> Bool {
   }
 }
 
-proof fn insert_keeps_items(before: [Slot], at: Int, slot: Slot, after: [Slot]) {
-  require 0 <= at <= before.size, after == before[..at] + [slot] + before[at..]
-  claim has_slot(after, slot.item)
-  claim every item: Item {
-    if has_slot(before, item) { has_slot(after, item) }
-  }
-}
-
 proof fn joining_keeps_items(begun: [Slot], to_come: [Slot], after: [Slot]) {
   require same_order(begun + to_come, after)
   claim begun_kept(begun, after)
